@@ -1,0 +1,120 @@
+// The attractant, counted in whole units so that none is lost to rounding. Other modules can only
+// change it through these methods, so its rules hold whatever they do.
+import ./grid { Tile, columns, rows, tile_at, tile_count }
+import ./walls { Walls }
+
+// The units on each tile of a maze that has just been filled.
+pub const full = 100_000
+
+// The units that a reservoir starts with under each of its tiles.
+pub const reservoir_depth = 60 * full
+
+pub type Level = Int where 0 <= it <= full
+pub type Stock = Int where 0 <= it <= reservoir_depth
+
+// For each tile, `levels` has the units that are loose in the maze, `stocks` those that are in a
+// reservoir, and `eaten` those that cells have consumed there.
+pub type Attractant {
+  pub readonly levels: List<Level>,
+  pub readonly stocks: List<Stock>,
+  pub readonly eaten: List<Size>,
+  pub readonly poured: Int,
+} where levels.size == tile_count and stocks.size == tile_count and eaten.size == tile_count
+  // Every unit is in the maze, in a reservoir or consumed.
+  claim @levels.sum() + @stocks.sum() + @eaten.sum() == @poured
+
+// All the units that a region has, or had until they were eaten there.
+pub spec fn Attractant.within(self, region: Set<Int>) -> Int {
+  sum_within(@levels, region) + sum_within(@stocks, region) + sum_within(@eaten, region)
+}
+
+spec fn sum_within(amounts: [Int], region: Set<Int>) -> Int {
+  range_list(0, amounts.size).sum(tile => if region.has(tile) { amounts[tile] } else { 0 })
+}
+
+// Fills the maze evenly, so that there's no slope to follow.
+pub fn Attractant.fill(walls: Walls) -> Attractant {
+  claim every tile: Tile {
+    result.levels[tile] == (if walls.is_open(tile) { full } else { 0 })
+  }
+
+  claim result.stocks.sum() == 0 and result.eaten.sum() == 0
+
+  levels: List<Level> =
+    List.filled_by(tile_count, tile => if walls.is_open(tile) { full } else { 0 })
+  Attractant {
+    poured: levels.sum(),
+    levels,
+    stocks: List.filled(tile_count, 0),
+    eaten: List.filled(tile_count, 0),
+  }
+}
+
+// Adds a tile of reservoir, or lifts one out with what it still holds. Nothing else changes the
+// total.
+pub fn Attractant.set_stock(edit self, tile: Tile, stock: Stock) {
+  claim @stocks[tile] == stock and @poured == old @poured + stock - old @stocks[tile]
+  claim @levels == old @levels and @eaten == old @eaten
+
+  @poured += stock - @stocks[tile]
+  @stocks[tile] = stock
+}
+
+// Consumes up to `wanted` units from a tile.
+pub fn Attractant.consume(edit self, tile: Tile, wanted: Level) {
+  claim @levels[tile] == max(old @levels[tile] - wanted, 0) and @poured == old @poured
+  claim every region: Set<Int> { @within(region) == old @within(region) }
+
+  bite = min(wanted, @levels[tile])
+  @levels[tile] -= bite
+  @eaten[tile] += bite
+}
+
+// Each reservoir keeps the maze above it full, until it runs dry.
+pub fn Attractant.top_up(edit self, walls: Walls) {
+  claim @poured == old @poured
+  claim every region: Set<Int> { @within(region) == old @within(region) }
+
+  for tile in 0..tile_count {
+    if @stocks[tile] == 0 or not walls.is_open(tile) { continue }
+    released = min(@stocks[tile], full - @levels[tile])
+    @stocks[tile] -= released
+    @levels[tile] += released
+  }
+}
+
+// Diffusion. Each pair of neighbors evens out in turn, which spreads attractant four times as fast
+// as the textbook's update of all tiles at once could. One sweep carries it a little farther in its
+// own direction, so every sweep is followed by one that goes back.
+pub fn Attractant.seep(edit self, walls: Walls) {
+  claim @poured == old @poured
+  claim every region: Set<Int> {
+    if walls.close_off(region) { @within(region) == old @within(region) }
+  }
+
+  for row in 0..rows {
+    for column in 1..columns {
+      even_out(edit @levels, walls, tile_at(column - 1, row), tile_at(column, row))
+    }
+
+    for column in reverse 1..columns {
+      even_out(edit @levels, walls, tile_at(column - 1, row), tile_at(column, row))
+    }
+  }
+
+  for tile in columns..tile_count { even_out(edit @levels, walls, tile - columns, tile) }
+  for tile in reverse columns..tile_count { even_out(edit @levels, walls, tile - columns, tile) }
+}
+
+inline fn even_out(edit levels: [Level], walls: Walls, a: Tile, b: Tile) {
+  proved require levels.size == tile_count and grid.are_neighbors(a, b)
+  claim levels.sum() == old levels.sum()
+  claim every region: Set<Int> {
+    if walls.close_off(region) { sum_within(levels, region) == sum_within(old levels, region) }
+  }
+
+  if not walls.is_open(a) or not walls.is_open(b) { return }
+  flow = (levels[a] - levels[b]) / 2
+  levels[a] -= flow
+  levels[b] += flow
+}

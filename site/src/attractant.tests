@@ -1,0 +1,69 @@
+// A corridor along row 1, from column 1 to `length`.
+fn corridor(length: Int) -> Walls {
+  Walls.of(tile => grid.row_of(tile) != 1 or not 1 <= grid.column_of(tile) <= length)
+}
+
+test "an evenly filled maze stays even" {
+  walls = corridor(30)
+  var attractant = Attractant.fill(walls)
+  attractant.seep(walls)
+  expect attractant.levels == Attractant.fill(walls).levels
+  expect attractant.poured == 30 * full
+}
+
+test "a bite can't take more than the tile has" {
+  var attractant = Attractant.fill(corridor(1))
+  attractant.consume(tile_at(1, 1), 70_000)
+  attractant.consume(tile_at(1, 1), 70_000)
+  expect attractant.levels.sum() == 0 and attractant.eaten[tile_at(1, 1)] == full
+}
+
+test "a hollow spreads alike in all four directions" {
+  walls = Walls.of(_ => false)
+  var attractant = Attractant.fill(walls)
+  attractant.consume(tile_at(100, 60), full)
+  for _ in 0..10 { attractant.seep(walls) }
+
+  missing = [(106, 60), (94, 60), (100, 66), (100, 54)].map(
+    ((column, row)) => full - attractant.levels[tile_at(column, row)]
+  )
+  expect missing.all(amount => 240 < amount < 270)
+}
+
+test "a diagonal wall one tile thick lets nothing by" {
+  walls = Walls.of(tile => grid.column_of(tile) == grid.row_of(tile))
+  var attractant = Attractant.fill(walls)
+  for _ in 0..5 {
+    attractant.consume(tile_at(21, 20), full)
+    attractant.seep(walls)
+  }
+
+  expect attractant.levels[tile_at(22, 21)] < full
+  expect attractant.levels[tile_at(20, 21)] == full and attractant.levels[tile_at(20, 20)] == 0
+}
+
+// What's eaten at the mouth of a corridor during the last 50 of 100 steps.
+fn late_supply(length: Int) -> Int {
+  walls = corridor(length)
+  var attractant = Attractant.fill(walls), early = 0
+  for step in 0..100 {
+    if step == 50 { early = attractant.eaten.sum() }
+    attractant.consume(tile_at(1, 1), full)
+    attractant.seep(walls)
+  }
+
+  attractant.eaten.sum() - early
+}
+
+expect late_supply(40) > 10 * late_supply(6)
+
+test "a reservoir keeps its tile full until it runs dry" {
+  (walls, tile) = (corridor(1), tile_at(1, 1))
+  var attractant = Attractant.fill(walls)
+  attractant.set_stock(tile, 30_000)
+  for expected in [full, 90_000, 70_000] {
+    attractant.consume(tile, 20_000)
+    attractant.top_up(walls)
+    expect attractant.levels[tile] == expected
+  }
+}

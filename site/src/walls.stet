@@ -1,0 +1,28 @@
+// Which tiles are walls, and what it means for walls to close a region off.
+import ./grid { Side, Tile, tile_count }
+
+pub type Walls { solid: List<Bool> } where solid.size == tile_count
+
+pub fn Walls.of(is_wall: fn(Tile) -> Bool) -> Walls {
+  Walls { solid: List.filled_by(tile_count, tile => is_wall(tile)) }
+}
+
+pub fn Walls.is_open(self, tile: Tile) -> Bool { not @solid[tile] }
+
+pub fn Walls.set(edit self, tile: Tile, is_wall: Bool) { @solid[tile] = is_wall }
+
+// The tile on one side of this one, unless that's a wall or the edge of the dish.
+pub fn Walls.open_beside(self, tile: Tile, side: Side) -> Tile? {
+  other = try grid.beside(tile, side)
+  if @is_open(other) { other } else { none }
+}
+
+// Whether the only way into or out of a set of tiles is through a wall. The rules about walls are
+// claims about every such region, whatever its shape. A single tile of wall is one too.
+pub spec fn Walls.close_off(self, region: Set<Int>) -> Bool {
+  every a: Tile {
+    every b: Tile {
+      if grid.are_neighbors(a, b) and @is_open(a) and @is_open(b) { region.has(a) == region.has(b) }
+    }
+  }
+}
