@@ -1,0 +1,18 @@
+// Random numbers that a seed repeats. Every cell needs one at each step, so these keep to 32 bits,
+// which JavaScript is quick at.
+
+pub data Dice { state: u32 }
+
+// A number that's at least 0 and less than 1.
+pub fn Dice.roll(edit self) -> F32 {
+  @state = @state +% 0x9e3779b9
+  var bits = (@state ^ (@state >> 16)) *% 0x21f0aaad
+  bits = (bits ^ (bits >> 15)) *% 0x735a2d97
+  F32((bits ^ (bits >> 15)) >> 8) / 16_777_216
+}
+
+test "rolls fall evenly" {
+  var dice = Dice { state: 0 }, tenths = [0; 10]
+  for _ in 0..10_000 { tenths[(dice.roll() * 10).to_int_clamped()] += 1 }
+  expect tenths.all(count => 900 < count < 1100)
+}

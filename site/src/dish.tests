@@ -1,0 +1,37 @@
+import shading { vec2 }
+
+// A corridor along rows 10 to 15, between two columns, with 300 cells at column 100.
+fn crowd_in_corridor(from: Int, to: Int) -> Dish {
+  walls = Walls.of(tile => not (10 <= grid.row_of(tile) < 16 and from <= grid.column_of(tile) < to))
+  var dish = Dish.new(walls, 1)
+  for k in 0..300 { dish.add_cell(Place.near(vec2(100, 10 + F32(k) / 50))) }
+  dish
+}
+
+fn Dish.run(edit self, steps: Int) {
+  for _ in 0..steps { @step() }
+}
+
+test "a crowd makes its own slope, and follows it both ways along a corridor" {
+  var dish = crowd_in_corridor(0, 200)
+  dish.run(400)
+  expect dish.cells.count(cell => cell.place.point().x < 85) > 100
+  expect dish.cells.count(cell => cell.place.point().x > 115) > 100
+}
+
+test "a crowd senses a short dead end without going down it" {
+  var dish = crowd_in_corridor(90, 200), most_at_the_end = 0
+  for _ in 0..40 {
+    dish.run(10)
+    most_at_the_end = max(most_at_the_end, dish.cells.count(cell => cell.place.point().x < 92))
+  }
+
+  expect most_at_the_end < 20
+  expect dish.cells.count(cell => cell.place.point().x > 115) > 220
+}
+
+test "a cell can't be set down in a wall" {
+  var dish = crowd_in_corridor(90, 200)
+  dish.add_cell(Place.near(vec2(100, 9.9)))
+  expect dish.cells.size == 300
+}
