@@ -11,6 +11,13 @@ pub fn Dice.roll(edit self) -> F32 {
   F32((bits ^ (bits >> 15)) >> 8) / 16_777_216
 }
 
+// A whole number that's at least 0 and less than `limit`.
+pub fn Dice.below(edit self, limit: Size) -> Size {
+  require limit > 0
+
+  (@roll() * F32(limit)).to_int_clamped(0, limit - 1)
+}
+
 test "rolls fall evenly" {
   var dice = Dice { state: 0 }, tenths = [0; 10]
   for _ in 0..10_000 { tenths[(dice.roll() * 10).to_int_clamped()] += 1 }

@@ -1,7 +1,7 @@
 // The whole experiment: walls, attractant and cells, and one step of their time.
 import math { tau }
 import shading { direction }
-import ./attractant { Attractant, Level, full }
+import ./attractant { Attractant, Level, Stock, full }
 import ./dice { Dice }
 import ./grid { Tile }
 import ./mind { Mind, Touch }
@@ -37,6 +37,8 @@ pub fn Dish.add_cell(edit self, place: Place) {
   if not @walls.is_open(place.tile()) { return }
   @cells.push(Cell { place, mind: Mind { heading: direction(@dice.roll() * tau) } })
 }
+
+pub fn Dish.set_stock(edit self, tile: Tile, stock: Stock) { @attractant.set_stock(tile, stock) }
 
 pub fn Dish.step(edit self) {
   claim @walls == old @walls and @attractant.poured == old @attractant.poured

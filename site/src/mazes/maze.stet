@@ -1,0 +1,108 @@
+// A maze as it's drawn, with round strokes. Lengths are in tiles.
+import shading { Vec2, saturate, vec2 }
+import ../rules/attractant
+import ../rules/dish { Dish }
+import ../rules/grid { Tile, columns, rows, tile_count }
+import ../rules/walls { Walls }
+
+// A stroke has no effect on tiles that are farther than this from its edge.
+const reach: F32 = 4
+
+// The wall around the dish, which can't be carved away.
+const rim: F32 = 2
+
+pub const size = vec2(columns, rows)
+
+pub fn center_of(tile: Tile) -> Vec2 {
+  vec2(F32(grid.column_of(tile)), F32(grid.row_of(tile))) + 0.5
+}
+
+pub data Stroke { from: Vec2, to: Vec2, radius: F32 }
+
+pub fn disk(center: Vec2, radius: F32) -> Stroke { Stroke { from: center, to: center, radius } }
+
+// How far a point is inside the stroke, which is negative if it's outside.
+pub fn Stroke.depth_at(self, point: Vec2) -> F32 {
+  span = @to - @from
+  along = saturate((point - @from).dot(span) / max(span.length_squared(), 0.0001))
+  @radius - (point - @from - span * along).length()
+}
+
+pub fn Stroke.nearby_tiles(self) -> List<Tile> {
+  (low, high) = (@from.min(@to) - (@radius + reach), @from.max(@to) + (@radius + reach))
+  var tiles = List<Tile>()
+  for row in low.y.to_int_clamped(0, rows - 1)..=high.y.to_int_clamped(0, rows - 1) {
+    for column in low.x.to_int_clamped(0, columns - 1)..=high.x.to_int_clamped(0, columns - 1) {
+      tiles.push(grid.tile_at(column, row))
+    }
+  }
+
+  tiles
+}
+
+// For each tile, `clearance` is the distance to the nearest wall, and is negative inside one.
+// `pool` is the distance in from a reservoir's edge, and is negative outside. The rules only go by
+// their signs, but the distances let the picture have smooth curves.
+pub type Maze { pub readonly clearance: List<F32>, pub readonly pool: List<F32>, pub start: Vec2 }
+  where clearance.size == tile_count and pool.size == tile_count
+
+// A maze that's all wall, for passages to be carved from.
+pub fn Maze.solid(start: Vec2) -> Maze {
+  Maze { clearance: List.filled(tile_count, -reach), pool: List.filled(tile_count, -reach), start }
+}
+
+pub fn Maze.is_wall(self, tile: Tile) -> Bool { @clearance[tile] <= 0 }
+
+pub fn Maze.is_reservoir(self, tile: Tile) -> Bool { @pool[tile] > 0 }
+
+pub fn Maze.carve(edit self, stroke: Stroke) {
+  for tile in stroke.nearby_tiles() {
+    depth = min(stroke.depth_at(center_of(tile)), distance_from_rim(tile))
+    @clearance[tile] = max(@clearance[tile], depth)
+  }
+}
+
+// Carves a passage through each of the points in turn.
+pub fn Maze.carve_path(edit self, points: [Vec2], radius: F32) {
+  for k in 1..points.size {
+    @carve(Stroke { from: points[k - 1], to: points[k], radius })
+  }
+}
+
+// A reservoir clears its own room.
+pub fn Maze.add_reservoir(edit self, stroke: Stroke) {
+  @carve(Stroke { ..stroke, radius: stroke.radius + 1.5 })
+  for tile in stroke.nearby_tiles() {
+    depth = min(stroke.depth_at(center_of(tile)), distance_from_rim(tile))
+    @pool[tile] = max(@pool[tile], depth)
+  }
+}
+
+fn distance_from_rim(tile: Tile) -> F32 {
+  inside = center_of(tile).min(size - center_of(tile))
+  min(inside.x, inside.y) - rim
+}
+
+// A dish that has these walls and reservoirs, freshly filled.
+pub fn Maze.fill(self, seed: u32) -> Dish {
+  var dish = Dish.new(Walls.of(tile => @is_wall(tile)), seed)
+  for tile in 0..tile_count {
+    if @is_reservoir(tile) { dish.set_stock(tile, attractant.reservoir_depth) }
+  }
+
+  dish
+}
+
+test "a stroke opens the tiles whose centers it covers, but never the rim" {
+  var maze = Maze.solid(vec2(5, 5))
+  maze.carve(Stroke { from: vec2(-10, 20), to: vec2(30, 20), radius: 2 })
+  dish = maze.fill(1)
+  expect every row in 0..rows { dish.walls.is_open(grid.tile_at(9, row)) == (18 <= row < 22) }
+  expect not dish.walls.is_open(grid.tile_at(1, 20)) and dish.walls.is_open(grid.tile_at(2, 20))
+}
+
+test "a reservoir is filled along with the maze" {
+  var maze = Maze.solid(vec2(5, 5))
+  maze.add_reservoir(disk(vec2(50, 50), 1))
+  expect maze.fill(1).attractant.stocks.sum() == 4 * attractant.reservoir_depth
+}
