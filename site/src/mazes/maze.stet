@@ -69,6 +69,16 @@ pub fn Maze.carve_path(edit self, points: [Vec2], radius: F32) {
   }
 }
 
+// Carves a passage that sets out toward `corner`, and bends away before it gets there.
+pub fn Maze.carve_curve(edit self, from: Vec2, corner: Vec2, to: Vec2, radius: F32) {
+  points = List.filled_by(9, k => {
+    along = F32(k) / 8
+    from.mix(corner, along).mix(corner.mix(to, along), along)
+  })
+
+  @carve_path(points, radius)
+}
+
 // A reservoir clears its own room.
 pub fn Maze.add_reservoir(edit self, stroke: Stroke) {
   @carve(Stroke { ..stroke, radius: stroke.radius + 1.5 })

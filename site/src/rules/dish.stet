@@ -10,11 +10,11 @@ import ./walls { Walls }
 
 // How many times the attractant seeps in each step. The faster it spreads, the farther ahead a
 // crowd can sense.
-const seeps_in_a_step = 3
+const seeps_in_a_step = 4
 
 // The most that a cell eats in a step, and the level at which it eats half as much.
-const appetite = 900
-const half_appetite = full / 10
+const appetite = 3200
+const half_appetite = full / 2
 
 pub data Cell { place: Place, mind: Mind }
 

@@ -3,27 +3,35 @@
 import shading { Vec2, abs, direction, mix, saturate }
 import ./attractant { Level, full }
 
-// The level at which half of a cell's receptors are taken.
-const half_saturation: F32 = 0.25 * full
+// A cell has two kinds of receptor, and half of each kind are taken at these levels. The keen ones
+// follow the last traces, and the dull ones still work where the keen ones are swamped.
+const keen_level: F32 = 0.003 * full
+const dull_level: F32 = 0.25 * full
+const dull_share: F32 = 0.12
 
 // A cell is fully roused when this much more of its receptors are taken in front than behind.
-const rousing_contrast: F32 = 0.02
+const rousing_contrast: F32 = 0.005
 
 // Speeds are in tiles for each step, and turns in radians.
 const idle_speed: F32 = 0.035
-const roused_speed: F32 = 0.2
-const sharpest_turn: F32 = 0.16
-const wobble: F32 = 0.7
+const roused_speed: F32 = 0.18
+const sharpest_turn: F32 = 0.24
+const wobble: F32 = 0.55
 
 // The attractant under a cell, and at each of its four edges.
 pub data Touch { here: Level, left: Level, right: Level, above: Level, below: Level }
 
-// The share of the receptors that are taken, at the edge that faces one way.
-pub fn Touch.receptors_toward(self, way: Vec2) -> F32 {
+// The level at the edge that faces one way.
+pub fn Touch.level_toward(self, way: Vec2) -> F32 {
   beside = if way.x < 0 { @left } else { @right }
   beyond = if way.y < 0 { @above } else { @below }
-  level = max(F32(@here) + abs(way.x) * F32(beside - @here) + abs(way.y) * F32(beyond - @here), 0)
-  level / (level + half_saturation)
+  max(F32(@here) + abs(way.x) * F32(beside - @here) + abs(way.y) * F32(beyond - @here), 0)
+}
+
+// The share of that edge's receptors that are taken.
+fn Touch.receptors_toward(self, way: Vec2) -> F32 {
+  level = @level_toward(way)
+  mix(level / (level + keen_level), level / (level + dull_level), dull_share)
 }
 
 // `heading` has a length of 1. `arousal` runs from 0 for a cell that feels no slope to 1 for one
@@ -41,7 +49,7 @@ pub fn Mind.steer(edit self, touch: Touch, whim: F32) {
   preference = (one_side - other_side) / rousing_contrast
   turn = sharpest_turn * preference / (1 + abs(preference)) + wobble * whim
   @heading = @heading.rotate(direction(turn)).normalize_or_zero()
-  @arousal = mix(@arousal, saturate(max(one_side, other_side) / rousing_contrast), 0.06)
+  @arousal = mix(@arousal, saturate(max(one_side, other_side) / rousing_contrast), 0.03)
 }
 
 // How far the cell means to crawl in this step, in tiles.
