@@ -1,0 +1,66 @@
+// Cuts a maze into thin slices across its passages, by walking distance from the start. The slices
+// make a small graph that branches where the passages do, however they were drawn.
+import ../rules/grid { Side, Tile, tile_count }
+import ../rules/walls { Walls }
+
+// A slanting slice has to be two steps thick for its tiles to touch.
+pub const thickness = 2
+
+// `depth` counts slices from the start, and `neighbors` are the positions of those that it touches.
+pub data Slice { depth: Size, tiles: List<Tile>, neighbors: List<Size> = [] }
+
+// The slices that can be reached from the start, with the nearest first.
+pub fn cut(walls: Walls, start: Tile) -> List<Slice> {
+  (order, distances) = walk(walls, start)
+  var slices = List<Slice>(), owners: List<Size?> = List.filled(tile_count, none)
+  for tile in order {
+    if owners[tile] is none { add_slice(edit slices, edit owners, tile, distances, walls) }
+  }
+
+  slices
+}
+
+// The open tiles in the order that a walk from the start reaches them, and how many steps each takes.
+fn walk(walls: Walls, start: Tile) -> (List<Tile>, List<Size>) {
+  var order: List<Tile> = [start], distances: List<Size> = List.filled(tile_count, 0), done = 0
+  while done < order.size {
+    tile = order[done]
+    done += 1
+    for side in Side.all {
+      next = walls.open_beside(tile, side) else continue
+      if next == start or distances[next] > 0 { continue }
+      distances[next] = distances[tile] + 1
+      order.push(next)
+    }
+  }
+
+  (order, distances)
+}
+
+// Spreads from one tile over all that it's joined to at the same depth.
+fn add_slice(
+  edit slices: List<Slice>,
+  edit owners: [Size?],
+  first: Tile,
+  distances: [Size],
+  walls: Walls,
+) {
+  position = slices.size
+  var slice = Slice { depth: distances[first] / thickness, tiles: [] }, waiting: List<Tile> = [first]
+  owners[first] = position
+  while waiting.pop() is some(tile) {
+    slice.tiles.push(tile)
+    for side in Side.all {
+      next = walls.open_beside(tile, side) else continue
+      if owners[next] is some(owner) {
+        if owner != position and not slice.neighbors.has(owner) { slice.neighbors.push(owner) }
+      } else if distances[next] / thickness == slice.depth {
+        owners[next] = position
+        waiting.push(next)
+      }
+    }
+  }
+
+  for neighbor in slice.neighbors { slices[neighbor].neighbors.push(position) }
+  slices.push(slice)
+}

@@ -1,0 +1,75 @@
+// Finds a maze's dead ends. This is the student's map, for keeping score, and no cell can see it.
+import shading { Vec2 }
+import ../mazes/maze { Maze, center_of }
+import ../rules/grid { Tile, tile_count }
+import ../rules/place { Place }
+import ../rules/walls { Walls }
+import ./slices { Slice }
+
+// A cell that only looks in at the door wasn't fooled, so a dead end begins this many slices in.
+const threshold = 3
+
+// Anything with fewer tiles than this is only a nook.
+const smallest_area = 50
+
+// `middle` is the roomiest place in it.
+pub data DeadEnd { tiles: List<Tile>, middle: Vec2 }
+
+pub type Survey {
+  pub readonly dead_ends: List<DeadEnd> = [],
+  pub readonly has_way_out: Bool,
+  owners: List<Size?> = List.filled(tile_count, none),
+}
+
+// A dead end is a part of the maze that has one door and no reservoir. A maze in which no reservoir
+// can be reached has no right way, and so no wrong ones.
+pub fn Survey.of(maze: Maze) -> Survey {
+  all = slices.cut(Walls.of(tile => maze.is_wall(tile)), Place.near(maze.start).tile())
+  has_reservoir = all.map(slice => slice.tiles.any(tile => maze.is_reservoir(tile)))
+  var survey = Survey { has_way_out: has_reservoir.has(true) }
+  if not survey.has_way_out { return survey }
+
+  var taken = Set<Size>()
+  for door in 0..all.size {
+    if taken.has(door) { continue }
+    inside = closed_off_by(door, all, has_reservoir) else continue
+
+    // The corner of a room is wider than it's deep, and doesn't count.
+    width = all[door].tiles.size / slices.thickness
+    if inside.sum(k => all[k].tiles.size) < max(width * width * 3 / 4, smallest_area) { continue }
+    deep = inside.filter(k => all[k].depth >= all[door].depth + threshold)
+    if deep.is_empty() { continue }
+    for k in inside { taken.add(k) }
+    survey.add(deep.flat_map(k => all[k].tiles), maze)
+  }
+
+  survey
+}
+
+// The slices from a door onward, unless they lead to a reservoir or back out by another door.
+fn closed_off_by(door: Size, all: [Slice], has_reservoir: [Bool]) -> List<Size>? {
+  var inside = Set.of([door]), waiting: List<Size> = [door]
+  while waiting.pop() is some(k) {
+    if has_reservoir[k] or (k != door and all[k].depth == all[door].depth) { return none }
+    for next in all[k].neighbors {
+      if all[next].depth < all[door].depth or inside.has(next) { continue }
+      inside.add(next)
+      waiting.push(next)
+    }
+  }
+
+  inside.keys()
+}
+
+fn Survey.add(edit self, take tiles: List<Tile>, maze: Maze) {
+  for tile in tiles { @owners[tile] = @dead_ends.size }
+
+  // Where a passage is as wide all along, this picks a place halfway down it.
+  halfway = center_of(tiles[tiles.size / 2])
+  roomiest =
+    tiles.max_by(tile => maze.clearance[tile] - 0.03 * (center_of(tile) - halfway).length())
+  @dead_ends.push(DeadEnd { middle: center_of(roomiest else tiles[0]), tiles })
+}
+
+// The position in `dead_ends` of the one that a tile is in.
+pub fn Survey.dead_end_at(self, tile: Tile) -> Size? { @owners[tile] }
