@@ -16,7 +16,7 @@ pub table Layout | title: Str    | is_random: Bool | is_blank: Bool {
 
 pub table question(layout: Layout) -> Str {
   :warren      => "A winding way, three empty rooms, and no map. How many will get through?"
-  :doorways    => "Eight doors that look alike. Can a crowd tell what's behind them?"
+  :doorways    => "Six doors that look alike. How deep must a dead end be to fool a crowd?"
   :mirage      => "One way leads to the reservoir. The other is only very, very roomy."
   :branches    => "The front divides at every fork. Do the tips with reservoirs draw more?"
   :rings       => "From the middle outward, with a reservoir on each side."

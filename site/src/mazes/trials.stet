@@ -5,21 +5,24 @@ import ./network { Link }
 
 const passage_radius: F32 = 4.4
 
-// One corridor with eight doors that look alike. Those above open on longer and longer passages,
-// and those below on larger and larger rooms.
+// One corridor with six doors that look alike. Each has more behind it than the last: first longer
+// and longer passages, and then rooms. Those that fool the fewest come first, so that there's still
+// a crowd for the rest.
 pub fn doorways() -> Maze {
-  (start, goal) = (vec2(11, 62), vec2(191, 62))
+  (start, goal) = (vec2(10, 64), vec2(192, 64))
   var maze = Maze.solid(start)
   maze.carve_path([start, goal], passage_radius)
-  for k in 0..5 {
-    door = vec2(38 + F32(k) * 30, 62)
-    maze.carve_path([door, door - vec2(0, 12 + F32(k) * 10)], passage_radius)
-  }
-
-  for (x, radius) in [(53, 7), (83, 13), (143, 23)] {
-    room = vec2(F32(x), 74 + F32(radius))
-    maze.carve_path([vec2(room.x, 62), room], passage_radius)
-    maze.carve(disk(room, F32(radius)))
+  ends = [
+    disk(vec2(34, 51), passage_radius),
+    disk(vec2(52, 84), passage_radius),
+    disk(vec2(72, 32), passage_radius),
+    disk(vec2(94, 118), passage_radius),
+    disk(vec2(122, 36), 15),
+    disk(vec2(152, 98), 25),
+  ]
+  for end in ends {
+    maze.carve_path([vec2(end.from.x, start.y), end.from], passage_radius)
+    maze.carve(end)
   }
 
   maze.carve(disk(start, 6))

@@ -13,7 +13,7 @@ fn Survey.at(self, x: F32, y: F32) -> Size? { @dead_end_at(Place.near(vec2(x, y)
 
 expect Survey.of(corridor()).dead_ends.is_empty()
 expect Survey.of(trials.open_dish()).dead_ends.is_empty()
-expect Survey.of(trials.doorways()).dead_ends.size == 8
+expect Survey.of(trials.doorways()).dead_ends.size == 6
 expect Survey.of(trials.mirage()).dead_ends.size == 1
 expect not Survey.of(trials.solid_block()).has_way_out
 

@@ -1,0 +1,59 @@
+// The figures that the page shows about an experiment.
+import shading { Vec2 }
+import ./experiment { Experiment, steps_in_a_second }
+import ./rules/attractant { Attractant, full }
+import ./survey/census { Fate }
+
+// Where the attractant is. Each part is counted afresh from the dish.
+pub data Ledger { in_maze: Int, in_reservoirs: Int, consumed: Int, poured: Int }
+
+pub fn Ledger.of(attractant: Attractant) -> Ledger {
+  claim result.in_maze + result.in_reservoirs + result.consumed == result.poured
+
+  Ledger {
+    in_maze: attractant.levels.sum(),
+    in_reservoirs: attractant.stocks.sum(),
+    consumed: attractant.eaten.sum(),
+    poured: attractant.poured,
+  }
+}
+
+// The label on a dead end.
+pub data Verdict { at: Vec2, fooled: Size }
+
+// `fates` has the number of cells for each of `Fate.all`.
+pub data Report {
+  seconds: Size,
+  fates: [Size; 4],
+  ledger: Ledger,
+  verdicts: List<Verdict>,
+  has_way_out: Bool,
+}
+
+pub fn Report.of(experiment: Experiment) -> Report {
+  var fates: [Size; 4] = [0; 4]
+  for i, cell in experiment.dish.cells { fates[Int(experiment.census.fate_of(i, cell))] += 1 }
+  Report {
+    seconds: experiment.steps / steps_in_a_second,
+    fates,
+    ledger: Ledger.of(experiment.dish.attractant),
+    verdicts: verdicts_on(experiment),
+    has_way_out: experiment.census.survey.has_way_out,
+  }
+}
+
+pub fn Report.cell_count(self) -> Int { @fates.sum() }
+
+pub fn Report.count_of(self, fate: Fate) -> Size { @fates[Int(fate)] }
+
+// A dead end gets its label once it has fooled a cell, or has been drained without fooling any.
+fn verdicts_on(experiment: Experiment) -> List<Verdict> {
+  var verdicts = List<Verdict>()
+  for k, dead_end in experiment.census.survey.dead_ends {
+    fooled = experiment.census.fooled_counts[k]
+    is_drained = dead_end.tiles.all(tile => experiment.dish.attractant.levels[tile] < full / 50)
+    if fooled > 0 or is_drained { verdicts.push(Verdict { at: dead_end.middle, fooled }) }
+  }
+
+  verdicts
+}
