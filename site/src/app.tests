@@ -1,17 +1,105 @@
-import test_tabs { css, open_blank_tab, wait }
+import test_tabs { BrowserTab, TestColor, css, open_blank_tab, open_tab, wait }
 
 with test_tabs
 
-const canvas = css("canvas")
+const dish = css("#dish")
 
-test "the maze is drawn, and the cells eat their way out of the start" {
-  set_time_limit(2m)
+fn open_lab(maze: Str) -> BrowserTab {
   tab = open_blank_tab()
   tab.add_gpu()
-  tab.resize(416, 256)
+  tab.resize(1000, 600)
+  tab.set_frame_rate(30)
   tab.visit("/")
-  wait(50ms)
-  expect tab.color_at(canvas, 2.0, 128.0).b < 60
-  expect tab.color_at(canvas, 23.0, 20.0).g > 200
-  expect tab.color_at(canvas, 377.0, 220.0).b > 200
+  tab.click(maze)
+  wait(70ms)
+  tab
+}
+
+// The GPU is drawn in software, so this only draws the last few frames.
+fn let_run(tab: BrowserTab, time: Duration) {
+  tab.set_gpu_drawing(false)
+  wait(time - 70ms)
+  tab.set_gpu_drawing(true)
+  wait(70ms)
+}
+
+// The color of a point of the dish, which is measured in tiles.
+fn color_of(tab: BrowserTab, x: F64, y: F64) -> TestColor {
+  scale = tab.bounding_box(dish).width / 208
+  tab.color_at(dish, x * scale, y * scale)
+}
+
+fn is_wall(color: TestColor) -> Bool { 20 < color.b < 70 and color.g < 50 }
+
+fn is_attractant(color: TestColor) -> Bool { color.b > 120 and color.g < 140 }
+
+fn is_reservoir(color: TestColor) -> Bool { color.b > 200 and color.g > 140 }
+
+fn is_bare(color: TestColor) -> Bool { max(color.r, color.b) < 40 }
+
+fn figures(tab: BrowserTab, target: Str) -> List<Int> {
+  tab.texts(target).map(text => text.replace(",", "").to_int() else panic("not a number"))
+}
+
+test "walls, attractant and the reservoir are drawn where they are" {
+  tab = open_lab("Mirage")
+  expect is_wall(color_of(tab, 20, 20)) and is_wall(color_of(tab, 20, 100))
+  expect is_attractant(color_of(tab, 120, 38)) and is_attractant(color_of(tab, 25, 68))
+  expect is_reservoir(color_of(tab, 188, 100))
+}
+
+test "the released crowd eats its way out, and the notebook adds up" {
+  set_time_limit(2m)
+  tab = open_lab("Mirage")
+  expect figures(tab, css("#cells dd")) == [0, 0, 0, 0]
+  [in_maze, in_reservoirs, 0] = figures(tab, css("#attractant dd")) else panic("not fresh")
+
+  tab.click("Release 6,000 cells")
+  wait(70ms)
+  expect color_of(tab, 11, 68).g > 150
+
+  let_run(tab, 12s)
+  expect is_bare(color_of(tab, 25, 68)) and tab.texts(css(".clock")) == ["0:12"]
+  expect figures(tab, css("#cells dd")).sum() == 6000
+  expect figures(tab, css("#cells output")) == [6000]
+  expect figures(tab, css("#cells .fooled dd"))[0] > 3000
+  expect figures(tab, css(".verdict b")).size == 1 and figures(tab, css(".verdict b"))[0] > 3000
+
+  ledger = figures(tab, css("#attractant dd"))
+  expect ledger.sum() == in_maze + in_reservoirs and ledger[0] < in_maze and ledger[2] > 0
+  expect figures(tab, css("#attractant output")) == [ledger.sum()]
+
+  tab.click("Refill the maze")
+  wait(70ms)
+  expect is_attractant(color_of(tab, 25, 68)) and tab.count(css(".verdict")) == 0
+  expect figures(tab, css("#attractant dd")) == [in_maze, in_reservoirs, 0]
+}
+
+test "time can be paused and hurried" {
+  set_time_limit(2m)
+  tab = open_lab("Doorways")
+  tab.click("Release 6,000 cells")
+  tab.click("Pause")
+  let_run(tab, 1500ms)
+  expect tab.texts(css(".clock")) == ["0:00"]
+
+  tab.click("Pause")
+  tab.click("Fast forward")
+  let_run(tab, 1100ms)
+  expect tab.texts(css(".clock")) == ["0:03"]
+}
+
+test "the experiment outlasts the loss of the GPU" {
+  set_time_limit(2m)
+  tab = open_lab("Mirage")
+  tab.click("Release 6,000 cells")
+  tab.lose_gpu(missing_for: 1s)
+  let_run(tab, 3s)
+  expect is_reservoir(color_of(tab, 188, 100)) and figures(tab, css("#cells output")) == [6000]
+}
+
+test "a browser with no GPU is told so" {
+  tab = open_tab("/")
+  wait(70ms)
+  expect tab.is_visible("This page needs a browser that has WebGPU.")
 }

@@ -15,7 +15,12 @@ pub fn build(seed: u32) -> Maze {
   junctions = [start][..] + List.filled_by(ring_count * spokes, ring_point) + [west, east]
 
   var maze = Maze.solid(start)
-  network.carve_tree(edit maze, junctions, network.spanning_tree(links(), edit dice), passage_radius)
+  network.carve_tree(
+    edit maze,
+    junctions,
+    network.spanning_tree(links(), edit dice),
+    passage_radius,
+  )
   maze.carve(disk(start, 7))
   for pool in [west, east] { maze.add_reservoir(disk(pool, 11)) }
   maze

@@ -20,7 +20,8 @@ pub fn cut(walls: Walls, start: Tile) -> List<Slice> {
   slices
 }
 
-// The open tiles in the order that a walk from the start reaches them, and how many steps each takes.
+// The open tiles in the order that a walk from the start reaches them, and how many steps each
+// takes.
 fn walk(walls: Walls, start: Tile) -> (List<Tile>, List<Size>) {
   var order: List<Tile> = [start], distances: List<Size> = List.filled(tile_count, 0), done = 0
   while done < order.size {
@@ -46,7 +47,8 @@ fn add_slice(
   walls: Walls,
 ) {
   position = slices.size
-  var slice = Slice { depth: distances[first] / thickness, tiles: [] }, waiting: List<Tile> = [first]
+  var slice = Slice { depth: distances[first] / thickness, tiles: [] }
+  var waiting: List<Tile> = [first]
   owners[first] = position
   while waiting.pop() is some(tile) {
     slice.tiles.push(tile)
