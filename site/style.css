@@ -7,7 +7,7 @@
   --climbing: #c4f25e;
   --straggling: #2f9c8a;
   --fooled: #ff6f7d;
-  --arrived: #ffe9b0;
+  --arrived: #ffd876;
   --in-maze: #3f62d9;
   --in-reservoirs: #62c8ff;
   --consumed: #3a4256;
@@ -47,7 +47,7 @@
   border-radius: 1rem;
   background: #070a12d0;
 }
-.verdict { left: var(--x); top: var(--y); padding: 0 0.5em; font-size: 0.82rem; color: #ffc2c8; font-variant-numeric: tabular-nums; }
+.verdict { left: var(--x); top: var(--y); padding: 0 0.5em; font-size: clamp(9px, 1.2cqw, 14px); color: #ffc2c8; font-variant-numeric: tabular-nums; }
 .verdict.spared { color: #9fe3c8; }
 .notice { left: 50%; top: 50%; margin: 0; padding: 0.5rem 1rem; }
 

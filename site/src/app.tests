@@ -35,7 +35,18 @@ fn is_attractant(color: TestColor) -> Bool { color.b > 120 and color.g < 140 }
 
 fn is_reservoir(color: TestColor) -> Bool { color.b > 200 and color.g > 140 }
 
-fn is_bare(color: TestColor) -> Bool { max(color.r, color.b) < 40 }
+fn is_eaten(color: TestColor) -> Bool { color.b < 80 }
+
+fn is_green(color: TestColor) -> Bool { color.g > 200 and color.g > color.r and color.b < 190 }
+
+fn is_coral(color: TestColor) -> Bool { color.r > 170 and color.r > color.g + 50 }
+
+fn is_gold(color: TestColor) -> Bool { color.r > 200 and color.r >= color.g > 190 }
+
+// The colors at every other tile of a row.
+fn colors_along(tab: BrowserTab, y: F64, from: Int, to: Int) -> List<TestColor> {
+  List.filled_by((to - from) / 2, k => color_of(tab, F64(from + 2 * k), y))
+}
 
 fn figures(tab: BrowserTab, target: Str) -> List<Int> {
   tab.texts(target).map(text => text.replace(",", "").to_int() else panic("not a number"))
@@ -56,10 +67,10 @@ test "the released crowd eats its way out, and the notebook adds up" {
 
   tab.click("Release 6,000 cells")
   wait(70ms)
-  expect color_of(tab, 11, 68).g > 150
+  expect color_of(tab, 11, 68).g > 200
 
   let_run(tab, 12s)
-  expect is_bare(color_of(tab, 25, 68)) and tab.texts(css(".clock")) == ["0:12"]
+  expect is_eaten(color_of(tab, 25, 68)) and tab.texts(css(".clock")) == ["0:12"]
   expect figures(tab, css("#cells dd")).sum() == 6000
   expect figures(tab, css("#cells output")) == [6000]
   expect figures(tab, css("#cells .fooled dd"))[0] > 3000
@@ -73,6 +84,32 @@ test "the released crowd eats its way out, and the notebook adds up" {
   wait(70ms)
   expect is_attractant(color_of(tab, 25, 68)) and tab.count(css(".verdict")) == 0
   expect figures(tab, css("#attractant dd")) == [in_maze, in_reservoirs, 0]
+}
+
+test "a front is green, fooled cells are coral, and those that arrive are gold" {
+  set_time_limit(3m)
+  tab = open_lab("Doorways")
+  tab.click("Release 6,000 cells")
+  let_run(tab, 1s)
+  expect colors_along(tab, 64, 10, 24).any(is_green)
+
+  let_run(tab, 20s)
+  expect colors_along(tab, 116, 92, 98).any(is_coral)
+  expect colors_along(tab, 64, 180, 196).any(is_gold)
+}
+
+test "a front leaves a trail, which a refill wipes away" {
+  set_time_limit(3m)
+  tab = open_lab("Mirage")
+  tab.click("Release 6,000 cells")
+  let_run(tab, 1s)
+  tab.set_frame_rate(15)
+  wait(2500ms)
+  expect colors_along(tab, 68, 22, 28).all(color => color.g > 50 and color.g > color.b)
+
+  tab.click("Refill the maze")
+  wait(70ms)
+  expect (color_of(tab, 24, 68).g - color_of(tab, 48, 100).g).abs() < 12
 }
 
 test "time can be paused and hurried" {

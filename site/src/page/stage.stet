@@ -4,8 +4,8 @@ import gpu
 import graphics
 import ../lab
 import ../mazes/maze
-import ../picture/ground { Ground }
-import ../picture/picture
+import ../picture/lens { Lens }
+import ../picture/picture { Picture }
 import ../report { Verdict }
 
 var screen: HTMLCanvasElement? = none
@@ -28,14 +28,15 @@ task find_gpu {
 task play {
   run while @has_gpu == true and @screen is some(canvas)
 
-  ground = Ground()
+  var picture = Picture()
   var last_frame = await Window.next_frame()
   loop {
     now = await Window.next_frame()
     lab.advance((now - last_frame) / 1000.0)
     last_frame = now
     graphics.resize_to_display(canvas)
-    picture.draw(canvas, ground, lab.experiment.maze, lab.experiment.dish, F32(now / 1000.0))
+    picture.update(lab.experiment)
+    picture.draw(canvas, Lens.whole(F32(canvas.width), F32(canvas.height)), F32(now / 1000.0))
   }
 }
 

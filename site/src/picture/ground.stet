@@ -2,19 +2,21 @@
 import gpu
 import graphics { Sampler, Texture }
 import shading {
-  Rgb, Vec2, abs, exp, fract, noise, rgb, rgba, saturate, sin, smoothstep, transparent, vec2,
+  Rgb, Vec2, abs, direction, exp, floor, noise, random, rgb, rgba, saturate, sin, smoothstep, sqrt,
+  vec2,
 }
 import ../mazes/maze { Maze }
 import ../rules/attractant { Attractant, Level, full, reservoir_depth }
 import ../rules/grid { columns, rows }
+import ./light { Light }
 
-const bare_floor = rgb(0.001, 0.002, 0.006)
-const thin_attractant = rgb(0.035, 0.008, 0.13)
-const thick_attractant = rgb(0.012, 0.1, 0.42)
-const ripple_light = rgb(0.1, 0.22, 0.6)
-const reservoir_light = rgb(0.12, 0.62, 1.1)
-const wall_color = rgb(0.011, 0.015, 0.027)
-const wall_light = rgb(0.13, 0.19, 0.3)
+const bare_floor = rgb(0.0005, 0.001, 0.003)
+const thin_attractant = rgb(0.05, 0.006, 0.13)
+const thick_attractant = rgb(0.012, 0.06, 0.34)
+const attractant_light = rgb(0.09, 0.26, 0.8)
+const reservoir_light = rgb(0.07, 0.55, 1.3)
+const wall_color = rgb(0.007, 0.01, 0.019)
+const wall_light = rgb(0.07, 0.1, 0.17)
 
 // Walls are drawn this much thinner than they are, so that a cell against one is still seen whole.
 const wall_inset: F32 = 0.45
@@ -62,37 +64,54 @@ fn shown_level(levels: [Level], clearance: [F32], column: Int, row: Int) -> F32 
 fn Ground.clearance_at(self, point: Vec2) -> F32 { @shape.sample(point / maze.size).r + wall_inset }
 
 // `pixel` is the width of a pixel in tiles, and `time` is in seconds.
-pub fn Ground.color_at(self, point: Vec2, pixel: F32, time: F32) -> Rgb {
-  clearance = @clearance_at(point)
-  shadow = 0.45 + 0.55 * smoothstep(-0.5, 2.6, clearance)
-  floor = (@attractant_at(point, time) + @reservoir_at(point, pixel, time)) * shadow
-  @wall_at(point, clearance).mix(floor, smoothstep(-pixel, pixel, clearance))
+pub fn Ground.color_at(self, point: Vec2, light: Light, pixel: F32, time: F32) -> Rgb {
+  (clearance, glow) = (@clearance_at(point), light.glow_at(point))
+  passage = @attractant_at(point, clearance, time)
+    + @reservoir_at(point, pixel, time)
+    + light.trails_at(point)
+    + glow * 0.5
+  @wall_at(point, clearance, glow).mix(passage, smoothstep(-pixel, pixel, clearance))
 }
 
-// Ripples run down the slope along lines of equal level, which shows where supplies are seeping
-// from.
-fn Ground.attractant_at(self, point: Vec2, time: F32) -> Rgb {
-  level = @supply.sample(point / maze.size).r
+// Cells can follow mere traces, so the colors go by the level's square root, which shows those too.
+// Ripples run down the slope along lines of equal level, and show where supplies are seeping from.
+fn Ground.attractant_at(self, point: Vec2, clearance: F32, time: F32) -> Rgb {
+  depth = sqrt(max(@supply.sample(point / maze.size).r, 0))
   color = bare_floor
-    .mix(thin_attractant, smoothstep(0, 0.45, level))
-    .mix(thick_attractant, smoothstep(0.3, 1, level))
-  crest = (0.5 + 0.5 * sin(level * 60 + time * 5)).powi(4)
-  color + ripple_light * (crest * 0.22 * level * smoothstep(1, 0.93, level))
+    .mix(thin_attractant, smoothstep(0, 0.55, depth))
+    .mix(thick_attractant, smoothstep(0.4, 1, depth))
+  ripple = (0.5 + 0.5 * sin(depth * 70 + time * 6)).powi(6) * smoothstep(1, 0.9, depth)
+  meniscus = exp(-max(clearance, 0) * 0.9) * depth
+  color + attractant_light * (depth * (ripple * 0.2 + meniscus * 0.5 + motes(point, depth, time)))
 }
 
+// Twinkling specks, which thin out as the attractant does.
+fn motes(point: Vec2, depth: F32, time: F32) -> F32 {
+  square = (point / 1.5).map(floor)
+  seed = square.x.to_int_clamped(0, 999) * 3000 + square.y.to_int_clamped(0, 999) * 3
+  phase = random(seed) * 50
+  center =
+    square + 0.5 + vec2(sin(phase + time * 0.9), sin(random(seed + 1) * 50 + time * 0.7)) * 0.3
+  twinkle = saturate(sin(phase * 3 + time * 1.1)) * saturate(depth - random(seed + 2))
+  smoothstep(0.2, 0.03, (point / 1.5 - center).length()) * twinkle * 1.3
+}
+
+// A reservoir dims as it's drained, and leaves its outline behind.
 fn Ground.reservoir_at(self, point: Vec2, pixel: F32, time: F32) -> Rgb {
   (pool, stock) = (@shape.sample(point / maze.size).g, @supply.sample(point / maze.size).g)
   drift = vec2(0.2, 0.13) * time
-  glint = (1 - abs(noise(point * 0.3 + drift) - noise(point * 0.37 - drift + 7))).powi(8)
+  swell = noise(point * 0.22 + drift) + noise(point.rotate(direction(1)) * 0.37 - drift)
   inside = smoothstep(0.2 - pixel, 0.2 + pixel, pool)
   outline = exp(-abs(pool - 0.2) * 4)
-  reservoir_light * (inside * stock * (0.45 + 0.4 * glint) + outline * 0.35)
+  reservoir_light * (inside * stock * (0.4 + swell * swell * 0.3) + outline * 0.45)
 }
 
-// A wall's beveled edge catches a light from the top left.
-fn Ground.wall_at(self, point: Vec2, clearance: F32) -> Rgb {
+// A wall's beveled edge catches a light from the top left, and the glow of any cells that pass.
+fn Ground.wall_at(self, point: Vec2, clearance: F32, glow: Rgb) -> Rgb {
   facing = @clearance_at(point - vec2(0.4, 0.5)) - clearance
-  bevel = exp(min(clearance, 0) * 3.2) * (0.5 + facing * 0.7)
+  bevel = exp(min(clearance, 0) * 3.2)
   grain = noise(point * 0.11) * 0.3 + noise(point * 2.3) * 0.12
-  wall_color * (0.8 + grain) + wall_light * max(bevel, 0)
+  wall_color * (0.8 + grain)
+    + wall_light * (bevel * max(0.55 + facing * 0.7, 0))
+    + glow * (0.16 + bevel * 0.9)
 }

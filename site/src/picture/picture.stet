@@ -2,25 +2,48 @@
 import browser
 import gpu
 import graphics { Frame }
-import shading { black }
-import ../mazes/maze { Maze }
-import ../rules/dish { Dish }
+import shading { black, exp, transparent }
+import ../experiment { Experiment }
 import ./crowd { Speck }
 import ./ground { Ground }
 import ./lens { Lens }
+import ./light { Light }
 
-pub fn draw(canvas: HTMLCanvasElement, ground: Ground, maze: Maze, dish: Dish, time: F32) {
-  frame = Frame.new(canvas)
-  lens = Lens.whole(F32(frame.width), F32(frame.height))
-  ground.update(maze, dish.attractant)
-  frame.render_to_screen(black, (edit pass) => {
+// All that the GPU holds. `steps` is how far the experiment had got when it was last seen.
+pub type Picture { ground: Ground, light: Light, specks: gpu.Buffer<Speck>, steps: Size = 0 }
+
+pub fn Picture.new() -> Picture {
+  Picture { ground: Ground(), light: Light(), specks: gpu.Buffer.of(List<Speck>()) }
+}
+
+pub fn Picture.update(edit self, experiment: Experiment) {
+  specks = crowd.specks_of(experiment)
+  @specks = gpu.Buffer.of(specks)
+  @ground.update(experiment.maze, experiment.dish.attractant)
+  @light.shine(@specks)
+
+  // The clock only goes back when a new experiment begins.
+  if experiment.steps < @steps { @light.clear_trails() }
+  if experiment.steps > @steps { @light.expose(specks, F32(experiment.steps - @steps)) }
+  @steps = experiment.steps
+}
+
+// `time` is in seconds, and only moves the ripples.
+pub fn Picture.draw(self, canvas: HTMLCanvasElement, lens: Lens, time: F32) {
+  var frame = Frame.new(canvas)
+  scene = frame.render_to_texture(frame.width, frame.height, transparent, (edit pass) => {
     pass.camera = lens.camera
-    pass.fill(pixel => ground.color_at(lens.point_at(pixel.uv), lens.pixel, time))
+    pass.fill(pixel => @ground.color_at(lens.point_at(pixel.uv), @light, lens.pixel, time))
     pass.draw_quads(
-      gpu.Buffer.of(dish.cells.map(Speck.of)),
-      :add,
-      speck => lens.square(speck.at, speck.heading, crowd.radius),
-      (pixel, speck) => speck.color_at(pixel.uv),
+      @specks,
+      :premultiplied,
+      speck => speck.quad(lens),
+      (pixel, speck) => speck.body_at(pixel.uv, lens.pixel, time),
     )
+  })
+
+  // Bright colors fade gently toward white, as they do on film.
+  frame.render_to_screen(black, (edit pass) => {
+    pass.fill(pixel => pixel.sample(scene, pixel.uv).rgb().map(amount => 1 - exp(-1.25 * amount)))
   })
 }
