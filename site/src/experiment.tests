@@ -1,3 +1,4 @@
+import shading { vec2 }
 import ./mazes/trials
 import ./report { Report }
 
@@ -26,6 +27,14 @@ test "the crowd passes a shallow dead end by, and is fooled by a deep one" {
   [shallow, middling, deep, ..] =
     report.verdicts.map(verdict => verdict.fooled) else panic("too few")
   expect shallow < crowd_size / 50 and middling > 3 * shallow and deep > 2 * middling
+}
+
+test "a front that has met no junction has still left stragglers" {
+  set_time_limit(2m)
+  var maze = trials.solid_block()
+  maze.carve_path([maze.start, vec2(184, 64)], 4.4)
+  report = report_after(maze, 13)
+  expect crowd_size / 50 < report.count_of(:straggling) < crowd_size / 4
 }
 
 test "a great hall fools most of the crowd, and the rest reach the reservoir" {

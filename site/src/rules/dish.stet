@@ -1,6 +1,4 @@
 // The whole experiment: walls, attractant and cells, and one step of their time.
-import math { tau }
-import shading { direction }
 import ./attractant { Attractant, Level, Stock, full }
 import ./dice { Dice }
 import ./grid { Tile }
@@ -35,7 +33,7 @@ pub fn Dish.new(take walls: Walls, seed: u32) -> Dish {
 // Sets a cell down, facing any way, unless the place is in a wall.
 pub fn Dish.add_cell(edit self, place: Place) {
   if not @walls.is_open(place.tile()) { return }
-  @cells.push(Cell { place, mind: Mind { heading: direction(@dice.roll() * tau) } })
+  @cells.push(Cell { place, mind: Mind(edit @dice) })
 }
 
 pub fn Dish.set_stock(edit self, tile: Tile, stock: Stock) { @attractant.set_stock(tile, stock) }

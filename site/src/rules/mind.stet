@@ -1,7 +1,9 @@
 // How a cell decides where to go. This module knows nothing of the maze, or even of where the cell
 // is. All that it's given is a Touch.
+import math { tau }
 import shading { Vec2, abs, direction, mix, saturate }
 import ./attractant { Level, full }
+import ./dice { Dice }
 
 // A cell has two kinds of receptor, and half of each kind are taken at these levels. The keen ones
 // follow the last traces, and the dull ones still work where the keen ones are swamped.
@@ -14,7 +16,7 @@ const rousing_contrast: F32 = 0.005
 
 // Speeds are in tiles for each step, and turns in radians.
 const idle_speed: F32 = 0.035
-const roused_speed: F32 = 0.18
+const roused_speed: F32 = 0.19
 const sharpest_turn: F32 = 0.24
 const wobble: F32 = 0.55
 
@@ -35,8 +37,14 @@ fn Touch.receptors_toward(self, way: Vec2) -> F32 {
 }
 
 // `heading` has a length of 1. `arousal` runs from 0 for a cell that feels no slope to 1 for one
-// that's climbing a steep one.
-pub data Mind { heading: Vec2, arousal: F32 = 0 }
+// that's climbing a steep one. `vigor` is how fast it is, beside the fastest.
+pub data Mind { heading: Vec2, arousal: F32 = 0, vigor: F32 = 1 }
+
+// Most cells are nearly as fast as the fastest. The few slow ones fall behind the front, where
+// there's nothing left to follow, and become stragglers.
+pub fn Mind.new(edit dice: Dice) -> Mind {
+  Mind { heading: direction(dice.roll() * tau), vigor: 1 - 0.5 * dice.roll().powi(8) }
+}
 
 // A cell reaches out on both sides of its front, compares each side with its back, and turns toward
 // the better one. `whim` is a random number from -0.5 to 0.5.
@@ -53,4 +61,6 @@ pub fn Mind.steer(edit self, touch: Touch, whim: F32) {
 }
 
 // How far the cell means to crawl in this step, in tiles.
-pub fn Mind.stride(self) -> Vec2 { @heading * mix(idle_speed, roused_speed, @arousal) }
+pub fn Mind.stride(self) -> Vec2 {
+  @heading * (mix(idle_speed, roused_speed, @arousal) * @vigor)
+}
