@@ -18,7 +18,7 @@ fn reachable_count(maze: Maze) -> Size {
 }
 
 test "every maze has a reservoir, and all of it can be reached from the start" {
-  layout = each(Layout.warren, :doorways, :mirage, :branches, :rings, :open_dish)
+  layout = each(Layout.warren, :doorways, :mirage, :delta, :rings, :open_dish)
   for seed in 0..if layout.is_random { 25 } else { 1 } {
     maze = layout.build(u32(seed))
     expect any tile in 0..tile_count { maze.is_reservoir(tile) }

@@ -5,6 +5,28 @@ import ./network { Link }
 
 const passage_radius: F32 = 4.4
 
+// A tree of passages, whose first junction is the start.
+data Sketch { junctions: List<Vec2>, tree: List<Link> = [] }
+
+// Adds a passage from a junction through each of the points, and returns the junction at its end.
+fn Sketch.extend(edit self, from: Size, points: [Vec2]) -> Size {
+  var end = from
+  for point in points {
+    @tree.push(Link { from: end, to: @junctions.size })
+    end = @junctions.size
+    @junctions.push(point)
+  }
+
+  end
+}
+
+fn Sketch.carved(self) -> Maze {
+  var maze = Maze.solid(@junctions[0])
+  network.carve_tree(edit maze, @junctions, @tree, passage_radius)
+  maze.carve(disk(maze.start, 6))
+  maze
+}
+
 // One corridor with six doors that look alike. Each has more behind it than the last: first longer
 // and longer passages, and then rooms. Those that fool the fewest come first, so that there's still
 // a crowd for the rest.
@@ -37,36 +59,35 @@ pub fn mirage() -> Maze {
     vec2(48 + F32(k / 2) * 22, if k % 4 is 1 | 2 { 118 } else { 82 })
   })
 
-  junctions = [start, vec2(48, 68)][..] + bends[1..] + [vec2(176, 82), goal, vec2(48, 52), hall]
-  route = List.filled_by(junctions.size - 3, k => Link { from: k, to: k + 1 })
-  door = junctions.size - 2
-  tree = route + [Link { from: 1, to: door }, Link { from: door, to: door + 1 }]
+  var sketch = Sketch { junctions: [start] }
+  fork = sketch.extend(0, [vec2(48, 68)])
+  _ = sketch.extend(fork, [vec2(48, 52), hall])
+  _ = sketch.extend(fork, bends[1..] + [vec2(176, 82), goal])
 
-  var maze = Maze.solid(start)
-  network.carve_tree(edit maze, junctions, tree, passage_radius)
+  var maze = sketch.carved()
   maze.carve(Stroke { from: hall, to: vec2(170, 38), radius: 30 })
-  maze.carve(disk(start, 6))
   maze.add_reservoir(disk(goal, 11))
   maze
 }
 
-// Every passage forks in two, four times over. Two of the sixteen tips have reservoirs.
-pub fn branches() -> Maze {
-  reaches = [vec2(50, 0), vec2(0, 29), vec2(25, 0), vec2(0, 17)]
-  var junctions: List<Vec2> = [maze.size / 2], tree = List<Link>()
-  for from in 0..15 {
-    reach = reaches[if from == 0 { 0 } else if from < 3 { 1 } else if from < 7 { 2 } else { 3 }]
-    for tip in [junctions[from] - reach, junctions[from] + reach] {
-      tree.push(Link { from, to: junctions.size })
-      junctions.push(tip)
+// A passage that forks three times over. Four of its eight tips are stubs, two are empty rooms and
+// two are reservoirs.
+pub fn delta() -> Maze {
+  start = vec2(10, 64)
+  var sketch = Sketch { junctions: [start] }
+  trunk = sketch.extend(0, [vec2(36, 64)])
+  for limb in [34, 94] {
+    fork = sketch.extend(trunk, [vec2(52, F32(limb)), vec2(84, F32(limb))])
+    for y in [F32(limb - 15), F32(limb + 15)] {
+      twig = sketch.extend(fork, [vec2(98, y), vec2(128, y)])
+      _ = sketch.extend(twig, [vec2(138, y - 8), vec2(156, y - 8)])
+      _ = sketch.extend(twig, [vec2(138, y + 7), vec2(170, y + 7), vec2(189, y)])
     }
   }
 
-  var maze = Maze.solid(junctions[0])
-  network.carve_tree(edit maze, junctions, tree, passage_radius)
-  maze.carve(disk(maze.start, 6))
-  for tip in [15, 30] { maze.add_reservoir(disk(junctions[tip], 9)) }
-  for tip in [16, 20, 25, 29] { maze.carve(disk(junctions[tip], 9.5)) }
+  var maze = sketch.carved()
+  for y in [19, 79] { maze.carve(disk(vec2(189, F32(y)), 12.5)) }
+  for y in [49, 109] { maze.add_reservoir(disk(vec2(189, F32(y)), 11)) }
   maze
 }
 
