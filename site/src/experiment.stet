@@ -1,8 +1,9 @@
 // One experiment: a maze as it was drawn, the dish that was filled from it, and the notes on its
 // cells.
-import shading { Vec2, direction, sqrt }
-import ./mazes/maze { Maze }
+import shading { Vec2, clamp, direction, sqrt }
+import ./mazes/maze { Maze, Stroke, center_of }
 import ./rules/dish { Dish }
+import ./rules/grid { Side, Tile }
 import ./rules/place { Place }
 import ./survey/census { Census }
 
@@ -20,23 +21,85 @@ pub type Experiment {
   pub readonly dish: Dish,
   pub readonly census: Census,
   pub readonly steps: Size = 0,
+  seed: u32,
 }
 
 pub fn Experiment.new(take maze: Maze, seed: u32) -> Experiment {
-  Experiment { dish: maze.fill(seed), census: Census(maze), maze }
+  maze.forget_buried_reservoirs()
+  Experiment { dish: maze.fill(seed), census: Census(maze), maze, seed }
 }
 
 pub fn Experiment.has_begun(self) -> Bool { not @dish.cells.is_empty() }
 
-pub fn Experiment.release(edit self) { @drop_cells(@maze.start, crowd_size, 5) }
+pub fn Experiment.release(edit self) { @drop_cells(@maze.start, crowd_size) }
 
-fn Experiment.drop_cells(edit self, center: Vec2, count: Size, radius: F32) {
+// Sets cells down in a drop that's small enough not to splash over a wall. Wherever the first ones
+// land becomes the start.
+pub fn Experiment.drop_cells(edit self, near: Vec2, count: Size) {
+  tile = Place.near(near).tile()
+  if @maze.is_wall(tile) { return }
+  if not @has_begun() {
+    @maze.start = near
+    @resurvey()
+  }
+
+  radius = clamp(@maze.clearance[tile] - 0.75, 0, maze.reach - 1)
   for k in 0..min(count, most_cells - @dish.cells.size) {
     outward = direction(F32(k) * golden_angle) * (sqrt(F32(k) / F32(count)) * radius)
-    @dish.add_cell(Place.near(center + outward))
+    @dish.add_cell(Place.near(center_of(tile) + outward))
   }
 
   @census.observe(@dish.cells, @maze)
+}
+
+pub fn Experiment.build_wall(edit self, stroke: Stroke) {
+  @maze.build_wall(stroke)
+  @match_the_maze(stroke)
+}
+
+pub fn Experiment.dig(edit self, stroke: Stroke) {
+  @maze.carve(stroke)
+  @match_the_maze(stroke)
+}
+
+pub fn Experiment.pour_reservoir(edit self, stroke: Stroke) {
+  @maze.add_reservoir(stroke)
+  @match_the_maze(stroke)
+  for tile in stroke.nearby_tiles() {
+    is_covered = stroke.depth_at(center_of(tile)) > 0
+    if is_covered and @maze.is_reservoir(tile) { @dish.fill_reservoir(tile) }
+  }
+}
+
+// Finding the dead ends is slow, so call this once a drag has ended.
+pub fn Experiment.resurvey(edit self) { @census.resurvey(@maze) }
+
+// Gives the dish the maze's walls around a stroke. Until there are cells, the dish is just filled
+// again, so that it's always even when they're released.
+fn Experiment.match_the_maze(edit self, stroke: Stroke) {
+  if not @has_begun() {
+    @maze.forget_buried_reservoirs()
+    @dish = @maze.fill(@seed)
+    return
+  }
+
+  // Building from the middle of a wall outward sweeps the cells ahead of it.
+  changed = stroke.nearby_tiles().filter(tile => @maze.is_wall(tile) == @dish.walls.is_open(tile))
+  for tile in changed.sorted_by(tile => @maze.clearance[tile]) {
+    if @maze.is_wall(tile) {
+      @dish.build_wall(tile, @roomiest_side_of(tile))
+    } else {
+      @dish.dig(tile)
+    }
+
+    if @dish.walls.is_open(tile) and @maze.is_wall(tile) { @maze.keep_open(tile) }
+  }
+}
+
+fn Experiment.roomiest_side_of(self, tile: Tile) -> Side {
+  Side.all.max_by(
+    side => @dish.walls.open_beside(tile, side).map(next => @maze.clearance[next]) else -1000
+  ) else :left
 }
 
 // The clock starts with the first cell. Until then the maze is even, and nothing would change.

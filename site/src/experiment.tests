@@ -1,5 +1,8 @@
 import shading { vec2 }
+import ./mazes/maze { disk }
 import ./mazes/trials
+import ./rules/attractant { full }
+import ./rules/grid { tile_count }
 import ./report { Report }
 
 fn Experiment.run(edit self, seconds: Size) {
@@ -49,4 +52,69 @@ test "the dish takes only so many cells" {
   var experiment = Experiment(trials.mirage(), 1)
   for _ in 0..3 { experiment.release() }
   expect experiment.dish.cells.size == most_cells
+}
+
+const across_the_corridor = Stroke { from: vec2(20, 55), to: vec2(20, 80), radius: 1.8 }
+
+test "a wall that's drawn through the crowd pushes it aside, and then holds it back" {
+  var experiment = Experiment(trials.mirage(), 1)
+  experiment.release()
+  experiment.run(1)
+  expect experiment.dish.cells.count(cell => across_the_corridor.depth_at(cell.place.point()) > 0)
+    > 500
+
+  experiment.build_wall(across_the_corridor)
+  expect every row in 60..76 { not experiment.dish.walls.is_open(grid.tile_at(20, row)) }
+  behind = experiment.dish.cells.count(cell => cell.place.point().x < 20)
+  experiment.run(3)
+  expect 0 < behind < crowd_size
+  expect experiment.dish.cells.count(cell => cell.place.point().x < 20) == behind
+}
+
+test "a dead end keeps its score when the maze changes, until it's given a reservoir" {
+  var experiment = Experiment(trials.mirage(), 1)
+  experiment.release()
+  experiment.run(7)
+  before = Report.of(experiment)
+  experiment.dig(disk(vec2(15, 15), 4))
+  experiment.resurvey()
+  after = Report.of(experiment)
+  expect before.verdicts.size == 1
+    and after.verdicts == before.verdicts
+    and after.fates == before.fates
+
+  experiment.pour_reservoir(disk(vec2(190, 38), 4))
+  experiment.resurvey()
+  expect Report.of(experiment).verdicts.is_empty()
+}
+
+// The places run a little past the dish, as a drag can.
+data Point { x: u8, y: u8 }
+type Edit = wall(Point, Point) | dig(Point, Point) | reservoir(Point) | cells(Point) | wait
+
+fn Point.on_dish(self) -> Vec2 { vec2(F32(@x) * 0.9 - 10, F32(@y) * 0.6 - 10) }
+
+fn Experiment.apply(edit self, change: Edit) {
+  match change {
+    :wall(from, to) => @build_wall(Stroke { from: from.on_dish(), to: to.on_dish(), radius: 1.8 })
+    :dig(from, to) => @dig(Stroke { from: from.on_dish(), to: to.on_dish(), radius: 4 })
+    :reservoir(at) => @pour_reservoir(disk(at.on_dish(), 5))
+    :cells(at) => @drop_cells(at.on_dish(), 100)
+    :wait => @step()
+  }
+}
+
+test "whatever is drawn, the picture's walls are the dish's, and an unused maze is even" (
+  changes: [Edit; 6],
+) {
+  set_time_limit(2m)
+  var experiment = Experiment(trials.open_dish(), 1)
+  for change in changes { experiment.apply(change) }
+  experiment.resurvey()
+  (plan, dish) = (experiment.maze, experiment.dish)
+  expect every tile in 0..tile_count { plan.is_wall(tile) != dish.walls.is_open(tile) }
+  expect dish.cells.size % 100 == 0 and Report.of(experiment).cell_count() == dish.cells.size
+  expect experiment.has_begun() or every tile in 0..tile_count {
+    dish.attractant.levels[tile] == (if plan.is_wall(tile) { 0 } else { full })
+  }
 }

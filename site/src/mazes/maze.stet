@@ -6,10 +6,13 @@ import ../rules/grid { Tile, columns, rows, tile_count }
 import ../rules/walls { Walls }
 
 // A stroke has no effect on tiles that are farther than this from its edge.
-const reach: F32 = 4
+pub const reach: F32 = 5
 
 // The wall around the dish, which can't be carved away.
 const rim: F32 = 2
+
+// No wall can be built this close to the start.
+const start_radius: F32 = 4
 
 pub const size = vec2(columns, rows)
 
@@ -88,6 +91,21 @@ pub fn Maze.add_reservoir(edit self, stroke: Stroke) {
   }
 }
 
+pub fn Maze.build_wall(edit self, stroke: Stroke) {
+  for tile in stroke.nearby_tiles() {
+    point = center_of(tile)
+    distance = max(-stroke.depth_at(point), disk(@start, start_radius).depth_at(point))
+    @clearance[tile] = min(@clearance[tile], distance)
+  }
+}
+
+// Leaves a pocket of one tile in a wall.
+pub fn Maze.keep_open(edit self, tile: Tile) { @clearance[tile] = max(@clearance[tile], 0.3) }
+
+pub fn Maze.forget_buried_reservoirs(edit self) {
+  for tile in 0..tile_count { @pool[tile] = min(@pool[tile], @clearance[tile]) }
+}
+
 fn distance_from_rim(tile: Tile) -> F32 {
   inside = center_of(tile).min(size - center_of(tile))
   min(inside.x, inside.y) - rim
@@ -97,7 +115,7 @@ fn distance_from_rim(tile: Tile) -> F32 {
 pub fn Maze.fill(self, seed: u32) -> Dish {
   var dish = Dish.new(Walls.of(tile => @is_wall(tile)), seed)
   for tile in 0..tile_count {
-    if @is_reservoir(tile) { dish.set_stock(tile, attractant.reservoir_depth) }
+    if @is_reservoir(tile) { dish.fill_reservoir(tile) }
   }
 
   dish

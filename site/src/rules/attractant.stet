@@ -10,7 +10,7 @@ pub const full = 100_000
 pub const reservoir_depth = 60 * full
 
 pub type Level = Int where 0 <= it <= full
-pub type Stock = Int where 0 <= it <= reservoir_depth
+type Stock = Int where 0 <= it <= reservoir_depth
 
 // For each tile, `levels` has the units that are loose in the maze, `stocks` those that are in a
 // reservoir, and `eaten` those that cells have consumed there.
@@ -50,14 +50,13 @@ pub fn Attractant.fill(walls: Walls) -> Attractant {
   }
 }
 
-// Adds a tile of reservoir, or lifts one out with what it still holds. Nothing else changes the
-// total.
-pub fn Attractant.set_stock(edit self, tile: Tile, stock: Stock) {
-  claim @stocks[tile] == stock and @poured == old @poured + stock - old @stocks[tile]
+// Fills a tile of reservoir from the student's bottle. Nothing else changes the total.
+pub fn Attractant.fill_reservoir(edit self, tile: Tile) {
+  claim @stocks == (old @stocks).with_item_at(tile, reservoir_depth)
   claim @levels == old @levels and @eaten == old @eaten
 
-  @poured += stock - @stocks[tile]
-  @stocks[tile] = stock
+  @poured += reservoir_depth - @stocks[tile]
+  @stocks[tile] = reservoir_depth
 }
 
 // Consumes up to `wanted` units from a tile.

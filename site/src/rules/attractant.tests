@@ -60,9 +60,15 @@ expect late_supply(40) > 10 * late_supply(6)
 test "a reservoir keeps its tile full until it runs dry" {
   (walls, tile) = (corridor(1), tile_at(1, 1))
   var attractant = Attractant.fill(walls)
-  attractant.set_stock(tile, 30_000)
-  for expected in [full, 90_000, 70_000] {
-    attractant.consume(tile, 20_000)
+  attractant.fill_reservoir(tile)
+  for _ in 0..reservoir_depth / 70_000 {
+    attractant.consume(tile, 70_000)
+    attractant.top_up(walls)
+    expect attractant.levels[tile] == full
+  }
+
+  for expected in [80_000, 10_000, 0] {
+    attractant.consume(tile, 70_000)
     attractant.top_up(walls)
     expect attractant.levels[tile] == expected
   }

@@ -1,7 +1,7 @@
 // The whole experiment: walls, attractant and cells, and one step of their time.
-import ./attractant { Attractant, Level, Stock, full }
+import ./attractant { Attractant, Level, full }
 import ./dice { Dice }
-import ./grid { Tile }
+import ./grid { Side, Tile }
 import ./mind { Mind, Touch }
 import ./place { Place, grains }
 import ./walls { Walls }
@@ -36,7 +36,31 @@ pub fn Dish.add_cell(edit self, place: Place) {
   @cells.push(Cell { place, mind: Mind(edit @dice) })
 }
 
-pub fn Dish.set_stock(edit self, tile: Tile, stock: Stock) { @attractant.set_stock(tile, stock) }
+pub fn Dish.fill_reservoir(edit self, tile: Tile) { @attractant.fill_reservoir(tile) }
+
+pub fn Dish.dig(edit self, tile: Tile) {
+  claim @walls.is_open(tile) and @attractant == old @attractant
+
+  @walls.set(tile, false)
+}
+
+// Builds a wall, after nudging any cells there to one side. If they can't go that way, the tile
+// stays open. Attractant isn't moved, so what's under a wall stays there until it's dug out.
+pub fn Dish.build_wall(edit self, tile: Tile, escape: Side) {
+  claim @attractant == old @attractant and @cells.size == old @cells.size
+  claim every i, cell in @cells {
+    cell.place.is_on_the_side_of((old @cells)[i].place, old @walls)
+  }
+
+  claim @walls.is_open(tile) == @cells.any(cell => cell.place.tile() == tile)
+
+  for edit cell in @cells {
+    if cell.place.tile() != tile { continue }
+    cell.place = cell.place.moved(Int(escape.across) * grains, Int(escape.down) * grains, @walls)
+  }
+
+  if @cells.all(cell => cell.place.tile() != tile) { @walls.set(tile, true) }
+}
 
 pub fn Dish.step(edit self) {
   claim @walls == old @walls and @attractant.poured == old @attractant.poured

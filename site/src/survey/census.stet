@@ -1,6 +1,7 @@
 // The student's notes on what has become of each cell. They're only for show, and never affect one.
 import ../mazes/maze { Maze }
 import ../rules/dish { Cell }
+import ../rules/place { Place }
 import ./survey { Survey }
 
 // A cell that's more roused than this is following a slope, and not just wandering.
@@ -26,6 +27,24 @@ pub type Census {
 pub fn Census.new(maze: Maze) -> Census {
   survey = Survey.of(maze)
   Census { fooled_counts: List.filled(survey.dead_ends.size, 0), survey }
+}
+
+// Finds the dead ends again after the maze has changed. Each takes over the score of any old one
+// whose middle it covers.
+pub fn Census.resurvey(edit self, maze: Maze) {
+  survey = Survey.of(maze)
+  heirs = @survey.dead_ends.map(former => survey.dead_end_at(Place.near(former.middle).tile()))
+  var fooled_counts: List<Size> = List.filled(survey.dead_ends.size, 0)
+  for former, count in @fooled_counts {
+    if heirs[former] is some(heir) { fooled_counts[heir] += count }
+  }
+
+  for edit note in @notes {
+    if note.inside is some(former) { note.inside = heirs[former] }
+    if note.fooled_by is some(former) { note.fooled_by = heirs[former] }
+  }
+
+  (@survey, @fooled_counts) = (survey, fooled_counts)
 }
 
 // A cell is fooled when it follows a slope into a dead end. It doesn't count if it wanders in, if
