@@ -34,22 +34,25 @@
 .question { display: flex; align-items: center; justify-content: space-between; gap: 1rem; min-height: 2rem; }
 .question p { margin: 0; }
 
-/* The dish is as large as its stage allows, and keeps the shape of the grid, which is 13 by 8. */
+/* The dish is as large as its stage allows, and has the grid's 208 by 128 tiles. */
 .stage { flex: 1; display: grid; place-items: center; container-type: size; }
-.dish { position: relative; width: min(100cqw, 100cqh * 13 / 8); aspect-ratio: 13 / 8; }
-.dish canvas { position: absolute; width: 100%; height: 100%; border-radius: 14px; background: #0b0f1a; }
-
-.verdict, .notice {
-  position: absolute;
-  translate: -50% -50%;
-  white-space: nowrap;
-  pointer-events: none;
-  border-radius: 1rem;
-  background: #070a12d0;
+.dish {
+  --tile: min(100cqw / 208, 100cqh / 128);
+  position: relative;
+  width: calc(208 * var(--tile));
+  height: calc(128 * var(--tile));
+  overflow: hidden;
+  border-radius: 14px;
 }
-.verdict { left: var(--x); top: var(--y); padding: 0 0.5em; font-size: clamp(9px, 1.2cqw, 14px); color: #ffc2c8; font-variant-numeric: tabular-nums; }
+.dish canvas { position: absolute; width: 100%; height: 100%; cursor: crosshair; touch-action: none; }
+
+.pin, .notice { position: absolute; translate: -50% -50%; white-space: nowrap; pointer-events: none; user-select: none; border-radius: 99rem; }
+.pin { left: calc(var(--x) * var(--tile)); top: calc(var(--y) * var(--tile)); font-size: clamp(9px, 2.5 * var(--tile), 14px); }
+.verdict { padding: 0 0.5em; color: #ffc2c8; background: #070a12d0; font-variant-numeric: tabular-nums; }
 .verdict.spared { color: #9fe3c8; }
-.notice { left: 50%; top: 50%; margin: 0; padding: 0.5rem 1rem; }
+.start { display: grid; place-content: center; width: calc(10 * var(--tile)); aspect-ratio: 1; color: var(--climbing); border: 1px dashed; }
+.brush { width: calc(2 * var(--reach) * var(--tile)); aspect-ratio: 1; border: 1px solid #fff9; }
+.notice { left: 50%; top: 2rem; margin: 0; padding: 0.3rem 1rem; background: #070a12d0; }
 
 .controls { display: flex; flex-wrap: wrap; align-items: center; justify-content: space-between; gap: 0.5rem 1rem; }
 .controls .main { min-width: 12rem; }

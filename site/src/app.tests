@@ -48,6 +48,16 @@ fn colors_along(tab: BrowserTab, y: F64, from: Int, to: Int) -> List<TestColor> 
   List.filled_by((to - from) / 2, k => color_of(tab, F64(from + 2 * k), y))
 }
 
+// Drags from one point of the dish to another.
+fn stroke(tab: BrowserTab, from: (F64, F64), to: (F64, F64)) {
+  scale = tab.bounding_box(dish).width / 208
+  tab.point_at(dish, from.0 * scale, from.1 * scale)
+  tab.pointer_down()
+  tab.point_at(dish, to.0 * scale, to.1 * scale)
+  tab.pointer_up()
+  wait(70ms)
+}
+
 fn figures(tab: BrowserTab, target: Str) -> List<Int> {
   tab.texts(target).map(text => text.replace(",", "").to_int() else panic("not a number"))
 }
@@ -110,6 +120,31 @@ test "a front leaves a trail, which a refill wipes away" {
   tab.click("Refill the maze")
   wait(70ms)
   expect (color_of(tab, 24, 68).g - color_of(tab, 48, 100).g).abs() < 12
+}
+
+test "each tool leaves its mark where it's used" {
+  set_time_limit(2m)
+  cut_off = "No reservoir can be reached from the start."
+  tab = open_lab("Solid block")
+  expect tab.is_visible(cut_off) and is_wall(color_of(tab, 100, 64))
+
+  stroke(tab, (20, 64), (184, 64))
+  expect is_attractant(color_of(tab, 100, 64)) and not tab.is_visible(cut_off)
+
+  tab.click("Wall")
+  stroke(tab, (100, 50), (100, 80))
+  expect is_wall(color_of(tab, 100, 64)) and is_attractant(color_of(tab, 106, 64))
+  expect tab.is_visible(cut_off)
+
+  tab.click("Reservoir")
+  stroke(tab, (60, 56), (60, 30))
+  expect is_reservoir(color_of(tab, 60, 40)) and not tab.is_visible(cut_off)
+
+  expect tab.is_visible("Start")
+  tab.click("Pipette")
+  stroke(tab, (140, 64), (140, 64))
+  expect color_of(tab, 140, 64).g > 180 and figures(tab, css("#cells output")) == [1000]
+  expect not tab.is_visible("Start")
 }
 
 test "time can be paused and hurried" {

@@ -1,7 +1,9 @@
 // The page's state: the experiment on the bench, and what a person can do to it.
+import shading { Vec2 }
 import ./experiment { Experiment, steps_in_a_second }
 import ./mazes/layout { Layout }
 import ./report { Report }
+import ./tools { Tool }
 
 // The page always opens on the same maze, which was picked for its good story.
 const first_seed: u32 = 3
@@ -12,6 +14,10 @@ pub var layout = Layout.warren
 pub var experiment = Experiment(Layout.warren.build(first_seed), first_seed)
 pub var is_paused = false
 pub var is_fast = false
+pub var tool = Tool.wall
+
+// Where the tool last was, while it's held down.
+var held_at: Vec2? = none
 
 // Counting the whole dish is slow, and figures that change at every frame can't be read anyway.
 pub var report = Report.of(@experiment)
@@ -26,6 +32,8 @@ fn recount() { @report = Report.of(@experiment) }
 
 pub fn choose(chosen: Layout) {
   @layout = chosen
+  if chosen is :solid_block { @tool = :dig }
+  if chosen is :open_dish { @tool = :wall }
   @experiment = Experiment(chosen.build(new_seed()), new_seed())
   recount()
 }
@@ -47,6 +55,26 @@ pub fn toggle_pause() {
 }
 
 pub fn toggle_speed() { @is_fast = not @is_fast }
+
+pub fn pick_up(chosen: Tool) { @tool = chosen }
+
+pub fn press(at: Vec2) {
+  @held_at = at
+  @tool.press(edit @experiment, at)
+  recount()
+}
+
+pub fn drag(to: Vec2) {
+  from = @held_at else return
+  @held_at = to
+  @tool.drag(edit @experiment, from, to)
+}
+
+pub fn let_go() {
+  if @held_at.take() is none { return }
+  @experiment.resurvey()
+  recount()
+}
 
 // Moves the experiment on by the time since the last frame.
 pub fn advance(seconds: F64) {

@@ -27,6 +27,7 @@ pub data Report {
   fates: [Size; 4],
   ledger: Ledger,
   verdicts: List<Verdict>,
+  start: Vec2,
   has_way_out: Bool,
 }
 
@@ -38,6 +39,7 @@ pub fn Report.of(experiment: Experiment) -> Report {
     fates,
     ledger: Ledger.of(experiment.dish.attractant),
     verdicts: verdicts_on(experiment),
+    start: experiment.maze.start,
     has_way_out: experiment.census.survey.has_way_out,
   }
 }

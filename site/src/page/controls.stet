@@ -2,9 +2,25 @@
 import icons { Icon }
 import ../experiment { crowd_size }
 import ../lab
+import ../tools { Tool }
+
+table icon_of(tool: Tool) -> icons.Drawing {
+  :wall => icons.brick_wall
+  :dig => icons.shovel
+  :reservoir => icons.droplet
+  :pipette => icons.pipette
+}
 
 pub view Controls() {
   <div class="controls">
+    <div class="segmented" role="group" aria-label="Tools">
+      for tool in Tool.all {
+        <button aria-pressed={lab.tool == tool} data-tip={tool.tip} on.click={lab.pick_up(tool)}>
+          <Icon name={icon_of(tool)}/>
+          <span>{tool.title}</span>
+        </button>
+      }
+    </div>
     <div class="row">
       <span class="clock number" role="timer">
         "{lab.report.seconds / 60}:{(lab.report.seconds % 60).zero_pad(2)}"

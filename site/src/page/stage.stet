@@ -2,11 +2,10 @@
 import browser
 import gpu
 import graphics
+import shading { Vec2, vec2 }
 import ../lab
-import ../mazes/maze
 import ../picture/lens { Lens }
 import ../picture/picture { Picture }
-import ../report { Verdict }
 
 var screen: HTMLCanvasElement? = none
 var has_gpu: Bool? = none
@@ -40,7 +39,14 @@ task play {
   }
 }
 
+fn point_under(event: PointerEvent) -> Vec2 {
+  size = vec2(F32(max(event.width, 1.0)), F32(max(event.height, 1.0)))
+  Lens.whole(size.x, size.y).point_at(vec2(F32(event.x), F32(event.y)) / size)
+}
+
 pub view Stage() {
+  var hover: Vec2? = none
+
   <div class="stage">
     <div class="dish">
       <canvas
@@ -48,23 +54,35 @@ pub view Stage() {
         role="img"
         aria-label="A maze that glows blue with attractant, and the cells that eat their way through it"
         on.mount={@screen = element}
+        on.pointerdown={if event.button == 0 { lab.press(point_under(event)) }}
+        on.pointermove={
+          @hover = point_under(event)
+          lab.drag(point_under(event))
+        }
+        on.pointerup={lab.let_go()}
+        on.pointercancel={lab.let_go()}
+        on.pointerleave={@hover = none}
       ></canvas>
-      for k, verdict in lab.report.verdicts key k { <Label verdict={verdict}/> }
+      for k, verdict in lab.report.verdicts key k {
+        <Pin at={verdict.at} class="verdict" class.spared={verdict.fooled == 0}>
+          <b>{verdict.fooled.with_commas()}</b>
+          " fooled"
+        </Pin>
+      }
+      if lab.report.cell_count() == 0 { <Pin at={lab.report.start} class="start">"Start"</Pin> }
+      if @hover is some(at) {
+        <Pin at={at} class="brush" style.--reach="{lab.tool.radius}">""</Pin>
+      }
       if @has_gpu == false {
         <p class="notice">"This page needs a browser that has WebGPU."</p>
+      } else if not lab.report.has_way_out {
+        <p class="notice" role="status">"No reservoir can be reached from the start."</p>
       }
     </div>
   </div>
 }
 
-view Label(verdict: Verdict) {
-  <span
-    class="verdict"
-    class.spared={verdict.fooled == 0}
-    style.--x="{verdict.at.x * 100 / maze.size.x}%"
-    style.--y="{verdict.at.y * 100 / maze.size.y}%"
-  >
-    <b>{verdict.fooled.with_commas()}</b>
-    " fooled"
-  </span>
+// Something that's pinned over a point of the dish.
+view Pin(at: Vec2, children: view(), ...span) {
+  <span class="pin" style.--x="{at.x}" style.--y="{at.y}" ...>children()</span>
 }

@@ -1,0 +1,29 @@
+// What a press or a drag on the dish does.
+import shading { Vec2 }
+import ./experiment { Experiment }
+import ./mazes/maze { Stroke }
+
+// `radius` is in tiles.
+pub table Tool | title: Str | radius: F32 | tip: Str {
+  wall | "Wall" | 1.8 | "Drag to build a wall"
+  dig | "Dig" | 4.2 | "Drag to dig a passage"
+  reservoir | "Reservoir" | 6 | "Click or drag to pour a reservoir"
+  pipette | "Pipette" | 4 | "Click to drop 1,000 cells"
+}
+
+const cells_in_a_drop = 1000
+
+pub fn Tool.press(self, edit experiment: Experiment, at: Vec2) {
+  if self is :pipette { experiment.drop_cells(at, cells_in_a_drop) }
+  @drag(edit experiment, at, at)
+}
+
+pub fn Tool.drag(self, edit experiment: Experiment, from: Vec2, to: Vec2) {
+  stroke = Stroke { from, to, radius: @radius }
+  match self {
+    :wall => experiment.build_wall(stroke)
+    :dig => experiment.dig(stroke)
+    :reservoir => experiment.pour_reservoir(stroke)
+    :pipette => {}
+  }
+}
