@@ -68,6 +68,16 @@
 .tally dt { flex: 1; font-weight: normal; color: var(--muted-foreground); }
 .tally dd { margin: 0; }
 
+.magnifier { flex: 1; display: flex; flex-direction: column; gap: 0.4rem; }
+.magnifier h2 { margin: 0; font-size: 1rem; }
+.magnifier canvas { flex: 1 1 0; width: 100%; min-height: 8rem; max-height: 20rem; border-radius: 10px; }
+.magnifier dl { display: flex; justify-content: space-between; margin: 0; }
+.magnifier dl div { display: flex; align-items: baseline; gap: 0.5rem; width: 45%; }
+.magnifier dt { font-weight: normal; color: var(--muted-foreground); }
+.magnifier dd { margin: 0; font-variant-numeric: tabular-nums; }
+.magnifier p { margin: 0; color: var(--muted-foreground); }
+.magnifier canvas + p { margin-bottom: 1.9rem; }
+
 .climbing { --swatch: var(--climbing); }
 .straggling { --swatch: var(--straggling); }
 .fooled { --swatch: var(--fooled); }

@@ -5,6 +5,7 @@ import widgets/tooltips
 import ./lab
 import ./mazes/layout { Layout, question }
 import ./page/controls { Controls }
+import ./page/magnifier { Magnifier }
 import ./page/notebook { Notebook }
 import ./page/stage { Stage }
 
@@ -41,7 +42,7 @@ view Page() {
         <Controls/>
       </tabs.Panel>
     </div>
-    <aside><Notebook/></aside>
+    <aside><Notebook/><Magnifier/></aside>
     <tooltips.Tooltips/>
   </main>
 }

@@ -48,6 +48,11 @@ fn colors_along(tab: BrowserTab, y: F64, from: Int, to: Int) -> List<TestColor> 
   List.filled_by((to - from) / 2, k => color_of(tab, F64(from + 2 * k), y))
 }
 
+fn magnified_center(tab: BrowserTab) -> TestColor {
+  box = tab.bounding_box(css("#magnifier"))
+  tab.color_at(css("#magnifier"), box.width / 2, box.height / 2)
+}
+
 // Drags from one point of the dish to another.
 fn stroke(tab: BrowserTab, from: (F64, F64), to: (F64, F64)) {
   scale = tab.bounding_box(dish).width / 208
@@ -145,6 +150,27 @@ test "each tool leaves its mark where it's used" {
   stroke(tab, (140, 64), (140, 64))
   expect color_of(tab, 140, 64).g > 180 and figures(tab, css("#cells output")) == [1000]
   expect not tab.is_visible("Start")
+}
+
+test "the magnifier shows the cell that's picked, and what it feels" {
+  set_time_limit(2m)
+  tab = open_lab("Mirage")
+  expect tab.is_visible("No cells have been released yet.") and is_attractant(magnified_center(tab))
+
+  tab.click("Release 6,000 cells")
+  wait(70ms)
+  expect not tab.is_visible("No cells have been released yet.")
+  let_run(tab, 2s)
+  tab.click("Pause")
+  tab.click("Follow")
+  stroke(tab, (60, 68), (60, 68))
+  [back, front] = figures(tab, css(".magnifier dd")) else panic("no reading")
+  expect front > back > 1000 and tab.is_visible("There's more in front.")
+  expect is_green(magnified_center(tab))
+
+  // The hindmost cell has far less to feel than the foremost.
+  stroke(tab, (1, 68), (1, 68))
+  expect figures(tab, css(".magnifier dd")).sum() < front / 4
 }
 
 test "time can be paused and hurried" {

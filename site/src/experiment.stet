@@ -6,12 +6,16 @@ import ./rules/dish { Dish }
 import ./rules/grid { Side, Tile }
 import ./rules/place { Place }
 import ./survey/census { Census }
+import ./survey/spotlight { Spotlight }
 
 pub const steps_in_a_second = 60
 
 // How many cells are released at the start, and how many the dish has room for.
 pub const crowd_size = 6000
 pub const most_cells = 10_000
+
+// The magnifier stays on a cell for at least this long.
+const steps_between_glances = 3 * steps_in_a_second
 
 // Turning by this much each time spreads cells evenly around a point.
 const golden_angle: F32 = 2.39996
@@ -20,6 +24,7 @@ pub type Experiment {
   pub readonly maze: Maze,
   pub readonly dish: Dish,
   pub readonly census: Census,
+  pub readonly spotlight: Spotlight = Spotlight {},
   pub readonly steps: Size = 0,
   seed: u32,
 }
@@ -71,6 +76,10 @@ pub fn Experiment.pour_reservoir(edit self, stroke: Stroke) {
   }
 }
 
+pub fn Experiment.follow_cell(edit self, near: Vec2) {
+  @spotlight = Spotlight.nearest_to(near, @dish)
+}
+
 // Finding the dead ends is slow, so call this once a drag has ended.
 pub fn Experiment.resurvey(edit self) { @census.resurvey(@maze) }
 
@@ -108,4 +117,5 @@ pub fn Experiment.step(edit self) {
   @dish.step()
   @census.observe(@dish.cells, @maze)
   @steps += 1
+  if @steps % steps_between_glances == 0 { @spotlight.keep_with_the_front(@dish, @census) }
 }

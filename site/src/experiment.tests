@@ -118,3 +118,17 @@ test "whatever is drawn, the picture's walls are the dish's, and an unused maze 
     dish.attractant.levels[tile] == (if plan.is_wall(tile) { 0 } else { full })
   }
 }
+
+test "the magnifier moves to a climbing cell, unless a person has picked one" {
+  var experiment = Experiment(trials.doorways(), 1)
+  experiment.release()
+  experiment.run(9)
+  followed = experiment.spotlight.position
+  expect experiment.census.fate_of(followed, experiment.dish.cells[followed]) is :climbing
+
+  experiment.follow_cell(vec2(4, 64))
+  straggler = experiment.spotlight.position
+  expect experiment.dish.cells[straggler].place.point().x < 10
+  experiment.run(3)
+  expect experiment.spotlight.position == straggler
+}

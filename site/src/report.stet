@@ -3,6 +3,7 @@ import shading { Vec2 }
 import ./experiment { Experiment, steps_in_a_second }
 import ./rules/attractant { Attractant, full }
 import ./survey/census { Fate }
+import ./survey/spotlight { Reading }
 
 // Where the attractant is. Each part is counted afresh from the dish.
 pub data Ledger { in_maze: Int, in_reservoirs: Int, consumed: Int, poured: Int }
@@ -27,6 +28,7 @@ pub data Report {
   fates: [Size; 4],
   ledger: Ledger,
   verdicts: List<Verdict>,
+  reading: Reading?,
   start: Vec2,
   has_way_out: Bool,
 }
@@ -39,6 +41,7 @@ pub fn Report.of(experiment: Experiment) -> Report {
     fates,
     ledger: Ledger.of(experiment.dish.attractant),
     verdicts: verdicts_on(experiment),
+    reading: experiment.spotlight.reading(experiment.dish),
     start: experiment.maze.start,
     has_way_out: experiment.census.survey.has_way_out,
   }

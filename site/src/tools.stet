@@ -4,11 +4,12 @@ import ./experiment { Experiment }
 import ./mazes/maze { Stroke }
 
 // `radius` is in tiles.
-pub table Tool | title: Str | radius: F32 | tip: Str {
-  wall | "Wall" | 1.8 | "Drag to build a wall"
-  dig | "Dig" | 4.2 | "Drag to dig a passage"
-  reservoir | "Reservoir" | 6 | "Click or drag to pour a reservoir"
-  pipette | "Pipette" | 4 | "Click to drop 1,000 cells"
+pub table Tool | title: Str  | radius: F32 | tip: Str {
+  wall         | "Wall"      | 1.8         | "Drag to build a wall"
+  dig          | "Dig"       | 4.2         | "Drag to dig a passage"
+  reservoir    | "Reservoir" | 6           | "Click or drag to pour a reservoir"
+  pipette      | "Pipette"   | 4           | "Click to drop 1,000 cells"
+  follow       | "Follow"    | 2.5         | "Click a cell to put it under the magnifier"
 }
 
 const cells_in_a_drop = 1000
@@ -25,5 +26,6 @@ pub fn Tool.drag(self, edit experiment: Experiment, from: Vec2, to: Vec2) {
     :dig => experiment.dig(stroke)
     :reservoir => experiment.pour_reservoir(stroke)
     :pipette => {}
+    :follow => experiment.follow_cell(to)
   }
 }

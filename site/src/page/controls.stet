@@ -5,10 +5,11 @@ import ../lab
 import ../tools { Tool }
 
 table icon_of(tool: Tool) -> icons.Drawing {
-  :wall => icons.brick_wall
-  :dig => icons.shovel
+  :wall      => icons.brick_wall
+  :dig       => icons.shovel
   :reservoir => icons.droplet
-  :pipette => icons.pipette
+  :pipette   => icons.pipette
+  :follow    => icons.microscope
 }
 
 pub view Controls() {

@@ -6,6 +6,10 @@ import shading { Vec2, vec2 }
 import ../lab
 import ../picture/lens { Lens }
 import ../picture/picture { Picture }
+import ./magnifier
+
+// A shader's sines lose their precision as the time grows, so it starts over now and then.
+const seconds_in_an_hour = 3600.0
 
 var screen: HTMLCanvasElement? = none
 var has_gpu: Bool? = none
@@ -33,10 +37,21 @@ task play {
     now = await Window.next_frame()
     lab.advance((now - last_frame) / 1000.0)
     last_frame = now
-    graphics.resize_to_display(canvas)
     picture.update(lab.experiment)
-    picture.draw(canvas, Lens.whole(F32(canvas.width), F32(canvas.height)), F32(now / 1000.0))
+    draw(picture, canvas, F32(now / 1000.0 % seconds_in_an_hour))
   }
+}
+
+fn draw(picture: Picture, canvas: HTMLCanvasElement, time: F32) {
+  graphics.resize_to_display(canvas)
+  whole = Lens.whole(F32(canvas.width), F32(canvas.height))
+  picture.draw(canvas, whole, time)
+
+  inset = magnifier.screen else return
+  graphics.resize_to_display(inset)
+  center = picture.followed?.at else lab.report.start
+  close_up = Lens.close_up(center, F32(inset.width), F32(inset.height), whole.is_upright)
+  picture.draw(inset, close_up, time)
 }
 
 fn point_under(event: PointerEvent) -> Vec2 {

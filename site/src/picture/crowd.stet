@@ -1,5 +1,5 @@
 // How the cells look.
-import shading { Quad, Rgb, Rgba, Vec2, fract, mix, rgb, sin, smoothstep, vec2 }
+import shading { Quad, Rgb, Rgba, Vec2, abs, white, fract, mix, rgb, sin, smoothstep, vec2 }
 import ../experiment { Experiment }
 import ../rules/dish { Cell }
 import ../survey/census { Fate }
@@ -54,4 +54,21 @@ pub fn Speck.body_at(self, uv: Vec2, pixel: F32, time: F32) -> Rgba {
   detail = mix(0.4 + membrane + nucleus * 0.7, 0.95, smoothstep(0.05, 0.15, pixel))
   (@color * (detail * mix(0.4, 1, fract(@phase)))).with_alpha(0.22)
     * smoothstep(-pixel, pixel, inside)
+}
+
+// The ring around the cell that's being followed keeps a visible size at any zoom.
+fn ring_radius(pixel: F32) -> F32 { max(0.8, 8 * pixel) }
+
+pub fn Speck.ring_quad(self, lens: Lens) -> Quad {
+  lens.square(@at, @stride.normalize_or_zero(), ring_radius(lens.pixel) * 1.5)
+}
+
+// The ring is thickest at the cell's front. Inside it, the crowd is shaded so that the cell stands
+// out. The color is premultiplied.
+pub fn ring_at(uv: Vec2, pixel: F32) -> Rgba {
+  offset = (uv * 2 - 1) * 1.5
+  outside = (offset.length() - 1) * ring_radius(pixel) / pixel
+  front = smoothstep(0.6, 0.85, offset.x)
+  line = smoothstep(1.2 + front * 1.5, 0.2 + front * 1.5, abs(outside))
+  (white * (line * (0.45 + front * 0.6))).with_alpha(smoothstep(3, 0, outside) * 0.65)
 }

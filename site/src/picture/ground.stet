@@ -8,6 +8,7 @@ import shading {
 import ../mazes/maze { Maze }
 import ../rules/attractant { Attractant, Level, full, reservoir_depth }
 import ../rules/grid { columns, rows }
+import ./lens { Lens }
 import ./light { Light }
 
 const bare_floor = rgb(0.0005, 0.001, 0.003)
@@ -63,9 +64,9 @@ fn shown_level(levels: [Level], clearance: [F32], column: Int, row: Int) -> F32 
 
 fn Ground.clearance_at(self, point: Vec2) -> F32 { @shape.sample(point / maze.size).r + wall_inset }
 
-// `pixel` is the width of a pixel in tiles, and `time` is in seconds.
-pub fn Ground.color_at(self, point: Vec2, light: Light, pixel: F32, time: F32) -> Rgb {
-  (clearance, glow) = (@clearance_at(point), light.glow_at(point))
+pub fn Ground.color_at(self, point: Vec2, light: Light, lens: Lens, time: F32) -> Rgb {
+  (clearance, pixel) = (@clearance_at(point), lens.pixel)
+  glow = light.glow_at(point) * lens.crowd_brightness
   passage = @attractant_at(point, clearance, time)
     + @reservoir_at(point, pixel, time)
     + light.trails_at(point)

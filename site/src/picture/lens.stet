@@ -2,15 +2,26 @@
 import shading { Camera2d, Quad, Vec2, vec2 }
 import ../mazes/maze
 
+const close_up_tiles: F32 = 9
+
 // `pixel` is the width of one of the canvas's pixels, in tiles. On a canvas that's taller than it's
-// wide, the dish `is_upright`, and its rows run down the screen.
-pub data Lens { camera: Camera2d, pixel: F32, is_upright: Bool = false }
+// wide, the dish `is_upright`, and its rows run down the screen. A close-up dims the crowd, so
+// that one cell stands out.
+pub data Lens { camera: Camera2d, pixel: F32, is_upright: Bool, crowd_brightness: F32 = 1 }
 
 // The whole dish, on a canvas of this size.
 pub fn Lens.whole(width: F32, height: F32) -> Lens {
   is_upright = height > width
   size = if is_upright { vec2(maze.size.y, maze.size.x) } else { maze.size }
   Lens { camera: Camera2d { top_left: Vec2.zero(), size }, pixel: size.x / width, is_upright }
+}
+
+// A few tiles around one point. `is_upright` should be the same as for the whole dish.
+pub fn Lens.close_up(center: Vec2, width: F32, height: F32, is_upright: Bool) -> Lens {
+  pixel = close_up_tiles / max(width, height)
+  size = vec2(width, height) * pixel
+  middle = if is_upright { vec2(center.y, center.x) } else { center }
+  Lens { camera: Camera2d { top_left: middle - size / 2, size }, pixel, is_upright, crowd_brightness: 0.2 }
 }
 
 // Turns the dish's coordinates into the camera's, or the camera's into the dish's.
