@@ -56,12 +56,13 @@
 
 .controls { display: flex; flex-wrap: wrap; align-items: center; justify-content: space-between; gap: 0.5rem 1rem; }
 .controls .main { min-width: 12rem; }
+.controls .icon[aria-pressed=true] { color: var(--climbing); }
 .clock { color: var(--muted-foreground); }
 
 .tally h2 { display: flex; justify-content: space-between; margin: 0; font-size: 1rem; }
 .tally output, .tally dd { font-variant-numeric: tabular-nums; }
 .tally .bar { display: flex; height: 6px; margin: 0.4rem 0; border-radius: 3px; overflow: hidden; background: #161b29; }
-.tally .bar div { background: var(--swatch); transition: width 0.2s linear; }
+.tally .bar div { background: var(--swatch); }
 .tally dl { display: block; margin: 0; }
 .tally dl div { display: flex; align-items: center; gap: 0.5rem; }
 .tally dl div::before { content: ""; width: 0.55rem; height: 0.55rem; border-radius: 50%; background: var(--swatch); }

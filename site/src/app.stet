@@ -5,12 +5,14 @@ import widgets/tooltips
 import ./lab
 import ./mazes/layout { Layout, question }
 import ./page/controls { Controls }
+import ./page/keys
 import ./page/magnifier { Magnifier }
 import ./page/notebook { Notebook }
 import ./page/stage { Stage }
+import ./tour
 
 view Page() {
-  <main class="dark lab">
+  <main class="dark lab" on.keydown={keys.press(event)}>
     <header>
       <h1>"Eating the Way Forward"</h1>
       <p>
@@ -29,15 +31,7 @@ view Page() {
         view label(layout) { {layout.title} }
       </tabs.Tabs>
       <tabs.Panel id="mazes">
-        <div class="question">
-          <p>{question(lab.layout)}</p>
-          if lab.layout.is_random {
-            <button class="ghost small" on.click={lab.choose(lab.layout)}>
-              <Icon name={icons.shuffle}/>
-              "Another"
-            </button>
-          }
-        </div>
+        <Question/>
         <Stage/>
         <Controls/>
       </tabs.Panel>
@@ -45,4 +39,14 @@ view Page() {
     <aside><Notebook/><Magnifier/></aside>
     <tooltips.Tooltips/>
   </main>
+}
+
+view Question() {
+  <div class="question">
+    <p>{question(lab.layout)}</p>
+    <button class="ghost small" on.click={lab.start_over()}>
+      <Icon name={if lab.layout.is_random { icons.shuffle } else { icons.eraser }}/>
+      if lab.layout.is_random { "Another maze" } else { "Start over" }
+    </button>
+  </div>
 }

@@ -2,6 +2,7 @@
 import shading { Vec2 }
 import ./experiment { Experiment, steps_in_a_second }
 import ./mazes/layout { Layout }
+import ./mazes/maze { Maze }
 import ./report { Report }
 import ./tools { Tool }
 
@@ -10,18 +11,24 @@ const first_seed: u32 = 3
 
 const fast_forward = 3
 
+// Counting the whole dish is slow, and figures that change at every frame can't be read anyway.
+const steps_between_reports = 12
+
 pub var layout = Layout.warren
 pub var experiment = Experiment(Layout.warren.build(first_seed), first_seed)
+pub var report = Report.of(@experiment)
+pub var tool = Tool.wall
 pub var is_paused = false
 pub var is_fast = false
-pub var tool = Tool.wall
+
+// The tour stops as soon as a person chooses a maze or changes one, so it never takes their work.
+pub var is_touring = true
+
+// The mazes that have been drawn on, which are kept for when their tabs are chosen again.
+var drawings = Map<Layout, Maze>()
 
 // Where the tool last was, while it's held down.
 var held_at: Vec2? = none
-
-// Counting the whole dish is slow, and figures that change at every frame can't be read anyway.
-pub var report = Report.of(@experiment)
-const steps_between_reports = 12
 
 // Steps are all the same length, so a part of one is kept for the next frame.
 var steps_due = 0.25
@@ -30,35 +37,36 @@ fn new_seed() -> u32 { u32(Random.below(1_000_000_000)) }
 
 fn recount() { @report = Report.of(@experiment) }
 
-pub fn choose(chosen: Layout) {
+fn begin_with(take maze: Maze) {
+  @experiment = Experiment(maze, new_seed())
+  recount()
+}
+
+// ## Mazes
+
+pub fn show(chosen: Layout) {
   @layout = chosen
+  begin_with(@drawings.get(chosen) else chosen.build(new_seed()))
+}
+
+pub fn choose(chosen: Layout) {
+  @is_touring = false
   if chosen is :solid_block { @tool = :dig }
   if chosen is :open_dish { @tool = :wall }
-  @experiment = Experiment(chosen.build(new_seed()), new_seed())
-  recount()
+  show(chosen)
 }
 
-pub fn refill() {
-  @experiment = Experiment(@experiment.maze, new_seed())
-  recount()
+pub fn start_over() {
+  _ = @drawings.swap_remove(@layout)
+  choose(@layout)
 }
 
-pub fn release() {
-  @experiment.release()
-  @is_paused = false
-  recount()
-}
-
-pub fn toggle_pause() {
-  @is_paused = not @is_paused
-  recount()
-}
-
-pub fn toggle_speed() { @is_fast = not @is_fast }
+// ## Tools
 
 pub fn pick_up(chosen: Tool) { @tool = chosen }
 
 pub fn press(at: Vec2) {
+  if @tool is not :follow { @is_touring = false }
   @held_at = at
   @tool.press(edit @experiment, at)
   recount()
@@ -68,13 +76,38 @@ pub fn drag(to: Vec2) {
   from = @held_at else return
   @held_at = to
   @tool.drag(edit @experiment, from, to)
+  if @tool is :follow { recount() }
 }
 
 pub fn let_go() {
-  if @held_at.take() is none { return }
+  if @held_at.take() is none or @tool is :follow { return }
   @experiment.resurvey()
+  @drawings[@layout] = @experiment.maze
   recount()
 }
+
+// ## Time
+
+pub fn release() {
+  @experiment.release()
+  @is_paused = false
+  recount()
+}
+
+pub fn release_or_refill() {
+  if not @experiment.has_begun() { return release() }
+  @is_touring = false
+  begin_with(@experiment.maze)
+}
+
+pub fn toggle_pause() {
+  @is_paused = not @is_paused
+  recount()
+}
+
+pub fn toggle_speed() { @is_fast = not @is_fast }
+
+pub fn toggle_tour() { @is_touring = not @is_touring }
 
 // Moves the experiment on by the time since the last frame.
 pub fn advance(seconds: F64) {

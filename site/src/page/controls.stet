@@ -3,6 +3,7 @@ import icons { Icon }
 import ../experiment { crowd_size }
 import ../lab
 import ../tools { Tool }
+import ./keys
 
 table icon_of(tool: Tool) -> icons.Drawing {
   :wall      => icons.brick_wall
@@ -16,7 +17,12 @@ pub view Controls() {
   <div class="controls">
     <div class="segmented" role="group" aria-label="Tools">
       for tool in Tool.all {
-        <button aria-pressed={lab.tool == tool} data-tip={tool.tip} on.click={lab.pick_up(tool)}>
+        <button
+          aria-pressed={lab.tool == tool}
+          data-tip={tool.tip}
+          data-tip-keys={keys.key_for(tool)}
+          on.click={lab.pick_up(tool)}
+        >
           <Icon name={icon_of(tool)}/>
           <span>{tool.title}</span>
         </button>
@@ -26,35 +32,32 @@ pub view Controls() {
       <span class="clock number" role="timer">
         "{lab.report.seconds / 60}:{(lab.report.seconds % 60).zero_pad(2)}"
       </span>
-      <Toggle label="Pause" icon={icons.pause} is_on={lab.is_paused} on.press={lab.toggle_pause()}/>
-      <Toggle
-        label="Fast forward"
-        icon={icons.fast_forward}
-        is_on={lab.is_fast}
-        on.press={lab.toggle_speed()}
-      />
-      if lab.report.cell_count() == 0 {
-        <button class="primary main" on.click={lab.release()}>
-          <Icon name={icons.play}/>
-          "Release {crowd_size.with_commas()} cells"
-        </button>
-      } else {
-        <button class="main" on.click={lab.refill()}>
-          <Icon name={icons.rotate_ccw}/>"Refill the maze"
-        </button>
-      }
+      <Toggle label="Pause" data-tip-keys="P" is_on={lab.is_paused} on.press={lab.toggle_pause()}>
+        <Icon name={icons.pause}/>
+      </Toggle>
+      <Toggle label="Fast forward" data-tip-keys="F" is_on={lab.is_fast} on.press={lab.toggle_speed()}>
+        <Icon name={icons.fast_forward}/>
+      </Toggle>
+      <Toggle label="Tour the mazes" is_on={lab.is_touring} on.press={lab.toggle_tour()}>
+        <Icon name={icons.repeat}/>
+      </Toggle>
+      <MainButton/>
     </div>
   </div>
 }
 
-view Toggle(label: Str, icon: icons.Drawing, is_on: Bool, on.press) {
-  <button
-    class="ghost icon"
-    aria-label={label}
-    data-tip={label}
-    aria-pressed={is_on}
-    on.click={on.press()}
-  >
-    <Icon name={icon}/>
+view Toggle(label: Str, is_on: Bool, children: view(), on.press, ...button) {
+  <button class="ghost icon" aria-label={label} data-tip={label} aria-pressed={is_on} on.click={on.press()} ...>
+    children()
+  </button>
+}
+
+// It's one button for both jobs, so that it keeps the focus.
+view MainButton() {
+  live is_empty = lab.report.cell_count() == 0
+
+  <button class="main" class.primary={@is_empty} on.click={lab.release_or_refill()}>
+    <Icon name={if @is_empty { icons.play } else { icons.rotate_ccw }}/>
+    if @is_empty { "Release {crowd_size.with_commas()} cells" } else { "Refill the maze" }
   </button>
 }

@@ -1,0 +1,72 @@
+// Ways for the page's tests to work the lab and look at it. Points of the dish are in tiles.
+import test_tabs { BrowserTab, TestColor, css, open_blank_tab, wait }
+
+pub const dish = css("#dish")
+
+// Opens the page, and presses one button or tab. The GPU is drawn in software, which is slow, so
+// it only draws when a test calls `draw`.
+pub fn open_lab(button: Str, width: Int = 1000, height: Int = 600) -> BrowserTab {
+  tab = open_blank_tab()
+  tab.add_gpu()
+  tab.resize(width, height)
+  tab.set_frame_rate(20)
+  tab.visit("/")
+  tab.set_gpu_drawing(false)
+  tab.click(button)
+  wait(100ms)
+  tab
+}
+
+pub fn draw(tab: BrowserTab, time: Duration = 60ms) {
+  tab.set_gpu_drawing(true)
+  wait(time)
+  tab.set_gpu_drawing(false)
+}
+
+// Where a point of the dish is on its canvas, which stands upright in a tall window.
+fn pixel_of(tab: BrowserTab, x: F64, y: F64) -> (F64, F64) {
+  box = tab.bounding_box(dish)
+  scale = max(box.width, box.height) / 208
+  if box.height > box.width { (y * scale, x * scale) } else { (x * scale, y * scale) }
+}
+
+pub fn color_of(tab: BrowserTab, x: F64, y: F64) -> TestColor {
+  (across, down) = pixel_of(tab, x, y)
+  tab.color_at(dish, across, down)
+}
+
+// The colors at every other tile of a row.
+pub fn colors_along(tab: BrowserTab, y: F64, from: Int, to: Int) -> List<TestColor> {
+  List.filled_by((to - from) / 2, k => color_of(tab, F64(from + 2 * k), y))
+}
+
+pub fn magnified_center(tab: BrowserTab) -> TestColor {
+  box = tab.bounding_box(css("#magnifier"))
+  tab.color_at(css("#magnifier"), box.width / 2, box.height / 2)
+}
+
+pub fn stroke(tab: BrowserTab, from: (F64, F64), to: (F64, F64)) {
+  (start, end) = (pixel_of(tab, from.0, from.1), pixel_of(tab, to.0, to.1))
+  tab.point_at(dish, start.0, start.1)
+  tab.pointer_down()
+  tab.point_at(dish, end.0, end.1)
+  tab.pointer_up()
+}
+
+pub fn figures(tab: BrowserTab, selector: Str) -> List<Int> {
+  tab.texts(css(selector)).map(text => text.replace(",", "").to_int() else panic("not a number"))
+}
+
+pub fn is_wall(color: TestColor) -> Bool { 20 < color.b < 70 and color.g < 50 }
+
+pub fn is_attractant(color: TestColor) -> Bool { color.b > 120 and color.g < 140 }
+
+pub fn is_reservoir(color: TestColor) -> Bool { color.b > 200 and color.g > 140 }
+
+pub fn is_eaten(color: TestColor) -> Bool { color.b < 80 }
+
+pub fn is_green(color: TestColor) -> Bool { color.g > 200 and color.g > color.r and color.b < 190 }
+
+pub fn is_coral(color: TestColor) -> Bool { color.r > 170 and color.r > color.g + 50 }
+
+pub fn is_gold(color: TestColor) -> Bool { color.r > 200 and color.r >= color.g > 190 }
