@@ -86,3 +86,33 @@
 .in-maze { --swatch: var(--in-maze); }
 .in-reservoirs { --swatch: var(--in-reservoirs); }
 .consumed { --swatch: var(--consumed); }
+
+/* On a tall stage the dish stands upright, as picture/lens.stet draws it. */
+@container (orientation: portrait) {
+  .dish {
+    --tile: min(100cqw / 128, 100cqh / 208);
+    width: calc(128 * var(--tile));
+    height: calc(208 * var(--tile));
+  }
+  .pin { left: calc(var(--y) * var(--tile)); top: calc(var(--x) * var(--tile)); }
+}
+
+/* On a small screen the bench fills the window, and the words and figures follow below it. */
+@media (max-width: 900px) {
+  .lab {
+    grid-template: "header" auto "bench" max(100dvh - 3.5rem, 24rem) "intro" auto "aside" auto / minmax(0, 1fr);
+    gap: 0.25rem;
+    height: auto;
+    padding: 0.5rem 0.75rem 1.5rem;
+  }
+  .lab > header { display: contents; }
+  .lab > header h1 { margin: 0; font-size: 1.4rem; }
+  .lab > header p { grid-area: intro; margin-top: 1rem; }
+  .lab > aside { margin-top: 1rem; }
+  .magnifier canvas { flex: none; height: 14rem; }
+  .controls { justify-content: center; }
+}
+
+@media (max-width: 480px) {
+  .controls .segmented svg { display: none; }
+}

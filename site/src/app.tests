@@ -174,6 +174,23 @@ test "keys release, pause, hurry and refill" {
   expect figures(tab, "#cells output") == [0]
 }
 
+test "on a phone the dish stands upright, and a tool still lands under the pointer" {
+  set_time_limit(10m)
+  tab = open_lab("Mirage", width: 390, height: 800)
+  box = tab.bounding_box(css("#dish"))
+  expect box.height > box.width and not tab.overflows_horizontally(css("html"))
+
+  stroke(tab, (120, 20), (120, 30))
+  draw(tab)
+  expect is_reservoir(color_of(tab, 188, 100)) and is_attractant(color_of(tab, 120, 45))
+  expect is_wall(color_of(tab, 120, 25))
+
+  // The start is 11 tiles from the top, and 68 from the left.
+  (start, tile) = (tab.bounding_box(css(".start")), box.height / 208)
+  expect ((start.x + start.width / 2 - box.x) / tile - 68).abs() < 1
+  expect ((start.y + start.height / 2 - box.y) / tile - 11).abs() < 1
+}
+
 test "time can be paused and hurried" {
   set_time_limit(10m)
   tab = open_lab("Doorways")
