@@ -35,7 +35,12 @@ pub view Controls() {
       <Toggle label="Pause" data-tip-keys="P" is_on={lab.is_paused} on.press={lab.toggle_pause()}>
         <Icon name={icons.pause}/>
       </Toggle>
-      <Toggle label="Fast forward" data-tip-keys="F" is_on={lab.is_fast} on.press={lab.toggle_speed()}>
+      <Toggle
+        label="Fast forward"
+        data-tip-keys="F"
+        is_on={lab.is_fast}
+        on.press={lab.toggle_speed()}
+      >
         <Icon name={icons.fast_forward}/>
       </Toggle>
       <Toggle label="Tour the mazes" is_on={lab.is_touring} on.press={lab.toggle_tour()}>
@@ -47,7 +52,14 @@ pub view Controls() {
 }
 
 view Toggle(label: Str, is_on: Bool, children: view(), on.press, ...button) {
-  <button class="ghost icon" aria-label={label} data-tip={label} aria-pressed={is_on} on.click={on.press()} ...>
+  <button
+    class="ghost icon"
+    aria-label={label}
+    data-tip={label}
+    aria-pressed={is_on}
+    on.click={on.press()}
+    ...
+  >
     children()
   </button>
 }

@@ -21,7 +21,12 @@ pub fn Lens.close_up(center: Vec2, width: F32, height: F32, is_upright: Bool) ->
   pixel = close_up_tiles / max(width, height)
   size = vec2(width, height) * pixel
   middle = if is_upright { vec2(center.y, center.x) } else { center }
-  Lens { camera: Camera2d { top_left: middle - size / 2, size }, pixel, is_upright, crowd_brightness: 0.2 }
+  Lens {
+    camera: Camera2d { top_left: middle - size / 2, size },
+    pixel,
+    is_upright,
+    crowd_brightness: 0.2,
+  }
 }
 
 // Turns the dish's coordinates into the camera's, or the camera's into the dish's.

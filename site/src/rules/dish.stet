@@ -39,7 +39,10 @@ pub fn Dish.add_cell(edit self, place: Place) {
 pub fn Dish.fill_reservoir(edit self, tile: Tile) { @attractant.fill_reservoir(tile) }
 
 pub fn Dish.dig(edit self, tile: Tile) {
-  claim @walls.is_open(tile) and @attractant == old @attractant
+  claim @walls.is_open(tile) and @attractant == old @attractant and identical(@cells, old @cells)
+  claim every other: Tile {
+    other == tile or @walls.is_open(other) == (old @walls).is_open(other)
+  }
 
   @walls.set(tile, false)
 }
@@ -50,6 +53,10 @@ pub fn Dish.build_wall(edit self, tile: Tile, escape: Side) {
   claim @attractant == old @attractant and @cells.size == old @cells.size
   claim every i, cell in @cells {
     cell.place.is_on_the_side_of((old @cells)[i].place, old @walls)
+  }
+
+  claim every other: Tile {
+    other == tile or @walls.is_open(other) == (old @walls).is_open(other)
   }
 
   claim @walls.is_open(tile) == @cells.any(cell => cell.place.tile() == tile)
@@ -64,6 +71,12 @@ pub fn Dish.build_wall(edit self, tile: Tile, escape: Side) {
 
 pub fn Dish.step(edit self) {
   claim @walls == old @walls and @attractant.poured == old @attractant.poured
+
+  // Attractant is only consumed where there's a cell.
+  claim every tile: Tile {
+    @attractant.eaten[tile] == (old @attractant.eaten)[tile]
+      or (old @cells).any(cell => cell.place.tile() == tile)
+  }
 
   // No attractant passes through a wall.
   claim every region: Set<Int> {
@@ -114,17 +127,30 @@ pub fn touch_at(tile: Tile, attractant: Attractant, walls: Walls) -> Touch {
   }
 }
 
-// Cells have no map. Take any two mazes that are alike on a cell's own tile and on the open tiles
-// next to it. However much they differ elsewhere, the cell steers the same way in both.
-pub proof fn steers_by_touch_alone(tile: Tile, one: Dish, other: Dish) {
-  require one.attractant.levels[tile] == other.attractant.levels[tile]
+// Cells have no map. Take any two mazes that have the same walls right around a cell, and the same
+// attractant on its own tile and the open ones next to it. However much they differ elsewhere, even
+// just behind a wall, the cell turns and moves exactly alike in both.
+pub proof fn steers_by_touch_alone(cell: Cell, one: Dish, other: Dish, whim: F32) {
+  spec tile = cell.place.tile()
+
+  require one.walls.is_open(tile)
   require every near: Tile {
-    if grid.are_neighbors(tile, near) {
-      one.walls.is_open(near) == other.walls.is_open(near)
-        and (not one.walls.is_open(near)
-          or one.attractant.levels[near] == other.attractant.levels[near])
+    if grid.are_within_a_step(tile, near) { one.walls.is_open(near) == other.walls.is_open(near) }
+  }
+
+  require every near: Tile {
+    if near == tile or (grid.are_neighbors(tile, near) and one.walls.is_open(near)) {
+      one.attractant.levels[near] == other.attractant.levels[near]
     }
   }
 
-  claim touch_at(tile, one.attractant, one.walls) == touch_at(tile, other.attractant, other.walls)
+  claim identical(after_crawling(cell, one, whim), after_crawling(cell, other, whim))
+}
+
+spec fn after_crawling(cell: Cell, dish: Dish, whim: F32) -> Cell {
+  require dish.walls.is_open(cell.place.tile())
+
+  var crawler = cell
+  crawler.crawl(dish.attractant, dish.walls, whim)
+  crawler
 }

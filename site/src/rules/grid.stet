@@ -19,6 +19,11 @@ pub spec fn are_neighbors(a: Tile, b: Tile) -> Bool {
   (column_of(a) - column_of(b)).abs() + (row_of(a) - row_of(b)).abs() == 1
 }
 
+// This takes in the corners too, and the tile itself.
+pub spec fn are_within_a_step(a: Tile, b: Tile) -> Bool {
+  (column_of(a) - column_of(b)).abs() <= 1 and (row_of(a) - row_of(b)).abs() <= 1
+}
+
 pub table Side | across: i8 | down: i8 {
   left         | -1         | 0
   right        | 1          | 0
