@@ -17,7 +17,8 @@ view Page() {
       <h1>"Eating the Way Forward"</h1>
       <p>
         "The maze is filled evenly, so there's no slope to follow until the cells eat one. "
-        "More seeps back from a long passage than from a short dead end, and that's all they go by."
+        "More seeps back from a long passage than from a short dead end, and that's all they go by. "
+        "Draw on the dish at any time."
       </p>
     </header>
     <div class="bench">

@@ -69,4 +69,4 @@ pub fn is_green(color: TestColor) -> Bool { color.g > 200 and color.g > color.r 
 
 pub fn is_coral(color: TestColor) -> Bool { color.r > 170 and color.r > color.g + 50 }
 
-pub fn is_gold(color: TestColor) -> Bool { color.r > 200 and color.r >= color.g > 190 }
+pub fn is_gold(color: TestColor) -> Bool { color.r > color.g > 160 and color.b < 140 }

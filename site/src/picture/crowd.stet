@@ -1,5 +1,5 @@
 // How the cells look.
-import shading { Quad, Rgb, Rgba, Vec2, abs, white, fract, mix, rgb, sin, smoothstep, vec2 }
+import shading { Quad, Rgba, Vec2, abs, white, fract, mix, rgb, sin, smoothstep, vec2 }
 import ../experiment { Experiment }
 import ../rules/dish { Cell }
 import ../survey/census { Fate }
@@ -16,7 +16,7 @@ const arrived_gold = rgb(1.9, 0.95, 0.12)
 const reach: F32 = 0.7
 
 // A cell as the GPU gets it. Each has its own `phase`, so that they don't all ripple together.
-pub data Speck { at: Vec2, stride: Vec2, color: Rgb, arousal: F32, phase: F32 }
+pub data Speck { at: Vec2, stride: Vec2, color: Rgba, arousal: F32, phase: F32 }
 
 pub fn specks_of(experiment: Experiment) -> List<Speck> {
   cells = experiment.dish.cells
@@ -29,11 +29,13 @@ pub fn specks_of(experiment: Experiment) -> List<Speck> {
   })
 }
 
-fn color_of(cell: Cell, fate: Fate) -> Rgb {
+// Most cells hide little of what's behind them, so a dense front adds up to a bright one. Those that
+// have arrived hide more, or the reservoir's light would bleach them.
+fn color_of(cell: Cell, fate: Fate) -> Rgba {
   match fate {
-    :climbing | :straggling => idle_green.mix(roused_green, cell.mind.arousal)
-    :fooled => idle_coral.mix(roused_coral, cell.mind.arousal)
-    :arrived => arrived_gold * mix(0.55, 1, cell.mind.arousal)
+    :climbing | :straggling => idle_green.mix(roused_green, cell.mind.arousal).with_alpha(0.22)
+    :fooled => idle_coral.mix(roused_coral, cell.mind.arousal).with_alpha(0.22)
+    :arrived => (arrived_gold * mix(0.7, 1, cell.mind.arousal)).with_alpha(0.8)
   }
 }
 
@@ -52,7 +54,7 @@ pub fn Speck.body_at(self, uv: Vec2, pixel: F32, time: F32) -> Rgba {
   membrane = smoothstep(0.12, 0, inside) * (0.45 + front * @arousal * 0.8)
   nucleus = smoothstep(0.13, 0.07, (offset + vec2(0.07, 0)).length())
   detail = mix(0.4 + membrane + nucleus * 0.7, 0.95, smoothstep(0.05, 0.15, pixel))
-  (@color * (detail * mix(0.4, 1, fract(@phase)))).with_alpha(0.22)
+  (@color.rgb() * (detail * mix(0.4, 1, fract(@phase)))).with_alpha(@color.a)
     * smoothstep(-pixel, pixel, inside)
 }
 
@@ -70,5 +72,5 @@ pub fn ring_at(uv: Vec2, pixel: F32) -> Rgba {
   outside = (offset.length() - 1) * ring_radius(pixel) / pixel
   front = smoothstep(0.6, 0.85, offset.x)
   line = smoothstep(1.2 + front * 1.5, 0.2 + front * 1.5, abs(outside))
-  (white * (line * (0.45 + front * 0.6))).with_alpha(smoothstep(3, 0, outside) * 0.65)
+  (white * (line * (0.45 + front * 0.6))).with_alpha(smoothstep(3, 0, outside) * 0.8)
 }

@@ -69,7 +69,7 @@ pub fn Ground.color_at(self, point: Vec2, light: Light, lens: Lens, time: F32) -
   glow = light.glow_at(point) * lens.crowd_brightness
   passage = @attractant_at(point, clearance, time)
     + @reservoir_at(point, pixel, time)
-    + light.trails_at(point)
+    + light.trails_at(point) * lens.crowd_brightness
     + glow * 0.5
   @wall_at(point, clearance, glow).mix(passage, smoothstep(-pixel, pixel, clearance))
 }

@@ -43,7 +43,7 @@ pub fn Light.shine(self, specks: gpu.Buffer<Speck>) {
       speck => Quad.square(speck.at, glow_radius),
       (pixel, speck) => {
         nearness = smoothstep(0.5, 0, (pixel.uv - 0.5).length())
-        speck.color.with_alpha(nearness * nearness * (0.001 + speck.arousal * 0.008))
+        speck.color.rgb().with_alpha(nearness * nearness * (0.001 + speck.arousal * 0.008))
       },
     )
   })
@@ -61,7 +61,7 @@ pub fn Light.expose(self, specks: [Speck], steps: F32) {
       speck => Quad.stroke(speck.at - speck.stride * steps, speck.at, 0.13),
       (pixel, speck) => {
         across = smoothstep(0.5, 0.1, (pixel.uv.y - 0.5).abs())
-        (speck.color * trail_tint).with_alpha(across * speck.arousal * 0.035)
+        (speck.color.rgb() * trail_tint).with_alpha(across * speck.arousal * 0.035)
       },
     )
   })

@@ -2,7 +2,7 @@
 import browser
 import gpu
 import graphics { Frame, RenderPass }
-import shading { black, exp, rgba, transparent }
+import shading { black, exp, gray, transparent }
 import ../experiment { Experiment }
 import ./crowd { Speck }
 import ./ground { Ground }
@@ -59,12 +59,12 @@ fn draw_cells(
   brightness: F32,
   time: F32,
 ) {
+  tint = gray(brightness).with_alpha(min(2 * brightness, 1))
   pass.draw_quads(
     specks,
     :premultiplied,
     speck => speck.quad(lens),
-    (pixel, speck) => speck.body_at(pixel.uv, lens.pixel, time)
-      * rgba(brightness, brightness, brightness, 1),
+    (pixel, speck) => speck.body_at(pixel.uv, lens.pixel, time) * tint,
   )
 }
 
