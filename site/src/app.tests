@@ -191,6 +191,23 @@ test "on a phone the dish stands upright, and a tool still lands under the point
   expect ((start.y + start.height / 2 - box.y) / tile - 11).abs() < 1
 }
 
+test "two fingers don't draw a wall between them" {
+  set_time_limit(10m)
+  tab = open_lab("Open dish")
+  tile = tab.bounding_box(helpers.dish).width / 208
+  tab.finger_down(helpers.dish, 90 * tile, 40 * tile, finger: 1)
+  tab.finger_down(helpers.dish, 130 * tile, 40 * tile, finger: 2)
+  tab.finger_move(helpers.dish, 91 * tile, 40 * tile, finger: 1)
+  tab.finger_move(helpers.dish, 130 * tile, 80 * tile, finger: 2)
+  draw(tab)
+  expect is_attractant(color_of(tab, 110, 40)) and is_wall(color_of(tab, 130, 60))
+}
+
+test "no order of presses breaks the page" {
+  set_time_limit(2m)
+  open_tab("/").run_random_steps(60)
+}
+
 test "time can be paused and hurried" {
   set_time_limit(10m)
   tab = open_lab("Doorways")

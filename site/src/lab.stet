@@ -27,8 +27,9 @@ pub var is_touring = true
 // The mazes that have been drawn on, which are kept for when their tabs are chosen again.
 var drawings = Map<Layout, Maze>()
 
-// Where the tool last was, while it's held down.
-var held_at: Vec2? = none
+// Which pointer is holding the tool down, and where it last was.
+data Grip { pointer: Int, at: Vec2 }
+var grip: Grip? = none
 
 // Steps are all the same length, so a part of one is kept for the next frame.
 var steps_due = 0.25
@@ -63,24 +64,31 @@ pub fn start_over() {
 
 // ## Tools
 
-pub fn pick_up(chosen: Tool) { @tool = chosen }
+pub fn pick_up(chosen: Tool) {
+  if @grip is some(held) { let_go(held.pointer) }
+  @tool = chosen
+}
 
-pub fn press(at: Vec2) {
+// The latest finger takes the tool, or a stroke would zigzag between two of them.
+pub fn press(pointer: Int, at: Vec2) {
   if @tool is not :follow { @is_touring = false }
-  @held_at = at
+  @grip = Grip { pointer, at }
   @tool.press(edit @experiment, at)
   recount()
 }
 
-pub fn drag(to: Vec2) {
-  from = @held_at else return
-  @held_at = to
-  @tool.drag(edit @experiment, from, to)
+pub fn drag(pointer: Int, to: Vec2) {
+  held = @grip else return
+  if held.pointer != pointer { return }
+  @grip = Grip { pointer, at: to }
+  @tool.drag(edit @experiment, held.at, to)
   if @tool is :follow { recount() }
 }
 
-pub fn let_go() {
-  if @held_at.take() is none or @tool is :follow { return }
+pub fn let_go(pointer: Int) {
+  if @grip?.pointer != pointer { return }
+  @grip = none
+  if @tool is :follow { return }
   @experiment.resurvey()
   @drawings[@layout] = @experiment.maze
   recount()

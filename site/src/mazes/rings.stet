@@ -40,5 +40,8 @@ pub fn build(seed: u32) -> Maze {
 fn point_at(angle: F32, radius: F32) -> Vec2 { middle + direction(angle) * radius }
 
 fn carve_arc(edit maze: Maze, from: F32, to: F32, radius: F32) {
-  maze.carve_path(List.filled_by(73, k => point_at(mix(from, to, F32(k) / 72), radius)), passage_radius)
+  maze.carve_path(
+    List.filled_by(73, k => point_at(mix(from, to, F32(k) / 72), radius)),
+    passage_radius,
+  )
 }

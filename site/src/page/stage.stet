@@ -69,13 +69,13 @@ pub view Stage() {
         role="img"
         aria-label="A maze that glows blue with attractant, and the cells that eat their way through it"
         on.mount={@screen = element}
-        on.pointerdown={if event.button == 0 { lab.press(point_under(event)) }}
+        on.pointerdown={if event.button == 0 { lab.press(event.id, point_under(event)) }}
         on.pointermove={
           @hover = point_under(event)
-          lab.drag(point_under(event))
+          lab.drag(event.id, point_under(event))
         }
-        on.pointerup={lab.let_go()}
-        on.pointercancel={lab.let_go()}
+        on.pointerup={lab.let_go(event.id)}
+        on.pointercancel={lab.let_go(event.id)}
         on.pointerleave={@hover = none}
       ></canvas>
       for k, verdict in lab.report.verdicts key k {

@@ -29,8 +29,8 @@ pub fn specks_of(experiment: Experiment) -> List<Speck> {
   })
 }
 
-// Most cells hide little of what's behind them, so a dense front adds up to a bright one. Those that
-// have arrived hide more, or the reservoir's light would bleach them.
+// Most cells hide little of what's behind them, so a dense front adds up to a bright one. Those
+// that have arrived hide more, or the reservoir's light would bleach them.
 fn color_of(cell: Cell, fate: Fate) -> Rgba {
   match fate {
     :climbing | :straggling => idle_green.mix(roused_green, cell.mind.arousal).with_alpha(0.22)
