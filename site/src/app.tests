@@ -1,7 +1,7 @@
 import test_tabs { becomes_true, css, open_tab, wait }
 import ./helpers {
   color_of, colors_along, draw, figures, is_attractant, is_coral, is_eaten, is_gold, is_green,
-  is_reservoir, is_wall, magnified_center, open_lab, stroke,
+  is_reservoir, is_wall, magnified, is_white, pinned_at, open_lab, stroke,
 }
 
 with test_tabs
@@ -32,6 +32,8 @@ test "the released crowd eats its way out, and the notebook adds up" {
   expect figures(tab, "#cells output") == [6000]
   expect figures(tab, "#cells .fooled dd")[0] > 3000
   expect figures(tab, ".verdict b").size == 1 and figures(tab, ".verdict b")[0] > 3000
+  (label_x, label_y) = pinned_at(tab, ".verdict")
+  expect 80 < label_x < 175 and 35 < label_y < 41
 
   ledger = figures(tab, "#attractant dd")
   expect ledger.sum() == in_maze + in_reservoirs and ledger[0] < in_maze and ledger[2] > 0
@@ -108,7 +110,7 @@ test "the magnifier shows the cell that's picked, and what it feels" {
   set_time_limit(10m)
   tab = open_lab("Mirage")
   draw(tab)
-  expect tab.is_visible("No cells have been released yet.") and is_attractant(magnified_center(tab))
+  expect tab.is_visible("No cells have been released yet.") and is_attractant(magnified(tab))
 
   tab.click("Release 6,000 cells")
   expect not tab.is_visible("No cells have been released yet.")
@@ -119,7 +121,8 @@ test "the magnifier shows the cell that's picked, and what it feels" {
   [back, front] = figures(tab, ".magnifier dd") else panic("no reading")
   expect front > back > 1000 and tab.is_visible("There's more in front.")
   draw(tab)
-  expect is_green(magnified_center(tab))
+  expect is_green(magnified(tab))
+  expect [0.78, 0.8, 0.82].any(across => is_white(magnified(tab, across: across)))
 
   // The hindmost cell has far less to feel than the foremost.
   stroke(tab, (1, 68), (1, 68))
@@ -184,11 +187,7 @@ test "on a phone the dish stands upright, and a tool still lands under the point
   draw(tab)
   expect is_reservoir(color_of(tab, 188, 100)) and is_attractant(color_of(tab, 120, 45))
   expect is_wall(color_of(tab, 120, 25))
-
-  // The start is 11 tiles from the top, and 68 from the left.
-  (start, tile) = (tab.bounding_box(css(".start")), box.height / 208)
-  expect ((start.x + start.width / 2 - box.x) / tile - 68).abs() < 1
-  expect ((start.y + start.height / 2 - box.y) / tile - 11).abs() < 1
+  expect pinned_at(tab, ".start") == (11, 68)
 }
 
 test "two fingers don't draw a wall between them" {

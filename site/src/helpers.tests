@@ -40,9 +40,19 @@ pub fn colors_along(tab: BrowserTab, y: F64, from: Int, to: Int) -> List<TestCol
   List.filled_by((to - from) / 2, k => color_of(tab, F64(from + 2 * k), y))
 }
 
-pub fn magnified_center(tab: BrowserTab) -> TestColor {
+// The color at some tiles to the right of the magnifier's middle.
+pub fn magnified(tab: BrowserTab, across: F64 = 0) -> TestColor {
   box = tab.bounding_box(css("#magnifier"))
-  tab.color_at(css("#magnifier"), box.width / 2, box.height / 2)
+  tab.color_at(css("#magnifier"), box.width * (0.5 + across / 9), box.height / 2)
+}
+
+// The point of the dish that a label is pinned over.
+pub fn pinned_at(tab: BrowserTab, selector: Str) -> (F64, F64) {
+  (box, pin) = (tab.bounding_box(dish), tab.bounding_box(css(selector)))
+  scale = max(box.width, box.height) / 208
+  x = (pin.x + pin.width / 2 - box.x) / scale
+  y = (pin.y + pin.height / 2 - box.y) / scale
+  if box.height > box.width { (y.round(), x.round()) } else { (x.round(), y.round()) }
 }
 
 pub fn stroke(tab: BrowserTab, from: (F64, F64), to: (F64, F64)) {
@@ -68,5 +78,7 @@ pub fn is_eaten(color: TestColor) -> Bool { color.b < 80 }
 pub fn is_green(color: TestColor) -> Bool { color.g > 200 and color.g > color.r and color.b < 190 }
 
 pub fn is_coral(color: TestColor) -> Bool { color.r > 170 and color.r > color.g + 50 }
+
+pub fn is_white(color: TestColor) -> Bool { min(color.r, color.b) > 180 }
 
 pub fn is_gold(color: TestColor) -> Bool { color.r > color.g > 160 and color.b < 140 }

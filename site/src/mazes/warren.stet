@@ -62,12 +62,11 @@ fn lattice_point(column: F32, row: F32) -> Vec2 {
 }
 
 fn junctions_outside(rooms: [Vec2]) -> List<Vec2> {
-  List
-    .filled_by(
-      junctions_across * junctions_down,
-      k => lattice_point(F32(k % junctions_across), F32(k / junctions_across)),
-    )
-    .filter(junction => rooms.all(center => (junction - center).length() > spacing))
+  lattice = List.filled_by(junctions_across * junctions_down, k => {
+    lattice_point(F32(k % junctions_across), F32(k / junctions_across))
+  })
+
+  lattice.filter(junction => rooms.all(center => (junction - center).length() > spacing))
 }
 
 fn links_between(junctions: [Vec2]) -> List<Link> {

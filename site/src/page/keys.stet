@@ -5,20 +5,19 @@ import ../tools { Tool }
 
 type Action = pick_up(Tool) | release_or_refill | pause | fast_forward
 
-const commands = Tool.all.map(tool => Command {
-  id: Action.pick_up(tool),
-  label: tool.title,
-  keys: key_for(tool),
-})
-  + [
-    Command { id: Action.release_or_refill, label: "Release or refill", keys: "r" },
-    Command { id: Action.pause, label: "Pause", keys: "p" },
-    Command { id: Action.fast_forward, label: "Fast forward", keys: "f" },
-  ]
+const commands = Tool.all.map(command_for) + [
+  Command { id: Action.release_or_refill, label: "Release or refill", keys: "r" },
+  Command { id: Action.pause, label: "Pause", keys: "p" },
+  Command { id: Action.fast_forward, label: "Fast forward", keys: "f" },
+]
 
 var listener = shortcuts.Listener()
 
 pub fn key_for(tool: Tool) -> Text { "{Int(tool) + 1}" }
+
+fn command_for(tool: Tool) -> Command<Action> {
+  Command { id: Action.pick_up(tool), label: tool.title, keys: key_for(tool) }
+}
 
 pub fn press(key: KeyEvent) {
   chosen = @listener.press(key, commands) else return
