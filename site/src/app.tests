@@ -53,6 +53,9 @@ test "a front is green, fooled cells are coral, and those that arrive are gold" 
   draw(tab)
   expect colors_along(tab, 64, 10, 24).any(is_green)
 
+  // Its glow falls on the wall beside it, which is otherwise bluish.
+  expect colors_along(tab, 58.5, 16, 22).any(color => color.g > color.b + 10)
+
   wait(20s)
   draw(tab)
   expect colors_along(tab, 116, 92, 98).any(is_coral)

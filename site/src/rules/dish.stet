@@ -27,6 +27,10 @@ pub type Dish {
 
 // A maze that's filled evenly, with no cells in it yet.
 pub fn Dish.new(take walls: Walls, seed: u32) -> Dish {
+  claim every tile: Tile {
+    result.attractant.levels[tile] == (if result.walls.is_open(tile) { full } else { 0 })
+  }
+
   Dish { attractant: Attractant.fill(walls), walls, dice: Dice { state: seed } }
 }
 
