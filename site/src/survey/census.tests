@@ -9,7 +9,7 @@ fn after_visiting(places: [(F32, F32)], arousal: F32) -> (Fate?, Size) {
   maze = trials.mirage()
   var census = Census(maze), fate: Fate? = none
   for (x, y) in places {
-    cell = Cell { place: Place.near(vec2(x, y)), mind: Mind { heading: vec2(1, 0), arousal } }
+    cell = cell_at(x, y, arousal)
     census.observe([cell], maze)
     fate = census.fate_of(0, cell)
   }
@@ -28,3 +28,17 @@ expect after_visiting([hall, hall], 1) == (:climbing, 0)
 expect after_visiting([corridor, hall, corridor], 1) == (:climbing, 1)
 expect after_visiting([corridor, hall, corridor, hall], 1) == (:fooled, 1)
 expect after_visiting([corridor, reservoir, corridor, hall], 1) == (:arrived, 0)
+
+fn cell_at(x: F32, y: F32, arousal: F32) -> Cell {
+  Cell { place: Place.near(vec2(x, y)), mind: Mind { heading: vec2(1, 0), arousal } }
+}
+
+test "a cell that comes back from another dead end isn't counted again" {
+  maze = trials.doorways()
+  var census = Census(maze)
+  for (x, y) in [(72, 64), (72, 40), (80, 64), (94, 100), (80, 64), (72, 40)] {
+    census.observe([cell_at(F32(x), F32(y), 1)], maze)
+  }
+
+  expect census.fooled_counts == [0, 0, 1, 1, 0, 0]
+}
