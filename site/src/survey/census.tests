@@ -1,4 +1,5 @@
 import shading { vec2 }
+import ../mazes/maze { Stroke }
 import ../mazes/trials
 import ../rules/mind { Mind }
 import ../rules/place { Place }
@@ -41,4 +42,51 @@ test "a cell that comes back from another dead end isn't counted again" {
   }
 
   expect census.fooled_counts == [0, 0, 1, 1, 0, 0]
+}
+
+// Three of the dead ends in Doorways.
+table Stop | x: F32 | y: F32 {
+  third    | 72     | 40
+  fourth   | 94     | 100
+  fifth    | 122    | 36
+}
+
+// A cell goes from the corridor to a stop, by following a slope or by wandering.
+data Visit { stop: Stop, is_climbing: Bool }
+
+fn was_fooled(route: [Visit], stops: [Stop]) -> Bool {
+  route.any(visit => visit.is_climbing and stops.has(visit.stop))
+}
+
+fn Census.score_at(self, stop: Stop) -> Size? {
+  @survey.dead_end_at(cell_at(stop.x, stop.y, 0).place.tile()).map(k => @fooled_counts[k])
+}
+
+test "a score is the number of cells that a dead end has fooled, wherever else they've been" (
+  routes: [[Visit; 4]; 3],
+) {
+  var maze = trials.doorways()
+  var census = Census(maze)
+  for leg in 0..4 {
+    census.observe(routes.map(_ => cell_at(80, 64, 1)), maze)
+    cells = routes.map(route => {
+      cell_at(route[leg].stop.x, route[leg].stop.y, if route[leg].is_climbing { 1 } else { 0 })
+    })
+
+    census.observe(cells, maze)
+    for i, route in routes {
+      is_coral = census.fate_of(i, cells[i]) is :fooled
+      expect is_coral == was_fooled(route[..leg + 1], [route[leg].stop])
+    }
+  }
+
+  for stop in Stop.all {
+    expect census.score_at(stop) == routes.count(route => was_fooled(route, [stop]))
+  }
+
+  // This makes one dead end of the third and the fifth.
+  maze.build_wall(Stroke { from: vec2(63, 52), to: vec2(81, 52), radius: 1.8 })
+  maze.carve_path([vec2(72, 32), vec2(122, 36)], 4.2)
+  census.resurvey(maze)
+  expect census.score_at(:third) == routes.count(route => was_fooled(route, [:third, :fifth]))
 }
