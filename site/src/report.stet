@@ -55,7 +55,7 @@ pub fn Report.count_of(self, fate: Fate) -> Size { @fates[Int(fate)] }
 fn verdicts_on(experiment: Experiment) -> List<Verdict> {
   var verdicts = List<Verdict>()
   for k, dead_end in experiment.census.survey.dead_ends {
-    fooled = experiment.census.fooled_counts[k]
+    fooled = experiment.census.count_fooled_by(k)
     is_drained = dead_end.tiles.all(tile => experiment.dish.attractant.levels[tile] < full / 50)
     if fooled > 0 or is_drained { verdicts.push(Verdict { at: dead_end.middle, fooled }) }
   }

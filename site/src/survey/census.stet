@@ -14,37 +14,24 @@ pub table Fate | title: Str {
   arrived      | "Reached a reservoir"
 }
 
-// `inside` is the dead end that the cell is in, and `fooled_by` is the last one to have fooled it.
-data Note { inside: Size?, fooled_by: Size? = none, has_arrived: Bool = false }
+// `inside` is the dead end that the cell is in, and `fooled_by` has all those that have fooled it.
+data Note { inside: Size?, fooled_by: List<Size> = [], has_arrived: Bool = false }
 
-// `fooled_counts` has the number of cells that each dead end has fooled.
-pub type Census {
-  pub readonly survey: Survey,
-  pub readonly fooled_counts: List<Size>,
-  notes: List<Note> = [],
-}
+pub type Census { pub readonly survey: Survey, notes: List<Note> = [] }
 
-pub fn Census.new(maze: Maze) -> Census {
-  survey = Survey.of(maze)
-  Census { fooled_counts: List.filled(survey.dead_ends.size, 0), survey }
-}
+pub fn Census.new(maze: Maze) -> Census { Census { survey: Survey.of(maze) } }
 
 // Finds the dead ends again after the maze has changed. Each takes over the score of any old one
 // whose middle it covers.
 pub fn Census.resurvey(edit self, maze: Maze) {
   survey = Survey.of(maze)
   heirs = @survey.dead_ends.map(former => survey.dead_end_at(Place.near(former.middle).tile()))
-  var fooled_counts: List<Size> = List.filled(survey.dead_ends.size, 0)
-  for former, count in @fooled_counts {
-    if heirs[former] is some(heir) { fooled_counts[heir] += count }
-  }
-
   for edit note in @notes {
     if note.inside is some(former) { note.inside = heirs[former] }
-    if note.fooled_by is some(former) { note.fooled_by = heirs[former] }
+    note.fooled_by = note.fooled_by.filter_map(former => heirs[former])
   }
 
-  (@survey, @fooled_counts) = (survey, fooled_counts)
+  @survey = survey
 }
 
 // A cell is fooled when it follows a slope into a dead end. It doesn't count if it wanders in, if
@@ -56,15 +43,19 @@ pub fn Census.observe(edit self, cells: [Cell], maze: Maze) {
     if i == @notes.size { @notes.push(Note { inside }) }
     edit note = @notes[i]
     if maze.is_reservoir(tile) { note.has_arrived = true }
-    if inside is some(dead_end) and inside != note.inside and inside != note.fooled_by {
+    if inside is some(dead_end) and inside != note.inside and not note.fooled_by.has(dead_end) {
       if cell.mind.arousal > climbing_arousal and not note.has_arrived {
-        note.fooled_by = inside
-        @fooled_counts[dead_end] += 1
+        note.fooled_by.push(dead_end)
       }
     }
 
     note.inside = inside
   }
+}
+
+// This counts cells and not visits, so none is counted twice.
+pub fn Census.count_fooled_by(self, dead_end: Size) -> Size {
+  @notes.count(note => note.fooled_by.has(dead_end))
 }
 
 // The fate of the cell that was at this position when the cells were last observed.
@@ -75,4 +66,4 @@ pub fn Census.fate_of(self, position: Size, cell: Cell) -> Fate {
   if cell.mind.arousal > climbing_arousal { :climbing } else { :straggling }
 }
 
-fn Note.is_caught(self) -> Bool { @inside is not none and @inside == @fooled_by }
+fn Note.is_caught(self) -> Bool { @inside is some(dead_end) and @fooled_by.has(dead_end) }

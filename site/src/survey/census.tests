@@ -15,7 +15,7 @@ fn after_visiting(places: [(F32, F32)], arousal: F32) -> (Fate?, Size) {
     fate = census.fate_of(0, cell)
   }
 
-  (fate, census.fooled_counts[0])
+  (fate, census.count_fooled_by(0))
 }
 
 const corridor: (F32, F32) = (20, 68)
@@ -41,7 +41,7 @@ test "a cell that comes back from another dead end isn't counted again" {
     census.observe([cell_at(F32(x), F32(y), 1)], maze)
   }
 
-  expect census.fooled_counts == [0, 0, 1, 1, 0, 0]
+  expect List.filled_by(6, k => census.count_fooled_by(k)) == [0, 0, 1, 1, 0, 0]
 }
 
 // Three of the dead ends in Doorways.
@@ -59,7 +59,7 @@ fn was_fooled(route: [Visit], stops: [Stop]) -> Bool {
 }
 
 fn Census.score_at(self, stop: Stop) -> Size? {
-  @survey.dead_end_at(cell_at(stop.x, stop.y, 0).place.tile()).map(k => @fooled_counts[k])
+  @survey.dead_end_at(cell_at(stop.x, stop.y, 0).place.tile()).map(k => @count_fooled_by(k))
 }
 
 test "a score is the number of cells that a dead end has fooled, wherever else they've been" (
