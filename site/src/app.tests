@@ -109,6 +109,24 @@ test "each tool leaves its mark where it's used" {
   expect tab.count(css(".start")) == 0
 }
 
+test "a wall behind the crowd leaves the labels up, until a refill" {
+  set_time_limit(10m)
+  cut_off = "No reservoir can be reached from the start."
+  tab = open_lab("Doorways")
+  tab.click("Release 6,000 cells")
+  wait(8s)
+  tab.click("Pause")
+  (labels, cells) = (figures(tab, ".verdict b"), figures(tab, "#cells dd"))
+  expect labels.size >= 3 and figures(tab, "#cells .fooled dd")[0] > 1000
+
+  stroke(tab, (22, 55), (22, 73))
+  expect figures(tab, ".verdict b") == labels and figures(tab, "#cells dd") == cells
+  expect tab.is_visible(cut_off)
+
+  tab.click("Refill the maze")
+  expect tab.count(css(".verdict")) == 0 and tab.is_visible(cut_off)
+}
+
 test "the magnifier shows the cell that's picked, and what it feels" {
   set_time_limit(10m)
   tab = open_lab("Mirage")

@@ -1,0 +1,120 @@
+// What the labels and the figures say when the maze is drawn on during a run.
+import shading { vec2 }
+import ./mazes/maze { Maze }
+import ./mazes/trials
+import ./tools { Tool }
+
+fn Experiment.run(edit self, seconds: Size) {
+  for _ in 0..seconds * steps_in_a_second { @step() }
+}
+
+fn paused(take maze: Maze, seconds: Size) -> Experiment {
+  var experiment = Experiment(maze, 1)
+  experiment.release()
+  experiment.run(seconds)
+  experiment
+}
+
+// Presses, drags and lets go, as the page does.
+fn Experiment.draw(edit self, tool: Tool, from: (F32, F32), to: (F32, F32)) {
+  tool.press(edit self, vec2(from.0, from.1))
+  tool.drag(edit self, vec2(from.0, from.1), vec2(to.0, to.1))
+  @resurvey()
+}
+
+fn Experiment.click(edit self, tool: Tool, at: (F32, F32)) { @draw(tool, at, at) }
+
+// The numbers on the labels, from the left.
+fn Experiment.labels(self) -> List<Size> {
+  Report.of(self).verdicts.sorted_by(verdict => verdict.at.x).map(verdict => verdict.fooled)
+}
+
+fn Experiment.count_coral(self, in_rows: (F32, F32) = (0, 128)) -> Size {
+  List.filled_by(@dish.cells.size, i => i).count(i => {
+    cell = @dish.cells[i]
+    in_rows.0 < cell.place.point().y < in_rows.1 and @census.fate_of(i, cell) is :fooled
+  })
+}
+
+test "cutting the start off changes nothing but the notice" {
+  set_time_limit(2m)
+  var experiment = paused(trials.doorways(), 20)
+  before = Report.of(experiment)
+  expect before.verdicts.size == 6 and before.count_of(:fooled) > 3000
+
+  experiment.draw(:wall, (22, 55), (22, 73))
+  cut_off = Report.of(experiment)
+  expect cut_off.verdicts == before.verdicts and cut_off.fates == before.fates
+  expect not cut_off.has_way_out
+
+  experiment.draw(:dig, (16, 64), (28, 64))
+  reopened = Report.of(experiment)
+  expect reopened.verdicts == before.verdicts and reopened.fates == before.fates
+  expect reopened.has_way_out
+}
+
+test "a wall on a label leaves it as it was" {
+  set_time_limit(2m)
+  var experiment = paused(trials.mirage(), 12)
+  before = Report.of(experiment)
+  expect before.verdicts.size == 1 and before.verdicts[0].at == vec2(135.5, 38.5)
+
+  experiment.click(:wall, (135.5, 38.5))
+  after = Report.of(experiment)
+  expect after.verdicts == before.verdicts and after.fates == before.fates
+}
+
+test "a sealed dead end keeps its label, and its cells stay coral" {
+  set_time_limit(2m)
+  var experiment = paused(trials.doorways(), 20)
+  (labels, coral) = (experiment.labels(), experiment.count_coral(in_rows: (0, 45)))
+  experiment.draw(:wall, (63, 52), (81, 52))
+  expect experiment.labels() == labels and experiment.count_coral(in_rows: (0, 45)) == coral
+
+  experiment.draw(:dig, (72, 58), (72, 46))
+  expect experiment.labels() == labels and experiment.count_coral(in_rows: (0, 45)) == coral
+}
+
+test "dead ends go on counting while the start is cut off" {
+  set_time_limit(2m)
+  var experiment = paused(trials.doorways(), 5)
+  expect Report.of(experiment).verdicts.all(verdict => verdict.at.x < 60)
+
+  experiment.draw(:wall, (22, 55), (22, 73))
+  experiment.run(15)
+  labels = experiment.labels()
+  expect labels.size == 6 and labels[2] > 1000 and labels[3] > 1000
+}
+
+test "two dead ends that were dug into a loop get their scores back when a wall parts them" {
+  set_time_limit(2m)
+  var experiment = paused(trials.doorways(), 20)
+  (labels, coral) = (experiment.labels(), experiment.count_coral())
+  experiment.draw(:dig, (72, 32), (122, 36))
+
+  // The far side of the fifth's room is still a dead end.
+  expect experiment.labels() == labels[..2] + labels[3..]
+
+  experiment.draw(:wall, (90, 22), (90, 44))
+  expect experiment.labels() == labels and experiment.count_coral() == coral
+}
+
+test "a reservoir takes the label off its own dead end, and no other" {
+  set_time_limit(2m)
+  var experiment = paused(trials.doorways(), 20)
+  labels = experiment.labels()
+  experiment.click(:reservoir, (122, 36))
+  expect experiment.labels() == labels[..4] + labels[5..]
+}
+
+test "a maze that's refilled with no way to a reservoir has no dead ends" {
+  set_time_limit(2m)
+  var experiment = paused(trials.doorways(), 5)
+  experiment.draw(:wall, (22, 55), (22, 73))
+  experiment = Experiment(experiment.maze, 2)
+  expect experiment.labels().is_empty() and not Report.of(experiment).has_way_out
+
+  experiment.release()
+  experiment.run(5)
+  expect experiment.labels().is_empty() and Report.of(experiment).count_of(:fooled) == 0
+}
