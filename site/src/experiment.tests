@@ -1,9 +1,16 @@
 import shading { vec2 }
+import ./mazes/layout { Layout }
 import ./mazes/maze { disk }
 import ./mazes/trials
 import ./rules/attractant { full }
+import ./rules/dice { Dice }
+import ./rules/dish { Cell }
 import ./rules/grid { tile_count }
+import ./rules/mind { Mind }
+import ./rules/walls { Walls }
 import ./report { Report }
+import ./survey/slices
+import ./survey/survey { Survey }
 
 fn Experiment.run(edit self, seconds: Size) {
   for _ in 0..seconds * steps_in_a_second { @step() }
@@ -94,6 +101,24 @@ type Edit = wall(Point, Point) | dig(Point, Point) | reservoir(Point) | cells(Po
 
 fn Point.on_dish(self) -> Vec2 { vec2(F32(@x) * 0.9 - 10, F32(@y) * 0.6 - 10) }
 
+fn Point.near(at: Vec2) -> Point {
+  Point {
+    x: u8(((at.x + 10) / 0.9).to_int_clamped(0, 255)),
+    y: u8(((at.y + 10) / 0.6).to_int_clamped(0, 255)),
+  }
+}
+
+// Whether a dig or a reservoir comes within a few tiles.
+fn Edit.opens_ground_near(self, tile: Tile) -> Bool {
+  (from, to) = match self {
+    :dig(from, to) => (from, to)
+    :reservoir(at) => (at, at)
+    else => return false
+  }
+
+  Stroke { from: from.on_dish(), to: to.on_dish(), radius: 15 }.depth_at(center_of(tile)) > 0
+}
+
 fn Experiment.apply(edit self, change: Edit) {
   match change {
     :wall(from, to) => @build_wall(Stroke { from: from.on_dish(), to: to.on_dish(), radius: 1.8 })
@@ -117,6 +142,90 @@ test "whatever is drawn, the picture's walls are the dish's, and an unused maze 
   expect experiment.has_begun() or every tile in 0..tile_count {
     dish.attractant.levels[tile] == (if plan.is_wall(tile) { 0 } else { full })
   }
+}
+
+// A run in which cells have climbed from the start to all over the maze. A real one takes too long
+// to repeat for every input.
+fn crowded(layout: Layout) -> Experiment {
+  var experiment = Experiment(layout.build(1), 1)
+  for tile in 0..tile_count by 11 { experiment.dish.add_cell(Place.near(center_of(tile))) }
+  experiment.climb_from_the_start()
+  experiment
+}
+
+fn Experiment.climb_from_the_start(edit self) {
+  mind = Mind { heading: vec2(1, 0), arousal: 1 }
+  @census.observe(@dish.cells.map(_ => Cell { place: Place.near(@maze.start), mind }), @maze)
+  @census.observe(@dish.cells.map(cell => Cell { ..cell, mind }), @maze)
+}
+
+// For each tile, the score of the dead end that it's in.
+fn Experiment.scores_by_tile(self) -> List<Size?> {
+  var scores: List<Size?> = List.filled(tile_count, none)
+  for k, dead_end in @census.survey.dead_ends {
+    score = @census.count_fooled_by(k)
+    for tile in dead_end.tiles { scores[tile] = score }
+  }
+
+  scores
+}
+
+fn Experiment.is_coral(self, position: Size) -> Bool {
+  @census.fate_of(position, @dish.cells[position]) is :fooled
+}
+
+// Strokes come from a seed, since generated points would gather in one corner, where there's only
+// rock. Each starts at a cell, and half of them are walls.
+fn Experiment.random_stroke(self, edit dice: Dice) -> Edit {
+  at = @dish.cells[dice.below(@dish.cells.size)].place.point()
+  span = direction(dice.roll() * 6.3) * (dice.roll() * 25)
+  (from, to) = (Point.near(at - span), Point.near(at + span))
+  match dice.below(6) {
+    0 => :reservoir(from)
+    1 | 2 => :dig(from, to)
+    else => :wall(from, to)
+  }
+}
+
+test "no wall costs a dead end its ground or its score, and no stroke costs a far one" (
+  layout: Layout,
+  seed: u32,
+) {
+  set_time_limit(2m)
+  var experiment = crowded(layout), dice = Dice { state: seed }
+  for _ in 0..10 {
+    before = copy experiment
+    change = experiment.random_stroke(edit dice)
+    experiment.apply(change)
+    experiment.resurvey()
+    (scores_before, scores) = (before.scores_by_tile(), experiment.scores_by_tile())
+    for dead_end in before.census.survey.dead_ends {
+      if dead_end.tiles.any(tile => change.opens_ground_near(tile)) { continue }
+      expect dead_end.tiles.all(tile => (scores[tile] else -1) >= (scores_before[tile] else 0))
+    }
+
+    // A coral cell stays coral for as long as it's in a dead end.
+    for i, cell in before.dish.cells {
+      if before.is_coral(i) and scores[cell.place.tile()] is not none {
+        expect experiment.is_coral(i)
+      }
+    }
+
+    // Every dead end that a refill would find is kept, and none is on the way to a reservoir.
+    afresh = Survey.of(experiment.maze)
+    expect afresh.dead_ends.all(found => found.tiles.all(tile => scores[tile] is not none))
+    expect Report.of(experiment).has_way_out == afresh.has_way_out
+    expect experiment.reservoir_tiles_reached(tile => scores[tile] is none)
+      == experiment.reservoir_tiles_reached(_ => true)
+
+    experiment.climb_from_the_start()
+  }
+}
+
+fn Experiment.reservoir_tiles_reached(self, may_cross: fn(Tile) -> Bool) -> Int {
+  walls = Walls.of(tile => @maze.is_wall(tile) or not may_cross(tile))
+  reached = slices.cut(walls, Place.near(@maze.start).tile())
+  reached.sum(slice => slice.tiles.count(tile => @maze.is_reservoir(tile)))
 }
 
 test "the magnifier moves to a climbing cell, unless a person has picked one" {
