@@ -80,8 +80,11 @@ pub fn Experiment.follow_cell(edit self, near: Vec2) {
   @spotlight = Spotlight.nearest_to(near, @dish)
 }
 
-// Finding the dead ends is slow, so call this once a drag has ended.
-pub fn Experiment.resurvey(edit self) { @census.resurvey(@maze) }
+// Finding the dead ends is slow, so call this once a drag has ended. Until there are cells, there's
+// nothing to keep, and they're found afresh.
+pub fn Experiment.resurvey(edit self) {
+  if @has_begun() { @census.resurvey(@maze) } else { @census = Census(@maze) }
+}
 
 // Gives the dish the maze's walls around a stroke. Until there are cells, the dish is just filled
 // again, so that it's always even when they're released.

@@ -162,8 +162,8 @@ fn Experiment.climb_from_the_start(edit self) {
 // For each tile, the score of the dead end that it's in.
 fn Experiment.scores_by_tile(self) -> List<Size?> {
   var scores: List<Size?> = List.filled(tile_count, none)
-  for k, dead_end in @census.survey.dead_ends {
-    score = @census.count_fooled_by(k)
+  for dead_end in @census.chart.dead_ends {
+    score = @census.count_fooled_by(dead_end.middle)
     for tile in dead_end.tiles { scores[tile] = score }
   }
 
@@ -199,7 +199,7 @@ test "no wall costs a dead end its ground or its score, and no stroke costs a fa
     experiment.apply(change)
     experiment.resurvey()
     (scores_before, scores) = (before.scores_by_tile(), experiment.scores_by_tile())
-    for dead_end in before.census.survey.dead_ends {
+    for dead_end in before.census.chart.dead_ends {
       if dead_end.tiles.any(tile => change.opens_ground_near(tile)) { continue }
       expect dead_end.tiles.all(tile => (scores[tile] else -1) >= (scores_before[tile] else 0))
     }
@@ -211,14 +211,35 @@ test "no wall costs a dead end its ground or its score, and no stroke costs a fa
       }
     }
 
-    // Every dead end that a refill would find is kept, and none is on the way to a reservoir.
+    // Every dead end that a refill would find is kept, and none has a reservoir in it.
     afresh = Survey.of(experiment.maze)
     expect afresh.dead_ends.all(found => found.tiles.all(tile => scores[tile] is not none))
     expect Report.of(experiment).has_way_out == afresh.has_way_out
-    expect experiment.reservoir_tiles_reached(tile => scores[tile] is none)
-      == experiment.reservoir_tiles_reached(_ => true)
+    expect every tile in 0..tile_count {
+      scores[tile] is none
+        or experiment.maze.is_wall(tile)
+        or not experiment.maze.is_reservoir(tile)
+    }
 
     experiment.climb_from_the_start()
+  }
+}
+
+// This leaves out walls. One can force the way through a dead end, which still counts as one.
+test "digging and reservoirs leave no dead end on the way to a reservoir" (
+  layout: Layout,
+  seed: u32,
+) {
+  set_time_limit(2m)
+  var experiment = crowded(layout), dice = Dice { state: seed }
+  for _ in 0..10 {
+    change = experiment.random_stroke(edit dice)
+    if change is :wall(_, _) { continue }
+    experiment.apply(change)
+    experiment.resurvey()
+    expect experiment.reservoir_tiles_reached(
+      tile => experiment.census.chart.dead_end_at(tile) is none
+    ) == experiment.reservoir_tiles_reached(_ => true)
   }
 }
 

@@ -1,6 +1,7 @@
 // The figures that the page shows about an experiment.
 import shading { Vec2 }
 import ./experiment { Experiment, steps_in_a_second }
+import ./mazes/maze { center_of }
 import ./rules/attractant { Attractant, full }
 import ./survey/census { Fate }
 import ./survey/spotlight { Reading }
@@ -43,7 +44,7 @@ pub fn Report.of(experiment: Experiment) -> Report {
     verdicts: verdicts_on(experiment),
     reading: experiment.spotlight.reading(experiment.dish),
     start: experiment.maze.start,
-    has_way_out: experiment.census.survey.has_way_out,
+    has_way_out: experiment.census.chart.has_way_out,
   }
 }
 
@@ -54,10 +55,12 @@ pub fn Report.count_of(self, fate: Fate) -> Size { @fates[Int(fate)] }
 // A dead end gets its label once it has fooled a cell, or has been drained without fooling any.
 fn verdicts_on(experiment: Experiment) -> List<Verdict> {
   var verdicts = List<Verdict>()
-  for k, dead_end in experiment.census.survey.dead_ends {
-    fooled = experiment.census.count_fooled_by(k)
+  for dead_end in experiment.census.chart.dead_ends {
+    fooled = experiment.census.count_fooled_by(dead_end.middle)
     is_drained = dead_end.tiles.all(tile => experiment.dish.attractant.levels[tile] < full / 50)
-    if fooled > 0 or is_drained { verdicts.push(Verdict { at: dead_end.middle, fooled }) }
+    if fooled > 0 or is_drained {
+      verdicts.push(Verdict { at: center_of(dead_end.middle), fooled })
+    }
   }
 
   verdicts

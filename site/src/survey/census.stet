@@ -1,8 +1,8 @@
 // The student's notes on what has become of each cell. They're only for show, and never affect one.
 import ../mazes/maze { Maze }
 import ../rules/dish { Cell }
-import ../rules/place { Place }
-import ./survey { Survey }
+import ../rules/grid { Tile }
+import ./chart { Chart }
 
 // A cell that's more roused than this is following a slope, and not just wandering.
 const climbing_arousal: F32 = 0.35
@@ -14,24 +14,37 @@ pub table Fate | title: Str {
   arrived      | "Reached a reservoir"
 }
 
-// `inside` is the dead end that the cell is in, and `fooled_by` has all those that have fooled it.
-data Note { inside: Size?, fooled_by: List<Size> = [], has_arrived: Bool = false }
+// `tile` is where the cell was last seen, and `was_inside` says that this was in a dead end at the
+// time. `fooled_by` has the position of each score that it counts toward.
+data Note { tile: Tile, was_inside: Bool, fooled_by: List<Size> = [], has_arrived: Bool = false }
 
-pub type Census { pub readonly survey: Survey, notes: List<Note> = [] }
+// A score is pinned to a spot, and belongs to whichever dead end has that spot. It's kept for the
+// whole run, even while none does. `ground` is the dead end that it last belonged to.
+data Score { spot: Tile, ground: List<Tile> = [] }
 
-pub fn Census.new(maze: Maze) -> Census { Census { survey: Survey.of(maze) } }
+pub type Census { pub readonly chart: Chart, scores: List<Score> = [], notes: List<Note> = [] }
 
-// Finds the dead ends again after the maze has changed. Each takes over the score of any old one
-// whose middle it covers.
+pub fn Census.new(maze: Maze) -> Census { Census { chart: Chart(maze) } }
+
+// Brings the dead ends up to date after the maze has changed during a run.
 pub fn Census.resurvey(edit self, maze: Maze) {
-  survey = Survey.of(maze)
-  heirs = @survey.dead_ends.map(former => survey.dead_end_at(Place.near(former.middle).tile()))
-  for edit note in @notes {
-    if note.inside is some(former) { note.inside = heirs[former] }
-    note.fooled_by = note.fooled_by.filter_map(former => heirs[former])
+  were_caught = @notes.map(note => @is_caught(note))
+  for edit score in @scores {
+    for dead_end in @chart.dead_ends {
+      if @chart.dead_end_at(score.spot) == dead_end.middle { score.ground = dead_end.tiles }
+    }
   }
 
-  @survey = survey
+  @chart.update(maze)
+  for edit score in @scores {
+    if @chart.dead_end_at(score.spot) is not none { continue }
+    if @chart.dead_end_with_most_of(score.ground) is some(heir) { score.spot = heir }
+  }
+
+  // If a dead end was split, each part counts the fooled cells that are in it.
+  for i, was_caught in were_caught {
+    if was_caught and @chart.dead_end_at(@notes[i].tile) is some(part) { @count_toward(part, i) }
+  }
 }
 
 // A cell is fooled when it follows a slope into a dead end. It doesn't count if it wanders in, if
@@ -39,31 +52,46 @@ pub fn Census.resurvey(edit self, maze: Maze) {
 pub fn Census.observe(edit self, cells: [Cell], maze: Maze) {
   for i, cell in cells {
     tile = cell.place.tile()
-    inside = @survey.dead_end_at(tile)
-    if i == @notes.size { @notes.push(Note { inside }) }
+    inside = @chart.dead_end_at(tile)
+    if i == @notes.size { @notes.push(Note { tile, was_inside: inside is not none }) }
     edit note = @notes[i]
+    has_entered = not note.was_inside or inside != @chart.dead_end_at(note.tile)
+    (note.tile, note.was_inside) = (tile, inside is not none)
     if maze.is_reservoir(tile) { note.has_arrived = true }
-    if inside is some(dead_end) and inside != note.inside and not note.fooled_by.has(dead_end) {
-      if cell.mind.arousal > climbing_arousal and not note.has_arrived {
-        note.fooled_by.push(dead_end)
-      }
+    if inside is some(dead_end) and has_entered and not note.has_arrived {
+      if cell.mind.arousal > climbing_arousal { @count_toward(dead_end, i) }
     }
-
-    note.inside = inside
   }
 }
 
+fn Census.count_toward(edit self, dead_end: Tile, position: Size) {
+  if @has_fooled(dead_end, @notes[position]) { return }
+  if @score_of(dead_end) is none { @scores.push(Score { spot: dead_end }) }
+  @notes[position].fooled_by.push(@score_of(dead_end) else panic("a middle is in its dead end"))
+}
+
+// Dead ends that have been joined have several scores, and this is the oldest.
+fn Census.score_of(self, dead_end: Tile) -> Size? {
+  @scores.find_where(score => @chart.dead_end_at(score.spot) == dead_end)
+}
+
+fn Census.has_fooled(self, dead_end: Tile, note: Note) -> Bool {
+  note.fooled_by.any(k => @chart.dead_end_at(@scores[k].spot) == dead_end)
+}
+
 // This counts cells and not visits, so none is counted twice.
-pub fn Census.count_fooled_by(self, dead_end: Size) -> Size {
-  @notes.count(note => note.fooled_by.has(dead_end))
+pub fn Census.count_fooled_by(self, dead_end: Tile) -> Size {
+  @notes.count(note => @has_fooled(dead_end, note))
 }
 
 // The fate of the cell that was at this position when the cells were last observed.
 pub fn Census.fate_of(self, position: Size, cell: Cell) -> Fate {
   note = @notes[position]
   if note.has_arrived { return :arrived }
-  if note.is_caught() { return :fooled }
+  if @is_caught(note) { return :fooled }
   if cell.mind.arousal > climbing_arousal { :climbing } else { :straggling }
 }
 
-fn Note.is_caught(self) -> Bool { @inside is some(dead_end) and @fooled_by.has(dead_end) }
+fn Census.is_caught(self, note: Note) -> Bool {
+  @chart.dead_end_at(note.tile) is some(dead_end) and @has_fooled(dead_end, note)
+}

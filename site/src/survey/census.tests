@@ -4,6 +4,11 @@ import ../mazes/trials
 import ../rules/mind { Mind }
 import ../rules/place { Place }
 
+// Each dead end's score, from the left.
+fn Census.counts(self) -> List<Size> {
+  @chart.dead_ends.map(dead_end => @count_fooled_by(dead_end.middle))
+}
+
 // Takes one cell through these places in the Mirage. Returns its fate, and how many the hall
 // fooled.
 fn after_visiting(places: [(F32, F32)], arousal: F32) -> (Fate?, Size) {
@@ -15,7 +20,7 @@ fn after_visiting(places: [(F32, F32)], arousal: F32) -> (Fate?, Size) {
     fate = census.fate_of(0, cell)
   }
 
-  (fate, census.count_fooled_by(0))
+  (fate, census.counts()[0])
 }
 
 const corridor: (F32, F32) = (20, 68)
@@ -41,7 +46,7 @@ test "a cell that comes back from another dead end isn't counted again" {
     census.observe([cell_at(F32(x), F32(y), 1)], maze)
   }
 
-  expect List.filled_by(6, k => census.count_fooled_by(k)) == [0, 0, 1, 1, 0, 0]
+  expect census.counts() == [0, 0, 1, 1, 0, 0]
 }
 
 // Three of the dead ends in Doorways.
@@ -59,7 +64,8 @@ fn was_fooled(route: [Visit], stops: [Stop]) -> Bool {
 }
 
 fn Census.score_at(self, stop: Stop) -> Size? {
-  @survey.dead_end_at(cell_at(stop.x, stop.y, 0).place.tile()).map(k => @count_fooled_by(k))
+  @chart.dead_end_at(cell_at(stop.x, stop.y, 0).place.tile())
+    .map(middle => @count_fooled_by(middle))
 }
 
 test "a score is the number of cells that a dead end has fooled, wherever else they've been" (

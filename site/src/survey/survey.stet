@@ -1,25 +1,21 @@
 // Finds a maze's dead ends. This is the student's map, for keeping score, and no cell can see it.
-import shading { Vec2 }
 import ../mazes/maze { Maze, center_of }
-import ../rules/grid { Tile, tile_count }
+import ../rules/grid { Tile }
 import ../rules/place { Place }
 import ../rules/walls { Walls }
 import ./slices { Slice }
 
 // A cell that only looks in at the door wasn't fooled, so a dead end begins this many slices in.
 const threshold = 3
+pub const doorway_steps = threshold * slices.thickness
 
 // Anything with fewer tiles than this is only a nook.
 const smallest_area = 50
 
 // `middle` is the roomiest place in it.
-pub data DeadEnd { tiles: List<Tile>, middle: Vec2 }
+pub data DeadEnd { tiles: List<Tile>, middle: Tile }
 
-pub type Survey {
-  pub readonly dead_ends: List<DeadEnd> = [],
-  pub readonly has_way_out: Bool,
-  owners: List<Size?> = List.filled(tile_count, none),
-}
+pub type Survey { pub readonly dead_ends: List<DeadEnd> = [], pub readonly has_way_out: Bool }
 
 // A dead end is a part of the maze that has one door and no reservoir. A maze in which no reservoir
 // can be reached has no right way, and so no wrong ones.
@@ -62,14 +58,9 @@ fn closed_off_by(door: Size, all: [Slice], has_reservoir: [Bool]) -> List<Size>?
 }
 
 fn Survey.add(edit self, take tiles: List<Tile>, maze: Maze) {
-  for tile in tiles { @owners[tile] = @dead_ends.size }
-
   // Where a passage is as wide all along, this picks a place halfway down it.
   halfway = center_of(tiles[tiles.size / 2])
   roomiest =
     tiles.max_by(tile => maze.clearance[tile] - 0.03 * (center_of(tile) - halfway).length())
-  @dead_ends.push(DeadEnd { middle: center_of(roomiest else tiles[0]), tiles })
+  @dead_ends.push(DeadEnd { middle: roomiest else tiles[0], tiles })
 }
-
-// The position in `dead_ends` of the one that a tile is in.
-pub fn Survey.dead_end_at(self, tile: Tile) -> Size? { @owners[tile] }

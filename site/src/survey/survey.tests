@@ -9,7 +9,9 @@ fn corridor() -> Maze {
   maze
 }
 
-fn Survey.at(self, x: F32, y: F32) -> Size? { @dead_end_at(Place.near(vec2(x, y)).tile()) }
+fn Survey.at(self, x: F32, y: F32) -> Size? {
+  @dead_ends.find_where(dead_end => dead_end.tiles.has(Place.near(vec2(x, y)).tile()))
+}
 
 expect Survey.of(corridor()).dead_ends.is_empty()
 expect Survey.of(trials.open_dish()).dead_ends.is_empty()
@@ -22,7 +24,8 @@ test "a side passage and its room are one dead end, which begins past the door" 
   maze.carve_path([vec2(80, 64), vec2(80, 20)], 4)
   maze.carve(disk(vec2(80, 20), 12))
   survey = Survey.of(maze)
-  expect survey.dead_ends.size == 1 and (survey.dead_ends[0].middle - vec2(80, 20)).length() < 2
+  expect survey.dead_ends.size == 1
+    and (center_of(survey.dead_ends[0].middle) - vec2(80, 20)).length() < 2
   expect survey.at(80, 45) == 0 and survey.at(88, 20) == 0
   expect survey.at(80, 64) is none and survey.at(80, 59) is none and survey.at(120, 64) is none
 

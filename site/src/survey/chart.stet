@@ -1,0 +1,91 @@
+// The dead ends of a run. A survey only sees what can be reached from the start, so the chart keeps
+// those that a wall has hidden, until digging or a reservoir disturbs them.
+import ../mazes/maze { Maze }
+import ../rules/grid { Side, Tile, tile_count }
+import ./survey { DeadEnd, Survey }
+
+// A dead end is known by its middle, which `owners` has for each of its tiles, even one that's now
+// under a wall. `dead_ends` lists the same ground from left to right, and `maze` is the maze as it
+// was last seen.
+pub type Chart {
+  pub readonly dead_ends: List<DeadEnd> = [],
+  pub readonly has_way_out: Bool = false,
+  owners: List<Tile?> = List.filled(tile_count, none),
+  maze: Maze,
+} where owners.size == tile_count
+
+pub fn Chart.new(maze: Maze) -> Chart {
+  var chart = Chart { maze }
+  chart.update(maze)
+  chart
+}
+
+// The middle of the dead end that a tile is in.
+pub fn Chart.dead_end_at(self, tile: Tile) -> Tile? { @owners[tile] }
+
+pub fn Chart.dead_end_with_most_of(self, tiles: [Tile]) -> Tile? {
+  owners = tiles.filter_map(tile => @owners[tile])
+  Set.of(owners).keys().max_by(middle => owners.count(owner => owner == middle))
+}
+
+pub fn Chart.update(edit self, maze: Maze) {
+  opened = List.filled_by(tile_count, tile => Tile(tile)).filter(tile => is_opened(tile, @maze, maze))
+  if not opened.is_empty() { @erase_near(opened, maze) }
+
+  afresh = Survey.of(maze)
+  for found in afresh.dead_ends { @add(found, maze) }
+  @has_way_out = afresh.has_way_out
+  @dead_ends = list_dead_ends(@owners)
+  @maze = maze
+}
+
+// Whether a tile has been dug out or has been given a reservoir.
+fn is_opened(tile: Tile, before: Maze, after: Maze) -> Bool {
+  (before.is_wall(tile) and not after.is_wall(tile))
+    or (after.is_reservoir(tile) and not before.is_reservoir(tile))
+}
+
+// Takes off each dead end that has one of these tiles in it, beside it or in its doorway.
+fn Chart.erase_near(edit self, opened: [Tile], maze: Maze) {
+  var near = Set.of(opened)
+  for _ in 0..=survey.doorway_steps {
+    for tile in near.keys() {
+      if maze.is_wall(tile) { continue }
+      near.extend(Side.all.filter_map(side => grid.beside(tile, side)))
+    }
+  }
+
+  disturbed = Set.of(near.filter_map(tile => @owners[tile]))
+  for edit owner in @owners {
+    if owner is some(middle) and disturbed.has(middle) { owner = none }
+  }
+}
+
+// Makes one dead end of this and all those that it overlaps.
+fn Chart.add(edit self, found: DeadEnd, maze: Maze) {
+  first = @owners[found.middle]
+  if first is not none and found.tiles.all(tile => @owners[tile] == first) { return }
+
+  joined = Set.of(found.tiles.filter_map(tile => @owners[tile]))
+  var middle = found.middle
+  for other in joined {
+    if maze.clearance[other] >= maze.clearance[middle] { middle = other }
+  }
+
+  for edit owner in @owners {
+    if owner is some(other) and joined.has(other) { owner = middle }
+  }
+
+  for tile in found.tiles { @owners[tile] = middle }
+}
+
+fn list_dead_ends(owners: [Tile?]) -> List<DeadEnd> {
+  var grounds = Map<Tile, List<Tile>>()
+  for tile, owner in owners {
+    if owner is some(middle) { grounds.get_or_insert(middle, []).push(tile) }
+  }
+
+  grounds
+    .map((middle, tiles) => DeadEnd { tiles, middle })
+    .sorted_by(dead_end => grid.column_of(dead_end.middle))
+}
