@@ -56,6 +56,8 @@ pub fn Maze.solid(start: Vec2) -> Maze {
 
 pub fn Maze.is_wall(self, tile: Tile) -> Bool { @clearance[tile] <= 0 }
 
+pub fn Maze.walls(self) -> Walls { Walls.of(tile => @is_wall(tile)) }
+
 pub fn Maze.is_reservoir(self, tile: Tile) -> Bool { @pool[tile] > 0 }
 
 pub fn Maze.carve(edit self, stroke: Stroke) {
@@ -113,7 +115,7 @@ fn distance_from_rim(tile: Tile) -> F32 {
 
 // A dish that has these walls and reservoirs, freshly filled.
 pub fn Maze.fill(self, seed: u32) -> Dish {
-  var dish = Dish.new(Walls.of(tile => @is_wall(tile)), seed)
+  var dish = Dish.new(@walls(), seed)
   for tile in 0..tile_count {
     if @is_reservoir(tile) { dish.fill_reservoir(tile) }
   }

@@ -2,20 +2,25 @@
 // those that a wall has hidden, until digging or a reservoir disturbs them.
 import ../mazes/maze { Maze }
 import ../rules/grid { Side, Tile, tile_count }
+import ../rules/walls { Walls }
 import ./survey { DeadEnd, Survey }
+import ./tunnels
 
 // A dead end is known by its middle, which `owners` has for each of its tiles, even one that's now
-// under a wall. `dead_ends` lists the same ground from left to right, and `maze` is the maze as it
-// was last seen.
+// under a wall. `dead_ends` lists the same ground from left to right, and `was_erased` marks the
+// tiles that have ever been taken off. `maze` is the maze as it was last seen, and `bedrock` has
+// the walls that have stood for the whole run.
 pub type Chart {
   pub readonly dead_ends: List<DeadEnd> = [],
   pub readonly has_way_out: Bool = false,
   owners: List<Tile?> = List.filled(tile_count, none),
+  was_erased: List<Bool> = List.filled(tile_count, false),
   maze: Maze,
-} where owners.size == tile_count
+  bedrock: Walls,
+} where owners.size == tile_count and was_erased.size == tile_count
 
 pub fn Chart.new(maze: Maze) -> Chart {
-  var chart = Chart { maze }
+  var chart = Chart { maze, bedrock: maze.walls() }
   chart.update(maze)
   chart
 }
@@ -29,11 +34,14 @@ pub fn Chart.dead_end_with_most_of(self, tiles: [Tile]) -> Tile? {
 }
 
 pub fn Chart.update(edit self, maze: Maze) {
-  opened = List.filled_by(tile_count, tile => Tile(tile)).filter(tile => is_opened(tile, @maze, maze))
+  opened =
+    List.filled_by(tile_count, tile => Tile(tile)).filter(tile => is_opened(tile, @maze, maze))
   if not opened.is_empty() { @erase_near(opened, maze) }
 
   afresh = Survey.of(maze)
   for found in afresh.dead_ends { @add(found, maze) }
+  @bedrock = Walls.of(tile => maze.is_wall(tile) and not @bedrock.is_open(tile))
+  @restore_hidden(maze)
   @has_way_out = afresh.has_way_out
   @dead_ends = list_dead_ends(@owners)
   @maze = maze
@@ -56,8 +64,22 @@ fn Chart.erase_near(edit self, opened: [Tile], maze: Maze) {
   }
 
   disturbed = Set.of(near.filter_map(tile => @owners[tile]))
-  for edit owner in @owners {
-    if owner is some(middle) and disturbed.has(middle) { owner = none }
+  for tile in 0..tile_count {
+    if @owners[tile] is some(middle) and disturbed.has(middle) {
+      (@owners[tile], @was_erased[tile]) = (none, true)
+    }
+  }
+}
+
+// Puts back what was erased if the run's walls only hide it from a survey. A place that would be a
+// dead end with fewer walls is one with them too, so this tries tunneling through them, and then
+// leaving them all out.
+fn Chart.restore_hidden(edit self, maze: Maze) {
+  if not @was_erased.has(true) or @bedrock == maze.walls() { return }
+  for walls in [tunnels.pierce(maze, @bedrock), @bedrock] {
+    for found in Survey.supposing(walls, maze).dead_ends {
+      if found.tiles.any(tile => @was_erased[tile] and @owners[tile] is none) { @add(found, maze) }
+    }
   }
 }
 

@@ -19,8 +19,11 @@ pub type Survey { pub readonly dead_ends: List<DeadEnd> = [], pub readonly has_w
 
 // A dead end is a part of the maze that has one door and no reservoir. A maze in which no reservoir
 // can be reached has no right way, and so no wrong ones.
-pub fn Survey.of(maze: Maze) -> Survey {
-  all = slices.cut(Walls.of(tile => maze.is_wall(tile)), Place.near(maze.start).tile())
+pub fn Survey.of(maze: Maze) -> Survey { Survey.supposing(maze.walls(), maze) }
+
+// The survey that a maze would have if these were its walls.
+pub fn Survey.supposing(walls: Walls, maze: Maze) -> Survey {
+  all = slices.cut(walls, Place.near(maze.start).tile())
   has_reservoir = all.map(slice => slice.tiles.any(tile => maze.is_reservoir(tile)))
   var survey = Survey { has_way_out: has_reservoir.has(true) }
   if not survey.has_way_out { return survey }
