@@ -58,6 +58,7 @@ pub fn Experiment.drop_cells(edit self, near: Vec2, count: Size) {
 }
 
 pub fn Experiment.build_wall(edit self, stroke: Stroke) {
+  @census.keep_labels(@dish)
   @maze.build_wall(stroke)
   @match_the_maze(stroke)
 }

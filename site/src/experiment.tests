@@ -159,11 +159,12 @@ fn Experiment.climb_from_the_start(edit self) {
   @census.observe(@dish.cells.map(cell => Cell { ..cell, mind }), @maze)
 }
 
-// For each tile, the score of the dead end that it's in.
-fn Experiment.scores_by_tile(self) -> List<Size?> {
-  var scores: List<Size?> = List.filled(tile_count, none)
+// For each tile, the score of the dead end that it's in, or -1 if that has no label yet.
+fn Experiment.scores_by_tile(self) -> List<Int?> {
+  var scores: List<Int?> = List.filled(tile_count, none)
+  verdicts = Report.of(self).verdicts
   for dead_end in @census.chart.dead_ends {
-    score = @census.count_fooled_by(dead_end.middle)
+    score = verdicts.first_where(verdict => verdict.at == center_of(dead_end.middle))?.fooled else -1
     for tile in dead_end.tiles { scores[tile] = score }
   }
 
@@ -201,7 +202,7 @@ test "no wall costs a dead end its ground or its score, and no stroke costs a fa
     (scores_before, scores) = (before.scores_by_tile(), experiment.scores_by_tile())
     for dead_end in before.census.chart.dead_ends {
       if dead_end.tiles.any(tile => change.opens_ground_near(tile)) { continue }
-      expect dead_end.tiles.all(tile => (scores[tile] else -1) >= (scores_before[tile] else 0))
+      expect dead_end.tiles.all(tile => (scores[tile] else -2) >= (scores_before[tile] else 0))
     }
 
     // A coral cell stays coral for as long as it's in a dead end.

@@ -2,7 +2,7 @@
 import shading { Vec2 }
 import ./experiment { Experiment, steps_in_a_second }
 import ./mazes/maze { center_of }
-import ./rules/attractant { Attractant, full }
+import ./rules/attractant { Attractant }
 import ./survey/census { Fate }
 import ./survey/spotlight { Reading }
 
@@ -52,15 +52,12 @@ pub fn Report.cell_count(self) -> Int { @fates.sum() }
 
 pub fn Report.count_of(self, fate: Fate) -> Size { @fates[Int(fate)] }
 
-// A dead end gets its label once it has fooled a cell, or has been drained without fooling any.
 fn verdicts_on(experiment: Experiment) -> List<Verdict> {
   var verdicts = List<Verdict>()
   for dead_end in experiment.census.chart.dead_ends {
+    if not experiment.census.has_label(dead_end, experiment.dish) { continue }
     fooled = experiment.census.count_fooled_by(dead_end.middle)
-    is_drained = dead_end.tiles.all(tile => experiment.dish.attractant.levels[tile] < full / 50)
-    if fooled > 0 or is_drained {
-      verdicts.push(Verdict { at: center_of(dead_end.middle), fooled })
-    }
+    verdicts.push(Verdict { at: center_of(dead_end.middle), fooled })
   }
 
   verdicts

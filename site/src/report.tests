@@ -107,6 +107,50 @@ test "a reservoir takes the label off its own dead end, and no other" {
   expect experiment.labels() == labels[..4] + labels[5..]
 }
 
+test "when digging splits a dead end, one part keeps its score and no cell in either is forgotten" {
+  set_time_limit(2m)
+  var maze = trials.solid_block()
+  maze.carve_path([maze.start, vec2(184, 64)], 4)
+  maze.carve_path([vec2(40, 64), vec2(40, 40)], 4)
+  maze.carve_path([vec2(25, 10), vec2(25, 40), vec2(55, 40), vec2(55, 10)], 4)
+  var experiment = paused(maze, 10)
+  [score] = experiment.labels() else panic("not one dead end")
+  coral = experiment.count_coral(in_rows: (0, 25))
+
+  experiment.draw(:dig, (55, 40), (55, 64))
+  parts = experiment.labels()
+  expect parts.size == 2 and parts.has(score) and parts.all(part => 100 < part <= score)
+  expect experiment.count_coral(in_rows: (0, 25)) == coral
+}
+
+test "a wall leaves up the label of a dead end that fooled nobody" {
+  set_time_limit(2m)
+  var maze = trials.solid_block()
+  maze.carve_path([maze.start, vec2(184, 64)], 4)
+  maze.carve_path([vec2(120, 64), vec2(120, 30), vec2(160, 30), vec2(160, 64)], 4)
+
+  // Newly dug ground is empty, so this is drained from the first.
+  var experiment = paused(maze, 0)
+  experiment.draw(:dig, (140, 24), (140, 6))
+  experiment.draw(:dig, (140, 6), (170, 6))
+  expect experiment.labels() == [0]
+
+  // This adds the whole loop to it, which is still full.
+  experiment.draw(:wall, (150, 55), (170, 55))
+  expect experiment.labels() == [0]
+}
+
+test "attractant that's sealed under a wall doesn't keep a drained dead end from its label" {
+  set_time_limit(2m)
+  var experiment = paused(trials.doorways(), 0)
+  experiment.draw(:wall, (43, 78), (61, 78))
+  expect experiment.labels().is_empty()
+
+  experiment.drop_cells(vec2(52, 84), 100)
+  experiment.run(5)
+  expect Report.of(experiment).verdicts.has(Verdict { at: vec2(52.5, 82.5), fooled: 0 })
+}
+
 test "a maze that's refilled with no way to a reservoir has no dead ends" {
   set_time_limit(2m)
   var experiment = paused(trials.doorways(), 5)

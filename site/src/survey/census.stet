@@ -1,8 +1,10 @@
 // The student's notes on what has become of each cell. They're only for show, and never affect one.
 import ../mazes/maze { Maze }
-import ../rules/dish { Cell }
+import ../rules/attractant { full }
+import ../rules/dish { Cell, Dish }
 import ../rules/grid { Tile }
 import ./chart { Chart }
+import ./survey { DeadEnd }
 
 // A cell that's more roused than this is following a slope, and not just wandering.
 const climbing_arousal: F32 = 0.35
@@ -66,8 +68,15 @@ pub fn Census.observe(edit self, cells: [Cell], maze: Maze) {
 
 fn Census.count_toward(edit self, dead_end: Tile, position: Size) {
   if @has_fooled(dead_end, @notes[position]) { return }
-  if @score_of(dead_end) is none { @scores.push(Score { spot: dead_end }) }
-  @notes[position].fooled_by.push(@score_of(dead_end) else panic("a middle is in its dead end"))
+  score = @open_score(dead_end)
+  @notes[position].fooled_by.push(score)
+}
+
+// The position of a dead end's score, which is started if it has none.
+fn Census.open_score(edit self, dead_end: Tile) -> Size {
+  if @score_of(dead_end) is some(position) { return position }
+  @scores.push(Score { spot: dead_end })
+  @scores.size - 1
 }
 
 // Dead ends that have been joined have several scores, and this is the oldest.
@@ -82,6 +91,20 @@ fn Census.has_fooled(self, dead_end: Tile, note: Note) -> Bool {
 // This counts cells and not visits, so none is counted twice.
 pub fn Census.count_fooled_by(self, dead_end: Tile) -> Size {
   @notes.count(note => @has_fooled(dead_end, note))
+}
+
+// A dead end gets its label once it has fooled a cell, or has been drained without fooling any.
+pub fn Census.has_label(self, dead_end: DeadEnd, dish: Dish) -> Bool {
+  if @score_of(dead_end.middle) is some(_) { return true }
+  dead_end.tiles.all(tile => dish.attractant.levels[tile] < full / 50 or not dish.walls.is_open(tile))
+    and dead_end.tiles.any(tile => dish.walls.is_open(tile))
+}
+
+// Makes the labels that are up now stay up, even if their dead ends stop being drained.
+pub fn Census.keep_labels(edit self, dish: Dish) {
+  for dead_end in copy @chart.dead_ends {
+    if @has_label(dead_end, dish) { _ = @open_score(dead_end.middle) }
+  }
 }
 
 // The fate of the cell that was at this position when the cells were last observed.
