@@ -99,6 +99,30 @@ test "two dead ends that were dug into a loop get their scores back when a wall 
   expect experiment.labels() == labels and experiment.count_coral() == coral
 }
 
+test "two dead ends that were joined go back to their own scores" {
+  set_time_limit(2m)
+  var experiment = paused(trials.doorways(), 20)
+  labels = experiment.labels()
+  experiment.draw(:wall, (63, 52), (81, 52))
+  experiment.draw(:dig, (72, 32), (122, 36))
+  [_, _, _, joined, _] = experiment.labels() else panic("not joined")
+  expect labels[2] < joined <= labels[2] + labels[4]
+
+  experiment.draw(:dig, (72, 58), (72, 46))
+  experiment.draw(:wall, (90, 22), (90, 44))
+  expect experiment.labels() == labels
+}
+
+test "a score follows its dead end onto newly dug ground" {
+  set_time_limit(2m)
+  var experiment = paused(trials.doorways(), 10)
+  score = experiment.labels()[2]
+  experiment.draw(:dig, (72, 32), (72, 10))
+  experiment.draw(:dig, (72, 10), (20, 10))
+  experiment.click(:reservoir, (72, 30))
+  expect experiment.labels().has(score)
+}
+
 test "a reservoir takes the label off its own dead end, and no other" {
   set_time_limit(2m)
   var experiment = paused(trials.doorways(), 20)
@@ -143,12 +167,12 @@ test "a wall leaves up the label of a dead end that fooled nobody" {
 test "attractant that's sealed under a wall doesn't keep a drained dead end from its label" {
   set_time_limit(2m)
   var experiment = paused(trials.doorways(), 0)
-  experiment.draw(:wall, (43, 78), (61, 78))
+  for y in [74, 77, 80, 83] { experiment.draw(:wall, (85, F32(y)), (103, F32(y))) }
   expect experiment.labels().is_empty()
 
-  experiment.drop_cells(vec2(52, 84), 100)
+  experiment.drop_cells(vec2(94, 102), 1000)
   experiment.run(5)
-  expect Report.of(experiment).verdicts.has(Verdict { at: vec2(52.5, 82.5), fooled: 0 })
+  expect Report.of(experiment).verdicts.has(Verdict { at: vec2(93.5, 102.5), fooled: 0 })
 }
 
 test "a maze that's refilled with no way to a reservoir has no dead ends" {

@@ -21,8 +21,8 @@ pub table Fate | title: Str {
 data Note { tile: Tile, was_inside: Bool, fooled_by: List<Size> = [], has_arrived: Bool = false }
 
 // A score is pinned to a spot, and belongs to whichever dead end has that spot. It's kept for the
-// whole run, even while none does. `ground` is the dead end that it last belonged to.
-data Score { spot: Tile, ground: List<Tile> = [] }
+// whole run, even while none does. `ground` is where it can move to if the spot is lost.
+data Score { spot: Tile, ground: Set<Tile> = Set() }
 
 pub type Census { pub readonly chart: Chart, scores: List<Score> = [], notes: List<Note> = [] }
 
@@ -31,21 +31,30 @@ pub fn Census.new(maze: Maze) -> Census { Census { chart: Chart(maze) } }
 // Brings the dead ends up to date after the maze has changed during a run.
 pub fn Census.resurvey(edit self, maze: Maze) {
   were_caught = @notes.map(note => @is_caught(note))
-  for edit score in @scores {
-    for dead_end in @chart.dead_ends {
-      if @chart.dead_end_at(score.spot) == dead_end.middle { score.ground = dead_end.tiles }
-    }
-  }
-
+  for dead_end in @chart.dead_ends { mark_ground(edit @scores, dead_end) }
   @chart.update(maze)
   for edit score in @scores {
     if @chart.dead_end_at(score.spot) is not none { continue }
-    if @chart.dead_end_with_most_of(score.ground) is some(heir) { score.spot = heir }
+    if @chart.dead_end_with_most_of(score.ground.keys()) is some(heir) { score.spot = heir }
   }
 
   // If a dead end was split, each part counts the fooled cells that are in it.
   for i, was_caught in were_caught {
     if was_caught and @chart.dead_end_at(@notes[i].tile) is some(part) { @count_toward(part, i) }
+  }
+}
+
+// A dead end's tiles are the ground of its own score, and of no other. If it was joined from
+// several it has several scores, and each keeps the ground that it came with.
+fn mark_ground(edit scores: [Score], dead_end: DeadEnd) {
+  tiles = Set.of(dead_end.tiles)
+  is_joined = scores.count(score => tiles.has(score.spot)) > 1
+  for edit score in scores {
+    if not tiles.has(score.spot) {
+      score.ground.remove_all(tiles)
+    } else if not is_joined {
+      score.ground.add_all(tiles)
+    }
   }
 }
 
@@ -95,9 +104,10 @@ pub fn Census.count_fooled_by(self, dead_end: Tile) -> Size {
 
 // A dead end gets its label once it has fooled a cell, or has been drained without fooling any.
 pub fn Census.has_label(self, dead_end: DeadEnd, dish: Dish) -> Bool {
-  if @score_of(dead_end.middle) is some(_) { return true }
-  dead_end.tiles.all(tile => dish.attractant.levels[tile] < full / 50 or not dish.walls.is_open(tile))
-    and dead_end.tiles.any(tile => dish.walls.is_open(tile))
+  if @score_of(dead_end.middle) is not none { return true }
+  dead_end.tiles.all(
+    tile => dish.attractant.levels[tile] < full / 50 or not dish.walls.is_open(tile)
+  ) and dead_end.tiles.any(tile => dish.walls.is_open(tile))
 }
 
 // Makes the labels that are up now stay up, even if their dead ends stop being drained.
