@@ -84,6 +84,8 @@ pub fn Experiment.follow_cell(edit self, near: Vec2) {
 // Finding the dead ends is slow, so call this once a drag has ended. Until there are cells, there's
 // nothing to keep, and they're found afresh.
 pub fn Experiment.resurvey(edit self) {
+  claim identical(@dish, old @dish) and identical(@maze, old @maze)
+
   if @has_begun() { @census.resurvey(@maze) } else { @census = Census(@maze) }
 }
 
@@ -117,9 +119,18 @@ fn Experiment.roomiest_side_of(self, tile: Tile) -> Side {
 
 // The clock starts with the first cell. Until then the maze is even, and nothing would change.
 pub fn Experiment.step(edit self) {
+  // Keeping score never affects the cells or the attractant.
+  claim if old @has_begun() { identical(@dish, left_to_itself(old @dish)) }
+
   if not @has_begun() { return }
   @dish.step()
   @census.observe(@dish.cells, @maze)
   @steps += 1
   if @steps % steps_between_glances == 0 { @spotlight.keep_with_the_front(@dish, @census) }
+}
+
+spec fn left_to_itself(dish: Dish) -> Dish {
+  var later = dish
+  later.step()
+  later
 }

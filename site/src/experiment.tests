@@ -164,7 +164,8 @@ fn Experiment.scores_by_tile(self) -> List<Int?> {
   var scores: List<Int?> = List.filled(tile_count, none)
   verdicts = Report.of(self).verdicts
   for dead_end in @census.chart.dead_ends {
-    score = verdicts.first_where(verdict => verdict.at == center_of(dead_end.middle))?.fooled else -1
+    score =
+      verdicts.first_where(verdict => verdict.at == center_of(dead_end.middle))?.fooled else -1
     for tile in dead_end.tiles { scores[tile] = score }
   }
 

@@ -25,18 +25,46 @@ data Note { tile: Tile, was_inside: Bool, fooled_by: List<Size> = [], has_arrive
 data Score { spot: Tile, ground: Set<Tile> = Set() }
 
 pub type Census { pub readonly chart: Chart, scores: List<Score> = [], notes: List<Note> = [] }
+  claim every note in @notes {
+    every position in note.fooled_by { position < @scores.size }
+  }
 
 pub fn Census.new(maze: Maze) -> Census { Census { chart: Chart(maze) } }
 
+// Whether every dead end of an earlier census is still whole, with each of its scores where it was,
+// and every cell that counted toward a score still does.
+spec fn Census.remembers(self, earlier: Census) -> Bool {
+  @chart.covers(earlier.chart) and @has_the_notes_of(earlier) and every k, score in earlier.scores {
+    earlier.chart.dead_end_at(score.spot) is none or @scores[k].spot == score.spot
+  }
+}
+
+spec fn Census.has_the_notes_of(self, earlier: Census) -> Bool {
+  @scores.size >= earlier.scores.size
+    and @notes.size >= earlier.notes.size
+    and every i, note in earlier.notes {
+      every k in note.fooled_by { @notes[i].fooled_by.has(k) }
+    }
+}
+
+// Then the dead end that a tile is in has still fooled each cell that it had.
+pub proof fn no_cell_is_forgotten(earlier: Census, later: Census, tile: Tile, position: Size) {
+  require later.remembers(earlier) and position < earlier.notes.size
+  claim if earlier.chart.dead_end_at(tile) is some(before) {
+    later.chart.dead_end_at(tile) is some(after)
+      and (later.has_fooled(after, position) or not earlier.has_fooled(before, position))
+  }
+}
+
 // Brings the dead ends up to date after the maze has changed during a run.
 pub fn Census.resurvey(edit self, maze: Maze) {
-  were_caught = @notes.map(note => @is_caught(note))
+  claim @has_the_notes_of(old self)
+  claim if (old @chart).is_only_walled_in(maze) { @remembers(old self) }
+
+  were_caught = List.filled_by(@notes.size, i => @is_caught(i))
   for dead_end in @chart.dead_ends { mark_ground(edit @scores, dead_end) }
   @chart.update(maze)
-  for edit score in @scores {
-    if @chart.dead_end_at(score.spot) is not none { continue }
-    if @chart.dead_end_with_most_of(score.ground.keys()) is some(heir) { score.spot = heir }
-  }
+  move_lost_scores(edit @scores, @chart)
 
   // If a dead end was split, each part counts the fooled cells that are in it.
   for i, was_caught in were_caught {
@@ -44,9 +72,24 @@ pub fn Census.resurvey(edit self, maze: Maze) {
   }
 }
 
+// A score whose spot isn't in a dead end goes to the one that has the most of its ground, if any
+// has.
+fn move_lost_scores(edit scores: [Score], chart: Chart) {
+  claim every k, score in old scores {
+    chart.dead_end_at(score.spot) is none or scores[k].spot == score.spot
+  }
+
+  for edit score in scores {
+    if chart.dead_end_at(score.spot) is not none { continue }
+    if chart.dead_end_with_most_of(score.ground.keys()) is some(heir) { score.spot = heir }
+  }
+}
+
 // A dead end's tiles are the ground of its own score, and of no other. If it was joined from
 // several it has several scores, and each keeps the ground that it came with.
 fn mark_ground(edit scores: [Score], dead_end: DeadEnd) {
+  claim every k, score in scores { score.spot == (old scores)[k].spot }
+
   tiles = Set.of(dead_end.tiles)
   is_joined = scores.count(score => tiles.has(score.spot)) > 1
   for edit score in scores {
@@ -61,6 +104,8 @@ fn mark_ground(edit scores: [Score], dead_end: DeadEnd) {
 // A cell is fooled when it follows a slope into a dead end. It doesn't count if it wanders in, if
 // it's set down there, or if it has already been to a reservoir.
 pub fn Census.observe(edit self, cells: [Cell], maze: Maze) {
+  claim @remembers(old self)
+
   for i, cell in cells {
     tile = cell.place.tile()
     inside = @chart.dead_end_at(tile)
@@ -76,7 +121,9 @@ pub fn Census.observe(edit self, cells: [Cell], maze: Maze) {
 }
 
 fn Census.count_toward(edit self, dead_end: Tile, position: Size) {
-  if @has_fooled(dead_end, @notes[position]) { return }
+  claim @remembers(old self)
+
+  if @has_fooled(dead_end, position) { return }
   score = @open_score(dead_end)
   @notes[position].fooled_by.push(score)
 }
@@ -93,13 +140,23 @@ fn Census.score_of(self, dead_end: Tile) -> Size? {
   @scores.find_where(score => @chart.dead_end_at(score.spot) == dead_end)
 }
 
-fn Census.has_fooled(self, dead_end: Tile, note: Note) -> Bool {
-  note.fooled_by.any(k => @chart.dead_end_at(@scores[k].spot) == dead_end)
+fn Census.has_fooled(self, dead_end: Tile, position: Size) -> Bool {
+  require position < @notes.size
+  claim never panics
+
+  @notes[position].fooled_by.any(k => @chart.dead_end_at(@scores[k].spot) == dead_end)
 }
 
 // This counts cells and not visits, so none is counted twice.
 pub fn Census.count_fooled_by(self, dead_end: Tile) -> Size {
-  @notes.count(note => @has_fooled(dead_end, note))
+  claim result == range_list(0, @notes.size).count(i => @has_fooled(dead_end, i))
+
+  var count = 0
+  for i in 0..@notes.size {
+    if @has_fooled(dead_end, i) { count += 1 }
+  }
+
+  count
 }
 
 // A dead end gets its label once it has fooled a cell, or has been drained without fooling any.
@@ -112,6 +169,8 @@ pub fn Census.has_label(self, dead_end: DeadEnd, dish: Dish) -> Bool {
 
 // Makes the labels that are up now stay up, even if their dead ends stop being drained.
 pub fn Census.keep_labels(edit self, dish: Dish) {
+  claim @remembers(old self)
+
   for dead_end in copy @chart.dead_ends {
     if @has_label(dead_end, dish) { _ = @open_score(dead_end.middle) }
   }
@@ -119,12 +178,11 @@ pub fn Census.keep_labels(edit self, dish: Dish) {
 
 // The fate of the cell that was at this position when the cells were last observed.
 pub fn Census.fate_of(self, position: Size, cell: Cell) -> Fate {
-  note = @notes[position]
-  if note.has_arrived { return :arrived }
-  if @is_caught(note) { return :fooled }
+  if @notes[position].has_arrived { return :arrived }
+  if @is_caught(position) { return :fooled }
   if cell.mind.arousal > climbing_arousal { :climbing } else { :straggling }
 }
 
-fn Census.is_caught(self, note: Note) -> Bool {
-  @chart.dead_end_at(note.tile) is some(dead_end) and @has_fooled(dead_end, note)
+fn Census.is_caught(self, position: Size) -> Bool {
+  @chart.dead_end_at(@notes[position].tile) is some(dead_end) and @has_fooled(dead_end, position)
 }

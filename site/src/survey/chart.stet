@@ -33,7 +33,28 @@ pub fn Chart.dead_end_with_most_of(self, tiles: [Tile]) -> Tile? {
   Set.of(owners).keys().max_by(middle => owners.count(owner => owner == middle))
 }
 
+// Whether a maze differs from the one that was last seen by nothing but new walls.
+pub spec fn Chart.is_only_walled_in(self, maze: Maze) -> Bool {
+  every tile: Tile {
+    (maze.is_wall(tile) or not @maze.is_wall(tile))
+      and (@maze.is_reservoir(tile) or not maze.is_reservoir(tile))
+  }
+}
+
+// Whether each dead end of an earlier chart is still whole, in one dead end of this.
+pub spec fn Chart.covers(self, earlier: Chart) -> Bool {
+  every a: Tile {
+    every b: Tile {
+      if earlier.dead_end_at(a) is not none and earlier.dead_end_at(a) == earlier.dead_end_at(b) {
+        @dead_end_at(a) is not none and @dead_end_at(a) == @dead_end_at(b)
+      }
+    }
+  }
+}
+
 pub fn Chart.update(edit self, maze: Maze) {
+  claim if (old self).is_only_walled_in(maze) { @covers(old self) }
+
   opened =
     List.filled_by(tile_count, tile => Tile(tile)).filter(tile => is_opened(tile, @maze, maze))
   if not opened.is_empty() { @erase_near(opened, maze) }
@@ -75,6 +96,8 @@ fn Chart.erase_near(edit self, opened: [Tile], maze: Maze) {
 // dead end with fewer walls is one with them too, so this tries tunneling through them, and then
 // leaving them all out.
 fn Chart.restore_hidden(edit self, maze: Maze) {
+  claim @covers(old self)
+
   if not @was_erased.has(true) or @bedrock == maze.walls() { return }
   for walls in [tunnels.pierce(maze, @bedrock), @bedrock] {
     for found in Survey.supposing(walls, maze).dead_ends {
@@ -85,6 +108,8 @@ fn Chart.restore_hidden(edit self, maze: Maze) {
 
 // Makes one dead end of this and all those that it overlaps.
 fn Chart.add(edit self, found: DeadEnd, maze: Maze) {
+  claim @covers(old self)
+
   first = @owners[found.middle]
   if first is not none and found.tiles.all(tile => @owners[tile] == first) { return }
 
@@ -94,11 +119,11 @@ fn Chart.add(edit self, found: DeadEnd, maze: Maze) {
     if maze.clearance[other] >= maze.clearance[middle] { middle = other }
   }
 
-  for edit owner in @owners {
-    if owner is some(other) and joined.has(other) { owner = middle }
-  }
-
-  for tile in found.tiles { @owners[tile] = middle }
+  tiles = Set.of(found.tiles)
+  @owners = List.filled_by(tile_count, tile => {
+    is_joined = @owners[tile] is some(other) and joined.has(other)
+    if is_joined or tiles.has(tile) { middle } else { @owners[tile] }
+  })
 }
 
 fn list_dead_ends(owners: [Tile?]) -> List<DeadEnd> {
