@@ -123,12 +123,15 @@ test "a score follows its dead end onto newly dug ground" {
   expect experiment.labels().has(score)
 }
 
-test "a reservoir takes the label off its own dead end, and no other" {
+test "a reservoir takes the label off its own dead end and no other, until it's walled over" {
   set_time_limit(2m)
   var experiment = paused(trials.doorways(), 20)
   labels = experiment.labels()
   experiment.click(:reservoir, (122, 36))
   expect experiment.labels() == labels[..4] + labels[5..]
+
+  for y in 30..=42 by 3 { experiment.draw(:wall, (115, F32(y)), (129, F32(y))) }
+  expect experiment.labels() == labels
 }
 
 test "when digging splits a dead end, one part keeps its score and no cell in either is forgotten" {

@@ -47,7 +47,7 @@ spec fn Census.has_the_notes_of(self, earlier: Census) -> Bool {
     }
 }
 
-// Then the dead end that a tile is in has still fooled each cell that it had.
+// What that means for a label: the dead end that a tile is in still counts each cell that it did.
 pub proof fn no_cell_is_forgotten(earlier: Census, later: Census, tile: Tile, position: Size) {
   require later.remembers(earlier) and position < earlier.notes.size
   claim if earlier.chart.dead_end_at(tile) is some(before) {
@@ -111,8 +111,10 @@ pub fn Census.observe(edit self, cells: [Cell], maze: Maze) {
     inside = @chart.dead_end_at(tile)
     if i == @notes.size { @notes.push(Note { tile, was_inside: inside is not none }) }
     edit note = @notes[i]
-    has_entered = not note.was_inside or inside != @chart.dead_end_at(note.tile)
-    (note.tile, note.was_inside) = (tile, inside is not none)
+    has_entered =
+      not note.was_inside or (tile != note.tile and inside != @chart.dead_end_at(note.tile))
+    note.tile = tile
+    note.was_inside = inside is not none
     if maze.is_reservoir(tile) { note.has_arrived = true }
     if inside is some(dead_end) and has_entered and not note.has_arrived {
       if cell.mind.arousal > climbing_arousal { @count_toward(dead_end, i) }
@@ -161,10 +163,15 @@ pub fn Census.count_fooled_by(self, dead_end: Tile) -> Size {
 
 // A dead end gets its label once it has fooled a cell, or has been drained without fooling any.
 pub fn Census.has_label(self, dead_end: DeadEnd, dish: Dish) -> Bool {
-  if @score_of(dead_end.middle) is not none { return true }
-  dead_end.tiles.all(
-    tile => dish.attractant.levels[tile] < full / 50 or not dish.walls.is_open(tile)
-  ) and dead_end.tiles.any(tile => dish.walls.is_open(tile))
+  @score_of(dead_end.middle) is not none or is_drained(dead_end.tiles, dish)
+}
+
+// Attractant that's sealed under a wall can't be eaten, so this goes by the open tiles.
+fn is_drained(tiles: [Tile], dish: Dish) -> Bool {
+  tiles.any(tile => dish.walls.is_open(tile))
+    and not tiles.any(
+      tile => dish.walls.is_open(tile) and dish.attractant.levels[tile] >= full / 50
+    )
 }
 
 // Makes the labels that are up now stay up, even if their dead ends stop being drained.
