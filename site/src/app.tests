@@ -45,6 +45,15 @@ test "the released crowd eats its way out, and the notebook adds up" {
   expect figures(tab, "#attractant dd") == [in_maze, in_reservoirs, 0]
 }
 
+// The Solid block's two rooms have 112 and 484 tiles, and 384 of those are over its reservoir.
+test "each figure of attractant stands under its own title" {
+  tab = open_tab("/")
+  tab.click("Solid block")
+  expect tab.texts(css("#attractant dt")) == ["In the maze", "In reservoirs", "Consumed"]
+  expect figures(tab, "#attractant dd") == [596 * 100_000, 384 * 6_000_000, 0]
+  expect figures(tab, "#attractant output") == [2_363_600_000]
+}
+
 test "a front is green, fooled cells are coral, and those that arrive are gold" {
   set_time_limit(10m)
   tab = open_lab("Doorways")

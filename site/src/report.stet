@@ -11,6 +11,9 @@ pub data Ledger { in_maze: Int, in_reservoirs: Int, consumed: Int, poured: Int }
 
 pub fn Ledger.of(attractant: Attractant) -> Ledger {
   claim result.in_maze + result.in_reservoirs + result.consumed == result.poured
+  claim result.in_maze == attractant.levels.sum()
+  claim result.in_reservoirs == attractant.stocks.sum()
+  claim result.consumed == attractant.eaten.sum()
 
   Ledger {
     in_maze: attractant.levels.sum(),
@@ -35,6 +38,15 @@ pub data Report {
 }
 
 pub fn Report.of(experiment: Experiment) -> Report {
+  claim result.ledger == Ledger.of(experiment.dish.attractant)
+
+  // Each cell is counted once, under its own fate.
+  claim result.cell_count() == experiment.dish.cells.size
+  claim every fate: Fate {
+    result.count_of(fate) == range_list(0, experiment.dish.cells.size)
+      .count(i => experiment.census.fate_of(i, experiment.dish.cells[i]) == fate)
+  }
+
   var fates: [Size; 4] = [0; 4]
   for i, cell in experiment.dish.cells { fates[Int(experiment.census.fate_of(i, cell))] += 1 }
   Report {
@@ -53,6 +65,14 @@ pub fn Report.cell_count(self) -> Int { @fates.sum() }
 pub fn Report.count_of(self, fate: Fate) -> Size { @fates[Int(fate)] }
 
 fn verdicts_on(experiment: Experiment) -> List<Verdict> {
+  // A label stands in a dead end, and reads that one's score.
+  claim every verdict in result {
+    any dead_end in experiment.census.chart.dead_ends {
+      identical(verdict.at, center_of(dead_end.middle))
+        and verdict.fooled == experiment.census.count_fooled_by(dead_end.middle)
+    }
+  }
+
   var verdicts = List<Verdict>()
   for dead_end in experiment.census.chart.dead_ends {
     if not experiment.census.has_label(dead_end, experiment.dish) { continue }
