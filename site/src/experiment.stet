@@ -120,17 +120,11 @@ fn Experiment.roomiest_side_of(self, tile: Tile) -> Side {
 // The clock starts with the first cell. Until then the maze is even, and nothing would change.
 pub fn Experiment.step(edit self) {
   // Keeping score never affects the cells or the attractant.
-  claim if old @has_begun() { identical(@dish, left_to_itself(old @dish)) }
+  claim if old @has_begun() { identical(some(@dish), (old @dish).stepped()) }
 
   if not @has_begun() { return }
   @dish.step()
   @census.observe(@dish.cells, @maze)
   @steps += 1
   if @steps % steps_between_glances == 0 { @spotlight.keep_with_the_front(@dish, @census) }
-}
-
-spec fn left_to_itself(dish: Dish) -> Dish {
-  var later = dish
-  later.step()
-  later
 }

@@ -11,6 +11,20 @@ pub fn Dice.roll(edit self) -> F32 {
   F32((bits ^ (bits >> 15)) >> 8) / 16_777_216
 }
 
+// The dice as they'll be after some more rolls.
+pub spec fn Dice.after(self, rolls: Size) -> Dice {
+  if rolls == 0 { return self }
+  var dice = @after(rolls - 1)
+  _ = dice.roll()
+  dice
+}
+
+// What the next roll will be.
+pub spec fn Dice.peek(self) -> F32 {
+  var dice = self
+  dice.roll()
+}
+
 // A whole number that's at least 0 and less than `limit`.
 pub fn Dice.below(edit self, limit: Size) -> Size {
   require limit > 0

@@ -91,6 +91,14 @@ pub fn Dish.step(edit self) {
   claim @cells.size == old @cells.size
   claim every i, cell in @cells { cell.place.is_on_the_side_of((old @cells)[i].place, @walls) }
 
+  // Each cell turns and moves by crawling once and by nothing else, and its luck is the dice's
+  // alone.
+  claim every i, cell in @cells {
+    identical(cell, after_crawling((old @cells)[i], self, whim_of(i, old @dice)))
+  }
+
+  claim @dice == (old @dice).after(@cells.size)
+
   for cell in @cells {
     tile = cell.place.tile()
     @attractant.consume(tile, bite_of(@attractant.levels[tile]))
@@ -100,6 +108,8 @@ pub fn Dish.step(edit self) {
   for _ in 0..seeps_in_a_step { @attractant.seep(@walls) }
   for edit cell in @cells { cell.crawl(@attractant, @walls, @dice.roll() - 0.5) }
 }
+
+spec fn whim_of(position: Size, dice: Dice) -> F32 { dice.after(position).peek() - 0.5 }
 
 // Enzymes work more slowly as their food runs out. Rounding up lets the last unit be eaten.
 fn bite_of(level: Level) -> Level { (appetite * level).ceil_div(level + half_appetite) }
@@ -131,24 +141,45 @@ pub fn touch_at(tile: Tile, attractant: Attractant, walls: Walls) -> Touch {
   }
 }
 
-// Cells have no map. Take any two mazes that have the same walls right around a cell, and the same
-// attractant on its own tile and the open ones next to it. However much they differ elsewhere, even
-// just behind a wall, the cell turns and moves exactly alike in both.
-pub proof fn steers_by_touch_alone(cell: Cell, one: Dish, other: Dish, whim: F32) {
-  spec tile = cell.place.tile()
+// Whether two dishes have the same walls right around a tile, and the same attractant on it and on
+// the open tiles next to it. They can differ in any way elsewhere, even just behind a wall.
+spec fn feel_alike_at(tile: Tile, one: Dish, other: Dish) -> Bool {
+  every near: Tile {
+    is_touching = near == tile or (grid.are_neighbors(tile, near) and one.walls.is_open(near))
+    (one.walls.is_open(near) == other.walls.is_open(near) or not grid.are_within_a_step(tile, near))
+      and (one.attractant.levels[near] == other.attractant.levels[near] or not is_touching)
+  }
+}
 
-  require one.walls.is_open(tile)
-  require every near: Tile {
-    if grid.are_within_a_step(tile, near) { one.walls.is_open(near) == other.walls.is_open(near) }
+// Cells have no map. A cell turns and moves exactly alike in any two dishes that feel alike to it.
+pub proof fn steers_by_touch_alone(cell: Cell, one: Dish, other: Dish, whim: F32) {
+  require one.walls.is_open(cell.place.tile()) and feel_alike_at(cell.place.tile(), one, other)
+  claim identical(after_crawling(cell, one, whim), after_crawling(cell, other, whim))
+}
+
+// The same goes for a whole step, wherever the other cells are. A cell feels the attractant once
+// it has seeped, and so as the step leaves it.
+pub proof fn steps_by_touch_alone(one: Dish, other: Dish, position: Size) {
+  require position < one.cells.size and position < other.cells.size
+  require identical(one.cells[position], other.cells[position]) and one.dice == other.dice
+  claim if one.stepped() returns some(first) and other.stepped() returns some(second) {
+    identical(first.cells[position], second.cells[position])
+      or not feel_alike_at(one.cells[position].place.tile(), first, second)
   }
 
-  require every near: Tile {
-    if near == tile or (grid.are_neighbors(tile, near) and one.walls.is_open(near)) {
-      one.attractant.levels[near] == other.attractant.levels[near]
+  cell = one.cells[position]
+  if one.stepped() is some(first) and other.stepped() is some(second) {
+    if feel_alike_at(cell.place.tile(), first, second) {
+      steers_by_touch_alone(cell, first, second, whim_of(position, one.dice))
     }
   }
+}
 
-  claim identical(after_crawling(cell, one, whim), after_crawling(cell, other, whim))
+// This is only for claims. To a proof, it's none if the step doesn't return.
+pub fn Dish.stepped(self) -> Dish? {
+  var later = self
+  later.step()
+  later
 }
 
 spec fn after_crawling(cell: Cell, dish: Dish, whim: F32) -> Cell {

@@ -35,3 +35,17 @@ test "a cell can't be set down in a wall" {
   dish.add_cell(Place.near(vec2(100, 9.9)))
   expect dish.cells.size == 300
 }
+
+test "a crowd can't tell that there's a reservoir behind a thin wall" {
+  var plain = crowd_in_corridor(90, 200)
+  var tempted = copy plain
+  for column in 90..200 {
+    tempted.dig(grid.tile_at(column, 17))
+    tempted.fill_reservoir(grid.tile_at(column, 17))
+  }
+
+  plain.run(100)
+  tempted.run(100)
+  expect tempted.attractant.levels[grid.tile_at(100, 17)] == full
+  expect tempted.cells == plain.cells
+}
