@@ -59,6 +59,13 @@ pub fn Dish.build_wall(edit self, tile: Tile, escape: Side) {
     cell.place.is_on_the_side_of((old @cells)[i].place, old @walls)
   }
 
+  // Only the cells that are in the way are nudged, and none is turned.
+  claim every i, cell in old @cells {
+    identical(@cells[i].mind, cell.mind)
+      and @cells[i].place.is_a_stride_from(cell.place, old @walls)
+      and (@cells[i].place == cell.place or cell.place.tile() == tile)
+  }
+
   claim every other: Tile {
     other == tile or @walls.is_open(other) == (old @walls).is_open(other)
   }
@@ -90,6 +97,7 @@ pub fn Dish.step(edit self) {
   // Nor does any cell, and none is lost.
   claim @cells.size == old @cells.size
   claim every i, cell in @cells { cell.place.is_on_the_side_of((old @cells)[i].place, @walls) }
+  claim every i, cell in @cells { cell.place.is_a_stride_from((old @cells)[i].place, @walls) }
 
   // Each cell turns and moves by crawling once and by nothing else, and its luck is the dice's
   // alone.
@@ -106,7 +114,12 @@ pub fn Dish.step(edit self) {
 
   @attractant.top_up(@walls)
   for _ in 0..seeps_in_a_step { @attractant.seep(@walls) }
-  for edit cell in @cells { cell.crawl(@attractant, @walls, @dice.roll() - 0.5) }
+  for i, edit cell in @cells {
+    // The proof is several times slower without this.
+    invariant @dice == (old @dice).after(i)
+
+    cell.crawl(@attractant, @walls, @dice.roll() - 0.5)
+  }
 }
 
 spec fn whim_of(position: Size, dice: Dice) -> F32 { dice.after(position).peek() - 0.5 }
@@ -116,7 +129,7 @@ fn bite_of(level: Level) -> Level { (appetite * level).ceil_div(level + half_app
 
 fn Cell.crawl(edit self, attractant: Attractant, walls: Walls, whim: F32) {
   proved require walls.is_open(@place.tile())
-  claim @place.is_on_the_side_of(old @place, walls)
+  claim @place.is_on_the_side_of(old @place, walls) and @place.is_a_stride_from(old @place, walls)
 
   @mind.steer(touch_at(@place.tile(), attractant, walls), whim)
   stride = @mind.stride() * grains

@@ -33,11 +33,20 @@ pub spec fn Place.is_on_the_side_of(self, other: Place, walls: Walls) -> Bool {
   }
 }
 
+// Whether a cell could get here from another place by going at most a tile across and then at most
+// a tile down, all over open ground. This rules out hopping a wall even if there's a way around it.
+pub spec fn Place.is_a_stride_from(self, other: Place, walls: Walls) -> Bool {
+  (@x - other.x).abs() <= grains
+    and (@y - other.y).abs() <= grains
+    and walls.is_open(Place { x: @x, y: other.y }.tile())
+    and walls.is_open(@tile())
+}
+
 // Moves across and then down, leaving out either part if a wall is in the way. Taking them one at a
 // time stops a cell from slipping between two walls that meet at a corner.
 pub fn Place.moved(self, across: Stride, down: Stride, walls: Walls) -> Place {
   proved require walls.is_open(@tile())
-  claim result.is_on_the_side_of(self, walls)
+  claim result.is_on_the_side_of(self, walls) and result.is_a_stride_from(self, walls)
   claim result.x == @x or result.x == @x + across
   claim result.y == @y or result.y == @y + down
 

@@ -1,5 +1,5 @@
 // Which tiles are walls, and what it means for walls to close a region off.
-import ./grid { Side, Tile, tile_count }
+import ./grid { Column, Side, Tile, tile_count }
 
 pub type Walls { solid: List<Bool> } where solid.size == tile_count
 
@@ -25,4 +25,16 @@ pub spec fn Walls.close_off(self, region: Set<Int>) -> Bool {
       if grid.are_neighbors(a, b) and @is_open(a) and @is_open(b) { region.has(a) == region.has(b) }
     }
   }
+}
+
+// Those claims would say nothing if no region were ever closed off. So here's one that is, by the
+// thinnest of walls: one tile to a row, running straight down or on a slant.
+pub proof fn a_thin_wall_closes_off(walls: Walls, region: Set<Int>, column: Column, slant: i8) {
+  require -1 <= slant <= 1
+  require every tile: Tile {
+    beyond = grid.column_of(tile) - (column + slant * grid.row_of(tile))
+    region.has(tile) == (beyond > 0) and (beyond != 0 or not walls.is_open(tile))
+  }
+
+  claim walls.close_off(region)
 }
