@@ -115,6 +115,14 @@ fn distance_from_rim(tile: Tile) -> F32 {
 
 // A dish that has these walls and reservoirs, freshly filled.
 pub fn Maze.fill(self, seed: u32) -> Dish {
+  claim result.cells.is_empty() and result.attractant.eaten.sum() == 0
+  claim every tile: Tile {
+    result.walls.is_open(tile) != @is_wall(tile)
+      and result.attractant.levels[tile] == (if @is_wall(tile) { 0 } else { attractant.full })
+      and result.attractant.stocks[tile]
+        == (if @is_reservoir(tile) { attractant.reservoir_depth } else { 0 })
+  }
+
   var dish = Dish.new(@walls(), seed)
   for tile in 0..tile_count {
     if @is_reservoir(tile) { dish.fill_reservoir(tile) }

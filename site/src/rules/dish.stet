@@ -1,5 +1,5 @@
 // The whole experiment: walls, attractant and cells, and one step of their time.
-import ./attractant { Attractant, Level, full }
+import ./attractant { Attractant, Level, full, reservoir_depth }
 import ./dice { Dice }
 import ./grid { Side, Tile }
 import ./mind { Mind, Touch }
@@ -27,6 +27,8 @@ pub type Dish {
 
 // A maze that's filled evenly, with no cells in it yet.
 pub fn Dish.new(take walls: Walls, seed: u32) -> Dish {
+  claim result.walls == walls and result.cells.is_empty()
+  claim result.attractant.stocks.sum() == 0 and result.attractant.eaten.sum() == 0
   claim every tile: Tile {
     result.attractant.levels[tile] == (if result.walls.is_open(tile) { full } else { 0 })
   }
@@ -36,11 +38,31 @@ pub fn Dish.new(take walls: Walls, seed: u32) -> Dish {
 
 // Sets a cell down, facing any way, unless the place is in a wall.
 pub fn Dish.add_cell(edit self, place: Place) {
+  claim @walls == old @walls and @attractant == old @attractant
+  claim @cells.size == old @cells.size + (if @walls.is_open(place.tile()) { 1 } else { 0 })
+  claim every i, cell in old @cells { identical(@cells[i], cell) }
+
+  // Which way it faces is left to the dice, so it's no better for the maze being there.
+  claim every i in old @cells.size..@cells.size {
+    identical(@cells[i], Cell { place, mind: next_mind(old @dice) })
+  }
+
   if not @walls.is_open(place.tile()) { return }
   @cells.push(Cell { place, mind: Mind(edit @dice) })
 }
 
-pub fn Dish.fill_reservoir(edit self, tile: Tile) { @attractant.fill_reservoir(tile) }
+spec fn next_mind(dice: Dice) -> Mind {
+  var rolled = dice
+  Mind(edit rolled)
+}
+
+pub fn Dish.fill_reservoir(edit self, tile: Tile) {
+  claim identical(self, Dish { ..old self, attractant: @attractant })
+  claim @attractant.stocks == (old @attractant.stocks).with_item_at(tile, reservoir_depth)
+  claim @attractant.levels == old @attractant.levels and @attractant.eaten == old @attractant.eaten
+
+  @attractant.fill_reservoir(tile)
+}
 
 pub fn Dish.dig(edit self, tile: Tile) {
   claim @walls.is_open(tile) and @attractant == old @attractant and identical(@cells, old @cells)
