@@ -38,11 +38,24 @@ pub fn Experiment.has_begun(self) -> Bool { not @dish.cells.is_empty() }
 
 pub fn Experiment.release(edit self) { @drop_cells(@maze.start, crowd_size) }
 
-// Sets cells down in a drop that's small enough not to splash over a wall. Wherever the first ones
+// Sets cells down in a drop that's small enough to fit between the walls. Wherever the first ones
 // land becomes the start.
 pub fn Experiment.drop_cells(edit self, near: Vec2, count: Size) {
+  spec aim = Place.near(near)
+  spec had = old @dish.cells.size
+
+  // Every cell that there's room for lands, and none splashes over a wall.
+  claim @dish.cells.size
+    == if @dish.walls.is_open(aim.tile()) { max(min(had + count, most_cells), had) } else { had }
+  claim every i in had..@dish.cells.size {
+    @dish.cells[i].place.is_on_the_side_of(aim, @dish.walls)
+  }
+
+  claim @dish.walls == old @dish.walls and @dish.attractant == old @dish.attractant
+  claim every i, cell in old @dish.cells { identical(@dish.cells[i], cell) }
+
   tile = Place.near(near).tile()
-  if @maze.is_wall(tile) { return }
+  if not @dish.walls.is_open(tile) { return }
   if not @has_begun() {
     @maze.start = near
     @resurvey()
@@ -51,7 +64,8 @@ pub fn Experiment.drop_cells(edit self, near: Vec2, count: Size) {
   radius = clamp(@maze.clearance[tile] - 0.75, 0, maze.reach - 1)
   for k in 0..min(count, most_cells - @dish.cells.size) {
     outward = direction(F32(k) * golden_angle) * (sqrt(F32(k) / F32(count)) * radius)
-    @dish.add_cell(Place.near(center_of(tile) + outward))
+    goal = Place.near(center_of(tile) + outward)
+    @dish.add_cell(Place.middle_of(tile).moved_toward(goal, @dish.walls))
   }
 
   @census.observe(@dish.cells, @maze)

@@ -63,6 +63,29 @@ test "the dish takes only so many cells" {
 
 const across_the_corridor = Stroke { from: vec2(20, 55), to: vec2(20, 80), radius: 1.8 }
 
+test "a drop beside a wall lands whole on its own side, and one on the wall doesn't land" {
+  var experiment = Experiment(trials.mirage(), 1)
+  experiment.build_wall(across_the_corridor)
+  experiment.drop_cells(vec2(20, 68), 1000)
+  expect not experiment.has_begun() and experiment.maze.start == vec2(11, 68)
+
+  at = vec2(F32(each(22..28)), 68)
+  experiment.drop_cells(at, 1000)
+  expect experiment.dish.cells.count(cell => cell.place.point().x >= 22) == 1000
+  expect experiment.maze.start == at
+}
+
+test "a drop in the open spreads evenly over a disk" {
+  var experiment = Experiment(trials.open_dish(), 1)
+  experiment.drop_cells(vec2(100.5, 60.5), 1000)
+  for (radius, share) in [(1, 63), (2, 250), (4, 1000)] {
+    inside = experiment.dish.cells.count(
+      cell => (cell.place.point() - vec2(100.5, 60.5)).length() < F32(radius)
+    )
+    expect (inside - share).abs() <= 1
+  }
+}
+
 test "a wall that's drawn through the crowd pushes it aside, and then holds it back" {
   var experiment = Experiment(trials.mirage(), 1)
   experiment.release()

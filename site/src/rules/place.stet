@@ -22,6 +22,15 @@ pub fn Place.near(point: Vec2) -> Place {
   }
 }
 
+pub fn Place.middle_of(tile: Tile) -> Place {
+  claim result.tile() == tile
+
+  Place {
+    x: grid.column_of(tile) * grains + grains / 2,
+    y: grid.row_of(tile) * grains + grains / 2,
+  }
+}
+
 pub fn Place.point(self) -> Vec2 { vec2(F32(@x), F32(@y)) / grains }
 
 pub fn Place.tile(self) -> Tile { grid.tile_at(@x / grains, @y / grains) }
@@ -54,6 +63,31 @@ pub fn Place.moved(self, across: Stride, down: Stride, walls: Walls) -> Place {
   if X.of(@x + across) is some(x) and walls.is_open(Place { x, y: @y }.tile()) { place.x = x }
   if Y.of(@y + down) is some(y) and walls.is_open(Place { x: place.x, y }.tile()) { place.y = y }
   place
+}
+
+// Goes to a goal a stride at a time, and ends up short of it if a wall is in the way.
+pub fn Place.moved_toward(self, goal: Place, walls: Walls) -> Place {
+  proved require walls.is_open(@tile())
+  claim result.is_on_the_side_of(self, walls)
+
+  var place = self
+  for _ in 0..max((goal.x - @x).abs(), (goal.y - @y).abs()).ceil_div(grains) {
+    across = (goal.x - place.x).clamp(-grains, grains)
+    down = (goal.y - place.y).clamp(-grains, grains)
+    place = place.moved(across, down, walls)
+  }
+
+  place
+}
+
+test "in the open, any goal is reached" (from: Place, goal: Place) {
+  expect from.moved_toward(goal, Walls.of(_ => false)) == goal
+}
+
+test "a goal that's behind a wall isn't" {
+  (from, goal) = (Place.near(vec2(8.5, 10.5)), Place.near(vec2(13.5, 12.5)))
+  upright = Walls.of(tile => grid.column_of(tile) == 11)
+  expect from.moved_toward(goal, upright).tile() == grid.tile_at(10, 12)
 }
 
 test "a stride goes ahead in the open, slides along a wall, and stops in a corner" {
