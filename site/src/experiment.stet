@@ -2,8 +2,9 @@
 // cells.
 import shading { Vec2, clamp, direction, sqrt }
 import ./mazes/maze { Maze, Stroke, center_of }
+import ./rules/attractant { full }
 import ./rules/dish { Dish }
-import ./rules/grid { Side, Tile }
+import ./rules/grid { Side, Tile, tile_count }
 import ./rules/place { Place }
 import ./survey/census { Census }
 import ./survey/spotlight { Spotlight }
@@ -27,6 +28,20 @@ pub type Experiment {
   pub readonly spotlight: Spotlight = Spotlight {},
   pub readonly steps: Size = 0,
   seed: u32,
+}
+  // The walls that are drawn are the ones that the rules use.
+  claim have_the_same_walls(@dish, @maze)
+  // There's no slope until there are cells to make one.
+  claim if @dish.cells.is_empty() { is_even(@dish) }
+
+spec fn have_the_same_walls(dish: Dish, maze: Maze) -> Bool {
+  every tile: Tile { dish.walls.is_open(tile) != maze.is_wall(tile) }
+}
+
+spec fn is_even(dish: Dish) -> Bool {
+  every tile: Tile {
+    dish.attractant.levels[tile] == (if dish.walls.is_open(tile) { full } else { 0 })
+  }
 }
 
 pub fn Experiment.new(take maze: Maze, seed: u32) -> Experiment {
@@ -74,17 +89,17 @@ pub fn Experiment.drop_cells(edit self, near: Vec2, count: Size) {
 pub fn Experiment.build_wall(edit self, stroke: Stroke) {
   @census.keep_labels(@dish)
   @maze.build_wall(stroke)
-  @match_the_maze(stroke)
+  match_the_maze(edit @dish, edit @maze, @seed)
 }
 
 pub fn Experiment.dig(edit self, stroke: Stroke) {
   @maze.carve(stroke)
-  @match_the_maze(stroke)
+  match_the_maze(edit @dish, edit @maze, @seed)
 }
 
 pub fn Experiment.pour_reservoir(edit self, stroke: Stroke) {
   @maze.add_reservoir(stroke)
-  @match_the_maze(stroke)
+  match_the_maze(edit @dish, edit @maze, @seed)
   for tile in stroke.nearby_tiles() {
     is_covered = stroke.depth_at(center_of(tile)) > 0
     if is_covered and @maze.is_reservoir(tile) { @dish.fill_reservoir(tile) }
@@ -103,31 +118,44 @@ pub fn Experiment.resurvey(edit self) {
   if @has_begun() { @census.resurvey(@maze) } else { @census = Census(@maze) }
 }
 
-// Gives the dish the maze's walls around a stroke. Until there are cells, the dish is just filled
-// again, so that it's always even when they're released.
-fn Experiment.match_the_maze(edit self, stroke: Stroke) {
-  if not @has_begun() {
-    @maze.forget_buried_reservoirs()
-    @dish = @maze.fill(@seed)
+// Gives the dish the maze's walls. Until there are cells, the dish is just filled again, so that
+// it's always even when they're released.
+fn match_the_maze(edit dish: Dish, edit maze: Maze, seed: u32) {
+  claim have_the_same_walls(dish, maze)
+  claim dish.cells.size == old dish.cells.size
+  claim if dish.cells.is_empty() { is_even(dish) }
+
+  if dish.cells.is_empty() {
+    maze.forget_buried_reservoirs()
+    dish = maze.fill(seed)
     return
   }
 
+  var changed = List<Tile>()
+  for tile in 0..tile_count {
+    if maze.is_wall(tile) == dish.walls.is_open(tile) { changed.push(tile) }
+  }
+
   // Building from the middle of a wall outward sweeps the cells ahead of it.
-  changed = stroke.nearby_tiles().filter(tile => @maze.is_wall(tile) == @dish.walls.is_open(tile))
-  for tile in changed.sorted_by(tile => @maze.clearance[tile]) {
-    if @maze.is_wall(tile) {
-      @dish.build_wall(tile, @roomiest_side_of(tile))
-    } else {
-      @dish.dig(tile)
+  changed.sort_by(tile => maze.clearance[tile])
+  for done, tile in changed {
+    invariant every other: Tile {
+      dish.walls.is_open(other) != maze.is_wall(other) or changed[done..].has(other)
     }
 
-    if @dish.walls.is_open(tile) and @maze.is_wall(tile) { @maze.keep_open(tile) }
+    if maze.is_wall(tile) {
+      dish.build_wall(tile, roomiest_side_of(tile, dish, maze))
+    } else {
+      dish.dig(tile)
+    }
+
+    if dish.walls.is_open(tile) and maze.is_wall(tile) { maze.keep_open(tile) }
   }
 }
 
-fn Experiment.roomiest_side_of(self, tile: Tile) -> Side {
+fn roomiest_side_of(tile: Tile, dish: Dish, maze: Maze) -> Side {
   Side.all.max_by(
-    side => @dish.walls.open_beside(tile, side).map(next => @maze.clearance[next]) else -1000
+    side => dish.walls.open_beside(tile, side).map(next => maze.clearance[next]) else -1000
   ) else :left
 }
 

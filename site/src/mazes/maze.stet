@@ -102,7 +102,14 @@ pub fn Maze.build_wall(edit self, stroke: Stroke) {
 }
 
 // Leaves a pocket of one tile in a wall.
-pub fn Maze.keep_open(edit self, tile: Tile) { @clearance[tile] = max(@clearance[tile], 0.3) }
+pub fn Maze.keep_open(edit self, tile: Tile) {
+  claim every other: Tile {
+    @is_wall(other) == (other != tile and (old self).is_wall(other))
+      and @is_reservoir(other) == (old self).is_reservoir(other)
+  }
+
+  @clearance[tile] = max(@clearance[tile], 0.3)
+}
 
 pub fn Maze.forget_buried_reservoirs(edit self) {
   for tile in 0..tile_count { @pool[tile] = min(@pool[tile], @clearance[tile]) }
