@@ -2,7 +2,7 @@
 // cells.
 import shading { Vec2, clamp, direction, sqrt }
 import ./mazes/maze { Maze, Stroke, center_of }
-import ./rules/attractant { full }
+import ./rules/attractant { full, reservoir_depth }
 import ./rules/dish { Dish }
 import ./rules/grid { Side, Tile, tile_count }
 import ./rules/place { Place }
@@ -33,6 +33,12 @@ pub type Experiment {
   claim have_the_same_walls(@dish, @maze)
   // There's no slope until there are cells to make one.
   claim if @dish.cells.is_empty() { is_even(@dish) }
+  // No tool or step loses a cell or takes one through a wall, even a tool that's added later.
+  claim every pub method { @dish.keeps_the_cells_of(old @dish) }
+  // During a run the same goes for the attractant, which only a reservoir adds to.
+  claim every pub method except [pour_reservoir] {
+    if old @has_begun() { @dish.keeps_the_attractant_of(old @dish) }
+  }
 
 spec fn have_the_same_walls(dish: Dish, maze: Maze) -> Bool {
   every tile: Tile { dish.walls.is_open(tile) != maze.is_wall(tile) }
@@ -87,17 +93,43 @@ pub fn Experiment.drop_cells(edit self, near: Vec2, count: Size) {
 }
 
 pub fn Experiment.build_wall(edit self, stroke: Stroke) {
+  claim @maze.has_only_gained_walls(old @maze)
+  claim @dish.cells.size == old @dish.cells.size
+  claim every i, cell in old @dish.cells { identical(@dish.cells[i].mind, cell.mind) }
+  claim if old @has_begun() { @dish.attractant == old @dish.attractant }
+
   @census.keep_labels(@dish)
   @maze.build_wall(stroke)
   match_the_maze(edit @dish, edit @maze, @seed)
 }
 
 pub fn Experiment.dig(edit self, stroke: Stroke) {
+  claim (old @dish.walls).include(@dish.walls) and identical(@dish.cells, old @dish.cells)
+  claim if old @has_begun() { @dish.attractant == old @dish.attractant }
+
   @maze.carve(stroke)
   match_the_maze(edit @dish, edit @maze, @seed)
 }
 
 pub fn Experiment.pour_reservoir(edit self, stroke: Stroke) {
+  spec before = old @dish.attractant
+
+  claim (old @dish.walls).include(@dish.walls) and identical(@dish.cells, old @dish.cells)
+
+  // During a run, it fills the reservoirs that are under the stroke, and changes no other unit.
+  claim if old @has_begun() {
+    @dish.attractant.levels == before.levels and @dish.attractant.eaten == before.eaten
+  }
+
+  claim if old @has_begun() {
+    every tile: Tile {
+      @dish.attractant.stocks[tile] == before.stocks[tile]
+        or (@dish.attractant.stocks[tile] == reservoir_depth
+          and @maze.is_reservoir(tile)
+          and stroke.depth_at(center_of(tile)) > 0)
+    }
+  }
+
   @maze.add_reservoir(stroke)
   match_the_maze(edit @dish, edit @maze, @seed)
   for tile in stroke.nearby_tiles() {
@@ -122,8 +154,24 @@ pub fn Experiment.resurvey(edit self) {
 // it's always even when they're released.
 fn match_the_maze(edit dish: Dish, edit maze: Maze, seed: u32) {
   claim have_the_same_walls(dish, maze)
+  claim if dish.cells.is_empty() { is_even(dish) } else { dish.attractant == old dish.attractant }
   claim dish.cells.size == old dish.cells.size
-  claim if dish.cells.is_empty() { is_even(dish) }
+  claim every i, cell in old dish.cells { identical(dish.cells[i].mind, cell.mind) }
+
+  // A wall of the drawing is only left out if it's a new one, and no reservoir is added.
+  claim every tile: Tile {
+    (maze.is_wall(tile) == (old maze).is_wall(tile)
+        or ((old maze).is_wall(tile) and (old dish).walls.is_open(tile)))
+      and ((old maze).is_reservoir(tile) or not maze.is_reservoir(tile))
+  }
+
+  spec only_builds = every tile: Tile { (old maze).is_wall(tile) or (old dish).walls.is_open(tile) }
+  spec only_digs = every tile: Tile {
+    not ((old maze).is_wall(tile) and (old dish).walls.is_open(tile))
+  }
+
+  claim if only_builds { dish.keeps_the_cells_of(old dish) }
+  claim if only_digs { identical(dish.cells, old dish.cells) }
 
   if dish.cells.is_empty() {
     maze.forget_buried_reservoirs()

@@ -250,6 +250,112 @@ test "no wall costs a dead end its ground or its score, and no stroke costs a fa
   }
 }
 
+// For each tile, the first tile of all the open ground that it's joined to. A wall stands alone.
+// This works out what's beside a tile for itself, so that it shares no mistake with the rules.
+fn rooms_of(walls: Walls) -> List<Int> {
+  var rooms = List.filled(tile_count, -1)
+  for first in 0..tile_count {
+    if rooms[first] >= 0 { continue }
+    rooms[first] = first
+    var waiting: List<Int> = if walls.is_open(first) { [first] } else { [] }
+    while waiting.pop() is some(tile) {
+      // The dish has a rim, so no open tile is on its edge.
+      for next in [tile - 1, tile + 1, tile - grid.columns, tile + grid.columns] {
+        if rooms[next] >= 0 or not walls.is_open(next) { continue }
+        rooms[next] = first
+        waiting.push(next)
+      }
+    }
+  }
+
+  rooms
+}
+
+// The units that each room has, or had until they were eaten there.
+fn units_by_room(dish: Dish, rooms: [Int]) -> List<Int> {
+  var units = List.filled(tile_count, 0)
+  for tile, room in rooms {
+    units[room] += dish.attractant.levels[tile]
+      + dish.attractant.stocks[tile]
+      + dish.attractant.eaten[tile]
+  }
+
+  units
+}
+
+test "no stroke, drop or step takes a cell or a unit of attractant out of its room" (
+  layout: Layout,
+  seed: u32,
+) {
+  set_time_limit(2m)
+  var experiment = crowded(layout), dice = Dice { state: seed }
+  for turn in 0..12 {
+    before = copy experiment.dish
+    rooms = rooms_of(before.walls)
+    aim = Point.near(before.cells[dice.below(before.cells.size)].place.point())
+    change = match turn % 6 {
+      4 => Edit.cells(aim)
+      5 => Edit.wait
+      else => experiment.random_stroke(edit dice)
+    }
+
+    experiment.apply(change)
+    after = experiment.dish
+    landed = if change is :cells(_) and before.walls.is_open(Place.near(aim.on_dish()).tile()) {
+      100
+    } else {
+      0
+    }
+
+    expect after.cells.size == before.cells.size + landed
+    for i, cell in after.cells {
+      from = before.cells.get(i)?.place else Place.near(aim.on_dish())
+      expect rooms[cell.place.tile()] == rooms[from.tile()]
+    }
+
+    if change is :reservoir(_) {
+      expect after.attractant.levels == before.attractant.levels
+      expect after.attractant.poured - before.attractant.poured
+        == after.attractant.stocks.sum() - before.attractant.stocks.sum()
+    } else {
+      expect units_by_room(after, rooms) == units_by_room(before, rooms)
+    }
+  }
+}
+
+test "a wall seals in what's under it until it's dug out, and newly dug ground is empty" {
+  var experiment = Experiment(trials.mirage(), 1)
+  experiment.release()
+  (was_open, was_rock) = (grid.tile_at(20, 68), grid.tile_at(20, 58))
+  experiment.build_wall(across_the_corridor)
+  experiment.run(2)
+  experiment.dig(Stroke { ..across_the_corridor, radius: 4.2 })
+  expect experiment.dish.walls.is_open(was_open) and experiment.dish.walls.is_open(was_rock)
+  expect experiment.dish.attractant.levels[was_open] == full
+  expect experiment.dish.attractant.levels[was_rock] == 0
+}
+
+test "a reservoir that's poured during a run adds just its own depth to the total" {
+  var experiment = Experiment(trials.mirage(), 1)
+  experiment.release()
+  before = Report.of(experiment).ledger
+
+  // This covers the middles of twelve tiles, which a second pouring finds full.
+  for _ in 0..2 {
+    experiment.pour_reservoir(disk(vec2(120, 38), 2))
+    expect Report.of(experiment).ledger.poured == before.poured + 12 * reservoir_depth
+  }
+}
+
+test "no wall can be built on the start" {
+  var experiment = Experiment(trials.mirage(), 1)
+  if each(false, true) { experiment.drop_cells(experiment.maze.start, 1) }
+  experiment.build_wall(disk(experiment.maze.start, 9))
+  expect every column in 5..17 {
+    experiment.dish.walls.is_open(grid.tile_at(column, 68)) == (7 <= column < 15)
+  }
+}
+
 // This leaves out walls. One can force the way through a dead end, which still counts as one.
 test "digging and reservoirs leave no dead end on the way to a reservoir" (
   layout: Layout,

@@ -14,12 +14,24 @@ pub table Tool | title: Str  | radius: F32 | tip: Str {
 
 const cells_in_a_drop = 1000
 
+// No tool takes a cell through a wall. During a run, only the Reservoir changes the attractant.
+spec fn Tool.keeps_the_rules(self, before: Experiment, after: Experiment) -> Bool {
+  after.dish.keeps_the_cells_of(before.dish)
+    and (after.dish.attractant == before.dish.attractant
+      or self is :reservoir
+      or not before.has_begun())
+}
+
 pub fn Tool.press(self, edit experiment: Experiment, at: Vec2) {
+  claim @keeps_the_rules(old experiment, experiment)
+
   if self is :pipette { experiment.drop_cells(at, cells_in_a_drop) }
   @drag(edit experiment, at, at)
 }
 
 pub fn Tool.drag(self, edit experiment: Experiment, from: Vec2, to: Vec2) {
+  claim @keeps_the_rules(old experiment, experiment)
+
   stroke = Stroke { from, to, radius: @radius }
   match self {
     :wall => experiment.build_wall(stroke)

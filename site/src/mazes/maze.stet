@@ -60,7 +60,21 @@ pub fn Maze.walls(self) -> Walls { Walls.of(tile => @is_wall(tile)) }
 
 pub fn Maze.is_reservoir(self, tile: Tile) -> Bool { @pool[tile] > 0 }
 
+// Whether every wall of an earlier maze is still up, and no reservoir has been added.
+pub spec fn Maze.has_only_gained_walls(self, earlier: Maze) -> Bool {
+  every tile: Tile {
+    (@is_wall(tile) or not earlier.is_wall(tile))
+      and (earlier.is_reservoir(tile) or not @is_reservoir(tile))
+  }
+}
+
+spec fn Maze.has_no_new_wall(self, earlier: Maze) -> Bool {
+  every tile: Tile { earlier.is_wall(tile) or not @is_wall(tile) }
+}
+
 pub fn Maze.carve(edit self, stroke: Stroke) {
+  claim @has_no_new_wall(old self)
+
   for tile in stroke.nearby_tiles() {
     depth = min(stroke.depth_at(center_of(tile)), distance_from_rim(tile))
     @clearance[tile] = max(@clearance[tile], depth)
@@ -86,6 +100,8 @@ pub fn Maze.carve_curve(edit self, from: Vec2, corner: Vec2, to: Vec2, radius: F
 
 // A reservoir clears its own room.
 pub fn Maze.add_reservoir(edit self, stroke: Stroke) {
+  claim @has_no_new_wall(old self)
+
   @carve(Stroke { ..stroke, radius: stroke.radius + 1.5 })
   for tile in stroke.nearby_tiles() {
     depth = min(stroke.depth_at(center_of(tile)), distance_from_rim(tile))
@@ -94,10 +110,12 @@ pub fn Maze.add_reservoir(edit self, stroke: Stroke) {
 }
 
 pub fn Maze.build_wall(edit self, stroke: Stroke) {
+  claim @has_only_gained_walls(old self)
+
   for tile in stroke.nearby_tiles() {
     point = center_of(tile)
     distance = max(-stroke.depth_at(point), disk(@start, start_radius).depth_at(point))
-    @clearance[tile] = min(@clearance[tile], distance)
+    @clearance[tile] = @clearance[tile].min_ignoring_nan(distance)
   }
 }
 

@@ -25,6 +25,22 @@ pub type Dish {
   // No cell is ever inside a wall.
   claim every cell in @cells { @walls.is_open(cell.place.tile()) }
 
+// Whether each cell of an earlier dish is still here, and on its own side of that dish's walls.
+pub spec fn Dish.keeps_the_cells_of(self, earlier: Dish) -> Bool {
+  @cells.size >= earlier.cells.size and every i, cell in earlier.cells {
+    @cells[i].place.is_on_the_side_of(cell.place, earlier.walls)
+  }
+}
+
+// Whether the total is what an earlier dish had, and so is that of each region that it walled off.
+pub spec fn Dish.keeps_the_attractant_of(self, earlier: Dish) -> Bool {
+  @attractant.poured == earlier.attractant.poured and every region: Set<Int> {
+    if earlier.walls.close_off(region) {
+      @attractant.within(region) == earlier.attractant.within(region)
+    }
+  }
+}
+
 // A maze that's filled evenly, with no cells in it yet.
 pub fn Dish.new(take walls: Walls, seed: u32) -> Dish {
   claim result.walls == walls and result.cells.is_empty()

@@ -17,6 +17,11 @@ pub fn Walls.open_beside(self, tile: Tile, side: Side) -> Tile? {
   if @is_open(other) { other } else { none }
 }
 
+// Whether these have every wall that some others do.
+pub spec fn Walls.include(self, others: Walls) -> Bool {
+  every tile: Tile { others.is_open(tile) or not @is_open(tile) }
+}
+
 // Whether the only way into or out of a set of tiles is through a wall. The rules about walls are
 // claims about every such region, whatever its shape. A single tile of wall is one too.
 pub spec fn Walls.close_off(self, region: Set<Int>) -> Bool {
