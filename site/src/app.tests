@@ -1,6 +1,6 @@
 import test_tabs { becomes_true, css, open_tab, wait }
 import ./helpers {
-  color_of, colors_along, draw, figures, is_attractant, is_coral, is_eaten, is_gold, is_green,
+  color_of, colors_along, drag, draw, figures, is_attractant, is_coral, is_eaten, is_gold, is_green,
   is_reservoir, is_wall, magnified, is_white, pinned_at, open_lab, stroke,
 }
 
@@ -134,6 +134,19 @@ test "a wall behind the crowd leaves the labels up, until a refill" {
 
   tab.click("Refill the maze")
   expect tab.count(css(".verdict")) == 0 and tab.is_visible(cut_off)
+}
+
+// The proof that a wall forgets no cell takes it that the stroke before it has been surveyed.
+test "taking up the Wall in the middle of a dig ends that stroke first" {
+  set_time_limit(10m)
+  cut_off = "No reservoir can be reached from the start."
+  tab = open_lab("Solid block")
+  tab.click("Release 6,000 cells")
+  drag(tab, (20, 64), (184, 64))
+  expect tab.is_visible(cut_off)
+
+  tab.press("1")
+  expect not tab.is_visible(cut_off)
 }
 
 test "the magnifier shows the cell that's picked, and what it feels" {

@@ -39,6 +39,17 @@ pub type Experiment {
   claim every pub method except [pour_reservoir] {
     if old @has_begun() { @dish.keeps_the_attractant_of(old @dish) }
   }
+  // Only digging or a reservoir can make a dead end forget a cell.
+  claim every pub method except [dig, pour_reservoir] {
+    if old @has_begun() and old @is_surveyed_but_for_walls() {
+      @census.remembers(old @census) and @is_surveyed_but_for_walls()
+    }
+  }
+
+// Whether the maze has gained nothing but walls since its dead ends were last found.
+pub spec fn Experiment.is_surveyed_but_for_walls(self) -> Bool {
+  @census.chart.is_only_walled_in(@maze)
+}
 
 spec fn have_the_same_walls(dish: Dish, maze: Maze) -> Bool {
   every tile: Tile { dish.walls.is_open(tile) != maze.is_wall(tile) }
@@ -51,6 +62,8 @@ spec fn is_even(dish: Dish) -> Bool {
 }
 
 pub fn Experiment.new(take maze: Maze, seed: u32) -> Experiment {
+  claim result.is_surveyed_but_for_walls() and not result.has_begun()
+
   maze.forget_buried_reservoirs()
   Experiment { dish: maze.fill(seed), census: Census(maze), maze, seed }
 }
@@ -146,6 +159,7 @@ pub fn Experiment.follow_cell(edit self, near: Vec2) {
 // nothing to keep, and they're found afresh.
 pub fn Experiment.resurvey(edit self) {
   claim identical(@dish, old @dish) and identical(@maze, old @maze)
+  claim @is_surveyed_but_for_walls()
 
   if @has_begun() { @census.resurvey(@maze) } else { @census = Census(@maze) }
 }

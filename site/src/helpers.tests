@@ -55,11 +55,16 @@ pub fn pinned_at(tab: BrowserTab, selector: Str) -> (F64, F64) {
   if box.height > box.width { (y.round(), x.round()) } else { (x.round(), y.round()) }
 }
 
-pub fn stroke(tab: BrowserTab, from: (F64, F64), to: (F64, F64)) {
+// Presses and drags, and doesn't let go.
+pub fn drag(tab: BrowserTab, from: (F64, F64), to: (F64, F64)) {
   (start, end) = (pixel_of(tab, from.0, from.1), pixel_of(tab, to.0, to.1))
   tab.point_at(dish, start.0, start.1)
   tab.pointer_down()
   tab.point_at(dish, end.0, end.1)
+}
+
+pub fn stroke(tab: BrowserTab, from: (F64, F64), to: (F64, F64)) {
+  drag(tab, from, to)
   tab.pointer_up()
 }
 

@@ -73,6 +73,15 @@ fn verdicts_on(experiment: Experiment) -> List<Verdict> {
     }
   }
 
+  // Each dead end that has fooled a cell has one.
+  claim every dead_end in experiment.census.chart.dead_ends {
+    fooled = experiment.census.count_fooled_by(dead_end.middle)
+    fooled == 0 or result.any(verdict => identical(verdict, Verdict {
+      at: center_of(dead_end.middle),
+      fooled,
+    }))
+  }
+
   var verdicts = List<Verdict>()
   for dead_end in experiment.census.chart.dead_ends {
     if not experiment.census.has_label(dead_end, experiment.dish) { continue }

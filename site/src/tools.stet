@@ -2,6 +2,7 @@
 import shading { Vec2 }
 import ./experiment { Experiment }
 import ./mazes/maze { Stroke }
+import ./survey/census
 
 // `radius` is in tiles.
 pub table Tool | title: Str  | radius: F32 | tip: Str {
@@ -40,4 +41,40 @@ pub fn Tool.drag(self, edit experiment: Experiment, from: Vec2, to: Vec2) {
     :pipette => {}
     :follow => experiment.follow_cell(to)
   }
+}
+
+// What can happen between the press of a tool and its release.
+pub type Meanwhile = drag(Vec2, Vec2) | step
+
+// No wall makes a dead end forget a cell. This uses the Wall tool as the page does, for a stroke of
+// any length while the cells crawl. It's only here to be proved.
+pub fn a_wall_forgets_no_cell(
+  before: Experiment,
+  at: Vec2,
+  events: [Meanwhile],
+) -> ProofOnly<Bool> {
+  claim if before.has_begun() and before.is_surveyed_but_for_walls() { result }
+
+  var experiment = copy before
+  Tool.wall.press(edit experiment, at)
+  for event in events {
+    invariant if before.has_begun() and before.is_surveyed_but_for_walls() {
+      experiment.has_begun()
+        and experiment.is_surveyed_but_for_walls()
+        and experiment.census.remembers(before.census)
+    }
+
+    match event {
+      :drag(from, to) => Tool.wall.drag(edit experiment, from, to)
+      :step => experiment.step()
+    }
+  }
+
+  experiment.resurvey()
+  spec after = experiment.census
+  prove if after.remembers(before.census) { after.has_no_lower_score(before.census) } by {
+    census.no_score_falls(before.census, after)
+  }
+
+  proof_only(after.remembers(before.census) and after.has_no_lower_score(before.census))
 }

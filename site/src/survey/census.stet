@@ -6,6 +6,8 @@ import ../rules/grid { Tile }
 import ./chart { Chart }
 import ./survey { DeadEnd }
 
+part proofs/census
+
 // A cell that's more roused than this is following a slope, and not just wandering.
 const climbing_arousal: F32 = 0.35
 
@@ -33,7 +35,7 @@ pub fn Census.new(maze: Maze) -> Census { Census { chart: Chart(maze) } }
 
 // Whether every dead end of an earlier census is still whole, with each of its scores where it was,
 // and every cell that counted toward a score still does.
-spec fn Census.remembers(self, earlier: Census) -> Bool {
+pub spec fn Census.remembers(self, earlier: Census) -> Bool {
   @chart.covers(earlier.chart) and @has_the_notes_of(earlier) and every k, score in earlier.scores {
     earlier.chart.dead_end_at(score.spot) is none or @scores[k].spot == score.spot
   }
@@ -47,12 +49,13 @@ spec fn Census.has_the_notes_of(self, earlier: Census) -> Bool {
     }
 }
 
-// What that means for a label: the dead end that a tile is in still counts each cell that it did.
-pub proof fn no_cell_is_forgotten(earlier: Census, later: Census, tile: Tile, position: Size) {
-  require later.remembers(earlier) and position < earlier.notes.size
-  claim if earlier.chart.dead_end_at(tile) is some(before) {
-    later.chart.dead_end_at(tile) is some(after)
-      and (later.has_fooled(after, position) or not earlier.has_fooled(before, position))
+// Whether every tile of an earlier census's dead ends is still in one, whose score is no lower.
+pub spec fn Census.has_no_lower_score(self, earlier: Census) -> Bool {
+  every tile: Tile {
+    if earlier.chart.dead_end_at(tile) is some(before) {
+      @chart.dead_end_at(tile) is some(after)
+        and @count_fooled_by(after) >= earlier.count_fooled_by(before)
+    }
   }
 }
 
@@ -60,6 +63,7 @@ pub proof fn no_cell_is_forgotten(earlier: Census, later: Census, tile: Tile, po
 pub fn Census.resurvey(edit self, maze: Maze) {
   claim @has_the_notes_of(old self)
   claim if (old @chart).is_only_walled_in(maze) { @remembers(old self) }
+  claim @chart.is_only_walled_in(maze)
 
   were_caught = List.filled_by(@notes.size, i => @is_caught(i))
   for dead_end in @chart.dead_ends { mark_ground(edit @scores, dead_end) }
@@ -104,7 +108,7 @@ fn mark_ground(edit scores: [Score], dead_end: DeadEnd) {
 // A cell is fooled when it follows a slope into a dead end. It doesn't count if it wanders in, if
 // it's set down there, or if it has already been to a reservoir.
 pub fn Census.observe(edit self, cells: [Cell], maze: Maze) {
-  claim @remembers(old self)
+  claim @remembers(old self) and identical(@chart, old @chart)
 
   for i, cell in cells {
     tile = cell.place.tile()
@@ -123,7 +127,7 @@ pub fn Census.observe(edit self, cells: [Cell], maze: Maze) {
 }
 
 fn Census.count_toward(edit self, dead_end: Tile, position: Size) {
-  claim @remembers(old self)
+  claim @remembers(old self) and identical(@chart, old @chart)
 
   if @has_fooled(dead_end, position) { return }
   score = @open_score(dead_end)
@@ -151,7 +155,7 @@ fn Census.has_fooled(self, dead_end: Tile, position: Size) -> Bool {
 
 // This counts cells and not visits, so none is counted twice.
 pub fn Census.count_fooled_by(self, dead_end: Tile) -> Size {
-  claim result == range_list(0, @notes.size).count(i => @has_fooled(dead_end, i))
+  claim result == @fooled_among(@notes.size, dead_end)
 
   var count = 0
   for i in 0..@notes.size {
@@ -159,6 +163,13 @@ pub fn Census.count_fooled_by(self, dead_end: Tile) -> Size {
   }
 
   count
+}
+
+// How many of the first cells a dead end has fooled.
+spec fn Census.fooled_among(self, cell_count: Size, dead_end: Tile) -> Int {
+  require cell_count <= @notes.size
+
+  range_list(0, cell_count).count(i => @has_fooled(dead_end, i))
 }
 
 // A dead end gets its label once it has fooled a cell, or has been drained without fooling any.
@@ -176,7 +187,7 @@ fn is_drained(tiles: [Tile], dish: Dish) -> Bool {
 
 // Makes the labels that are up now stay up, even if their dead ends stop being drained.
 pub fn Census.keep_labels(edit self, dish: Dish) {
-  claim @remembers(old self)
+  claim @remembers(old self) and identical(@chart, old @chart)
 
   for dead_end in copy @chart.dead_ends {
     if @has_label(dead_end, dish) { _ = @open_score(dead_end.middle) }

@@ -20,6 +20,8 @@ pub type Chart {
 } where owners.size == tile_count and was_erased.size == tile_count
 
 pub fn Chart.new(maze: Maze) -> Chart {
+  claim result.is_only_walled_in(maze)
+
   var chart = Chart { maze, bedrock: maze.walls() }
   chart.update(maze)
   chart
@@ -34,12 +36,7 @@ pub fn Chart.dead_end_with_most_of(self, tiles: [Tile]) -> Tile? {
 }
 
 // Whether a maze differs from the one that was last seen by nothing but new walls.
-pub spec fn Chart.is_only_walled_in(self, maze: Maze) -> Bool {
-  every tile: Tile {
-    (maze.is_wall(tile) or not @maze.is_wall(tile))
-      and (@maze.is_reservoir(tile) or not maze.is_reservoir(tile))
-  }
-}
+pub spec fn Chart.is_only_walled_in(self, maze: Maze) -> Bool { maze.has_only_gained_walls(@maze) }
 
 // Whether each dead end of an earlier chart is still whole, in one dead end of this.
 pub spec fn Chart.covers(self, earlier: Chart) -> Bool {
@@ -54,6 +51,7 @@ pub spec fn Chart.covers(self, earlier: Chart) -> Bool {
 
 pub fn Chart.update(edit self, maze: Maze) {
   claim if (old self).is_only_walled_in(maze) { @covers(old self) }
+  claim @is_only_walled_in(maze)
 
   opened =
     List.filled_by(tile_count, tile => Tile(tile)).filter(tile => is_opened(tile, @maze, maze))
