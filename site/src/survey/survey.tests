@@ -1,6 +1,7 @@
-import shading { vec2 }
+import shading { Vec2, vec2 }
 import ../mazes/maze { disk }
 import ../mazes/trials
+import ./towns { Town, junction_count, site_of }
 
 // A straight corridor along row 64, from the start to a reservoir.
 fn corridor() -> Maze {
@@ -48,4 +49,39 @@ test "a loop that has only one door is a dead end" {
   maze.carve_path([vec2(60, 64), vec2(60, 10), vec2(100, 10), vec2(100, 35), vec2(60, 35)], 4)
   survey = Survey.of(maze)
   expect survey.dead_ends.size == 1 and survey.at(60, 45) == 0 and survey.at(100, 20) == 0
+}
+
+fn DeadEnd.has(self, point: Vec2) -> Bool { @tiles.has(Place.near(point).tile()) }
+
+test "all that's behind one street, with no reservoir, is found as one dead end" (seed: u32) {
+  town = Town.random(seed)
+  survey = Survey.of(town.carved())
+  expect survey.has_way_out == town.has_way_out()
+  if not town.has_way_out() {
+    expect survey.dead_ends.is_empty()
+    return
+  }
+
+  for door in town.streets {
+    part = town.dead_end_behind(door)
+    if part.is_empty() { continue }
+    expect survey.dead_ends.count(found => part.all(junction => found.has(site_of(junction)))) == 1
+  }
+}
+
+// Two streets that leave one junction can count as one door or as two, so the junction is the most
+// that's allowed. A dead end may take in part of it, so streets are tried along their middle
+// halves.
+test "each dead end that's found has one door and no reservoir" (seed: u32) {
+  town = Town.random(seed)
+  for found in Survey.of(town.carved()).dead_ends {
+    streets = town.streets.filter(street => {
+      [0.25, 0.5, 0.75].any(
+        along => found.has(site_of(street.from).mix(site_of(street.to), F32(along)))
+      )
+    })
+
+    expect not streets.is_empty()
+    expect any door in 0..junction_count { streets.all(street => town.is_behind(street, door)) }
+  }
 }
