@@ -23,6 +23,13 @@ pub fn Survey.of(maze: Maze) -> Survey { Survey.supposing(maze.walls(), maze) }
 
 // The survey that a maze would have if these were its walls.
 pub fn Survey.supposing(walls: Walls, maze: Maze) -> Survey {
+  claim result.has_way_out or result.dead_ends.is_empty()
+
+  // A cell that finds a reservoir wasn't fooled, and a label has to stand in its own dead end.
+  claim every found in result.dead_ends {
+    found.tiles.has(found.middle) and every tile in found.tiles { not maze.is_reservoir(tile) }
+  }
+
   all = slices.cut(walls, Place.near(maze.start).tile())
   has_reservoir = all.map(slice => slice.tiles.any(tile => maze.is_reservoir(tile)))
   var survey = Survey { has_way_out: has_reservoir.has(true) }
@@ -47,8 +54,16 @@ pub fn Survey.supposing(walls: Walls, maze: Maze) -> Survey {
 
 // The slices from a door onward, unless they lead to a reservoir or back out by another door.
 fn closed_off_by(door: Size, all: [Slice], has_reservoir: [Bool]) -> List<Size>? {
+  claim if result is some(found) {
+    every k in found { k < has_reservoir.size and not has_reservoir[k] }
+  }
+
   var inside = Set.of([door]), waiting: List<Size> = [door]
   while waiting.pop() is some(k) {
+    invariant every seen in inside {
+      waiting.has(seen) or (seen < has_reservoir.size and not has_reservoir[seen])
+    }
+
     if has_reservoir[k] or (k != door and all[k].depth == all[door].depth) { return none }
     for next in all[k].neighbors {
       if all[next].depth < all[door].depth or inside.has(next) { continue }

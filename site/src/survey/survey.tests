@@ -1,6 +1,9 @@
 import shading { Vec2, vec2 }
-import ../mazes/maze { disk }
+import ../mazes/layout { Layout }
+import ../mazes/maze { Stroke, disk }
 import ../mazes/trials
+import ../rules/dice { Dice }
+import ../rules/grid { columns, rows, tile_count }
 import ./towns { Town, junction_count, site_of }
 
 // A straight corridor along row 64, from the start to a reservoir.
@@ -84,4 +87,56 @@ test "each dead end that's found has one door and no reservoir" (seed: u32) {
     expect not streets.is_empty()
     expect any door in 0..junction_count { streets.all(street => town.is_behind(street, door)) }
   }
+}
+
+// How many steps it takes to walk to each tile from the start, if that can be done.
+fn steps_to_each_tile(maze: Maze, filled_in: Set<Tile>) -> List<Int?> {
+  var steps: List<Int?> = List.filled(tile_count, none)
+  var front: List<Int> = [Place.near(maze.start).tile()], taken = 0
+  while not front.is_empty() {
+    var next = List<Int>()
+    for tile in front {
+      if steps[tile] is not none or maze.is_wall(tile) or filled_in.has(tile) { continue }
+      steps[tile] = taken
+      next.extend([tile - 1, tile + 1, tile - columns, tile + columns])
+    }
+
+    (front, taken) = (next, taken + 1)
+  }
+
+  steps
+}
+
+fn scribbled_on(layout: Layout, seed: u32) -> Maze {
+  var maze = layout.build(seed), dice = Dice { state: seed }
+  for _ in 0..dice.below(16) {
+    from = vec2(dice.roll() * columns, dice.roll() * rows)
+    to = from + vec2(dice.roll() - 0.5, dice.roll() - 0.5) * 120
+    match dice.below(7) {
+      0 => maze.add_reservoir(disk(from, 6))
+      1..=3 => maze.carve(Stroke { from, to, radius: 4.2 })
+      else => maze.build_wall(Stroke { from, to, radius: 1.8 })
+    }
+  }
+
+  maze
+}
+
+test "in any drawing, the dead ends can be reached, and none is on the way to anywhere else" (
+  layout: Layout,
+  seed: u32,
+) {
+  set_time_limit(2m)
+  maze = scribbled_on(layout, seed)
+  survey = Survey.of(maze)
+  steps = steps_to_each_tile(maze, Set())
+  expect survey.has_way_out
+    == any tile in 0..tile_count { maze.is_reservoir(tile) and steps[tile] is not none }
+
+  tiles = survey.dead_ends.flat_map(found => found.tiles)
+  inside = Set.of(tiles)
+  expect inside.size == tiles.size and tiles.all(tile => steps[tile] is not none)
+
+  steps_around = steps_to_each_tile(maze, inside)
+  expect every tile in 0..tile_count { inside.has(tile) or steps_around[tile] == steps[tile] }
 }
