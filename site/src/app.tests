@@ -54,6 +54,14 @@ test "each figure of attractant stands under its own title" {
   expect figures(tab, "#attractant output") == [2_363_600_000]
 }
 
+test "cells that have felt no slope yet are all counted as stragglers" {
+  tab = open_tab("/")
+  tab.press("r")
+  expect tab.texts(css("#cells dt"))
+    == ["Climbing a slope", "Straggling", "Fooled, in a dead end", "Reached a reservoir"]
+  expect figures(tab, "#cells dd") == [0, 6000, 0, 0]
+}
+
 test "a front is green, fooled cells are coral, and those that arrive are gold" {
   set_time_limit(10m)
   tab = open_lab("Doorways")

@@ -37,6 +37,15 @@ test "a side passage and its room are one dead end, which begins past the door" 
   expect Survey.of(maze).dead_ends.is_empty()
 }
 
+test "a crack is only a nook, until it has fifty tiles" {
+  (length, expected) = each((22, 0), (28, 1))
+  var maze = corridor()
+
+  // This is two tiles wide, and the corridor's edge is at row 60.
+  maze.carve_path([vec2(80, 64), vec2(80, 61 - F32(length))], 1)
+  expect Survey.of(maze).dead_ends.size == expected
+}
+
 test "a long way round isn't a dead end, though a passage off it is" {
   var maze = corridor()
   maze.carve_path([vec2(60, 64), vec2(60, 30), vec2(100, 30), vec2(100, 64)], 4)
