@@ -108,8 +108,13 @@ pub fn Experiment.drop_cells(edit self, near: Vec2, count: Size) {
 pub fn Experiment.build_wall(edit self, stroke: Stroke) {
   claim @maze.has_only_gained_walls(old @maze)
   claim @dish.cells.size == old @dish.cells.size
-  claim every i, cell in old @dish.cells { identical(@dish.cells[i].mind, cell.mind) }
   claim if old @has_begun() { @dish.attractant == old @dish.attractant }
+
+  // It turns no cell, and only moves those whose tiles it covers.
+  claim every i, cell in old @dish.cells {
+    identical(@dish.cells[i].mind, cell.mind)
+      and (@dish.cells[i].place == cell.place or stroke.depth_at(center_of(cell.place.tile())) >= 0)
+  }
 
   @census.keep_labels(@dish)
   @maze.build_wall(stroke)
@@ -152,6 +157,8 @@ pub fn Experiment.pour_reservoir(edit self, stroke: Stroke) {
 }
 
 pub fn Experiment.follow_cell(edit self, near: Vec2) {
+  claim identical(self, Experiment { ..old self, spotlight: @spotlight })
+
   @spotlight = Spotlight.nearest_to(near, @dish)
 }
 
@@ -170,7 +177,10 @@ fn match_the_maze(edit dish: Dish, edit maze: Maze, seed: u32) {
   claim have_the_same_walls(dish, maze)
   claim if dish.cells.is_empty() { is_even(dish) } else { dish.attractant == old dish.attractant }
   claim dish.cells.size == old dish.cells.size
-  claim every i, cell in old dish.cells { identical(dish.cells[i].mind, cell.mind) }
+  claim every i, cell in old dish.cells {
+    identical(dish.cells[i].mind, cell.mind)
+      and (dish.cells[i].place == cell.place or (old maze).is_wall(cell.place.tile()))
+  }
 
   // A wall of the drawing is only left out if it's a new one, and no reservoir is added.
   claim every tile: Tile {

@@ -111,6 +111,9 @@ pub fn Maze.add_reservoir(edit self, stroke: Stroke) {
 
 pub fn Maze.build_wall(edit self, stroke: Stroke) {
   claim @has_only_gained_walls(old self)
+  claim every tile: Tile {
+    @is_wall(tile) == (old self).is_wall(tile) or stroke.depth_at(center_of(tile)) >= 0
+  }
 
   for tile in stroke.nearby_tiles() {
     point = center_of(tile)
