@@ -24,36 +24,66 @@ that fooled them, and gold once they've reached a reservoir. Each dead end keeps
 
 ## The rules
 
-These are proved, for any walls and any cells. The claims are in site/src/rules, and those about
-scores in site/src/survey and experiment.stet.
+These are proved, for any walls and any cells, and through every tool and step that the page can
+use. Start with the claims in experiment.stet, tools.stet and rules/dish.stet.
 
 1. **Every unit of attractant is in the maze, in a reservoir or consumed.** The three always add
-   up to what was poured in, and so do the figures that are counted for the page. During a run, no
-   step, wall or digging changes that total. Pouring a reservoir adds to it, and a refill starts a
-   new count. Attractant is only consumed on a tile that has a cell, and a new dish has the same
-   level on every open tile.
+   up to what was poured in, and the figures for the page count each under its own name. During a
+   run, no step, wall, digging or drop of cells changes that total. Pouring a reservoir only adds to
+   the reservoirs under the stroke, and a refill starts a new count. Attractant is only consumed on
+   a tile that has a cell.
 2. **No attractant passes through a wall.** Take any region that walls close off. In each step, what
-   it holds and what has been eaten in it add up to the same as before.
-3. **No cell passes through a wall,** is ever inside one, or is lost in a step. That includes the
-   cells that a new wall pushes aside.
-4. **Cells have no map.** If two mazes have the same walls right around a cell, and the same attractant
-   on its tile and the open ones beside it, then with the same luck it turns and moves alike in both.
-5. **No wall makes a dead end forget a cell.** When a maze has only gained walls, every tile of a
-   dead end is still in one, which still counts each cell that it did. No step takes a cell off a
-   score either.
-6. **No score counts a cell twice.** It's a count of the cells that the dead end has fooled.
+   it holds and what has been eaten in it add up to the same as before. During a run, no tool moves
+   any.
+3. **No cell passes through a wall,** is ever inside one, or is lost. In a step it goes at most a
+   tile across and a tile down, over open ground. A new wall only moves the cells on the tiles that
+   its stroke covers, and never through a wall that was already there. No other tool moves a cell.
+   A drop on open ground lands every cell that the dish has room for, all on the side where it was
+   aimed.
+4. **Cells have no map.** A step turns and moves each cell by its own crawl, and by nothing else. If
+   two mazes have the same walls right around a cell, and the same attractant on its tile and the
+   open ones beside it, then with the same luck it turns and moves alike in both. Which way a new
+   cell faces is luck alone, and no tool turns one.
+5. **No wall makes a dead end forget a cell.** During a run, take a stroke of the Wall tool, from
+   the press to the release, with any steps in between. Afterward every tile of a dead end is still
+   in one, which still counts each cell that it did, and so has no lower a score. No step takes a
+   cell off a score either.
+6. **No score counts a cell twice.** It's a count of the cells that the dead end has fooled. The
+   figures count each cell once too, under its own fate.
 7. **Keeping score never affects the cells or the attractant.** A step leaves the dish just as it
-   would be with nobody watching, and finding the dead ends doesn't change it.
+   would be with nobody watching, and neither finding the dead ends nor following a cell changes it.
+8. **A maze is even until its cells are released,** whatever is drawn in it.
+9. **The maze that's drawn has the same walls as the one that the cells crawl in.** The Wall tool
+   never removes one, and Dig and Reservoir never add one.
 
-A dish in which nothing moved would keep all of those. So these are **only tested**:
+### Where the proofs stop
+
+- They stop at the experiment and its report. What lab.stet, the views and the shaders do with those
+  is only tested.
+- Rule 2 is about regions that are wholly closed off. That attractant takes the long way around a
+  wall that has one isn't claimed, though the code that spreads it is proved to pair only tiles that
+  are side by side.
+- Rule 5 takes it that any earlier digging or pouring has been surveyed, which the page does when a
+  stroke ends. That it does is only tested.
+- Rules 5 and 6 go by the dead ends that were found, and the cells that were noted as fooled. A
+  survey is proved to find no dead end over a reservoir, and each one on the chart's list that has
+  fooled a cell gets a label with its score. The rest of finding, listing and noting is only tested.
+- The proofs are about calls that return. Indexes and sums that aren't proved safe are checked at run
+  time, and none of the rules above rests on such a check.
+
+### Only tested
+
+A dish in which nothing moved would keep all of those rules. So these are tested:
 
 - that attractant spreads alike in all directions, and that reservoirs top it up until they run dry;
 - that cells climb slopes, leave stragglers, pass shallow dead ends by and are fooled by deep ones;
-- that each ready-made maze has a way to a reservoir, and that dead ends are found and scored;
-- that the Wall tool only adds walls, that labels stay up and fooled cells stay coral when it's used,
+- that each tool does its job where it's used, that a drop spreads out, and that the start stays open;
+- that each ready-made maze has a way to a reservoir;
+- that the right dead ends are found. In generated street maps, they're compared with ones that are
+  worked out from the streets alone. In random drawings, a plain walk checks that they can be reached,
+  and that none is on the way to anywhere else;
+- which cells count as fooled, that labels stay up and fooled cells stay coral when a wall is drawn,
   and what digging and reservoirs do to a score;
-- that the walls that are drawn are the ones that the rules use, and that a maze stays even until
-  its cells are released, after random uses of the tools;
 - the picture, the labels, the figures and the controls, in a browser whose GPU is drawn in software.
   Its speed on a real GPU hasn't been measured.
 
@@ -64,7 +94,10 @@ A dish in which nothing moved would keep all of those. So these are **only teste
   or in its reservoir, and comes back if it's dug out. Newly dug ground is otherwise empty. A cell that
   can't be pushed aside is left in a pocket. No wall can be built on the start.
 - A dead end is a part of the maze that has one door and no reservoir. A cell is fooled if it follows
-  a slope some way in.
+  a slope some way in. A nook of fewer than 50 tiles isn't one.
+- Two passages that leave one junction can count as one door or as two, depending on how the junction
+  is reached from the start. So a loop that hangs from a junction may or may not be a dead end. Where
+  two ways from the start meet at a dead end's door, it can take in part of that junction.
 
 ## Drawing during a run
 
