@@ -215,6 +215,18 @@ fn match_the_maze(edit dish: Dish, edit maze: Maze, seed: u32) {
       dish.walls.is_open(other) != maze.is_wall(other) or changed[done..].has(other)
     }
 
+    // The proof takes many times as long without these two.
+    invariant every other: Tile {
+      if not ((old maze).is_wall(other) and (old dish).walls.is_open(other)) {
+        maze.is_wall(other) == (old maze).is_wall(other)
+          and not (maze.is_wall(other) and dish.walls.is_open(other))
+      }
+    }
+
+    invariant if only_builds {
+      dish.walls.include(old dish.walls) and dish.keeps_the_cells_of(old dish)
+    }
+
     if maze.is_wall(tile) {
       dish.build_wall(tile, roomiest_side_of(tile, dish, maze))
     } else {
