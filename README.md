@@ -60,16 +60,16 @@ use. Start with the claims in experiment.stet, tools.stet and rules/dish.stet.
 
 - They stop at the experiment and its report. What lab.stet, the views and the shaders do with those
   is only tested.
-- Rule 2 is about regions that are wholly closed off. That attractant takes the long way around a
-  wall that has one isn't claimed, though the code that spreads it is proved to pair only tiles that
-  are side by side.
+- Rule 2, and the side that a drop lands on, are about regions that are wholly closed off. If a wall
+  has a way around it, all that's proved is that the code evens out attractant between open tiles
+  that are side by side, and walks a drop's cells out by strides over open ground.
 - Rule 5 takes it that any earlier digging or pouring has been surveyed, which the page does when a
   stroke ends. That it does is only tested.
 - Rules 5 and 6 go by the dead ends that were found, and the cells that were noted as fooled. A
   survey is proved to find no dead end over a reservoir, and each one on the chart's list that has
   fooled a cell gets a label with its score. The rest of finding, listing and noting is only tested.
 - The proofs are about calls that return. Indexes and sums that aren't proved safe are checked at run
-  time, and none of the rules above rests on such a check.
+  time, and a failed check is a panic.
 
 ### Only tested
 
