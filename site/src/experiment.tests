@@ -1,3 +1,4 @@
+import math { tau }
 import shading { vec2 }
 import ./mazes/layout { Layout }
 import ./mazes/maze { disk }
@@ -37,6 +38,28 @@ test "the crowd passes a shallow dead end by, and is fooled by a deep one" {
   [shallow, middling, deep, ..] =
     report.verdicts.map(verdict => verdict.fooled) else panic("too few")
   expect shallow < crowd_size / 50 and middling > 3 * shallow and deep > 2 * middling
+}
+
+// Releases the crowd down a passage that runs one `way`, and forks into two arms that are mirror
+// images. Each turns aside by `bend`. Returns what percentage of the cells in them took the first.
+fn share_at_a_fork(way: Vec2, bend: F32, radius: F32, seed: u32) -> Int {
+  fork = vec2(104.5, 64.5)
+  var maze = Maze.solid(fork - way * 25)
+  maze.carve_path([maze.start, fork], radius)
+  for turn in [bend, -bend] {
+    maze.carve_path([fork, fork + way.rotate(direction(turn)) * 55], radius)
+  }
+
+  var experiment = Experiment(maze, seed)
+  experiment.release()
+  experiment.run(6)
+  aside = experiment.dish.cells.map(cell => (cell.place.point() - fork).dot(way.perpendicular()))
+  100 * aside.count(far => far > radius) / aside.count(far => far.abs() > radius)
+}
+
+test "a front divides evenly at a slanting T" {
+  set_time_limit(2m)
+  expect 45 <= share_at_a_fork(vec2(-1, -1).normalize_or_zero(), tau / 4, 4.2, 1) < 55
 }
 
 test "a front that has met no junction has still left stragglers" {
