@@ -62,6 +62,16 @@ test "a front divides evenly at a slanting T" {
   expect 45 <= share_at_a_fork(vec2(-1, -1).normalize_or_zero(), tau / 4, 4.2, 1) < 55
 }
 
+// The tiles are only the same on both sides of a passage that runs straight or at 45 degrees.
+test "a front divides evenly between any two arms that are alike, whichever way they face" (
+  seed: u32,
+) {
+  set_time_limit(5m)
+  var dice = Dice { state: seed }
+  way = direction(F32(dice.below(8)) * tau / 8)
+  expect 45 <= share_at_a_fork(way, 0.6 + 1.2 * dice.roll(), 3 + 2 * dice.roll(), seed) < 55
+}
+
 test "a front that has met no junction has still left stragglers" {
   set_time_limit(2m)
   var maze = trials.solid_block()
