@@ -82,35 +82,78 @@ pub fn Attractant.top_up(edit self, walls: Walls) {
   }
 }
 
+// Which of a seep's four sweeps go first. Every order favors some direction, and cells are keen
+// enough to follow it, so a dish takes all eight in turn.
+pub data Order {
+  rows_first: Bool = true,
+  rightward_first: Bool = true,
+  downward_first: Bool = true,
+}
+
+pub fn Order.next(self) -> Order {
+  Order {
+    rows_first: not @rows_first,
+    rightward_first: @rightward_first == @rows_first,
+    downward_first: @downward_first == (@rows_first or @rightward_first),
+  }
+}
+
 // Diffusion. Each pair of neighbors evens out in turn, which spreads attractant four times as fast
 // as the textbook's update of all tiles at once could. One sweep carries it a little farther in its
 // own direction, so every sweep is followed by one that goes back.
-pub fn Attractant.seep(edit self, walls: Walls) {
+pub fn Attractant.seep(edit self, walls: Walls, order: Order) {
   claim @poured == old @poured
   claim every region: Set<Int> {
     if walls.close_off(region) { @within(region) == old @within(region) }
   }
 
-  for row in 0..rows {
-    for column in 1..columns {
-      even_out(edit @levels, walls, tile_at(column - 1, row), tile_at(column, row))
-    }
+  if order.rows_first { sweep_rows(edit @levels, walls, order.rightward_first) }
+  sweep_columns(edit @levels, walls, order.downward_first)
+  if not order.rows_first { sweep_rows(edit @levels, walls, order.rightward_first) }
+}
 
-    for column in reverse 1..columns {
-      even_out(edit @levels, walls, tile_at(column - 1, row), tile_at(column, row))
+fn sweep_rows(edit levels: [Level], walls: Walls, rightward_first: Bool) {
+  proved require levels.size == tile_count
+  claim keeps_each_total(levels, old levels, walls)
+
+  for row in 0..rows {
+    for leg in 0..2 {
+      if (leg == 0) == rightward_first {
+        for column in 1..columns {
+          even_out(edit levels, walls, tile_at(column - 1, row), tile_at(column, row))
+        }
+      } else {
+        for column in reverse 1..columns {
+          even_out(edit levels, walls, tile_at(column - 1, row), tile_at(column, row))
+        }
+      }
     }
   }
+}
 
-  for tile in columns..tile_count { even_out(edit @levels, walls, tile - columns, tile) }
-  for tile in reverse columns..tile_count { even_out(edit @levels, walls, tile - columns, tile) }
+fn sweep_columns(edit levels: [Level], walls: Walls, downward_first: Bool) {
+  proved require levels.size == tile_count
+  claim keeps_each_total(levels, old levels, walls)
+
+  for leg in 0..2 {
+    if (leg == 0) == downward_first {
+      for tile in columns..tile_count { even_out(edit levels, walls, tile - columns, tile) }
+    } else {
+      for tile in reverse columns..tile_count { even_out(edit levels, walls, tile - columns, tile) }
+    }
+  }
+}
+
+// Whether the whole dish, and each region that walls close off, has as much as it had earlier.
+spec fn keeps_each_total(levels: [Int], earlier: [Int], walls: Walls) -> Bool {
+  levels.sum() == earlier.sum() and every region: Set<Int> {
+    if walls.close_off(region) { sum_within(levels, region) == sum_within(earlier, region) }
+  }
 }
 
 inline fn even_out(edit levels: [Level], walls: Walls, a: Tile, b: Tile) {
   proved require levels.size == tile_count and grid.are_neighbors(a, b)
-  claim levels.sum() == old levels.sum()
-  claim every region: Set<Int> {
-    if walls.close_off(region) { sum_within(levels, region) == sum_within(old levels, region) }
-  }
+  claim keeps_each_total(levels, old levels, walls)
 
   if not walls.is_open(a) or not walls.is_open(b) { return }
   flow = (levels[a] - levels[b]) / 2

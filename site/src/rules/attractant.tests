@@ -6,7 +6,7 @@ fn corridor(length: Int) -> Walls {
 test "an evenly filled maze stays even" {
   walls = corridor(30)
   var attractant = Attractant.fill(walls)
-  attractant.seep(walls)
+  attractant.seep(walls, Order {})
   expect attractant.levels == Attractant.fill(walls).levels
   expect attractant.poured == 30 * full
 }
@@ -22,7 +22,7 @@ test "a hollow spreads alike in all four directions" {
   walls = Walls.of(_ => false)
   var attractant = Attractant.fill(walls)
   attractant.consume(tile_at(100, 60), full)
-  for _ in 0..10 { attractant.seep(walls) }
+  for _ in 0..10 { attractant.seep(walls, Order {}) }
 
   missing = [(106, 60), (94, 60), (100, 66), (100, 54)].map(
     ((column, row)) => full - attractant.levels[tile_at(column, row)]
@@ -30,12 +30,22 @@ test "a hollow spreads alike in all four directions" {
   expect missing.all(amount => 240 < amount < 270)
 }
 
+test "all eight orders of sweeping come up in turn" (first: Order) {
+  var order = first, seen = Set<Order>()
+  for _ in 0..8 {
+    seen.add(order)
+    order = order.next()
+  }
+
+  expect seen.size == 8 and order == first
+}
+
 test "a diagonal wall one tile thick lets nothing by" {
   walls = Walls.of(tile => grid.column_of(tile) == grid.row_of(tile))
   var attractant = Attractant.fill(walls)
   for _ in 0..5 {
     attractant.consume(tile_at(21, 20), full)
-    attractant.seep(walls)
+    attractant.seep(walls, Order {})
   }
 
   expect attractant.levels[tile_at(22, 21)] < full
@@ -49,7 +59,7 @@ fn late_supply(length: Int) -> Int {
   for step in 0..100 {
     if step == 50 { early = attractant.eaten.sum() }
     attractant.consume(tile_at(1, 1), full)
-    attractant.seep(walls)
+    attractant.seep(walls, Order {})
   }
 
   attractant.eaten.sum() - early

@@ -1,5 +1,5 @@
 // The whole experiment: walls, attractant and cells, and one step of their time.
-import ./attractant { Attractant, Level, full, reservoir_depth }
+import ./attractant { Attractant, Level, Order, full, reservoir_depth }
 import ./dice { Dice }
 import ./grid { Side, Tile }
 import ./mind { Mind, Touch }
@@ -21,6 +21,7 @@ pub type Dish {
   pub readonly attractant: Attractant,
   pub readonly cells: List<Cell> = [],
   dice: Dice,
+  order: Order = Order {},
 }
   // No cell is ever inside a wall.
   claim every cell in @cells { @walls.is_open(cell.place.tile()) }
@@ -151,7 +152,8 @@ pub fn Dish.step(edit self) {
   }
 
   @attractant.top_up(@walls)
-  for _ in 0..seeps_in_a_step { @attractant.seep(@walls) }
+  for _ in 0..seeps_in_a_step { @attractant.seep(@walls, @order) }
+  @order = @order.next()
   for i, edit cell in @cells {
     // The proof is several times slower without this.
     invariant @dice == (old @dice).after(i)
