@@ -178,6 +178,22 @@ test "attractant that's sealed under a wall doesn't keep a drained dead end from
   expect Report.of(experiment).verdicts.has(Verdict { at: vec2(93.5, 102.5), fooled: 0 })
 }
 
+test "a crowd that only passes a dead end's door isn't fooled, where two ways meet at it" {
+  set_time_limit(2m)
+  var maze = trials.solid_block()
+  maze.carve_path([maze.start, vec2(184, 64)], 4.2)
+  maze.carve_path([vec2(60, 64), vec2(60, 40), vec2(120, 40), vec2(120, 64)], 4.2)
+  maze.carve_path([vec2(120, 40), vec2(120, 10)], 4.2)
+  var experiment = Experiment(maze, 1)
+  experiment.drop_cells(maze.start, 1)
+
+  // With a wall across its door, no cell can get in.
+  experiment.draw(:wall, (110, 34), (130, 34))
+  experiment.drop_cells(vec2(100, 40), 3000)
+  experiment.run(6)
+  expect experiment.census.chart.dead_ends.size == 1 and experiment.labels().sum() == 0
+}
+
 test "a maze that's refilled with no way to a reservoir has no dead ends" {
   set_time_limit(2m)
   var experiment = paused(trials.doorways(), 5)
