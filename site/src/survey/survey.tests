@@ -82,8 +82,7 @@ test "all that's behind one street, with no reservoir, is found as one dead end"
 }
 
 // Two streets that leave one junction can count as one door or as two, so the junction is the most
-// that's allowed. A dead end may take in part of it, so streets are tried along their middle
-// halves.
+// that's allowed.
 test "each dead end that's found has one door and no reservoir" (seed: u32) {
   town = Town.random(seed)
   for found in Survey.of(town.carved()).dead_ends {
@@ -95,6 +94,18 @@ test "each dead end that's found has one door and no reservoir" (seed: u32) {
 
     expect not streets.is_empty()
     expect any door in 0..junction_count { streets.all(street => town.is_behind(street, door)) }
+  }
+}
+
+test "a street that leads somewhere can be walked from end to end without entering a dead end" (
+  seed: u32,
+) {
+  town = Town.random(seed)
+  tiles = Survey.of(town.carved()).dead_ends.flat_map(found => found.tiles)
+  for street in town.streets {
+    if any door in 0..junction_count { town.is_behind(street, door) } { continue }
+    ground = Stroke { from: site_of(street.from), to: site_of(street.to), radius: town.radius }
+    expect tiles.count(tile => ground.depth_at(center_of(tile)) > 0) == 0
   }
 }
 
