@@ -96,8 +96,9 @@ A dish in which nothing moved would keep all of those rules. So these are tested
 - A dead end is a part of the maze that has one door and no reservoir. A cell is fooled if it follows
   a slope some way in. A nook of fewer than 50 tiles isn't one.
 - Two passages that leave one junction can count as one door or as two, depending on how the junction
-  is reached from the start. So a loop that hangs from a junction may or may not be a dead end. Where
-  two ways from the start meet at a dead end's door, it can take in part of that junction.
+  is reached from the start. So a loop that hangs from a junction may or may not be a dead end.
+- A dead end begins six steps past the line where its way parts from the others. Where two ways from
+  the start meet at its door, it begins beyond their junction.
 
 ## Drawing during a run
 

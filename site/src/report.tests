@@ -91,9 +91,7 @@ test "two dead ends that were dug into a loop get their scores back when a wall 
   var experiment = paused(trials.doorways(), 20)
   (labels, coral) = (experiment.labels(), experiment.count_coral())
   experiment.draw(:dig, (72, 32), (122, 36))
-
-  // The far side of the fifth's room is still a dead end.
-  expect experiment.labels() == labels[..2] + labels[3..]
+  expect experiment.labels() == [labels[0], labels[1], labels[3], labels[5]]
 
   experiment.draw(:wall, (90, 22), (90, 44))
   expect experiment.labels() == labels and experiment.count_coral() == coral

@@ -7,7 +7,15 @@ import ../rules/walls { Walls }
 pub const thickness = 2
 
 // `depth` counts slices from the start, and `neighbors` are the positions of those that it touches.
-pub data Slice { depth: Size, tiles: List<Tile>, neighbors: List<Size> = [] }
+// `merged_at` is the depth by which two ways from the start last met and narrowed into one.
+pub data Slice {
+  depth: Size,
+  tiles: List<Tile>,
+  neighbors: List<Size> = [],
+  merged_at: Size? = none,
+}
+
+pub fn Slice.width(self) -> Size { @tiles.size / thickness }
 
 // The slices that can be reached from the start, with the nearest first.
 pub fn cut(walls: Walls, start: Tile) -> List<Slice> {
@@ -63,6 +71,14 @@ fn add_slice(
     }
   }
 
-  for neighbor in slice.neighbors { slices[neighbor].neighbors.push(position) }
+  // So far, its neighbors are the slices that lead to it.
+  for neighbor in slice.neighbors {
+    slices[neighbor].neighbors.push(position)
+    behind = slices[neighbor]
+    is_merging = slice.neighbors.size > 1
+      or (behind.merged_at == behind.depth and slice.tiles.size < behind.tiles.size)
+    slice.merged_at = if is_merging { slice.depth } else { behind.merged_at }
+  }
+
   slices.push(slice)
 }

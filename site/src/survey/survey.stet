@@ -37,11 +37,11 @@ pub fn Survey.supposing(walls: Walls, maze: Maze) -> Survey {
 
   var taken = Set<Size>()
   for door in 0..all.size {
-    if taken.has(door) { continue }
+    if taken.has(door) or is_in_a_junction(all[door]) { continue }
     inside = closed_off_by(door, all, has_reservoir) else continue
 
     // The corner of a room is wider than it's deep, and doesn't count.
-    width = all[door].tiles.size / slices.thickness
+    width = all[door].width()
     if inside.sum(k => all[k].tiles.size) < max(width * width * 3 / 4, smallest_area) { continue }
     deep = inside.filter(k => all[k].depth >= all[door].depth + threshold)
     if deep.is_empty() { continue }
@@ -50,6 +50,13 @@ pub fn Survey.supposing(walls: Walls, maze: Maze) -> Survey {
   }
 
   survey
+}
+
+// Where two ways have merged, a slanting slice still reaches back across their junction, by as many
+// steps as it's wide. A dead end has to begin beyond that.
+fn is_in_a_junction(door: Slice) -> Bool {
+  merged = door.merged_at else return false
+  (door.depth + threshold - merged) * slices.thickness <= door.width()
 }
 
 // The slices from a door onward, unless they lead to a reservoir or back out by another door.
