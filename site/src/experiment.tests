@@ -63,12 +63,11 @@ test "a front divides evenly at a slanting T" {
 }
 
 // The tiles are only the same on both sides of a passage that runs straight or at 45 degrees.
-test "a front divides evenly between any two arms that are alike, whichever way they face" (
-  seed: u32,
-) {
+test "a front divides evenly between any two arms that are alike, whichever way they face" {
   set_time_limit(5m)
+  seed = u32(each(0..24))
   var dice = Dice { state: seed }
-  way = direction(F32(dice.below(8)) * tau / 8)
+  way = direction(F32(seed) * tau / 8)
   expect 45 <= share_at_a_fork(way, 0.6 + 1.2 * dice.roll(), 3 + 2 * dice.roll(), seed) < 55
 }
 
