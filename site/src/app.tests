@@ -228,6 +228,13 @@ test "keys release, pause, hurry and refill" {
   expect figures(tab, "#cells output") == [0]
 }
 
+test "holding R down releases the cells, and doesn't go on to refill the maze" {
+  tab = open_tab("/")
+  tab.key_down("r")
+  tab.key_repeat("r")
+  expect figures(tab, "#cells output") == [6000]
+}
+
 test "on a phone the dish stands upright, and a tool still lands under the pointer" {
   set_time_limit(10m)
   tab = open_lab("Mirage", width: 390, height: 800)
