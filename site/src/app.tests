@@ -235,6 +235,17 @@ test "holding R down releases the cells, and doesn't go on to refill the maze" {
   expect figures(tab, "#cells output") == [6000]
 }
 
+test "any letter or digit that's held down does just what one press of it does" {
+  tab = open_tab("/")
+  for key in "abcdefghijklmnopqrstuvwxyz0123456789".chars {
+    tab.key_down("{key}")
+    pressed = (tab.count(css("[aria-pressed=true]")), tab.screen())
+    tab.key_repeat("{key}")
+    expect (tab.count(css("[aria-pressed=true]")), tab.screen()) == pressed
+    tab.key_up("{key}")
+  }
+}
+
 test "on a phone the dish stands upright, and a tool still lands under the pointer" {
   set_time_limit(10m)
   tab = open_lab("Mirage", width: 390, height: 800)
