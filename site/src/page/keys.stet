@@ -21,6 +21,7 @@ fn command_for(tool: Tool) -> Command<Action> {
 
 pub fn press(key: KeyEvent) {
   chosen = @listener.press(key, commands) else return
+  if key.repeat { return }
   match chosen {
     :pick_up(tool) => lab.pick_up(tool)
     :release_or_refill => lab.release_or_refill()
