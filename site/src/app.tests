@@ -191,6 +191,17 @@ test "left alone, the page releases the cells and then goes on to the next maze"
   expect becomes_true(30s, () => tab.texts(css("[aria-selected=true]")) == ["Mirage"])
 }
 
+test "the tour doesn't release the cells while the page is paused" {
+  tab = open_tab("/")
+  tab.click("Pause")
+  wait(5s)
+  expect tab.attribute("Pause", "aria-pressed") == "true" and figures(tab, "#cells output") == [0]
+
+  tab.click("Pause")
+  wait(2s)
+  expect figures(tab, "#cells output") == [6000]
+}
+
 test "the tour is on at first, and drawing stops it" {
   set_time_limit(10m)
   tab = open_lab("Follow")
