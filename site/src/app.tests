@@ -202,6 +202,26 @@ test "the tour doesn't release the cells while the page is paused" {
   expect figures(tab, "#cells output") == [6000]
 }
 
+test "wherever the tour has got to, nothing changes while the page is paused" {
+  set_time_limit(10m)
+  tab = open_lab("Doorways")
+  tab.click("Tour the mazes")
+  tab.press("f")
+  for _ in 0..6 {
+    tab.press("p")
+    paused = tab.screen()
+    tab.set_frame_rate(1)
+    wait(8s)
+    expect tab.screen() == paused and tab.attribute("Pause", "aria-pressed") == "true"
+
+    tab.set_frame_rate(20)
+    tab.press("p")
+    wait(3s)
+  }
+
+  expect becomes_true(10s, () => tab.texts(css("[aria-selected=true]")) == ["Mirage"])
+}
+
 test "the tour is on at first, and drawing stops it" {
   set_time_limit(10m)
   tab = open_lab("Follow")
