@@ -222,6 +222,13 @@ test "wherever the tour has got to, nothing changes while the page is paused" {
   expect becomes_true(10s, () => tab.texts(css("[aria-selected=true]")) == ["Mirage"])
 }
 
+test "asking for the tour ends a pause" {
+  tab = open_tab("/")
+  for button in ["Mirage", "Pause", "Tour the mazes"] { tab.click(button) }
+  wait(2s)
+  expect figures(tab, "#cells output") == [6000]
+}
+
 test "the tour is on at first, and drawing stops it" {
   set_time_limit(10m)
   tab = open_lab("Follow")

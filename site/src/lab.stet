@@ -115,7 +115,10 @@ pub fn toggle_pause() {
 
 pub fn toggle_speed() { @is_fast = not @is_fast }
 
-pub fn toggle_tour() { @is_touring = not @is_touring }
+pub fn toggle_tour() {
+  @is_touring = not @is_touring
+  if @is_touring { @is_paused = false }
+}
 
 // Moves the experiment on by the time since the last frame.
 pub fn advance(seconds: F64) {

@@ -6,7 +6,7 @@ import ./report { Report }
 const longest_run_seconds = 80
 
 task tour {
-  run while lab.is_touring
+  run while lab.is_touring and not lab.is_paused
 
   loop {
     // The maze is shown empty first, to make plain that it's even.
