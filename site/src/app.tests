@@ -1,7 +1,7 @@
 import test_tabs { becomes_true, css, open_tab, wait }
 import ./helpers {
   color_of, colors_along, drag, draw, figures, is_attractant, is_coral, is_eaten, is_gold, is_green,
-  is_reservoir, is_wall, magnified, is_white, pinned_at, open_lab, stroke,
+  is_reservoir, is_wall, magnified, is_white, pinned_at, point_at, open_lab, stroke,
 }
 
 with test_tabs
@@ -252,6 +252,22 @@ test "a drawing is kept while another maze is shown, until it's started over" {
   tab.click("Start over")
   draw(tab)
   expect is_attractant(color_of(tab, 100, 64))
+}
+
+test "a stroke that's still held when another maze is chosen stays in its own maze" {
+  set_time_limit(10m)
+  tab = open_lab("Open dish")
+  blank = figures(tab, "#attractant dd")
+  drag(tab, (100, 50), (100, 80))
+  tab.press_in("Open dish", "left")
+  rings = figures(tab, "#attractant dd")
+  point_at(tab, (60, 80))
+  tab.pointer_up()
+  expect figures(tab, "#attractant dd") == rings
+
+  // The wall has four tiles in each of 30 rows, and six at each end.
+  tab.click("Open dish")
+  expect figures(tab, "#attractant dd")[0] == blank[0] - 132 * 100_000
 }
 
 test "keys release, pause, hurry and refill" {

@@ -55,12 +55,16 @@ pub fn pinned_at(tab: BrowserTab, selector: Str) -> (F64, F64) {
   if box.height > box.width { (y.round(), x.round()) } else { (x.round(), y.round()) }
 }
 
+pub fn point_at(tab: BrowserTab, at: (F64, F64)) {
+  (across, down) = pixel_of(tab, at.0, at.1)
+  tab.point_at(dish, across, down)
+}
+
 // Presses and drags, and doesn't let go.
 pub fn drag(tab: BrowserTab, from: (F64, F64), to: (F64, F64)) {
-  (start, end) = (pixel_of(tab, from.0, from.1), pixel_of(tab, to.0, to.1))
-  tab.point_at(dish, start.0, start.1)
+  point_at(tab, from)
   tab.pointer_down()
-  tab.point_at(dish, end.0, end.1)
+  point_at(tab, to)
 }
 
 pub fn stroke(tab: BrowserTab, from: (F64, F64), to: (F64, F64)) {
