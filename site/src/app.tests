@@ -1,8 +1,12 @@
+import shading { vec2 }
 import test_tabs { becomes_true, css, open_tab, wait }
 import ./helpers {
   color_of, colors_along, drag, draw, figures, is_attractant, is_coral, is_eaten, is_gold, is_green,
   is_reservoir, is_wall, magnified, is_white, pinned_at, point_at, open_lab, stroke,
 }
+import ./mazes/maze { Stroke }
+import ./mazes/trials
+import ./rules/dice { Dice }
 
 with test_tabs
 
@@ -268,6 +272,51 @@ test "a stroke that's still held when another maze is chosen stays in its own ma
   // The wall has four tiles in each of 30 rows, and six at each end.
   tab.click("Open dish")
   expect figures(tab, "#attractant dd")[0] == blank[0] - 132 * 100_000
+}
+
+type Gesture = move_across | move_down | press_or_let_go | other_tool | other_maze | start_over
+
+test "each maze has just the strokes that were made in it, whatever interrupts them" {
+  set_time_limit(10m)
+  tab = open_lab("Open dish")
+  var mazes = [trials.open_dish(), trials.solid_block()], shown = 0
+  var dice = Dice { state: 1 }, at = vec2(100, 60), is_held = false, is_digging = false
+  for _ in 0..200 {
+    from = at
+    gesture = Gesture.all[dice.below(Gesture.all.size)]
+    match gesture {
+      :move_across => at.x = F32(30 + dice.below(120))
+      :move_down => at.y = F32(10 + dice.below(100))
+      :press_or_let_go => {
+        point_at(tab, (F64(at.x), F64(at.y)))
+        if is_held { tab.pointer_up() } else { tab.pointer_down() }
+        is_held = not is_held
+      }
+      :other_tool => {
+        (is_held, is_digging) = (false, not is_digging)
+        tab.press(if is_digging { "2" } else { "1" })
+      }
+      :other_maze => {
+        tab.press_in(css("[aria-selected=true]"), if shown == 0 { "right" } else { "left" })
+        shown = 1 - shown
+      }
+      :start_over => {
+        tab.press_in("Start over", "enter")
+        mazes[shown] = if shown == 0 { trials.open_dish() } else { trials.solid_block() }
+      }
+    }
+
+    // Each blank maze comes with its own tool.
+    if gesture is :other_maze | :start_over { (is_held, is_digging) = (false, shown == 1) }
+    point_at(tab, (F64(at.x), F64(at.y)))
+    if not is_held {
+      expect figures(tab, "#attractant output") == [mazes[shown].fill(1).attractant.poured]
+    } else if is_digging {
+      mazes[shown].carve(Stroke { from, to: at, radius: 4.2 })
+    } else {
+      mazes[shown].build_wall(Stroke { from, to: at, radius: 1.8 })
+    }
+  }
 }
 
 test "keys release, pause, hurry and refill" {
