@@ -280,7 +280,8 @@ test "each maze has just the strokes that were made in it, whatever interrupts t
   set_time_limit(10m)
   tab = open_lab("Open dish")
   var mazes = [trials.open_dish(), trials.solid_block()], shown = 0
-  var dice = Dice { state: 1 }, at = vec2(100, 60), is_held = false, is_digging = false
+  var dice = Dice { state: 1 }, at = vec2(100, 60)
+  var is_down = false, is_held = false, is_digging = false
   for _ in 0..200 {
     from = at
     gesture = Gesture.all[dice.below(Gesture.all.size)]
@@ -289,8 +290,9 @@ test "each maze has just the strokes that were made in it, whatever interrupts t
       :move_down => at.y = F32(10 + dice.below(100))
       :press_or_let_go => {
         point_at(tab, (F64(at.x), F64(at.y)))
-        if is_held { tab.pointer_up() } else { tab.pointer_down() }
-        is_held = not is_held
+        if is_down { tab.pointer_up() } else { tab.pointer_down() }
+        is_down = not is_down
+        is_held = is_down
       }
       :other_tool => {
         (is_held, is_digging) = (false, not is_digging)

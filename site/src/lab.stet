@@ -46,18 +46,20 @@ fn begin_with(take maze: Maze) {
 // ## Mazes
 
 pub fn show(chosen: Layout) {
+  end_stroke()
   @layout = chosen
   begin_with(@drawings.get(chosen) else chosen.build(new_seed()))
 }
 
 pub fn choose(chosen: Layout) {
   @is_touring = false
-  if chosen is :solid_block { @tool = :dig }
-  if chosen is :open_dish { @tool = :wall }
   show(chosen)
+  if chosen is :solid_block { pick_up(:dig) }
+  if chosen is :open_dish { pick_up(:wall) }
 }
 
 pub fn start_over() {
+  end_stroke()
   _ = @drawings.swap_remove(@layout)
   choose(@layout)
 }
@@ -65,7 +67,7 @@ pub fn start_over() {
 // ## Tools
 
 pub fn pick_up(chosen: Tool) {
-  if @grip is some(held) { let_go(held.pointer) }
+  end_stroke()
   @tool = chosen
 }
 
@@ -86,7 +88,12 @@ pub fn drag(pointer: Int, to: Vec2) {
 }
 
 pub fn let_go(pointer: Int) {
-  if @grip?.pointer != pointer { return }
+  if @grip?.pointer == pointer { end_stroke() }
+}
+
+// A stroke has one tool and one maze, so this comes before a change of either.
+fn end_stroke() {
+  if @grip is none { return }
   @grip = none
   if @tool is :follow { return }
   @experiment.resurvey()
