@@ -406,6 +406,25 @@ test "the experiment outlasts the loss of the GPU" {
   expect is_reservoir(color_of(tab, 188, 100)) and figures(tab, "#cells output") == [6000]
 }
 
+test "when the GPU comes back, no trail leads through a wall" {
+  set_time_limit(10m)
+  tab = open_lab("Mirage")
+  tab.click("Release 6,000 cells")
+  wait(11s)
+  tab.click("Pause")
+
+  // No cell has been in this passage, which is sealed, and black because it's empty.
+  tab.click("Dig")
+  stroke(tab, (10, 90), (34, 90))
+  tab.set_frame_rate(4)
+  tab.lose_gpu(missing_for: 1s)
+  draw(tab, 3s)
+  expect is_reservoir(color_of(tab, 188, 100))
+  for y in [88, 90, 92] {
+    expect colors_along(tab, F64(y), 10, 34).count(color => max(color.r, color.g) > 10) == 0
+  }
+}
+
 test "a browser with no GPU is told so" {
   tab = open_tab("/")
   draw(tab)
