@@ -20,6 +20,9 @@ const trail_fade: F32 = 0.9985
 // A dim green or orange would look muddy, so trails are cooler than the cells that leave them.
 const trail_tint = rgb(0.6, 0.8, 5)
 
+// Each piece of a trail is a straight line, which is only true to a cell's path for a few steps.
+pub type Exposure = Int where 1 <= it <= 10
+
 pub type Light { glow: Texture, trails: Texture }
 
 pub fn Light.new() -> Light {
@@ -50,15 +53,15 @@ pub fn Light.shine(self, specks: gpu.Buffer<Speck>) {
 }
 
 // Draws the trails on by the steps that have passed since the last frame.
-pub fn Light.expose(self, specks: [Speck], steps: F32) {
+pub fn Light.expose(self, specks: [Speck], steps: Exposure) {
   traced = List.filled_by(specks.size / cells_for_each_trail, k => specks[k * cells_for_each_trail])
   @trails.redraw(none, (edit pass) => {
     pass.camera = whole_dish
-    pass.fill_with_alpha(:multiply, _ => gray(trail_fade.pow(steps)).opaque())
+    pass.fill_with_alpha(:multiply, _ => gray(trail_fade.pow(F32(steps))).opaque())
     pass.draw_quads(
       gpu.Buffer.of(traced),
       :add,
-      speck => Quad.stroke(speck.at - speck.stride * steps, speck.at, 0.13),
+      speck => Quad.stroke(speck.at - speck.stride * F32(steps), speck.at, 0.13),
       (pixel, speck) => {
         across = smoothstep(0.5, 0.1, (pixel.uv.y - 0.5).abs())
         (speck.color.rgb() * trail_tint).with_alpha(across * speck.arousal * 0.035)

@@ -32,7 +32,7 @@ pub fn Picture.update(edit self, experiment: Experiment) {
 
   // The clock only goes back when a new experiment begins.
   if experiment.steps < @steps { @light.clear_trails() }
-  if experiment.steps > @steps { @light.expose(specks, F32(experiment.steps - @steps)) }
+  if experiment.steps > @steps { @light.expose(specks, experiment.steps - @steps) }
   @steps = experiment.steps
 }
 
