@@ -7,7 +7,7 @@ import ../experiment { Experiment }
 import ./crowd { Speck }
 import ./ground { Ground }
 import ./lens { Lens }
-import ./light { Light }
+import ./light { Exposure, Light }
 
 // All that the GPU holds. `followed` is the cell that has a ring, and `steps` is how far the
 // experiment had got when it was last seen.
@@ -32,7 +32,9 @@ pub fn Picture.update(edit self, experiment: Experiment) {
 
   // The clock only goes back when a new experiment begins.
   if experiment.steps < @steps { @light.clear_trails() }
-  if experiment.steps > @steps { @light.expose(specks, experiment.steps - @steps) }
+
+  // A frame has just a few steps. There's only a longer gap when a new picture joins a run.
+  if Exposure.of(experiment.steps - @steps) is some(steps) { @light.expose(specks, steps) }
   @steps = experiment.steps
 }
 
