@@ -130,6 +130,17 @@ test "each tool leaves its mark where it's used" {
   expect tab.count(css(".start")) == 0
 }
 
+test "a sliver of wall that's left between two passages can be seen" {
+  set_time_limit(10m)
+  tab = open_lab("Solid block")
+  stroke(tab, (20, 64), (96.1, 64))
+  stroke(tab, (104.9, 64), (184, 64))
+  draw(tab)
+  expect tab.is_visible("No reservoir can be reached from the start.")
+  expect is_attractant(color_of(tab, 98.5, 64)) and is_attractant(color_of(tab, 102.5, 64))
+  expect not is_attractant(color_of(tab, 100.5, 64))
+}
+
 test "a wall behind the crowd leaves the labels up, until a refill" {
   set_time_limit(10m)
   cut_off = "No reservoir can be reached from the start."
