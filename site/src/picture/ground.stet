@@ -36,8 +36,8 @@ fn blank_texture() -> Texture {
 pub fn Ground.update(self, maze: Maze, attractant: Attractant) {
   (clearance, pool) = (gpu.Buffer.of(maze.clearance), gpu.Buffer.of(maze.pool))
   @shape.fill((column, row) => {
-    tile = row * columns + column
-    rgba(clearance.items()[tile], pool.items()[tile], 0, 0)
+    shown = shown_clearance(clearance.items(), column, row)
+    rgba(shown, pool.items()[row * columns + column], 0, 0)
   })
 
   (levels, stocks) = (gpu.Buffer.of(attractant.levels), gpu.Buffer.of(attractant.stocks))
@@ -45,6 +45,11 @@ pub fn Ground.update(self, maze: Maze, attractant: Attractant) {
     stock = F32(stocks.items()[row * columns + column]) / reservoir_depth
     rgba(shown_level(levels.items(), clearance.items(), column, row), stock, 0, 0)
   })
+}
+
+// The picture blends this from tile to tile, and shows a wall wherever it's negative.
+fn shown_clearance(clearance: [F32], column: Int, row: Int) -> F32 {
+  clearance[row * columns + column] + wall_inset
 }
 
 // A wall's tile borrows the level of the open tiles around it. Otherwise the smooth edge of a
@@ -62,7 +67,7 @@ fn shown_level(levels: [Level], clearance: [F32], column: Int, row: Int) -> F32 
   sum / count / full
 }
 
-fn Ground.clearance_at(self, point: Vec2) -> F32 { @shape.sample(point / maze.size).r + wall_inset }
+fn Ground.clearance_at(self, point: Vec2) -> F32 { @shape.sample(point / maze.size).r }
 
 pub fn Ground.color_at(self, point: Vec2, light: Light, lens: Lens, time: F32) -> Rgb {
   (clearance, pixel) = (@clearance_at(point), lens.pixel)
