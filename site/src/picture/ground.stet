@@ -22,6 +22,11 @@ const wall_light = rgb(0.07, 0.1, 0.17)
 // Walls are drawn this much thinner than they are, so that a cell against one is still seen whole.
 const wall_inset: F32 = 0.45
 
+// That would hide a thin wall, so one is drawn at least this deep. A sliver of one tile has to be
+// deeper, to meet its next tile at a corner.
+const faintest_wall: F32 = 0.4
+const sliver_depth: F32 = 1.5
+
 // Each texture has a pixel for each tile. `shape` holds the maze's clearance and pool. `supply`
 // holds the level of the attractant, and how full the tile's reservoir is.
 pub type Ground { shape: Texture, supply: Texture }
@@ -49,7 +54,31 @@ pub fn Ground.update(self, maze: Maze, attractant: Attractant) {
 
 // The picture blends this from tile to tile, and shows a wall wherever it's negative.
 fn shown_clearance(clearance: [F32], column: Int, row: Int) -> F32 {
-  clearance[row * columns + column] + wall_inset
+  actual = clearance[row * columns + column]
+  shown = actual + wall_inset
+  if actual > 0 or shown <= -faintest_wall { return shown }
+  if is_between_openings(clearance, column, row, 1) { return -sliver_depth }
+  if is_between_openings(clearance, column, row, 2) { -faintest_wall } else { shown }
+}
+
+// Whether a walk around a tile, at this distance, crosses more than one stretch of open ground.
+fn is_between_openings(clearance: [F32], column: Int, row: Int, distance: Int) -> Bool {
+  var x = column - distance, y = row - distance, across = 1, down = 0, openings = 0
+  for _ in 0..4 {
+    for _ in 0..2 * distance {
+      was_wall = clearance[tile_near(x, y)] <= 0
+      (x, y) = (x + across, y + down)
+      if was_wall and clearance[tile_near(x, y)] > 0 { openings += 1 }
+    }
+
+    (across, down) = (-down, across)
+  }
+
+  openings > 1
+}
+
+fn tile_near(column: Int, row: Int) -> Int {
+  row.clamp(0, rows - 1) * columns + column.clamp(0, columns - 1)
 }
 
 // A wall's tile borrows the level of the open tiles around it. Otherwise the smooth edge of a
@@ -59,8 +88,7 @@ fn shown_level(levels: [Level], clearance: [F32], column: Int, row: Int) -> F32 
 
   var sum: F32 = 0, count: F32 = 0.001
   for k in 0..9 {
-    near =
-      (row + k / 3 - 1).clamp(0, rows - 1) * columns + (column + k % 3 - 1).clamp(0, columns - 1)
+    near = tile_near(column + k % 3 - 1, row + k / 3 - 1)
     if clearance[near] > 0 { (sum, count) = (sum + F32(levels[near]), count + 1) }
   }
 
