@@ -344,6 +344,21 @@ test "keys release, pause, hurry and refill" {
   expect figures(tab, "#cells output") == [0]
 }
 
+test "a passage can be dug with the keyboard alone" {
+  set_time_limit(10m)
+  cut_off = "No reservoir can be reached from the start."
+  tab = open_lab("Solid block")
+  expect tab.is_visible(cut_off)
+  tab.press_in("Start over", "tab")
+  expect tab.is_focused(helpers.dish)
+
+  tab.press("right")
+  tab.key_down("space")
+  for _ in 0..16 { tab.press("shift+right") }
+  tab.key_up("space")
+  expect not tab.is_visible(cut_off)
+}
+
 test "holding R down releases the cells, and doesn't go on to refill the maze" {
   tab = open_tab("/")
   tab.key_down("r")
