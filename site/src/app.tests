@@ -7,6 +7,7 @@ import ./helpers {
 import ./mazes/maze { Stroke }
 import ./mazes/trials
 import ./rules/dice { Dice }
+import ./tools { Tool }
 
 with test_tabs
 
@@ -357,6 +358,37 @@ test "a passage can be dug with the keyboard alone" {
   for _ in 0..16 { tab.press("shift+right") }
   tab.key_up("space")
   expect not tab.is_visible(cut_off)
+}
+
+test "every tool does the same by the keyboard as by the pointer, on a wide screen or a tall one" {
+  set_time_limit(10m)
+  (width, across, down) = each((1000, "right", "down"), (390, "down", "right"))
+  tab = open_lab("Mirage", width: width, height: 800)
+  for tool in Tool.all {
+    var results = List<List<Int>>()
+    for is_by_keys in [false, true] {
+      tab.click("Start over")
+      for key in ["r", "p"] { tab.press(key) }
+      tab.click(tool.title)
+      if is_by_keys {
+        tab.focus(helpers.dish)
+        tab.press("shift+{across}")
+        tab.key_down("space")
+        tab.key_repeat("space")
+        for _ in 0..4 { tab.press(down) }
+        tab.key_up("space")
+      } else {
+        stroke(tab, (21, 68), (21, 76))
+      }
+
+      expect pinned_at(tab, ".brush") == (21, 76)
+      results.push(figures(tab, "output"))
+      tab.press("r")
+      results.push(figures(tab, "output"))
+    }
+
+    expect results[..2] == results[2..]
+  }
 }
 
 test "holding R down releases the cells, and doesn't go on to refill the maze" {
