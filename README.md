@@ -20,6 +20,8 @@ that fooled them, and gold once they've reached a reservoir. Each dead end keeps
 - **Drop** 1,000 cells anywhere with the Pipette (4), up to 10,000 in all. The first drop into a
   fresh maze moves its start.
 - **Follow** a cell (5). The magnifier shows it, and what it feels at its front and back edges.
+- **With no mouse,** Tab to the dish. The arrow keys move the tool, farther with Shift, and Space holds
+  it down.
 - **Release** or refill (R), pause (P) and fast forward (F). Drawings last until the page is closed.
 
 ## The rules

@@ -53,6 +53,9 @@
 .start { display: grid; place-content: center; width: calc(10 * var(--tile)); aspect-ratio: 1; color: var(--climbing); border: 1px dashed; }
 .brush { width: calc(2 * var(--reach) * var(--tile)); aspect-ratio: 1; border: 1px solid #fff9; }
 .notice { left: 50%; top: 2rem; margin: 0; padding: 0.3rem 1rem; background: #070a12d0; }
+#dish-keys { top: auto; bottom: 0; }
+#dish:not(:focus-visible) ~ #dish-keys { display: none; }
+#dish:focus-visible { outline-offset: -2px; border-radius: inherit; }
 
 .controls { display: flex; flex-wrap: wrap; align-items: center; justify-content: space-between; gap: 0.5rem 1rem; }
 .controls .main { min-width: 12rem; }

@@ -364,11 +364,15 @@ test "every tool does the same by the keyboard as by the pointer, on a wide scre
   set_time_limit(10m)
   (width, across, down) = each((1000, "right", "down"), (390, "down", "right"))
   tab = open_lab("Mirage", width: width, height: 800)
+  tab.press("p")
   for tool in Tool.all {
     var results = List<List<Int>>()
     for is_by_keys in [false, true] {
       tab.click("Start over")
-      for key in ["r", "p"] { tab.press(key) }
+
+      // This moves the start off a tile's corner, where the pointer's rounding would settle ties.
+      tab.click("Pipette")
+      stroke(tab, (11.25, 68), (11.25, 68))
       tab.click(tool.title)
       if is_by_keys {
         tab.focus(helpers.dish)
@@ -378,7 +382,7 @@ test "every tool does the same by the keyboard as by the pointer, on a wide scre
         for _ in 0..4 { tab.press(down) }
         tab.key_up("space")
       } else {
-        stroke(tab, (21, 68), (21, 76))
+        stroke(tab, (21.25, 68), (21.25, 76))
       }
 
       expect pinned_at(tab, ".brush") == (21, 76)
@@ -389,6 +393,16 @@ test "every tool does the same by the keyboard as by the pointer, on a wide scre
 
     expect results[..2] == results[2..]
   }
+}
+
+test "the keyboard lets go of the tool when the focus leaves the dish" {
+  set_time_limit(10m)
+  tab = open_lab("Solid block")
+  blank = figures(tab, "#attractant output")[0]
+  tab.press_in(helpers.dish, "shift+up")
+  tab.key_down("space")
+  tab.press("tab")
+  expect figures(tab, "#attractant output")[0] > blank and tab.count(css(".brush")) == 0
 }
 
 test "holding R down releases the cells, and doesn't go on to refill the maze" {

@@ -2,11 +2,13 @@
 import browser
 import gpu
 import graphics
+import page
 import shading { Vec2, vec2 }
 import ../lab
 import ../picture/lens { Lens }
 import ../picture/picture { Picture }
 import ./magnifier
+import ./steering
 
 // A shader's sines lose their precision as the time grows, so it starts over now and then.
 const seconds_in_an_hour = 3600.0
@@ -59,24 +61,36 @@ fn point_under(event: PointerEvent) -> Vec2 {
   Lens.whole(size.x, size.y).point_at(vec2(F32(event.x), F32(event.y)) / size)
 }
 
+fn steer(event: KeyEvent) {
+  box = page.rect("#dish") else panic("the dish has the focus")
+  steering.key_down(event, Lens.whole(F32(box.width), F32(box.height)))
+}
+
 pub view Stage() {
   var hover: Vec2? = none
+  live brush = if steering.aim is none { @hover } else { steering.aim }
 
   <div class="stage">
     <div class="dish">
       <canvas
         id="dish"
-        role="img"
+        role="application"
+        tabindex="0"
+        aria-describedby="dish-keys"
         aria-label="A maze that glows blue with attractant, and the cells that eat their way through it"
         on.mount={@screen = element}
         on.pointerdown={if event.button == 0 { lab.press(event.id, point_under(event)) }}
         on.pointermove={
+          steering.stop()
           @hover = point_under(event)
           lab.drag(event.id, point_under(event))
         }
         on.pointerup={lab.let_go(event.id)}
         on.pointercancel={lab.let_go(event.id)}
         on.pointerleave={@hover = none}
+        on.keydown={steer(event)}
+        on.keyup={steering.key_up(event)}
+        on.blur={steering.stop()}
       ></canvas>
       for k, verdict in lab.report.verdicts key k {
         <Pin at={verdict.at} class="verdict" class.spared={verdict.fooled == 0}>
@@ -85,9 +99,10 @@ pub view Stage() {
         </Pin>
       }
       if lab.report.cell_count() == 0 { <Pin at={lab.report.start} class="start">"Start"</Pin> }
-      if @hover is some(at) {
+      if @brush is some(at) {
         <Pin at={at} class="brush" style.--reach="{lab.tool.radius}">""</Pin>
       }
+      <p id="dish-keys" class="notice">"Arrow keys move the tool. Hold Space to use it."</p>
       if @has_gpu == false {
         <p class="notice">"This page needs a browser that has WebGPU."</p>
       } else if not lab.report.has_way_out {
