@@ -335,6 +335,34 @@ test "no stroke, drop or step takes a cell or a unit of attractant out of its ro
   }
 }
 
+// The claims would allow a wall with holes in it, or no wall at all.
+test "a wall that's dragged through a crowd leaves nothing open but the start and sealed pockets" (
+  layout: Layout,
+  seed: u32,
+) {
+  set_time_limit(2m)
+  var experiment = crowded(layout), dice = Dice { state: seed }
+  var from = experiment.dish.cells[dice.below(experiment.dish.cells.size)].place.point()
+  for _ in 0..20 {
+    stroke = Stroke {
+      from,
+      to: from + direction(dice.roll() * tau) * (dice.roll() * 8),
+      radius: 1.8,
+    }
+
+    experiment.build_wall(stroke)
+    walls = experiment.dish.walls
+    for tile in 0..tile_count {
+      if not walls.is_open(tile) or stroke.depth_at(center_of(tile)) <= 0 { continue }
+      if (center_of(tile) - experiment.maze.start).length() < 4 { continue }
+      expect Side.all.all(side => walls.open_beside(tile, side) is none)
+      expect experiment.dish.cells.any(cell => cell.place.tile() == tile)
+    }
+
+    from = stroke.to
+  }
+}
+
 test "a wall seals in what's under it until it's dug out, and newly dug ground is empty" {
   var experiment = Experiment(trials.mirage(), 1)
   experiment.release()

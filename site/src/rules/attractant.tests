@@ -52,6 +52,24 @@ test "a diagonal wall one tile thick lets nothing by" {
   expect attractant.levels[tile_at(20, 21)] == full and attractant.levels[tile_at(20, 20)] == 0
 }
 
+// The claims are only about regions that are wholly closed off.
+test "a thin wall lets nothing by, even if there's a long way around it" (order: Order) {
+  (across, down) = each((1, 0), (0, 1), (1, 1), (1, -1))
+  walls = Walls.of(tile => {
+    (x, y) = (grid.column_of(tile) - 100, grid.row_of(tile) - 64)
+    x * across + y * down == 0 and max(x.abs(), y.abs()) < 50
+  })
+
+  var attractant = Attractant.fill(walls)
+  for _ in 0..10 {
+    attractant.consume(tile_at(100 + across, 64 + down), full)
+    attractant.seep(walls, order)
+  }
+
+  expect attractant.levels[tile_at(100 + 3 * across, 64 + 3 * down)] < full
+  expect attractant.levels[tile_at(100 - across, 64 - down)] == full
+}
+
 // What's eaten at the mouth of a corridor during the last 50 of 100 steps.
 fn late_supply(length: Int) -> Int {
   walls = corridor(length)
