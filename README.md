@@ -22,7 +22,17 @@ that fooled them, and gold once they've reached a reservoir. Each dead end keeps
 - **Follow** a cell (5). The magnifier shows it, and what it feels at its front and back edges.
 - **With no mouse,** Tab to the dish. The arrow keys move the tool, farther with Shift, and Space holds
   it down.
-- **Release** or refill (R), pause (P) and fast forward (F). Drawings last until the page is closed.
+- **Release** or refill (R), pause (P) and fast forward (F). A pause holds the tour too. Drawings last
+  until the page is closed or reloaded.
+
+## Questions for the owner
+
+- Should drawings outlast a reload? Nothing is saved, and there's no Undo, so Start over and Another
+  maze discard a drawing at once. Choosing another maze keeps the drawing, but ends the run.
+- Is a loop that hangs from one junction a dead end? Today its two passages can count as one door or
+  as two, depending on how the junction is reached from the start.
+- Should a dead end keep counting once a wall has forced the way through it? It does, since no wall
+  may end one, so cells that are on their way to a reservoir can be counted as fooled.
 
 ## The rules
 
@@ -55,8 +65,8 @@ use. Start with the claims in experiment.stet, tools.stet and rules/dish.stet.
 7. **Keeping score never affects the cells or the attractant.** A step leaves the dish just as it
    would be with nobody watching, and neither finding the dead ends nor following a cell changes it.
 8. **A maze is even until its cells are released,** whatever is drawn in it.
-9. **The maze that's drawn has the same walls as the one that the cells crawl in.** The Wall tool
-   never removes one, and Dig and Reservoir never add one.
+9. **The maze that's given to the picture has the same walls as the one that the cells crawl in.**
+   The Wall tool never removes one, and Dig and Reservoir never add one.
 
 ### Where the proofs stop
 
@@ -79,6 +89,8 @@ A dish in which nothing moved would keep all of those rules. So these are tested
 
 - that attractant spreads alike in all directions, and that reservoirs top it up until they run dry;
 - that cells climb slopes, leave stragglers, pass shallow dead ends by and are fooled by deep ones;
+- that a front divides evenly between two arms that are alike, whichever way they face;
+- that a wall has no holes, and that two places look joined in the picture just when they are;
 - that each tool does its job where it's used, that a drop spreads out, and that the start stays open;
 - that each ready-made maze has a way to a reservoir;
 - that the right dead ends are found. In generated street maps, they're compared with ones that are
@@ -94,13 +106,12 @@ A dish in which nothing moved would keep all of those rules. So these are tested
 - Cells have a random wobble, glance off walls, and don't divide, die or get in each other's way.
 - A wall that's built during a run seals in the attractant under it, which still counts as in the maze
   or in its reservoir, and comes back if it's dug out. Newly dug ground is otherwise empty. A cell that
-  can't be pushed aside is left in a pocket. No wall can be built on the start.
-- A dead end is a part of the maze that has one door and no reservoir. A cell is fooled if it follows
-  a slope some way in. A nook of fewer than 50 tiles isn't one.
-- Two passages that leave one junction can count as one door or as two, depending on how the junction
-  is reached from the start. So a loop that hangs from a junction may or may not be a dead end.
-- A dead end begins six steps past the line where its way parts from the others. Where two ways from
-  the start meet at its door, it begins beyond their junction.
+  can't be pushed aside is left in a pocket, which a refill keeps. No wall can be built on the start.
+- A dead end is a part of the maze that has one door and no reservoir. A cell is fooled if it's
+  following a slope as it goes in. A nook of fewer than 50 tiles isn't one.
+- A dead end begins six steps past the line where its way parts from the others, so it can take in
+  the outer corner of a wide bend. Where two ways from the start meet at its door, it begins beyond
+  their junction.
 
 ## Drawing during a run
 
