@@ -22,17 +22,54 @@ that fooled them, and gold once they've reached a reservoir. Each dead end keeps
 - **Follow** a cell (5). The magnifier shows it, and what it feels at its front and back edges.
 - **With no mouse,** Tab to the dish. The arrow keys move the tool, farther with Shift, and Space holds
   it down.
-- **Release** or refill (R), pause (P) and fast forward (F). A pause holds the tour too. Drawings last
-  until the page is closed or reloaded.
+- **Release** or refill (R), pause (P) and fast forward (F). A pause holds the tour too.
+- **Experiment.** Choose the conditions, and compare your runs in the notebook.
 
-## Questions for the owner
+## Conditions
 
-- Should drawings outlast a reload? Nothing is saved, and there's no Undo, so Start over and Another
-  maze discard a drawing at once. Choosing another maze keeps the drawing, but ends the run.
-- Is a loop that hangs from one junction a dead end? Today its two passages can count as one door or
-  as two, depending on how the junction is reached from the start.
-- Should a dead end keep counting once a wall has forced the way through it? It does, since no wall
-  may end one, so cells that are on their way to a reservoir can be counted as fooled.
+- **Appetite** is None, Quarter, Normal or Fourfold. Every cell has it, even one from the Pipette.
+  Cells that don't eat still follow any slope that they touch, such as the edge of newly dug ground.
+- **Spread,** which is how fast the attractant seeps, is Quarter, Normal or Double.
+- **Crowd,** which is how many cells Release sets down, is 500, 2,000 or 6,000.
+
+The page opens with Normal, Normal and 6,000. They stay as chosen through refills, changes of maze
+and the tour, though choosing one stops the tour. They're locked while the dish has cells.
+
+## The notebook
+
+Each run that a person starts, by Release or the Pipette, gets a record, numbered from 1. A run that
+the tour starts gets none, whatever is done to it later. A record ends at 5:00, or earlier when the
+dish is refilled or replaced, even by the tour.
+
+- **A record keeps** the cells under each fate and the units consumed, for second 0, just after the
+  first cells land, and for each whole second after it. Its picture has the maze and the scores as
+  at its last whole second, so it leaves out anything that was drawn after that.
+- **A share** is of the cells in the dish at that second. The list rounds it to the nearest tenth of
+  a percent, but "10% at" goes by the exact share, so 599 of 6,000 reads 10.0% and "never".
+- **"Changed at"** gives the clock when Wall, Dig, Reservoir or the Pipette was first used after the
+  first cells landed and before the record ended, even if that use had no effect.
+- **The chart** has a line for each ticked record, and new records are ticked. Each line has its
+  record's number on it, and a pattern of dashes that the list shows too.
+- **Download** saves the ticked records as notebook.csv, oldest first, with a row for each second.
+- **Delete** takes away a finished record at once, and its number isn't used again.
+
+Neither drawings nor records outlast a reload, and there's no Undo. Start over and Another maze
+discard a drawing at once. Choosing another maze keeps the drawing, but ends the run.
+
+## Dead ends
+
+A dead end is a part of the maze that has one door and no reservoir. A cell is fooled if it's
+following a slope as it goes in. While a dead end has a label, faint hatching shows all of its ground.
+
+- Counted from its door, it has at least 50 tiles, and at least three quarters of the square of the
+  door's width. So a nook isn't one, and nor is the corner of a room.
+- It begins six steps past the line where its way parts from the others, so it has to be deeper than
+  that, and it can take in the outer corner of a wide bend. Where two ways from the start meet at its
+  door, it begins beyond their junction.
+- A loop is a dead end when it's found to have one door. The two passages of a loop that hangs from
+  one junction can count as one door or as two, depending on how it's reached from the start.
+- It keeps counting when a wall forces the way through it, so cells that are on their way to a
+  reservoir can be counted as fooled.
 
 ## The rules
 
@@ -107,11 +144,6 @@ A dish in which nothing moved would keep all of those rules. So these are tested
 - A wall that's built during a run seals in the attractant under it, which still counts as in the maze
   or in its reservoir, and comes back if it's dug out. Newly dug ground is otherwise empty. A cell that
   can't be pushed aside is left in a pocket, which a refill keeps. No wall can be built on the start.
-- A dead end is a part of the maze that has one door and no reservoir. A cell is fooled if it's
-  following a slope as it goes in. A nook of fewer than 50 tiles isn't one.
-- A dead end begins six steps past the line where its way parts from the others, so it can take in
-  the outer corner of a wide bend. Where two ways from the start meet at its door, it begins beyond
-  their junction.
 
 ## Drawing during a run
 
