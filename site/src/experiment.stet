@@ -3,6 +3,7 @@
 import shading { Vec2, clamp, direction, sqrt }
 import ./mazes/maze { Maze, Stroke, center_of }
 import ./rules/attractant { full, reservoir_depth }
+import ./rules/conditions { Conditions }
 import ./rules/dish { Dish }
 import ./rules/grid { Side, Tile, tile_count }
 import ./rules/place { Place }
@@ -11,8 +12,7 @@ import ./survey/spotlight { Spotlight }
 
 pub const steps_in_a_second = 60
 
-// How many cells are released at the start, and how many the dish has room for.
-pub const crowd_size = 6000
+// How many cells the dish has room for.
 pub const most_cells = 10_000
 
 // The magnifier stays on a cell for at least this long.
@@ -25,6 +25,7 @@ pub type Experiment {
   pub readonly maze: Maze,
   pub readonly dish: Dish,
   pub readonly census: Census,
+  pub readonly conditions: Conditions,
   pub readonly spotlight: Spotlight = Spotlight {},
   pub readonly steps: Size = 0,
   seed: u32,
@@ -33,6 +34,13 @@ pub type Experiment {
   claim have_the_same_walls(@dish, @maze)
   // There's no slope until there are cells to make one.
   claim if @dish.cells.is_empty() { is_even(@dish) }
+  // A run has the same conditions throughout, and with no appetite nothing is consumed.
+  claim every pub method {
+    if old @has_begun() { @conditions == old @conditions }
+  }
+  claim if @conditions.appetite is :zero or @dish.cells.is_empty() {
+    @dish.attractant.eaten.sum() == 0
+  }
   // No tool or step loses a cell or takes one through a wall, even a tool that's added later.
   claim every pub method { @dish.keeps_the_cells_of(old @dish) }
   // During a run the same goes for the attractant, which only a reservoir adds to.
@@ -61,16 +69,28 @@ spec fn is_even(dish: Dish) -> Bool {
   }
 }
 
-pub fn Experiment.new(take maze: Maze, seed: u32) -> Experiment {
+pub fn Experiment.new(
+  take maze: Maze,
+  seed: u32,
+  conditions: Conditions = Conditions {},
+) -> Experiment {
+  claim result.conditions == conditions
   claim result.is_surveyed_but_for_walls() and not result.has_begun()
 
   maze.forget_buried_reservoirs()
-  Experiment { dish: maze.fill(seed), census: Census(maze), maze, seed }
+  Experiment { dish: maze.fill(seed), census: Census(maze), maze, conditions, seed }
 }
 
 pub fn Experiment.has_begun(self) -> Bool { not @dish.cells.is_empty() }
 
-pub fn Experiment.release(edit self) { @drop_cells(@maze.start, crowd_size) }
+// The conditions are locked while the dish has cells.
+pub fn Experiment.set_conditions(edit self, conditions: Conditions) {
+  claim old @has_begun() or @conditions == conditions
+
+  if not @has_begun() { @conditions = conditions }
+}
+
+pub fn Experiment.release(edit self) { @drop_cells(@maze.start, @conditions.crowd.cells) }
 
 // Sets cells down in a drop that's small enough to fit between the walls. Wherever the first ones
 // land becomes the start.
@@ -246,10 +266,10 @@ fn roomiest_side_of(tile: Tile, dish: Dish, maze: Maze) -> Side {
 // The clock starts with the first cell. Until then the maze is even, and nothing would change.
 pub fn Experiment.step(edit self) {
   // Keeping score never affects the cells or the attractant.
-  claim if old @has_begun() { identical(some(@dish), (old @dish).stepped()) }
+  claim if old @has_begun() { identical(some(@dish), (old @dish).stepped(@conditions)) }
 
   if not @has_begun() { return }
-  @dish.step()
+  @dish.step(@conditions)
   @census.observe(@dish.cells, @maze)
   @steps += 1
   if @steps % steps_between_glances == 0 { @spotlight.keep_with_the_front(@dish, @census) }

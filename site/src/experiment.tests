@@ -4,6 +4,7 @@ import ./mazes/layout { Layout }
 import ./mazes/maze { disk }
 import ./mazes/trials
 import ./rules/attractant { full }
+import ./rules/conditions { Appetite, Spread }
 import ./rules/dice { Dice }
 import ./rules/dish { Cell }
 import ./rules/grid { tile_count }
@@ -14,12 +15,14 @@ import ./report { Report }
 import ./survey/slices
 import ./survey/survey { Survey }
 
+const crowd_size = 6000
+
 fn Experiment.run(edit self, seconds: Size) {
   for _ in 0..seconds * steps_in_a_second { @step() }
 }
 
-fn report_after(take maze: Maze, seconds: Size) -> Report {
-  var experiment = Experiment(maze, 1)
+fn report_after(take maze: Maze, seconds: Size, conditions: Conditions = Conditions {}) -> Report {
+  var experiment = Experiment(maze, 1, conditions: conditions)
   experiment.release()
   experiment.run(seconds)
   Report.of(experiment)
@@ -43,7 +46,13 @@ test "the crowd passes a shallow dead end by, and is fooled by a deep one" {
 
 // Releases the crowd down a passage that runs one `way`, and forks into two arms that are mirror
 // images. Each turns aside by `bend`. Returns what percentage of the cells in them took the first.
-fn share_at_a_fork(way: Vec2, bend: F32, radius: F32, seed: u32) -> Int {
+fn share_at_a_fork(
+  way: Vec2,
+  bend: F32,
+  radius: F32,
+  seed: u32,
+  conditions: Conditions = Conditions {},
+) -> Int {
   fork = vec2(104.5, 64.5)
   var maze = Maze.solid(fork - way * 25)
   maze.carve_path([maze.start, fork], radius)
@@ -51,7 +60,7 @@ fn share_at_a_fork(way: Vec2, bend: F32, radius: F32, seed: u32) -> Int {
     maze.carve_path([fork, fork + way.rotate(direction(turn)) * 55], radius)
   }
 
-  var experiment = Experiment(maze, seed)
+  var experiment = Experiment(maze, seed, conditions: conditions)
   experiment.release()
   experiment.run(6)
   aside = experiment.dish.cells.map(cell => (cell.place.point() - fork).dot(way.perpendicular()))
@@ -70,6 +79,67 @@ test "a front divides evenly between any two arms that are alike, whichever way 
   var dice = Dice { state: seed }
   way = direction(F32(seed) * tau / 8)
   expect 45 <= share_at_a_fork(way, 0.6 + 1.2 * dice.roll(), 3 + 2 * dice.roll(), seed) < 55
+}
+
+test "a front divides evenly at a slanting T, whatever the appetite and the spread" {
+  set_time_limit(5m)
+  conditions = Conditions {
+    appetite: each(Appetite.quarter, :normal, :fourfold),
+    spread: each(Spread.all),
+  }
+
+  way = vec2(-1, -1).normalize_or_zero()
+  expect 45 <= share_at_a_fork(way, tau / 4, 4.2, 1, conditions: conditions) < 55
+}
+
+test "each condition changes how many get through Doorways in 40 seconds" {
+  set_time_limit(5m)
+  (conditions, fewest, most) = each(
+    (Conditions {}, 37, 42),
+    (Conditions { spread: :double }, 65, 73),
+    (Conditions { spread: :quarter }, 14, 20),
+    (Conditions { appetite: :quarter }, 90, 100),
+    (Conditions { appetite: :fourfold }, 16, 22),
+    (Conditions { crowd: :medium }, 85, 93),
+  )
+  report = report_after(trials.doorways(), 40, conditions: conditions)
+  expect fewest * report.cell_count()
+    < 100 * report.count_of(:arrived)
+    <= most * report.cell_count()
+  if conditions.spread is :double { expect report.verdicts[0].fooled < 30 }
+  if conditions.spread is :quarter { expect report.verdicts[0].fooled > 1000 }
+}
+
+fn Experiment.count_beyond(self, column: F32) -> Size {
+  @dish.cells.count(cell => cell.place.point().x > column)
+}
+
+test "cells with no appetite leave the maze even, but follow a slope that's dug for them" {
+  set_time_limit(2m)
+  var experiment = Experiment(trials.doorways(), 1, conditions: Conditions { appetite: :zero })
+  fresh = copy experiment.dish.attractant
+  experiment.release()
+  experiment.drop_cells(vec2(20, 64), 1000)
+  experiment.run(3)
+  expect experiment.dish.attractant == fresh and Report.of(experiment).count_of(:straggling) == 7000
+
+  // Newly dug ground is empty, so the slope leads away from it, along the corridor.
+  var undug = copy experiment
+  experiment.dig(disk(vec2(10, 40), 20))
+  experiment.run(4)
+  undug.run(4)
+  expect experiment.count_beyond(28) > 3 * undug.count_beyond(28) > 0
+  expect Report.of(experiment).ledger.consumed == 0
+}
+
+test "conditions can be chosen until there are cells, and Release sets down the chosen crowd" {
+  (conditions, cells) =
+    each((Conditions { crowd: :small }, 500), (Conditions { crowd: :medium }, 2000))
+  var experiment = Experiment(trials.doorways(), 1)
+  experiment.set_conditions(conditions)
+  experiment.release()
+  experiment.set_conditions(Conditions {})
+  expect experiment.conditions == conditions and experiment.dish.cells.size == cells
 }
 
 test "a front that has met no junction has still left stragglers" {
@@ -202,8 +272,8 @@ test "whatever is drawn, the picture's walls are the dish's, and an unused maze 
 
 // A run in which cells have climbed from the start to all over the maze. A real one takes too long
 // to repeat for every input.
-fn crowded(layout: Layout) -> Experiment {
-  var experiment = Experiment(layout.build(1), 1)
+fn crowded(layout: Layout, conditions: Conditions = Conditions {}) -> Experiment {
+  var experiment = Experiment(layout.build(1), 1, conditions: conditions)
   for tile in 0..tile_count by 11 { experiment.dish.add_cell(Place.near(center_of(tile))) }
   experiment.climb_from_the_start()
   experiment
@@ -298,9 +368,10 @@ fn units_by_room(dish: Dish, rooms: [Int]) -> List<Int> {
 test "no stroke, drop or step takes a cell or a unit of attractant out of its room" (
   layout: Layout,
   seed: u32,
+  conditions: Conditions,
 ) {
   set_time_limit(2m)
-  var experiment = crowded(layout), dice = Dice { state: seed }
+  var experiment = crowded(layout, conditions: conditions), dice = Dice { state: seed }
   for turn in 0..12 {
     before = copy experiment.dish
     rooms = rooms_of(before.walls)

@@ -3,6 +3,7 @@ import shading { Vec2 }
 import ./experiment { Experiment, steps_in_a_second }
 import ./mazes/maze { center_of }
 import ./rules/attractant { Attractant }
+import ./rules/conditions { Conditions }
 import ./survey/census { Fate }
 import ./survey/spotlight { Reading }
 
@@ -28,6 +29,7 @@ pub data Verdict { at: Vec2, fooled: Size }
 
 // `fates` has the number of cells for each of `Fate.all`.
 pub data Report {
+  conditions: Conditions,
   seconds: Size,
   fates: [Size; 4],
   ledger: Ledger,
@@ -50,6 +52,7 @@ pub fn Report.of(experiment: Experiment) -> Report {
   var fates: [Size; 4] = [0; 4]
   for i, cell in experiment.dish.cells { fates[Int(experiment.census.fate_of(i, cell))] += 1 }
   Report {
+    conditions: experiment.conditions,
     seconds: experiment.steps / steps_in_a_second,
     fates,
     ledger: Ledger.of(experiment.dish.attractant),

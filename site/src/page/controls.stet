@@ -1,6 +1,5 @@
 // The buttons under the picture.
 import icons { Icon }
-import ../experiment { crowd_size }
 import ../lab
 import ../tools { Tool }
 import ./keys
@@ -70,6 +69,10 @@ view MainButton() {
 
   <button class="main" class.primary={@is_empty} on.click={lab.release_or_refill()}>
     <Icon name={if @is_empty { icons.play } else { icons.rotate_ccw }}/>
-    if @is_empty { "Release {crowd_size.with_commas()} cells" } else { "Refill the maze" }
+    if @is_empty {
+      "Release {lab.report.conditions.crowd.cells.with_commas()} cells"
+    } else {
+      "Refill the maze"
+    }
   </button>
 }

@@ -1,17 +1,13 @@
 // The whole experiment: walls, attractant and cells, and one step of their time.
 import ./attractant { Attractant, Level, Order, full, reservoir_depth }
+import ./conditions { Appetite, Conditions }
 import ./dice { Dice }
 import ./grid { Side, Tile }
 import ./mind { Mind, Touch }
 import ./place { Place, grains }
 import ./walls { Walls }
 
-// How many times the attractant seeps in each step. The faster it spreads, the farther ahead a
-// crowd can sense.
-const seeps_in_a_step = 4
-
-// The most that a cell eats in a step, and the level at which it eats half as much.
-const appetite = 3200
+// The level at which a cell eats half the most that it can.
 const half_appetite = full / 2
 
 pub data Cell { place: Place, mind: Mind }
@@ -119,7 +115,7 @@ pub fn Dish.build_wall(edit self, tile: Tile, escape: Side) {
   if @cells.all(cell => cell.place.tile() != tile) { @walls.set(tile, true) }
 }
 
-pub fn Dish.step(edit self) {
+pub fn Dish.step(edit self, conditions: Conditions) {
   claim @walls == old @walls and @attractant.poured == old @attractant.poured
 
   // Attractant is only consumed where there's a cell.
@@ -127,6 +123,9 @@ pub fn Dish.step(edit self) {
     @attractant.eaten[tile] == (old @attractant.eaten)[tile]
       or (old @cells).any(cell => cell.place.tile() == tile)
   }
+
+  // With no appetite, none is consumed at all.
+  claim if conditions.appetite is :zero { @attractant.eaten == old @attractant.eaten }
 
   // No attractant passes through a wall.
   claim every region: Set<Int> {
@@ -148,11 +147,11 @@ pub fn Dish.step(edit self) {
 
   for cell in @cells {
     tile = cell.place.tile()
-    @attractant.consume(tile, bite_of(@attractant.levels[tile]))
+    @attractant.consume(tile, bite_of(@attractant.levels[tile], conditions.appetite))
   }
 
   @attractant.top_up(@walls)
-  for _ in 0..seeps_in_a_step { @attractant.seep(@walls, @order) }
+  for _ in 0..conditions.spread.seeps { @attractant.seep(@walls, @order) }
   @order = @order.next()
   for i, edit cell in @cells {
     // The proof is several times slower without this.
@@ -165,7 +164,9 @@ pub fn Dish.step(edit self) {
 spec fn whim_of(position: Size, dice: Dice) -> F32 { dice.after(position).peek() - 0.5 }
 
 // Enzymes work more slowly as their food runs out. Rounding up lets the last unit be eaten.
-fn bite_of(level: Level) -> Level { (appetite * level).ceil_div(level + half_appetite) }
+fn bite_of(level: Level, appetite: Appetite) -> Level {
+  (appetite.most * level).ceil_div(level + half_appetite)
+}
 
 fn Cell.crawl(edit self, attractant: Attractant, walls: Walls, whim: F32) {
   proved require walls.is_open(@place.tile())
@@ -212,16 +213,17 @@ pub proof fn steers_by_touch_alone(cell: Cell, one: Dish, other: Dish, whim: F32
 
 // The same goes for a whole step, wherever the other cells are. A cell feels the attractant once
 // it has seeped, and so as the step leaves it.
-pub proof fn steps_by_touch_alone(one: Dish, other: Dish, position: Size) {
+pub proof fn steps_by_touch_alone(one: Dish, other: Dish, position: Size, conditions: Conditions) {
   require position < one.cells.size and position < other.cells.size
   require identical(one.cells[position], other.cells[position]) and one.dice == other.dice
-  claim if one.stepped() returns some(first) and other.stepped() returns some(second) {
+  claim if one.stepped(conditions) returns some(first)
+      and other.stepped(conditions) returns some(second) {
     identical(first.cells[position], second.cells[position])
       or not feel_alike_at(one.cells[position].place.tile(), first, second)
   }
 
   cell = one.cells[position]
-  if one.stepped() is some(first) and other.stepped() is some(second) {
+  if one.stepped(conditions) is some(first) and other.stepped(conditions) is some(second) {
     if feel_alike_at(cell.place.tile(), first, second) {
       steers_by_touch_alone(cell, first, second, whim_of(position, one.dice))
     }
@@ -229,9 +231,9 @@ pub proof fn steps_by_touch_alone(one: Dish, other: Dish, position: Size) {
 }
 
 // This is only for claims. To a proof, it's none if the step doesn't return.
-pub fn Dish.stepped(self) -> Dish? {
+pub fn Dish.stepped(self, conditions: Conditions) -> Dish? {
   var later = self
-  later.step()
+  later.step(conditions)
   later
 }
 

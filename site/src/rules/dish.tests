@@ -9,7 +9,7 @@ fn crowd_in_corridor(from: Int, to: Int) -> Dish {
 }
 
 fn Dish.run(edit self, steps: Int) {
-  for _ in 0..steps { @step() }
+  for _ in 0..steps { @step(Conditions {}) }
 }
 
 test "a crowd makes its own slope, and follows it both ways along a corridor" {
