@@ -1,4 +1,4 @@
-// The page: the mazes to choose from, the dish, and the notebook beside it.
+// The page: the mazes to choose from, the dish, and the figures beside it.
 import icons { Icon }
 import widgets/tabs
 import widgets/tooltips
@@ -7,7 +7,7 @@ import ./mazes/layout { Layout, question }
 import ./page/controls { Controls }
 import ./page/keys
 import ./page/magnifier { Magnifier }
-import ./page/notebook { Notebook }
+import ./page/figures { Figures }
 import ./page/stage { Stage }
 import ./tour
 
@@ -37,7 +37,7 @@ view Page() {
         <Controls/>
       </tabs.Panel>
     </div>
-    <aside><Notebook/><Magnifier/></aside>
+    <aside><Figures/><Magnifier/></aside>
     <tooltips.Tooltips/>
   </main>
 }

@@ -20,7 +20,7 @@ test "walls, attractant and the reservoir are drawn where they are" {
   expect is_reservoir(color_of(tab, 188, 100))
 }
 
-test "the released crowd eats its way out, and the notebook adds up" {
+test "the released crowd eats its way out, and the figures add up" {
   set_time_limit(10m)
   tab = open_lab("Mirage")
   expect figures(tab, "#cells dd") == [0, 0, 0, 0]

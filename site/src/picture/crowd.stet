@@ -5,7 +5,7 @@ import ../rules/dish { Cell }
 import ../survey/census { Fate }
 import ./lens { Lens }
 
-// These match the notebook's colors, in style.css.
+// These match the figures' colors, in style.css.
 const roused_green = rgb(0.5, 1.3, 0.09)
 const idle_green = rgb(0.015, 0.36, 0.27)
 const roused_coral = rgb(1.8, 0.17, 0.13)

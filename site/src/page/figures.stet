@@ -29,7 +29,7 @@ fn attractant_shares(ledger: Ledger) -> List<Share> {
   ]
 }
 
-pub view Notebook() {
+pub view Figures() {
   <Tally id="cells" title="Cells" total={lab.report.cell_count()} shares={cell_shares(lab.report)}/>
   <Tally
     id="attractant"
