@@ -62,6 +62,14 @@
 .controls .icon[aria-pressed=true] { color: var(--climbing); }
 .clock { color: var(--muted-foreground); }
 
+.settings { display: flex; flex-wrap: wrap; gap: 0.25rem 0.75rem; margin-top: 0.5rem; }
+.settings span { display: block; font-size: 0.8rem; color: var(--muted-foreground); }
+.settings button { padding-inline: 0.5rem; }
+.settings [aria-pressed=true]:disabled { opacity: 1; }
+
+/* This always has a line to itself, so that the dish doesn't move when the conditions lock. */
+.settings p { display: flex; align-items: center; gap: 0.4rem; width: 100%; margin: 0; font-size: 0.8rem; color: var(--muted-foreground); }
+
 .tally h2 { display: flex; justify-content: space-between; margin: 0; font-size: 1rem; }
 .tally output, .tally dd { font-variant-numeric: tabular-nums; }
 .tally .bar { display: flex; height: 6px; margin: 0.4rem 0; border-radius: 3px; overflow: hidden; background: #161b29; }
@@ -103,7 +111,7 @@
 /* On a small screen the bench fills the window, and the words and figures follow below it. */
 @media (max-width: 900px) {
   .lab {
-    grid-template: "header" auto "bench" max(100dvh - 3.5rem, 24rem) "intro" auto "aside" auto / minmax(0, 1fr);
+    grid-template: "header" auto "bench" auto "intro" auto "aside" auto / minmax(0, 1fr);
     gap: 0.25rem;
     height: auto;
     padding: 0.5rem 0.75rem 1.5rem;
@@ -111,9 +119,10 @@
   .lab > header { display: contents; }
   .lab > header h1 { margin: 0; font-size: 1.4rem; }
   .lab > header p { grid-area: intro; margin-top: 1rem; }
+  .bench [role=tabpanel] { flex: none; height: max(100dvh - 6rem, 21.5rem); }
   .lab > aside { margin-top: 1rem; }
   .magnifier canvas { flex: none; height: 14rem; }
-  .controls { justify-content: center; }
+  .controls, .settings, .settings p { justify-content: center; }
 }
 
 @media (max-width: 480px) {

@@ -8,6 +8,7 @@ import ./page/controls { Controls }
 import ./page/keys
 import ./page/magnifier { Magnifier }
 import ./page/figures { Figures }
+import ./page/settings { Settings }
 import ./page/stage { Stage }
 import ./tour
 
@@ -36,6 +37,7 @@ view Page() {
         <Stage/>
         <Controls/>
       </tabs.Panel>
+      <Settings/>
     </div>
     <aside><Figures/><Magnifier/></aside>
     <tooltips.Tooltips/>

@@ -4,6 +4,7 @@ import ./experiment { Experiment, steps_in_a_second }
 import ./mazes/layout { Layout }
 import ./mazes/maze { Maze }
 import ./report { Report }
+import ./rules/conditions { Conditions }
 import ./tools { Tool }
 
 // The page always opens on the same maze, which was picked for its good story.
@@ -21,7 +22,8 @@ pub var tool = Tool.wall
 pub var is_paused = false
 pub var is_fast = false
 
-// The tour stops as soon as a person chooses a maze or changes one, so it never takes their work.
+// The tour stops as soon as a person chooses a maze or a condition, or changes a maze, so it never
+// takes their work.
 pub var is_touring = true
 
 // The mazes that have been drawn on, which are kept for when their tabs are chosen again.
@@ -39,7 +41,7 @@ fn new_seed() -> u32 { u32(Random.below(1_000_000_000)) }
 fn recount() { @report = Report.of(@experiment) }
 
 fn begin_with(take maze: Maze) {
-  @experiment = Experiment(maze, new_seed())
+  @experiment = Experiment(maze, new_seed(), conditions: @experiment.conditions)
   recount()
 }
 
@@ -62,6 +64,14 @@ pub fn start_over() {
   end_stroke()
   _ = @drawings.swap_remove(@layout)
   choose(@layout)
+}
+
+// ## Conditions
+
+pub fn set_conditions(chosen: Conditions) {
+  @is_touring = false
+  @experiment.set_conditions(chosen)
+  recount()
 }
 
 // ## Tools
