@@ -46,6 +46,10 @@
 }
 .dish canvas { position: absolute; width: 100%; height: 100%; cursor: crosshair; touch-action: none; }
 
+.extents { position: absolute; width: calc(208 * var(--tile)); max-width: none; height: calc(128 * var(--tile)); pointer-events: none; }
+.extents rect { fill: #ffc2c850; }
+.extents path { fill: url(#hatching); }
+
 .pin, .notice { position: absolute; translate: -50% -50%; white-space: nowrap; pointer-events: none; user-select: none; border-radius: 99rem; }
 .pin { left: calc(var(--x) * var(--tile)); top: calc(var(--y) * var(--tile)); font-size: clamp(9px, 2.5 * var(--tile), 14px); }
 .verdict { padding: 0 0.5em; color: #ffc2c8; background: #070a12d0; font-variant-numeric: tabular-nums; }
@@ -106,6 +110,7 @@
     height: calc(208 * var(--tile));
   }
   .pin { left: calc(var(--y) * var(--tile)); top: calc(var(--x) * var(--tile)); }
+  .extents { transform: matrix(0, 1, 1, 0, 0, 0); transform-origin: 0 0; }
 }
 
 /* On a small screen the bench fills the window, and the words and figures follow below it. */

@@ -1,8 +1,8 @@
 import shading { vec2 }
 import test_tabs { becomes_true, css, open_tab, wait }
 import ./helpers {
-  color_of, colors_along, drag, draw, figures, is_attractant, is_coral, is_eaten, is_gold, is_green,
-  is_reservoir, is_wall, magnified, is_white, pinned_at, point_at, open_lab, stroke,
+  color_of, colors_along, covers, drag, draw, figures, is_attractant, is_coral, is_eaten, is_gold,
+  is_green, is_reservoir, is_wall, magnified, is_white, pinned_at, point_at, open_lab, stroke,
 }
 import ./mazes/maze { Stroke }
 import ./mazes/trials
@@ -82,6 +82,27 @@ test "a front is green, fooled cells are coral, and those that arrive are gold" 
   draw(tab)
   expect colors_along(tab, 116, 92, 98).any(is_coral)
   expect colors_along(tab, 64, 180, 196).any(is_gold)
+}
+
+test "a dead end is hatched from its door to its far end, for as long as it has a label" {
+  set_time_limit(10m)
+  (width, height) = each((1000, 600), (390, 800))
+  tab = open_lab("Doorways", width: width, height: height)
+  tab.click("Release 6,000 cells")
+  expect tab.attribute(css(".extents path"), "d") == ""
+
+  // The crowd has got to the third door, at column 72, and not to the fourth.
+  wait(8s)
+  tab.click("Pause")
+  expect covers(tab, ".extents path", 72, 50) and covers(tab, ".extents path", 72, 28)
+  expect not covers(tab, ".extents path", 72, 64) and not covers(tab, ".extents path", 94, 100)
+
+  // It lies over the dish, whichever way that stands, in columns 31 to 75 and rows 28 to 87.
+  (x, y) = pinned_at(tab, ".extents path")
+  expect 53 <= x <= 54 and y == 58
+
+  tab.click("Refill the maze")
+  expect tab.attribute(css(".extents path"), "d") == ""
 }
 
 test "a front leaves a trail, which a refill wipes away" {

@@ -91,3 +91,20 @@ pub fn is_coral(color: TestColor) -> Bool { color.r > 170 and color.r > color.g 
 pub fn is_white(color: TestColor) -> Bool { min(color.r, color.b) > 180 }
 
 pub fn is_gold(color: TestColor) -> Bool { color.r > color.g > 160 and color.b < 140 }
+
+// Whether the path of a patch covers a tile.
+pub fn covers(tab: BrowserTab, selector: Str, column: Int, row: Int) -> Bool {
+  path = tab.attribute(css(selector), "d") else panic("not a path")
+  for strip in path.split('M') {
+    [left, top, right, ..] = strip
+        .replace("H", " ")
+        .replace("v", " ")
+        .words()
+        .list()
+        .filter_map(word => word.to_int())
+      else continue
+    if top == row and left <= column < right { return true }
+  }
+
+  false
+}

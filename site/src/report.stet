@@ -2,6 +2,7 @@
 import shading { Vec2 }
 import ./experiment { Experiment, steps_in_a_second }
 import ./mazes/maze { center_of }
+import ./mazes/patch { Patch }
 import ./rules/attractant { Attractant }
 import ./rules/conditions { Conditions }
 import ./survey/census { Fate }
@@ -27,13 +28,15 @@ pub fn Ledger.of(attractant: Attractant) -> Ledger {
 // The label on a dead end.
 pub data Verdict { at: Vec2, fooled: Size }
 
-// `fates` has the number of cells for each of `Fate.all`.
+// `fates` has the number of cells for each of `Fate.all`. `extents` is the ground of the dead ends
+// that have labels.
 pub data Report {
   conditions: Conditions,
   seconds: Size,
   fates: [Size; 4],
   ledger: Ledger,
   verdicts: List<Verdict>,
+  extents: Patch,
   reading: Reading?,
   start: Vec2,
   has_way_out: Bool,
@@ -57,6 +60,7 @@ pub fn Report.of(experiment: Experiment) -> Report {
     fates,
     ledger: Ledger.of(experiment.dish.attractant),
     verdicts: verdicts_on(experiment),
+    extents: extents_in(experiment),
     reading: experiment.spotlight.reading(experiment.dish),
     start: experiment.maze.start,
     has_way_out: experiment.census.chart.has_way_out,
@@ -93,4 +97,11 @@ fn verdicts_on(experiment: Experiment) -> List<Verdict> {
   }
 
   verdicts
+}
+
+fn extents_in(experiment: Experiment) -> Patch {
+  labeled = experiment.census.chart.dead_ends.filter(
+    dead_end => experiment.census.has_label(dead_end, experiment.dish)
+  )
+  Patch.of(labeled.flat_map(dead_end => dead_end.tiles))
 }

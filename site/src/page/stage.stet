@@ -5,6 +5,7 @@ import graphics
 import page
 import shading { Vec2, vec2 }
 import ../lab
+import ../rules/grid { columns, rows }
 import ../picture/lens { Lens }
 import ../picture/picture { Picture }
 import ./magnifier
@@ -92,6 +93,7 @@ pub view Stage() {
         on.keyup={steering.key_up(event)}
         on.blur={steering.stop()}
       ></canvas>
+      <Extents/>
       for k, verdict in lab.report.verdicts key k {
         <Pin at={verdict.at} class="verdict" class.spared={verdict.fooled == 0}>
           <b>{verdict.fooled.with_commas()}</b>
@@ -110,6 +112,25 @@ pub view Stage() {
       }
     </div>
   </div>
+}
+
+// Hatches the dead ends that have labels. An outline would look like a wall across the door, and a
+// tint like attractant.
+view Extents() {
+  live path = lab.report.extents.path()
+
+  <svg class="extents" viewBox="0 0 {columns} {rows}" aria-hidden="true">
+    <pattern
+      id="hatching"
+      width="2"
+      height="2"
+      patternUnits="userSpaceOnUse"
+      patternTransform="rotate(45)"
+    >
+      <rect width="0.25" height="2"/>
+    </pattern>
+    <path d={@path}/>
+  </svg>
 }
 
 // Something that's pinned over a point of the dish.
