@@ -83,6 +83,9 @@ pub fn Experiment.new(
 
 pub fn Experiment.has_begun(self) -> Bool { not @dish.cells.is_empty() }
 
+// What the run's clock shows.
+pub fn Experiment.seconds(self) -> Size { @steps / steps_in_a_second }
+
 // The conditions are locked while the dish has cells.
 pub fn Experiment.set_conditions(edit self, conditions: Conditions) {
   claim old @has_begun() or @conditions == conditions

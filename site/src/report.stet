@@ -1,6 +1,6 @@
 // The figures that the page shows about an experiment.
 import shading { Vec2 }
-import ./experiment { Experiment, steps_in_a_second }
+import ./experiment { Experiment }
 import ./mazes/maze { center_of }
 import ./mazes/patch { Patch }
 import ./rules/attractant { Attractant }
@@ -56,7 +56,7 @@ pub fn Report.of(experiment: Experiment) -> Report {
   for i, cell in experiment.dish.cells { fates[Int(experiment.census.fate_of(i, cell))] += 1 }
   Report {
     conditions: experiment.conditions,
-    seconds: experiment.steps / steps_in_a_second,
+    seconds: experiment.seconds(),
     fates,
     ledger: Ledger.of(experiment.dish.attractant),
     verdicts: verdicts_on(experiment),

@@ -1,5 +1,6 @@
 // What the labels and the figures say when the maze is drawn on during a run.
 import shading { vec2 }
+import ./experiment { steps_in_a_second }
 import ./mazes/maze { Maze }
 import ./mazes/trials
 import ./tools { Tool }
