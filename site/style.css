@@ -15,10 +15,10 @@
 
 .lab {
   display: grid;
-  grid-template: "header bench" auto "aside bench" minmax(0, 1fr) / 20rem minmax(0, 1fr);
-  gap: 1rem 1.75rem;
+  grid-template: "header bench notebook" auto "aside bench notebook" minmax(0, 1fr) / clamp(16.5rem, 18vw, 20rem) minmax(0, 1fr) clamp(20rem, 23vw, 26rem);
+  gap: 1rem 1.25rem;
   height: 100dvh;
-  padding: 1rem 1.5rem;
+  padding: 1rem 1.25rem;
   background: #070a12;
 }
 
@@ -88,11 +88,39 @@
 .magnifier h2 { margin: 0; font-size: 1rem; }
 .magnifier canvas { flex: 1 1 0; width: 100%; min-height: 8rem; max-height: 20rem; border-radius: 10px; }
 .magnifier dl { display: flex; justify-content: space-between; margin: 0; }
-.magnifier dl div { display: flex; align-items: baseline; gap: 0.5rem; width: 45%; }
+.magnifier dl div { display: flex; align-items: baseline; gap: 0.4rem; width: 48%; white-space: nowrap; }
 .magnifier dt { font-weight: normal; color: var(--muted-foreground); }
 .magnifier dd { margin: 0; font-variant-numeric: tabular-nums; }
 .magnifier p { margin: 0; color: var(--muted-foreground); }
 .magnifier canvas + p { margin-bottom: 1.9rem; }
+
+.notebook { grid-area: notebook; display: flex; flex-direction: column; gap: 0.5rem; min-height: 0; }
+.notebook header { display: flex; align-items: center; justify-content: space-between; }
+.notebook h2 { margin: 0; font-size: 1rem; }
+.shelf { position: relative; overflow-y: auto; }
+
+/* Each row of the table is drawn as a card, with its picture beside its figures. */
+.records { font-size: 0.8rem; border: 0; }
+.records :is(table, thead) { display: block; }
+.records thead { position: absolute; width: 1px; height: 1px; overflow: hidden; clip-path: inset(50%); }
+.records tbody { display: grid; grid-template-columns: repeat(auto-fill, minmax(17rem, 1fr)); gap: 0 1.5rem; }
+.records tr { position: relative; padding: 0.25rem 0 0.5rem; border: 0; border-top: 1px solid var(--border); }
+.records tr:has(.run) { display: grid; grid-template-columns: max-content minmax(0, 1fr) 7.5rem; align-content: start; gap: 0 0.6rem; }
+.records td, .records td::before, .records tr::before, .records tr::after { all: unset; }
+.records td { display: flex; align-items: center; line-height: 1.3; }
+.records .run { grid-area: 1 / 1; min-height: 1.75rem; }
+.records .run label { display: flex; align-items: center; gap: 0.4rem; }
+.records .maze { grid-area: 1 / 2; font-weight: 600; }
+.records .table-actions { grid-area: 1 / 3; justify-content: end; padding-right: 2px; color: var(--muted-foreground); }
+.records .picture { grid-area: 2 / 1 / 8 / 3; }
+.records .figure { grid-column: 3; justify-content: space-between; font-variant-numeric: tabular-nums; }
+.records .figure::before { content: attr(data-label); color: var(--muted-foreground); }
+.records .change { grid-area: 8 / 1 / 9 / 4; color: var(--arrived); }
+
+.sketch { display: block; width: 100%; border-radius: 6px; background: #1a2030; }
+.sketch .passages { fill: #2c4396; }
+.sketch .reservoirs { fill: var(--in-reservoirs); }
+.sketch text { font-size: 13px; font-weight: 600; text-anchor: middle; dominant-baseline: central; fill: #ffc2c8; stroke: #070a12; stroke-width: 3px; stroke-linejoin: round; paint-order: stroke; }
 
 .climbing { --swatch: var(--climbing); }
 .straggling { --swatch: var(--straggling); }
@@ -113,19 +141,29 @@
   .extents { transform: matrix(0, 1, 1, 0, 0, 0); transform-origin: 0 0; }
 }
 
+/* With no room for a third column, the notebook goes below the first screenful. */
+@media (max-width: 1179px) {
+  .lab {
+    grid-template: "header bench" auto "aside bench" 1fr "notebook notebook" auto / 18rem minmax(0, 1fr);
+    height: auto;
+  }
+  .bench { height: calc(100dvh - 2rem); }
+  .lab > aside { contain: size; }
+}
+
 /* On a small screen the bench fills the window, and the words and figures follow below it. */
 @media (max-width: 900px) {
   .lab {
-    grid-template: "header" auto "bench" auto "intro" auto "aside" auto / minmax(0, 1fr);
+    grid-template: "header" auto "bench" auto "notebook" auto "intro" auto "aside" auto / minmax(0, 1fr);
     gap: 0.25rem;
-    height: auto;
     padding: 0.5rem 0.75rem 1.5rem;
   }
   .lab > header { display: contents; }
   .lab > header h1 { margin: 0; font-size: 1.4rem; }
   .lab > header p { grid-area: intro; margin-top: 1rem; }
   .bench [role=tabpanel] { flex: none; height: max(100dvh - 6rem, 21.5rem); }
-  .lab > aside { margin-top: 1rem; }
+  .bench { height: auto; }
+  .lab > aside { margin-top: 1rem; contain: none; }
   .magnifier canvas { flex: none; height: 14rem; }
   .controls, .settings, .settings p { justify-content: center; }
 }

@@ -1,4 +1,4 @@
-// The page: the mazes to choose from, the dish, and the figures beside it.
+// The page: the mazes to choose from, the dish, and the figures and the notebook beside it.
 import icons { Icon }
 import widgets/tabs
 import widgets/tooltips
@@ -8,6 +8,7 @@ import ./page/controls { Controls }
 import ./page/keys
 import ./page/magnifier { Magnifier }
 import ./page/figures { Figures }
+import ./page/notebook { Notebook }
 import ./page/settings { Settings }
 import ./page/stage { Stage }
 import ./tour
@@ -39,6 +40,7 @@ view Page() {
       </tabs.Panel>
       <Settings/>
     </div>
+    <Notebook/>
     <aside><Figures/><Magnifier/></aside>
     <tooltips.Tooltips/>
   </main>

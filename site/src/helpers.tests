@@ -108,3 +108,19 @@ pub fn covers(tab: BrowserTab, selector: Str, column: Int, row: Int) -> Bool {
 
   false
 }
+
+// Runs until the clock shows this, and then pauses.
+pub fn run_to(tab: BrowserTab, clock: Str) {
+  if tab.attribute("Pause", "aria-pressed") == "true" { tab.press("p") }
+  while tab.texts(css(".clock")) != [clock] { wait(250ms) }
+  tab.press("p")
+}
+
+// What the notebook's list says about each record, newest first.
+pub fn listed(tab: BrowserTab) -> List<Text> {
+  tab.texts(css(".records :is(.run, .maze, .figure)")).chunks(8).map(cells => cells.join(" "))
+}
+
+pub fn marks(tab: BrowserTab) -> List<Text> {
+  tab.texts(css(".records .change")).filter(mark => not mark.is_empty())
+}

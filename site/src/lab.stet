@@ -3,6 +3,7 @@ import shading { Vec2 }
 import ./experiment { Experiment, steps_in_a_second }
 import ./mazes/layout { Layout }
 import ./mazes/maze { Maze }
+import ./notebook/notebook { Notebook }
 import ./report { Report }
 import ./rules/conditions { Conditions }
 import ./tools { Tool }
@@ -18,6 +19,7 @@ const steps_between_reports = 12
 pub var layout = Layout.warren
 pub var experiment = Experiment(Layout.warren.build(first_seed), first_seed)
 pub var report = Report.of(@experiment)
+pub var notebook = Notebook()
 pub var tool = Tool.wall
 pub var is_paused = false
 pub var is_fast = false
@@ -41,6 +43,7 @@ fn new_seed() -> u32 { u32(Random.below(1_000_000_000)) }
 fn recount() { @report = Report.of(@experiment) }
 
 fn begin_with(take maze: Maze) {
+  @notebook.end()
   @experiment = Experiment(maze, new_seed(), conditions: @experiment.conditions)
   recount()
 }
@@ -85,7 +88,10 @@ pub fn pick_up(chosen: Tool) {
 pub fn press(pointer: Int, at: Vec2) {
   if @tool is not :follow { @is_touring = false }
   @grip = Grip { pointer, at }
+  if @tool is not :follow { @notebook.mark_change(@experiment) }
+  had_begun = @experiment.has_begun()
   @tool.press(edit @experiment, at)
+  if not had_begun { begin_record() }
   recount()
 }
 
@@ -94,6 +100,7 @@ pub fn drag(pointer: Int, to: Vec2) {
   if held.pointer != pointer { return }
   @grip = Grip { pointer, at: to }
   @tool.drag(edit @experiment, held.at, to)
+  if @tool is :wall | :dig | :reservoir { @notebook.mark_change(@experiment) }
   if @tool is :follow { recount() }
 }
 
@@ -111,8 +118,19 @@ fn end_stroke() {
   recount()
 }
 
+// ## The notebook
+
+fn begin_record() {
+  if @experiment.has_begun() { @notebook.begin(@layout, @experiment) }
+}
+
+pub fn tick(number: Int, is_ticked: Bool) { @notebook.tick(number, is_ticked) }
+
+pub fn delete(number: Int) { @notebook.delete(number) }
+
 // ## Time
 
+// This is all that the tour does, so its runs get no records.
 pub fn release() {
   @experiment.release()
   @is_paused = false
@@ -120,9 +138,13 @@ pub fn release() {
 }
 
 pub fn release_or_refill() {
-  if not @experiment.has_begun() { return release() }
-  @is_touring = false
-  begin_with(@experiment.maze)
+  if @experiment.has_begun() {
+    @is_touring = false
+    begin_with(@experiment.maze)
+  } else {
+    release()
+    begin_record()
+  }
 }
 
 pub fn toggle_pause() {
@@ -147,6 +169,7 @@ pub fn advance(seconds: F64) {
   while @steps_due >= 1 {
     @experiment.step()
     @steps_due -= 1
+    if @experiment.steps % steps_in_a_second == 0 { @notebook.add_second(@experiment) }
     if @experiment.steps % steps_between_reports == 0 { recount() }
   }
 }

@@ -2,6 +2,7 @@
 import icons { Icon }
 import ../lab
 import ../tools { Tool }
+import ./clock { clock }
 import ./keys
 
 table icon_of(tool: Tool) -> icons.Drawing {
@@ -28,9 +29,7 @@ pub view Controls() {
       }
     </div>
     <div class="row">
-      <span class="clock number" role="timer">
-        "{lab.report.seconds / 60}:{(lab.report.seconds % 60).zero_pad(2)}"
-      </span>
+      <span class="clock number" role="timer">{clock(lab.report.seconds)}</span>
       <Toggle label="Pause" data-tip-keys="P" is_on={lab.is_paused} on.press={lab.toggle_pause()}>
         <Icon name={icons.pause}/>
       </Toggle>
