@@ -124,3 +124,16 @@ pub fn listed(tab: BrowserTab) -> List<Text> {
 pub fn marks(tab: BrowserTab) -> List<Text> {
   tab.texts(css(".records .change")).filter(mark => not mark.is_empty())
 }
+
+// Presses Download, and returns the rows under the header.
+pub fn download(tab: BrowserTab) -> List<Text> {
+  tab.press_in("Download", "enter")
+  file = tab.downloads().last() else panic("no file")
+  if file.name != "notebook.csv" { panic("misnamed") }
+  file.text().lines()[1..].map(line => "{line}")
+}
+
+// One column of those rows, counting from 0.
+pub fn column(rows: [Text], position: Size) -> List<Int> {
+  rows.map(row => row.split(',').list()[position].to_int() else panic("not a number"))
+}

@@ -1,5 +1,7 @@
 import test_tabs { becomes_true, css, open_tab, wait }
-import ../helpers { drag, figures, listed, marks, open_lab, point_at, run_to, stroke }
+import ../helpers {
+  column, download, drag, figures, listed, marks, open_lab, point_at, run_to, stroke,
+}
 
 with test_tabs
 
@@ -55,6 +57,7 @@ test "a first drop begins a record that isn't marked, and another maze ends it" 
   run_to(tab, "0:10")
   tab.click("Delta")
   expect listed(tab) == ["1 Mirage Normal Normal 1,000 0:10 0.0% never"] and marks(tab).is_empty()
+  expect column(download(tab), 5) == List.filled_by(11, second => second)
 }
 
 test "the first use of any tool but Follow marks a record" {
@@ -74,6 +77,9 @@ test "the first use of any tool but Follow marks a record" {
   stroke(tab, (110, 55), (110, 73))
   expect listed(tab) == ["1 Doorways Normal Normal 500 0:08 0.0% never"]
   expect marks(tab) == ["Changed at 0:05"]
+  rows = download(tab)
+  expect column(rows, 6) == List.filled(6, 500) + List.filled(3, 1500)
+  expect column(rows, 4) == List.filled(9, 5)
 
   // Drawing before the release isn't a change, until the same stroke goes on after it.
   for earlier, tool in ["Wall", "Dig", "Reservoir"] {
@@ -87,4 +93,79 @@ test "the first use of any tool but Follow marks a record" {
     tab.pointer_up()
     expect marks(tab).size == earlier + 2
   }
+}
+
+test "a run is compared with a control that doesn't eat, and both are downloaded" {
+  set_time_limit(10m)
+  tab = open_lab("Doorways", width: 1366, height: 650)
+  expect tab.is_disabled("Download")
+  for key in ["r", "f"] { tab.press(key) }
+  run_to(tab, "0:40")
+  scores = figures(tab, ".verdict b")
+  tab.click("Refill the maze")
+  first = listed(tab)[0]
+  ["1", "Doorways", "Normal", "Normal", "6,000", "0:40", arrived, tenth] =
+    first.split(' ').list() else panic("misread")
+  expect "37.0%" <= arrived <= "42.0%" and arrived.size == 5 and "0:20" <= tenth <= "0:23"
+  expect figures(tab, ".sketch text").size == 6 and marks(tab).is_empty()
+  expect figures(tab, ".sketch text")[..4] == scores[..4]
+
+  tab.click("None")
+  fresh = figures(tab, "#attractant dd")
+  tab.press("r")
+  run_to(tab, "0:40")
+  expect tab.is_disabled("Fourfold") and figures(tab, "#attractant dd") == fresh
+  expect figures(tab, "#cells dd") == [0, 6000, 0, 0]
+  expect listed(tab) == ["2 Doorways None Normal 6,000 0:40 0.0% never", first]
+
+  tab.click("Refill the maze")
+  rows = download(tab)
+  expect rows.size == 82
+  expect rows[0] == "1,Doorways,Normal,Normal,,0,6000,0,6000,0,0,0"
+  expect rows[81] == "2,Doorways,None,Normal,,40,6000,0,6000,0,0,0"
+
+  tab.press_in("Record 1", "space")
+  expect download(tab) == rows[41..]
+  tab.press_in("Delete record 2", "enter")
+  expect tab.is_disabled("Download")
+  tab.press("r")
+  expect listed(tab) == ["3 Doorways None Normal 6,000 0:00 0.0% never", first]
+}
+
+test "a record has the figures that the page showed at each second, whatever the speed" {
+  set_time_limit(10m)
+  tab = open_lab("Doorways")
+  tab.set_frame_rate(60)
+  tab.press("r")
+  var shown = List<List<Int>>()
+  for second in 1..=4 {
+    // The figures are counted on the second, and then not for another twelve steps.
+    while tab.texts(css(".clock")) != ["0:0{second}"] { wait(30ms) }
+    shown.push(figures(tab, "#cells dd") + figures(tab, "#attractant .consumed dd"))
+    if second == 2 { tab.press("f") }
+  }
+
+  rows = download(tab)
+  for k, figures_then in shown {
+    expect [7, 8, 9, 10, 11].map(at => column(rows, at)[k + 1]) == figures_then
+  }
+}
+
+test "a record ends at 5:00, though the dish runs on" {
+  set_time_limit(20m)
+  tab = open_lab("Doorways")
+  tab.click("500")
+  for key in ["r", "f"] { tab.press(key) }
+  run_to(tab, "5:10")
+  passages = tab.attribute(css(".sketch .passages"), "d")
+  (record, scores) = (listed(tab), figures(tab, ".sketch text"))
+  expect record[0].starts_with("1 Doorways Normal Normal 500 5:00 ") and download(tab).size == 301
+
+  stroke(tab, (110, 55), (110, 73))
+  run_to(tab, "5:12")
+  expect tab.attribute(css(".sketch .passages"), "d") == passages and marks(tab).is_empty()
+  expect listed(tab) == record and figures(tab, ".sketch text") == scores
+
+  tab.click("Delete record 1")
+  expect tab.is_visible(how_to_get_a_record) and figures(tab, "#cells output") == [500]
 }
