@@ -99,13 +99,22 @@
 .notebook h2 { margin: 0; font-size: 1rem; }
 .shelf { position: relative; overflow-y: auto; }
 
+.arrivals { flex: none; width: 100%; max-width: 26rem; font-size: 11px; }
+.arrivals text { fill: var(--muted-foreground); text-anchor: middle; dominant-baseline: central; }
+.arrivals .shares text { text-anchor: end; }
+.arrivals .shares line { stroke: #232a3c; }
+.number-badge circle { fill: #070a12; stroke: currentColor; }
+.number-badge text { fill: currentColor; font-size: 10px; font-weight: 600; }
+.trace { fill: none; stroke: currentColor; stroke-width: 2; stroke-linejoin: round; }
+.swatch { width: 30px; }
+
 /* Each row of the table is drawn as a card, with its picture beside its figures. */
 .records { font-size: 0.8rem; border: 0; }
 .records :is(table, thead) { display: block; }
 .records thead { position: absolute; width: 1px; height: 1px; overflow: hidden; clip-path: inset(50%); }
 .records tbody { display: grid; grid-template-columns: repeat(auto-fill, minmax(17rem, 1fr)); gap: 0 1.5rem; }
-.records tr { position: relative; padding: 0.25rem 0 0.5rem; border: 0; border-top: 1px solid var(--border); }
-.records tr:has(.run) { display: grid; grid-template-columns: max-content minmax(0, 1fr) 7.5rem; align-content: start; gap: 0 0.6rem; }
+.records tr { padding: 0.25rem 0 0.5rem; border: 0; border-top: 1px solid var(--border); }
+.records tbody tr { display: grid; grid-template-columns: max-content minmax(0, 1fr) 7.5rem; align-content: start; gap: 0 0.6rem; }
 .records td, .records td::before, .records tr::before, .records tr::after { all: unset; }
 .records td { display: flex; align-items: center; line-height: 1.3; }
 .records .run { grid-area: 1 / 1; min-height: 1.75rem; }
@@ -141,20 +150,24 @@
   .extents { transform: matrix(0, 1, 1, 0, 0, 0); transform-origin: 0 0; }
 }
 
-/* With no room for a third column, the notebook goes below the first screenful. */
+/* With no room for a third column, the chart joins the figures, and the records go below. */
 @media (max-width: 1179px) {
   .lab {
-    grid-template: "header bench" auto "aside bench" 1fr "notebook notebook" auto / 18rem minmax(0, 1fr);
+    grid-template: "header bench" auto "arrivals bench" auto "aside bench" 1fr "aside title" auto "aside shelf" minmax(14rem, auto) / 18rem minmax(0, 1fr);
     height: auto;
   }
   .bench { height: calc(100dvh - 2rem); }
   .lab > aside { contain: size; }
+  .notebook { display: contents; }
+  .notebook header { grid-area: title; }
+  .arrivals { grid-area: arrivals; justify-self: center; height: 10rem; }
+  .shelf { grid-area: shelf; }
 }
 
 /* On a small screen the bench fills the window, and the words and figures follow below it. */
 @media (max-width: 900px) {
   .lab {
-    grid-template: "header" auto "bench" auto "notebook" auto "intro" auto "aside" auto / minmax(0, 1fr);
+    grid-template: "header" auto "bench" auto "intro" auto "aside" auto "title" auto "arrivals" auto "shelf" auto / minmax(0, 1fr);
     gap: 0.25rem;
     padding: 0.5rem 0.75rem 1.5rem;
   }
@@ -162,7 +175,8 @@
   .lab > header h1 { margin: 0; font-size: 1.4rem; }
   .lab > header p { grid-area: intro; margin-top: 1rem; }
   .bench [role=tabpanel] { flex: none; height: max(100dvh - 6rem, 21.5rem); }
-  .bench { height: auto; }
+  .bench, .arrivals { height: auto; }
+  .notebook header { margin-top: 1rem; }
   .lab > aside { margin-top: 1rem; contain: none; }
   .magnifier canvas { flex: none; height: 14rem; }
   .controls, .settings, .settings p { justify-content: center; }

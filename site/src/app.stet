@@ -40,8 +40,8 @@ view Page() {
       </tabs.Panel>
       <Settings/>
     </div>
-    <Notebook/>
     <aside><Figures/><Magnifier/></aside>
+    <Notebook/>
     <tooltips.Tooltips/>
   </main>
 }

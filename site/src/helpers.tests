@@ -137,3 +137,12 @@ pub fn download(tab: BrowserTab) -> List<Text> {
 pub fn column(rows: [Text], position: Size) -> List<Int> {
   rows.map(row => row.split(',').list()[position].to_int() else panic("not a number"))
 }
+
+// The points of the chart's nth line as seconds and percents, read against an axis of one minute.
+pub fn plotted(tab: BrowserTab, nth: Int) -> List<(F64, F64)> {
+  points = tab.attribute(css(".arrivals > polyline:nth-of-type({nth})"), "points") else ""
+  points.words().list().map(point => {
+    [x, y] = point.split(',').list().filter_map(word => word.to_float()) else panic("not a point")
+    (((x - 48) * 60 / 250).round(), (140 - y) * 100 / 130)
+  })
+}

@@ -3,6 +3,7 @@ import browser
 import icons { Icon }
 import ../lab
 import ../notebook/sheet
+import ./arrivals { Arrivals }
 import ./records { Records }
 
 live ticked = lab.notebook.ticked()
@@ -20,6 +21,7 @@ pub view Notebook() {
         "Download"
       </button>
     </header>
+    <Arrivals records={@ticked}/>
     <div class="shelf"><Records/></div>
   </section>
 }

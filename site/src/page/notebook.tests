@@ -1,12 +1,12 @@
 import test_tabs { becomes_true, css, open_tab, wait }
 import ../helpers {
-  column, download, drag, figures, listed, marks, open_lab, point_at, run_to, stroke,
+  column, download, drag, figures, listed, marks, open_lab, plotted, point_at, run_to, stroke,
 }
 
 with test_tabs
 
 const how_to_get_a_record =
-  "No records yet. Release the cells yourself, or drop some with the Pipette, to begin one."
+  "To get a record, Release cells into a fresh maze yourself, or drop some with the Pipette."
 
 test "Release begins a record, which can be deleted once it has ended" {
   tab = open_tab("/")
@@ -117,15 +117,21 @@ test "a run is compared with a control that doesn't eat, and both are downloaded
   expect tab.is_disabled("Fourfold") and figures(tab, "#attractant dd") == fresh
   expect figures(tab, "#cells dd") == [0, 6000, 0, 0]
   expect listed(tab) == ["2 Doorways None Normal 6,000 0:40 0.0% never", first]
+  expect plotted(tab, 2) == List.filled_by(41, second => (F64(second), 0.0))
 
   tab.click("Refill the maze")
   rows = download(tab)
+  expect plotted(tab, 1).size == 41
+  for second, (x, percent) in plotted(tab, 1) {
+    expect x == F64(second) and (percent - F64(column(rows, 10)[second]) / 60).abs() < 0.1
+  }
+
   expect rows.size == 82
   expect rows[0] == "1,Doorways,Normal,Normal,,0,6000,0,6000,0,0,0"
   expect rows[81] == "2,Doorways,None,Normal,,40,6000,0,6000,0,0,0"
 
   tab.press_in("Record 1", "space")
-  expect download(tab) == rows[41..]
+  expect download(tab) == rows[41..] and tab.texts(css(".number-badge")) == ["2"]
   tab.press_in("Delete record 2", "enter")
   expect tab.is_disabled("Download")
   tab.press("r")
@@ -142,6 +148,7 @@ test "a record has the figures that the page showed at each second, whatever the
     // The figures are counted on the second, and then not for another twelve steps.
     while tab.texts(css(".clock")) != ["0:0{second}"] { wait(30ms) }
     shown.push(figures(tab, "#cells dd") + figures(tab, "#attractant .consumed dd"))
+    expect plotted(tab, 1).size == second + 1
     if second == 2 { tab.press("f") }
   }
 
@@ -168,4 +175,30 @@ test "a record ends at 5:00, though the dish runs on" {
 
   tab.click("Delete record 1")
   expect tab.is_visible(how_to_get_a_record) and figures(tab, "#cells output") == [500]
+}
+
+test "the chart has labeled axes, and its lines differ by more than their colors" {
+  tab = open_tab("/")
+  for _ in 0..4 { tab.press("r") }
+  expect tab.texts(css(".arrivals .title")) == ["Reached a reservoir", "Time (minutes:seconds)"]
+  expect tab.texts(css(".shares text")) == ["0%", "25%", "50%", "75%", "100%"]
+  expect tab.texts(css(".times text")) == ["0:00", "0:15", "0:30", "0:45", "1:00"]
+  expect tab.texts(css(".number-badge")) == ["1", "2"]
+  expect [1, 2].map(
+    nth => tab.attribute(css(".arrivals > polyline:nth-of-type({nth})"), "stroke-dasharray")
+  ) == [some("none"), some("7 3")]
+}
+
+test "on a laptop the chart and the dish are both in view, and records don't move the dish" {
+  set_time_limit(5m)
+  (width, height) = each((1024, 600), (1280, 620), (1536, 730))
+  tab = open_tab("/")
+  tab.resize(width, height)
+  tab.click("Doorways")
+  dish = tab.bounding_box(helpers.dish)
+  for _ in 0..11 { tab.press("r") }
+  chart = tab.bounding_box(css(".arrivals"))
+  expect tab.bounding_box(helpers.dish) == dish and not dish.overlaps(chart)
+  expect dish.width > 450 and chart.width > 280 and not tab.overflows_horizontally(css("html"))
+  expect [dish, chart].all(box => box.y >= 0 and box.y + box.height <= F64(height))
 }

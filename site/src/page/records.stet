@@ -5,6 +5,7 @@ import extra/data_table
 import ../lab
 import ../notebook/record { Record, Sketch }
 import ../rules/grid { columns, rows }
+import ./arrivals { Swatch }
 import ./clock { clock }
 
 // A record as the list words it.
@@ -63,7 +64,7 @@ pub view Records() {
     table={@table}
     label="Records"
     class="records in-pane"
-    empty="No records yet. Release the cells yourself, or drop some with the Pipette, to begin one."
+    empty="To get a record, Release cells into a fresh maze yourself, or drop some with the Pipette."
   >
     view cell(entry, field) {
       match field {
@@ -88,6 +89,7 @@ view Tick(number: Int) {
       on.change={lab.tick(number, checked)}
     />
     <b>"{number}"</b>
+    <Swatch number={number}/>
   </label>
 }
 
