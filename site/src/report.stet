@@ -5,6 +5,7 @@ import ./mazes/maze { center_of }
 import ./mazes/patch { Patch }
 import ./rules/attractant { Attractant }
 import ./rules/conditions { Conditions }
+import ./rules/grid { Tile }
 import ./survey/census { Fate }
 import ./survey/spotlight { Reading }
 
@@ -53,7 +54,12 @@ pub fn Report.of(experiment: Experiment) -> Report {
   }
 
   var fates: [Size; 4] = [0; 4]
-  for i, cell in experiment.dish.cells { fates[Int(experiment.census.fate_of(i, cell))] += 1 }
+  for i, cell in experiment.dish.cells {
+    invariant fates.sum() == i
+
+    fates[Int(experiment.census.fate_of(i, cell))] += 1
+  }
+
   Report {
     conditions: experiment.conditions,
     seconds: experiment.seconds(),
@@ -100,6 +106,13 @@ fn verdicts_on(experiment: Experiment) -> List<Verdict> {
 }
 
 fn extents_in(experiment: Experiment) -> Patch {
+  claim every tile: Tile {
+    result.has(tile) == experiment.census.chart.dead_ends.any(
+      dead_end => experiment.census.has_label(dead_end, experiment.dish)
+        and dead_end.tiles.has(tile)
+    )
+  }
+
   labeled = experiment.census.chart.dead_ends.filter(
     dead_end => experiment.census.has_label(dead_end, experiment.dish)
   )

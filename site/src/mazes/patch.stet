@@ -15,7 +15,12 @@ pub fn Patch.of(tiles: [Tile]) -> Patch {
   claim every tile: Tile { result.has(tile) == tiles.has(tile) }
 
   var strips = List<Strip>()
-  for tile in tiles {
+  for done, tile in tiles {
+    invariant every strip in strips { strip.first <= strip.last }
+    invariant every other: Tile {
+      strips.any(strip => strip.first <= other <= strip.last) == tiles[..done].has(other)
+    }
+
     if strips.last()?.last == tile - 1 and column_of(tile) > 0 {
       strips[strips.size - 1].last = tile
     } else {

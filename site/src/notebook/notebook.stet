@@ -123,6 +123,7 @@ pub fn Notebook.tick(edit self, number: Int, is_ticked: Bool) {
 
 // The records to plot and to download, oldest first.
 pub fn Notebook.ticked(self) -> List<Record> {
+  claim identical(result, @records().filter(record => not @unticked.has(record.number)))
   claim every k in 1..result.size { result[k - 1].number < result[k].number }
 
   @records().filter(record => @is_ticked(record.number))
