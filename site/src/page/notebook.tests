@@ -108,7 +108,7 @@ test "a run is compared with a control that doesn't eat, and both are downloaded
     first.split(' ').list() else panic("misread")
   expect "37.0%" <= arrived <= "42.0%" and arrived.size == 5 and "0:20" <= tenth <= "0:23"
   expect figures(tab, ".sketch text").size == 6 and marks(tab).is_empty()
-  expect figures(tab, ".sketch text")[..4] == scores[..4]
+  expect figures(tab, ".sketch text") == scores
 
   tab.click("None")
   fresh = figures(tab, "#attractant dd")
