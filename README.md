@@ -44,6 +44,7 @@ dish is refilled or replaced, even by the tour.
 - **A record keeps** the cells under each fate and the units consumed, for second 0, just after the
   first cells land, and for each whole second after it. Its picture has the maze and the scores as
   at its last whole second, so it leaves out anything that was drawn after that.
+- **The list** has the newest record first, and goes on to another page after 25.
 - **A share** is of the cells in the dish at that second. The list rounds it to the nearest tenth of
   a percent, but "10% at" goes by the exact share, so 599 of 6,000 reads 10.0% and "never".
 - **"Changed at"** gives the clock when Wall, Dig, Reservoir or the Pipette was first used after the
@@ -59,7 +60,8 @@ discard a drawing at once. Choosing another maze keeps the drawing, but ends the
 ## Dead ends
 
 A dead end is a part of the maze that has one door and no reservoir. A cell is fooled if it's
-following a slope as it goes in. While a dead end has a label, faint hatching shows all of its ground.
+following a slope as it goes in. While a dead end has a label, faint hatching shows all of its
+ground, even any that has since been walled over.
 
 - Counted from its door, it has at least 50 tiles, and at least three quarters of the square of the
   door's width. So a nook isn't one, and nor is the corner of a room.
@@ -73,8 +75,8 @@ following a slope as it goes in. While a dead end has a label, faint hatching sh
 
 ## The rules
 
-These are proved, for any walls and any cells, and through every tool and step that the page can
-use. Start with the claims in experiment.stet, tools.stet and rules/dish.stet.
+These are proved, for any walls, cells and conditions, and through every tool and step that the page
+can use. Start with the claims in experiment.stet, tools.stet, rules/dish.stet and notebook/.
 
 1. **Every unit of attractant is in the maze, in a reservoir or consumed.** The three always add
    up to what was poured in, and the figures for the page count each under its own name. During a
@@ -101,14 +103,22 @@ use. Start with the claims in experiment.stet, tools.stet and rules/dish.stet.
    figures count each cell once too, under its own fate.
 7. **Keeping score never affects the cells or the attractant.** A step leaves the dish just as it
    would be with nobody watching, and neither finding the dead ends nor following a cell changes it.
+   Nor does keeping records, since the compiler only lets the notebook read an experiment.
 8. **A maze is even until its cells are released,** whatever is drawn in it.
 9. **The maze that's given to the picture has the same walls as the one that the cells crawl in.**
    The Wall tool never removes one, and Dig and Reservoir never add one.
+10. **A run keeps its conditions, and with no appetite nothing is consumed.**
+11. **Each second of a record has exactly the figures that the dish had** at the step that began that
+    second: the cells under each fate, and the units consumed. Adding a second changes no earlier one.
+12. **Nothing alters a record once it has ended,** short of deleting it, which removes no other. None
+    goes past 5:00, and no number is used twice.
 
 ### Where the proofs stop
 
-- They stop at the experiment and its report. What lab.stet, the views and the shaders do with those
-  is only tested.
+- They stop at the experiment, its report and the notebook. What lab.stet, the views, the download
+  and the shaders do with those is only tested.
+- So it's only tested that the page begins, marks and ends a record when it should, and hands the
+  notebook every second at any speed. That none was skipped is checked each time one is added.
 - Rule 2, and the side that a drop lands on, are about regions that are wholly closed off. If a wall
   has a way around it, all that's proved is that the code evens out attractant between open tiles
   that are side by side, and walks a drop's cells out by strides over open ground.
@@ -127,6 +137,9 @@ A dish in which nothing moved would keep all of those rules. So these are tested
 - that attractant spreads alike in all directions, and that reservoirs top it up until they run dry;
 - that cells climb slopes, leave stragglers, pass shallow dead ends by and are fooled by deep ones;
 - that a front divides evenly between two arms that are alike, whichever way they face;
+- what each condition does to a run in Doorways, and that cells with no appetite follow a dug slope.
+  The tests of how a crowd behaves otherwise use the opening conditions, apart from one fork that's
+  tried with every spread and every appetite that eats;
 - that a wall has no holes, and that two places look joined in the picture just when they are;
 - that each tool does its job where it's used, that a drop spreads out, and that the start stays open;
 - that each ready-made maze has a way to a reservoir;
@@ -135,7 +148,8 @@ A dish in which nothing moved would keep all of those rules. So these are tested
   and that none is on the way to anywhere else;
 - which cells count as fooled, that labels stay up and fooled cells stay coral when a wall is drawn,
   and what digging and reservoirs do to a score;
-- the picture, the labels, the figures and the controls, in a browser whose GPU is drawn in software.
+- the picture, the labels and their hatching, the figures, the controls, and the notebook's list,
+  pictures, chart and download, in a browser whose GPU is drawn in software.
   Its speed on a real GPU hasn't been measured.
 
 ## Where the brief was silent
@@ -166,12 +180,15 @@ It's all in site/src. The simulation runs on the CPU in whole numbers, and the G
 
 | | |
 |-|-|
-| rules/ | walls, attractant and cells. Start with dish.stet |
+| rules/ | walls, attractant, cells and conditions. Start with dish.stet |
 | mazes/ | round strokes, and the mazes that are made of them |
 | survey/ | the observer's side: dead ends, their scores, each cell's fate, and the magnifier's choice |
+| notebook/ | the records, their spreadsheet and the layout of their chart |
 | picture/ | the shaders |
 | page/, lab.stet | the views and their state. experiment.stet ties the rest together |
 
-The page uses Stet's look, tabs, tooltips, shortcuts and icons. It leaves out extra/zoomable and
+The page uses Stet's look, tabs, tooltips, shortcuts and icons, and extra/data_table for the records.
+Their ticks are the notebook's own and not the table's selection, since a new record is ticked. The
+figures are legends for two bars, and not a table. The page leaves out extra/zoomable and
 extra/gestures, because a drag here draws, and the magnifier gives the close view. It leaves out
-extra/data_table because its figures are legends for two bars, with nothing to sort or filter.
+extra/panes, because its columns rearrange to suit the window. Stet has no part for charts.
