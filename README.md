@@ -17,12 +17,14 @@ that fooled them, and gold once they've reached a reservoir. Each dead end keeps
 
 - **Draw** with Wall, Dig and Reservoir (keys 1 to 3), in any maze or in one of two blank ones,
   before the cells are released or while they crawl.
+- **Undo** the last stroke (Ctrl+Z or Command+Z).
 - **Drop** 1,000 cells anywhere with the Pipette (4), up to 10,000 in all. The first drop into a
   fresh maze moves its start.
 - **Follow** a cell (5). The magnifier shows it, and what it feels at its front and back edges.
 - **With no mouse,** Tab to the dish. The arrow keys move the tool, farther with Shift, and Space holds
   it down.
-- **Release** or refill (R), pause (P) and fast forward (F). A pause holds the tour too.
+- **Release** or refill (R), pause (P) and fast forward (F). A pause holds the tour too, and Release
+  stops it. Turning the tour on again lets the run carry on.
 - **Experiment.** Choose the conditions, and compare your runs in the notebook.
 
 ## Conditions
@@ -47,15 +49,41 @@ dish is refilled or replaced, even by the tour.
 - **The list** has the newest record first, and goes on to another page after 25.
 - **A share** is of the cells in the dish at that second. The list rounds it to the nearest tenth of
   a percent, but "10% at" goes by the exact share, so 599 of 6,000 reads 10.0% and "never".
-- **"Changed at"** gives the clock when Wall, Dig, Reservoir or the Pipette was first used after the
-  first cells landed and before the record ended, even if that use had no effect.
+- **"Changed at"** gives the clock when Wall, Dig, Reservoir, the Pipette or Undo was first used after
+  the first cells landed and before the record ended, even if that use had no effect.
 - **The chart** has a line for each ticked record, and new records are ticked. Each line has its
   record's number on it, and a pattern of dashes that the list shows too.
 - **Download** saves the ticked records as notebook.csv, oldest first, with a row for each second.
 - **Delete** takes away a finished record at once, and its number isn't used again.
 
-Neither drawings nor records outlast a reload, and there's no Undo. Start over and Another maze
-discard a drawing at once. Choosing another maze keeps the drawing, but ends the run.
+Neither drawings nor records outlast a reload. Start over and Another maze discard a drawing at once.
+Choosing another maze keeps the drawing, but ends the run.
+
+## Undo
+
+A stroke is one use of Wall, Dig or Reservoir, from the press to the release, even one that changed
+nothing. Undo puts the walls and reservoirs back as they were before the latest, and goes back as far
+as the last 20. It ends a stroke that's still held, and takes that one back. There's no Redo, so
+holding the keys down takes back just one.
+
+Strokes can be taken back after Release or a refill, but not once the dish has been replaced. Undo
+stops the tour and marks the present record. It never ends a run, changes its clock or its
+conditions, takes back a drop or moves the start. With no stroke to take back, it does nothing.
+
+Where putting everything back would break one of the rules below, the rule wins:
+
+- **No cell is buried.** Cells on ground that turns back into wall are swept along it to the nearest
+  ground that stays open, which doesn't count as being fooled. If there's none, they're gathered into
+  a pocket of one tile.
+- **During a run, no attractant is added, removed or moved.** A reservoir that's taken back stops
+  feeding the maze. What it still holds is sealed in, and counts as in a reservoir until the refill,
+  just as under a wall. One that was only topped up stays so. Ground or a reservoir that was walled
+  over before the run began comes back empty.
+- **The start stays open.** If the Pipette has moved it onto ground that would turn back into wall,
+  the ground within four tiles of it is left.
+- **No wall makes a dead end forget a cell,** even one that Undo puts back. So a dead end that's
+  filled in keeps its label and its hatching, unless none of it is left and it has fooled nobody.
+  Taking a wall away is like digging, and can end one.
 
 ## Dead ends
 
