@@ -24,8 +24,8 @@ pub var tool = Tool.wall
 pub var is_paused = false
 pub var is_fast = false
 
-// The tour stops as soon as a person chooses a maze or a condition, or changes a maze, so it never
-// takes their work.
+// The tour stops as soon as a person chooses a maze or a condition, changes a maze or releases the
+// cells, so it never takes their work.
 pub var is_touring = true
 
 // The mazes that have been drawn on, which are kept for when their tabs are chosen again.
@@ -138,8 +138,8 @@ pub fn release() {
 }
 
 pub fn release_or_refill() {
+  @is_touring = false
   if @experiment.has_begun() {
-    @is_touring = false
     begin_with(@experiment.maze)
   } else {
     release()

@@ -1,4 +1,4 @@
-import test_tabs { becomes_true, css, open_tab, wait }
+import test_tabs { becomes_true, css, open_tab, role, wait }
 import ../helpers {
   column, download, drag, figures, listed, marks, open_lab, plotted, point_at, run_to, stroke,
 }
@@ -40,6 +40,19 @@ test "the tour's runs get no records, even with a drop from the Pipette" {
   tab.click("Pipette")
   stroke(tab, (20, 64), (20, 64))
   expect figures(tab, "#cells output") == [7000] and tab.is_visible(how_to_get_a_record)
+}
+
+test "Release stops the tour, and turning it on again lets the run and its record carry on" {
+  set_time_limit(10m)
+  tab = open_lab("Release 6,000 cells")
+  expect tab.attribute("Tour the mazes", "aria-pressed") == "false"
+  expect listed(tab) == ["1 Warren Normal Normal 6,000 0:00 0.0% never"]
+
+  tab.click("Tour the mazes")
+  run_to(tab, "0:04")
+  expect tab.attribute(role(:button, "Tour the mazes"), "aria-pressed") == "true"
+  expect listed(tab) == ["1 Warren Normal Normal 6,000 0:04 0.0% never"]
+  expect figures(tab, "#cells output") == [6000] and marks(tab).is_empty()
 }
 
 test "a first drop begins a record that isn't marked, and another maze ends it" {
