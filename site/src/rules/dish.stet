@@ -2,6 +2,7 @@
 import ./attractant { Attractant, Level, Order, full, reservoir_depth }
 import ./conditions { Appetite, Conditions }
 import ./dice { Dice }
+import ./exits { Exits }
 import ./grid { Side, Tile }
 import ./mind { Mind, Touch }
 import ./place { Place, grains }
@@ -113,6 +114,33 @@ pub fn Dish.build_wall(edit self, tile: Tile, escape: Side) {
   }
 
   if @cells.all(cell => cell.place.tile() != tile) { @walls.set(tile, true) }
+}
+
+// Puts up other walls in place of these, after sweeping any cells that are in the way to the
+// nearest ground that stays open. Those that can't get to any are gathered into a pocket.
+pub fn Dish.replace_walls(edit self, walls: Walls) {
+  claim identical(self, Dish { ..old self, walls: @walls, cells: @cells })
+  claim @cells.size == old @cells.size and @keeps_the_cells_of(old self)
+
+  // Only the cells that are in the way are swept, and none is turned.
+  claim every i, cell in old @cells {
+    identical(@cells[i].mind, cell.mind)
+      and (@cells[i].place == cell.place or not walls.is_open(cell.place.tile()))
+  }
+
+  claim every tile: Tile {
+    @walls.is_open(tile) == (walls.is_open(tile) or @cells.any(cell => cell.place.tile() == tile))
+  }
+
+  exits = Exits(@walls, walls, @cells.map(cell => cell.place.tile()))
+  for edit cell in @cells {
+    while not walls.is_open(cell.place.tile()) and exits.from(cell.place.tile()) is some(side) {
+      cell.place = cell.place.moved(Int(side.across) * grains, Int(side.down) * grains, @walls)
+    }
+  }
+
+  @walls = walls
+  for cell in @cells { @walls.set(cell.place.tile(), false) }
 }
 
 pub fn Dish.step(edit self, conditions: Conditions) {

@@ -36,6 +36,28 @@ test "a cell can't be set down in a wall" {
   expect dish.cells.size == 300
 }
 
+test "new walls sweep a crowd to the nearest ground that's left, and not across a wall" {
+  // The corridor is kept left of column 60 and from 130 on, and a wall can cut it at 125.
+  var dish = crowd_in_corridor(0, 200)
+  (is_cut, column) = each((false, 130), (true, 59))
+  if is_cut {
+    for row in 10..16 { dish.build_wall(grid.tile_at(125, row), :left) }
+  }
+
+  walls = Walls.of(tile => not dish.walls.is_open(tile) or 60 <= grid.column_of(tile) < 130)
+  dish.replace_walls(walls)
+  expect dish.walls == walls and dish.cells.size == 300
+  expect dish.cells.all(cell => grid.column_of(cell.place.tile()) == column)
+}
+
+test "a crowd that has no ground left to go to is gathered into one pocket" {
+  var dish = crowd_in_corridor(90, 200)
+  dish.replace_walls(Walls.of(tile => grid.row_of(tile) != 17))
+  pocket = grid.tile_at(100, 10)
+  expect dish.walls == Walls.of(tile => grid.row_of(tile) != 17 and tile != pocket)
+  expect dish.cells.count(cell => cell.place.tile() == pocket) == 300
+}
+
 test "a crowd can't tell that there's a reservoir behind a thin wall" {
   var plain = crowd_in_corridor(90, 200)
   var tempted = copy plain

@@ -31,6 +31,13 @@ pub table Side | across: i8 | down: i8 {
   below        | 0          | 1
 }
 
+pub table opposite(side: Side) -> Side {
+  :left  => :right
+  :right => :left
+  :above => :below
+  :below => :above
+}
+
 // The tile on one side of this one, or none at the edge of the dish.
 pub fn beside(tile: Tile, side: Side) -> Tile? {
   claim if result is some(other) { are_neighbors(tile, other) }
