@@ -69,13 +69,16 @@ pub fn Attractant.consume(edit self, tile: Tile, wanted: Level) {
   @eaten[tile] += bite
 }
 
-// Each reservoir keeps the maze above it full, until it runs dry.
-pub fn Attractant.top_up(edit self, walls: Walls) {
+// Each reservoir keeps the maze above it full, until it runs dry, unless it's walled over or
+// capped.
+pub fn Attractant.top_up(edit self, walls: Walls, is_capped: [Bool]) {
+  require is_capped.size == tile_count
   claim @poured == old @poured
+  claim every tile: Tile { not is_capped[tile] or @stocks[tile] == (old @stocks)[tile] }
   claim every region: Set<Int> { @within(region) == old @within(region) }
 
   for tile in 0..tile_count {
-    if @stocks[tile] == 0 or not walls.is_open(tile) { continue }
+    if @stocks[tile] == 0 or not walls.is_open(tile) or is_capped[tile] { continue }
     released = min(@stocks[tile], full - @levels[tile])
     @stocks[tile] -= released
     @levels[tile] += released

@@ -86,18 +86,18 @@ fn late_supply(length: Int) -> Int {
 expect late_supply(40) > 10 * late_supply(6)
 
 test "a reservoir keeps its tile full until it runs dry" {
-  (walls, tile) = (corridor(1), tile_at(1, 1))
+  (walls, tile, uncapped) = (corridor(1), tile_at(1, 1), List.filled(tile_count, false))
   var attractant = Attractant.fill(walls)
   attractant.fill_reservoir(tile)
   for _ in 0..reservoir_depth / 70_000 {
     attractant.consume(tile, 70_000)
-    attractant.top_up(walls)
+    attractant.top_up(walls, uncapped)
     expect attractant.levels[tile] == full
   }
 
   for expected in [80_000, 10_000, 0] {
     attractant.consume(tile, 70_000)
-    attractant.top_up(walls)
+    attractant.top_up(walls, uncapped)
     expect attractant.levels[tile] == expected
   }
 }

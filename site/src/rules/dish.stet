@@ -3,7 +3,7 @@ import ./attractant { Attractant, Level, Order, full, reservoir_depth }
 import ./conditions { Appetite, Conditions }
 import ./dice { Dice }
 import ./exits { Exits }
-import ./grid { Side, Tile }
+import ./grid { Side, Tile, tile_count }
 import ./mind { Mind, Touch }
 import ./place { Place, grains }
 import ./walls { Walls }
@@ -13,13 +13,16 @@ const half_appetite = full / 2
 
 pub data Cell { place: Place, mind: Mind }
 
+// A tile that `is_capped` seals in what its reservoir holds, as a wall would, but can be crawled
+// over.
 pub type Dish {
   pub readonly walls: Walls,
   pub readonly attractant: Attractant,
   pub readonly cells: List<Cell> = [],
+  pub readonly is_capped: List<Bool> = List.filled(tile_count, false),
   dice: Dice,
   order: Order = Order {},
-}
+} where is_capped.size == tile_count
   // No cell is ever inside a wall.
   claim every cell in @cells { @walls.is_open(cell.place.tile()) }
 
@@ -71,11 +74,17 @@ spec fn next_mind(dice: Dice) -> Mind {
 }
 
 pub fn Dish.fill_reservoir(edit self, tile: Tile) {
-  claim identical(self, Dish { ..old self, attractant: @attractant })
+  claim identical(self, Dish { ..old self, attractant: @attractant, is_capped: @is_capped })
+  claim @is_capped == (old @is_capped).with_item_at(tile, false)
   claim @attractant.stocks == (old @attractant.stocks).with_item_at(tile, reservoir_depth)
   claim @attractant.levels == old @attractant.levels and @attractant.eaten == old @attractant.eaten
 
   @attractant.fill_reservoir(tile)
+  @is_capped[tile] = false
+}
+
+pub fn Dish.cap_all_but(edit self, is_reservoir: fn(Tile) -> Bool) {
+  @is_capped = List.filled_by(tile_count, tile => not is_reservoir(tile))
 }
 
 pub fn Dish.dig(edit self, tile: Tile) {
@@ -155,6 +164,11 @@ pub fn Dish.step(edit self, conditions: Conditions) {
   // With no appetite, none is consumed at all.
   claim if conditions.appetite is :zero { @attractant.eaten == old @attractant.eaten }
 
+  // A reservoir that's capped gives nothing.
+  claim every tile: Tile {
+    not @is_capped[tile] or @attractant.stocks[tile] == (old @attractant.stocks)[tile]
+  }
+
   // No attractant passes through a wall.
   claim every region: Set<Int> {
     if @walls.close_off(region) { @attractant.within(region) == old @attractant.within(region) }
@@ -178,7 +192,7 @@ pub fn Dish.step(edit self, conditions: Conditions) {
     @attractant.consume(tile, bite_of(@attractant.levels[tile], conditions.appetite))
   }
 
-  @attractant.top_up(@walls)
+  @attractant.top_up(@walls, @is_capped)
   for _ in 0..conditions.spread.seeps { @attractant.seep(@walls, @order) }
   @order = @order.next()
   for i, edit cell in @cells {

@@ -71,3 +71,19 @@ test "a crowd can't tell that there's a reservoir behind a thin wall" {
   expect tempted.attractant.levels[grid.tile_at(100, 17)] == full
   expect tempted.cells == plain.cells
 }
+
+test "a crowd can't tell that it's on a capped reservoir, until that's filled again" {
+  var plain = crowd_in_corridor(90, 200)
+  var capped = copy plain
+  tile = grid.tile_at(100, 12)
+  capped.fill_reservoir(tile)
+  capped.cap_all_but(other => other != tile)
+  plain.run(100)
+  capped.run(100)
+  expect capped.cells == plain.cells and capped.attractant.levels == plain.attractant.levels
+  expect capped.attractant.stocks[tile] == reservoir_depth
+
+  capped.fill_reservoir(tile)
+  capped.run(1)
+  expect capped.attractant.stocks[tile] < reservoir_depth
+}
