@@ -47,8 +47,9 @@ pub type Experiment {
   claim every pub method except [pour_reservoir] {
     if old @has_begun() { @dish.keeps_the_attractant_of(old @dish) }
   }
-  // Only digging or a reservoir can make a dead end forget a cell.
-  claim every pub method except [dig, pour_reservoir] {
+  // Only digging or a reservoir can make a dead end forget a cell. Going back to an earlier maze
+  // can do the work of either, and has its own claim for when it doesn't.
+  claim every pub method except [dig, pour_reservoir, go_back_to] {
     if old @has_begun() and old @is_surveyed_but_for_walls() {
       @census.remembers(old @census) and @is_surveyed_but_for_walls()
     }
@@ -177,6 +178,28 @@ pub fn Experiment.pour_reservoir(edit self, stroke: Stroke) {
     is_covered = stroke.depth_at(center_of(tile)) > 0
     if is_covered and @maze.is_reservoir(tile) { @dish.fill_reservoir(tile) }
   }
+}
+
+// Gives the dish the walls and reservoirs of an earlier maze. The run, if there is one, carries on.
+pub fn Experiment.go_back_to(edit self, earlier: Maze) {
+  claim if old @has_begun() and old @is_surveyed_but_for_walls() {
+    @census.remembers(old @census) or not earlier.has_only_gained_walls(old @maze)
+  }
+
+  @maze.go_back_to(earlier)
+  if not @has_begun() {
+    match_the_maze(edit @dish, edit @maze, @seed)
+    @resurvey()
+    return
+  }
+
+  @dish.replace_walls(@maze.walls())
+  for cell in @dish.cells {
+    if @maze.is_wall(cell.place.tile()) { @maze.keep_open(cell.place.tile()) }
+  }
+
+  @dish.cap_all_but(tile => @maze.is_reservoir(tile))
+  @resurvey()
 }
 
 pub fn Experiment.follow_cell(edit self, near: Vec2) {

@@ -504,3 +504,109 @@ test "the magnifier moves to a climbing cell, unless a person has picked one" {
   experiment.run(3)
   expect experiment.spotlight.position == straggler
 }
+
+// ## Going back to an earlier maze
+
+test "until there are cells, going back leaves the experiment exactly as it was" (
+  layout: Layout,
+  seed: u32,
+) {
+  set_time_limit(2m)
+  var experiment = Experiment(layout.build(1), 1), dice = Dice { state: seed }
+  crowd = crowded(layout)
+  for _ in 0..3 {
+    before = copy experiment
+    change = crowd.random_stroke(edit dice)
+    experiment.apply(change)
+    experiment.resurvey()
+    var undone = copy experiment
+    undone.go_back_to(before.maze)
+    expect undone == before
+  }
+}
+
+test "going back during a run keeps each cell and unit, and leaves no pocket that has a way out" (
+  layout: Layout,
+  seed: u32,
+) {
+  set_time_limit(2m)
+  var experiment = crowded(layout), dice = Dice { state: seed }, mazes = List<Maze>()
+  for _ in 0..6 {
+    mazes.push(experiment.maze)
+    experiment.apply(experiment.random_stroke(edit dice))
+    experiment.resurvey()
+    for _ in 0..300 { experiment.drop_cells(center_of(dice.below(tile_count)), 1) }
+    experiment.step()
+  }
+
+  for earlier in reverse mazes {
+    before = copy experiment.dish
+    experiment.go_back_to(earlier)
+    (after, rooms) = (experiment.dish, rooms_of(before.walls))
+    expect after.attractant == before.attractant and after.cells.size == before.cells.size
+    expect experiment.maze.pool == earlier.pool and experiment.maze.walls() == after.walls
+    for i, cell in before.cells {
+      expect rooms[after.cells[i].place.tile()] == rooms[cell.place.tile()]
+      expect after.cells[i] == cell or earlier.is_wall(cell.place.tile())
+    }
+
+    for tile in 0..tile_count {
+      if after.walls.is_open(tile) != earlier.is_wall(tile) { continue }
+      expect after.cells.any(cell => cell.place.tile() == tile)
+      expect every other in 0..tile_count {
+        other == tile or rooms[other] != rooms[tile] or not after.walls.is_open(other)
+      }
+    }
+  }
+}
+
+test "a reservoir that's taken back during a run feeds no more, and keeps what it held" {
+  var plain = Experiment(trials.mirage(), 1)
+  plain.release()
+  var undone = copy plain
+  slip = disk(vec2(14, 68), 1)
+  undone.pour_reservoir(slip)
+  undone.go_back_to(plain.maze)
+  plain.run(1)
+  undone.run(1)
+  expect undone.dish.attractant.levels == plain.dish.attractant.levels
+  (with_slip, without) = (Report.of(undone), Report.of(plain))
+  expect with_slip.fates == without.fates
+  expect with_slip.ledger.in_reservoirs == without.ledger.in_reservoirs + 4 * reservoir_depth
+
+  // Pouring it again takes nothing more from the bottle.
+  undone.pour_reservoir(slip)
+  undone.run(1)
+  ledger = Report.of(undone).ledger
+  expect ledger.poured == with_slip.ledger.poured
+  expect ledger.in_reservoirs < with_slip.ledger.in_reservoirs
+}
+
+test "a reservoir comes back from under a wall with what it had in this run" {
+  var experiment = Experiment(trials.doorways(), 1)
+  (fresh, tile) = (copy experiment.maze, grid.tile_at(192, 64))
+  is_walled_first = each(false, true)
+  if not is_walled_first { experiment.release() }
+  experiment.build_wall(disk(vec2(192, 64), 1.8))
+  if is_walled_first { experiment.release() }
+  experiment.go_back_to(fresh)
+  expect experiment.maze == fresh and not experiment.dish.is_capped[tile]
+  expect experiment.dish.attractant.stocks[tile]
+    == if is_walled_first { 0 } else { reservoir_depth }
+}
+
+test "going back doesn't move the start, or wall it over" {
+  var experiment = Experiment(trials.doorways(), 1)
+  fresh = copy experiment.maze
+  (start, left_open) = each((vec2(20, 64), 0), (vec2(20, 20), 52))
+  experiment.dig(Stroke { from: vec2(20, 64), to: vec2(20, 10), radius: 4.2 })
+  experiment.drop_cells(start, 1000)
+  if each(false, true) { experiment = Experiment(experiment.maze, 2) }
+  experiment.go_back_to(fresh)
+  expect experiment.maze.start == start and experiment.dish.walls.is_open(Place.near(start).tile())
+  expect Report.of(experiment).has_way_out == (left_open == 0)
+  expect List
+      .filled_by(tile_count, tile => tile)
+      .count(tile => experiment.maze.is_wall(tile) != fresh.is_wall(tile))
+    == left_open
+}

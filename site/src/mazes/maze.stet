@@ -3,6 +3,7 @@ import shading { Vec2, saturate, vec2 }
 import ../rules/attractant
 import ../rules/dish { Dish }
 import ../rules/grid { Tile, columns, rows, tile_count }
+import ../rules/place { Place }
 import ../rules/walls { Walls }
 
 // A stroke has no effect on tiles that are farther than this from its edge.
@@ -120,6 +121,26 @@ pub fn Maze.build_wall(edit self, stroke: Stroke) {
     distance = max(-stroke.depth_at(point), disk(@start, start_radius).depth_at(point))
     @clearance[tile] = @clearance[tile].min_ignoring_nan(distance)
   }
+}
+
+// Whether the start has moved onto what's wall in an earlier maze.
+pub fn Maze.start_is_walled_in(self, earlier: Maze) -> Bool {
+  tile = Place.near(@start).tile()
+  earlier.is_wall(tile) and tile != Place.near(earlier.start).tile()
+}
+
+// Takes the walls and reservoirs of an earlier maze, but leaves the start where it is, and open.
+pub fn Maze.go_back_to(edit self, earlier: Maze) {
+  var restored = Maze { ..earlier, start: @start }
+  if @start_is_walled_in(earlier) {
+    room = disk(@start, start_radius)
+    for tile in room.nearby_tiles() {
+      left_open = min(@clearance[tile], room.depth_at(center_of(tile)))
+      restored.clearance[tile] = max(earlier.clearance[tile], left_open)
+    }
+  }
+
+  self = restored
 }
 
 // Leaves a pocket of one tile in a wall.
