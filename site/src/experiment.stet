@@ -193,6 +193,7 @@ pub fn Experiment.go_back_to(edit self, earlier: Maze) {
     return
   }
 
+  walls_before = copy @dish.walls
   @dish.replace_walls(@maze.walls())
   for cell in @dish.cells {
     if @maze.is_wall(cell.place.tile()) { @maze.keep_open(cell.place.tile()) }
@@ -200,6 +201,8 @@ pub fn Experiment.go_back_to(edit self, earlier: Maze) {
 
   @dish.cap_all_but(tile => @maze.is_reservoir(tile))
   @resurvey()
+  @census.note_swept(@dish.cells, @maze)
+  @census.drop_empty_labels(walls_before, @dish.walls)
 }
 
 pub fn Experiment.follow_cell(edit self, near: Vec2) {

@@ -204,3 +204,86 @@ test "a maze that's refilled with no way to a reservoir has no dead ends" {
   experiment.run(5)
   expect experiment.labels().is_empty() and Report.of(experiment).count_of(:fooled) == 0
 }
+
+// ## Going back to an earlier maze
+
+test "a stroke that's taken back at once leaves the labels, their hatching and the fates alone" {
+  set_time_limit(2m)
+  var experiment = paused(trials.doorways(), 20)
+  (maze, before) = (copy experiment.maze, Report.of(experiment))
+  for (tool, from, to) in [
+    (Tool.dig, vec2(72, 32), vec2(122, 36)),
+    (Tool.dig, vec2(20, 64), vec2(20, 120)),
+    (Tool.reservoir, vec2(94, 118), vec2(94, 118)),
+    (Tool.wall, vec2(170, 55), vec2(170, 73)),
+  ] {
+    experiment.draw(tool, (from.x, from.y), (to.x, to.y))
+    expect Report.of(experiment) != before
+
+    experiment.go_back_to(maze)
+    after = Report.of(experiment)
+    expect after.verdicts == before.verdicts and after.extents == before.extents
+    expect after.fates == before.fates and after.has_way_out
+  }
+}
+
+test "a slip that made a dead end leaves no label, even after a try at mending it with a wall" {
+  var experiment = paused(trials.doorways(), 0)
+  fresh = copy experiment.maze
+  experiment.draw(:dig, (104, 64), (104, 10))
+  dug = copy experiment.maze
+  experiment.draw(:wall, (96, 56), (112, 56))
+  experiment.go_back_to(dug)
+  expect experiment.labels() == [0]
+
+  experiment.go_back_to(fresh)
+  expect experiment.labels().is_empty() and Report.of(experiment).extents.path() == ""
+
+  experiment.draw(:dig, (104, 64), (104, 10))
+  expect experiment.labels() == [0]
+}
+
+test "a label that reads 0 over a dead end that was walled up outlasts the undoing of other strokes" {
+  var experiment = paused(trials.doorways(), 0)
+  experiment.draw(:dig, (104, 64), (104, 10))
+  for x in [101, 104, 107] { experiment.draw(:wall, (F32(x), 58), (F32(x), 4)) }
+  walled = copy experiment.maze
+  experiment.click(:wall, (170, 64))
+  experiment.go_back_to(walled)
+  expect experiment.labels() == [0]
+}
+
+test "a dead end that's taken back keeps its score, and its cells are swept out at once" {
+  set_time_limit(2m)
+  var experiment = Experiment(trials.solid_block(), 1)
+  block = copy experiment.maze
+  experiment.draw(:dig, (20, 64), (184, 64))
+  corridor = copy experiment.maze
+  experiment.draw(:dig, (40, 64), (40, 10))
+  experiment.release()
+  experiment.run(6)
+  labels = experiment.labels()
+  expect labels.size == 1 and experiment.count_coral() > 500
+
+  experiment.go_back_to(corridor)
+  expect experiment.maze == corridor
+  expect experiment.labels() == labels and experiment.count_coral() == 0
+
+  experiment.go_back_to(block)
+  expect experiment.maze == block
+  expect experiment.labels() == labels and not Report.of(experiment).has_way_out
+}
+
+test "cells that are swept into a dead end aren't fooled by it" {
+  set_time_limit(2m)
+  var experiment = Experiment(trials.doorways(), 1)
+  fresh = copy experiment.maze
+  experiment.draw(:dig, (10, 64), (10, 20))
+  experiment.draw(:dig, (10, 20), (72, 32))
+  experiment.release()
+  experiment.run(6)
+  experiment.go_back_to(fresh)
+  expect experiment.dish.cells.count(cell => cell.place.point().y < 40) > 500
+  experiment.step()
+  expect experiment.count_coral(in_rows: (0, 40)) == 0
+}

@@ -3,6 +3,7 @@ import ../mazes/maze { Maze }
 import ../rules/attractant { full }
 import ../rules/dish { Cell, Dish }
 import ../rules/grid { Tile }
+import ../rules/walls { Walls }
 import ./chart { Chart }
 import ./survey { DeadEnd }
 
@@ -23,12 +24,13 @@ pub table Fate | title: Str {
 data Note { tile: Tile, was_inside: Bool, fooled_by: List<Size> = [], has_arrived: Bool = false }
 
 // A score is pinned to a spot, and belongs to whichever dead end has that spot. It's kept for the
-// whole run, even while none does. `ground` is where it can move to if the spot is lost.
-data Score { spot: Tile, ground: Set<Tile> = Set() }
+// whole run, even while none does. `ground` is where it can move to if the spot is lost. Only one
+// that counts no cell can stop being shown.
+data Score { spot: Tile, ground: Set<Tile> = Set(), is_shown: Bool = true }
 
 pub type Census { pub readonly chart: Chart, scores: List<Score> = [], notes: List<Note> = [] }
   claim every note in @notes {
-    every position in note.fooled_by { position < @scores.size }
+    every position in note.fooled_by { position < @scores.size and @scores[position].is_shown }
   }
 
 pub fn Census.new(maze: Maze) -> Census { Census { chart: Chart(maze) } }
@@ -126,6 +128,19 @@ pub fn Census.observe(edit self, cells: [Cell], maze: Maze) {
   }
 }
 
+// Notes where cells have been swept to. They didn't go there themselves, so none is fooled by it.
+pub fn Census.note_swept(edit self, cells: [Cell], maze: Maze) {
+  claim @remembers(old self) and identical(@chart, old @chart)
+
+  for i, edit note in @notes {
+    tile = cells[i].place.tile()
+    if tile == note.tile { continue }
+    note.tile = tile
+    note.was_inside = @chart.dead_end_at(tile) is not none
+    if maze.is_reservoir(tile) { note.has_arrived = true }
+  }
+}
+
 fn Census.count_toward(edit self, dead_end: Tile, position: Size) {
   claim @remembers(old self) and identical(@chart, old @chart)
 
@@ -136,7 +151,11 @@ fn Census.count_toward(edit self, dead_end: Tile, position: Size) {
 
 // The position of a dead end's score, which is started if it has none.
 fn Census.open_score(edit self, dead_end: Tile) -> Size {
-  if @score_of(dead_end) is some(position) { return position }
+  if @score_of(dead_end) is some(position) {
+    @scores[position].is_shown = true
+    return position
+  }
+
   @scores.push(Score { spot: dead_end })
   @scores.size - 1
 }
@@ -174,7 +193,8 @@ spec fn Census.fooled_among(self, cell_count: Size, dead_end: Tile) -> Int {
 
 // A dead end gets its label once it has fooled a cell, or has been drained without fooling any.
 pub fn Census.has_label(self, dead_end: DeadEnd, dish: Dish) -> Bool {
-  @score_of(dead_end.middle) is not none or is_drained(dead_end.tiles, dish)
+  @scores.any(score => score.is_shown and @chart.dead_end_at(score.spot) == dead_end.middle)
+    or is_drained(dead_end.tiles, dish)
 }
 
 // Attractant that's sealed under a wall can't be eaten, so this goes by the open tiles.
@@ -191,6 +211,22 @@ pub fn Census.keep_labels(edit self, dish: Dish) {
 
   for dead_end in copy @chart.dead_ends {
     if @has_label(dead_end, dish) { _ = @open_score(dead_end.middle) }
+  }
+}
+
+// Takes down the label of each dead end that has just lost the last of its open ground, unless it
+// has fooled a cell.
+pub fn Census.drop_empty_labels(edit self, before: Walls, after: Walls) {
+  claim @remembers(old self) and identical(@chart, old @chart)
+
+  for k in 0..@scores.size {
+    middle = @chart.dead_end_at(@scores[k].spot)
+    tiles = @chart.dead_ends.first_where(dead_end => dead_end.middle == middle)?.tiles else continue
+    is_filled_in =
+      tiles.any(tile => before.is_open(tile)) and not tiles.any(tile => after.is_open(tile))
+    if is_filled_in and not @notes.any(note => note.fooled_by.has(k)) {
+      @scores[k].is_shown = false
+    }
   }
 }
 
