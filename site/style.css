@@ -62,6 +62,7 @@
 #dish:focus-visible { outline-offset: -2px; border-radius: inherit; }
 
 .controls { display: flex; flex-wrap: wrap; align-items: center; justify-content: space-between; gap: 0.5rem 1rem; }
+.controls .tools { display: flex; flex-wrap: wrap; align-items: center; justify-content: center; gap: 0.25rem; }
 .controls .main { min-width: 12rem; }
 .controls .icon[aria-pressed=true] { color: var(--climbing); }
 .clock { color: var(--muted-foreground); }

@@ -1,6 +1,7 @@
 // The page's state: the experiment on the bench, and what a person can do to it.
 import shading { Vec2 }
 import ./experiment { Experiment, steps_in_a_second }
+import ./history { History }
 import ./mazes/layout { Layout }
 import ./mazes/maze { Maze }
 import ./notebook/notebook { Notebook }
@@ -20,6 +21,7 @@ pub var layout = Layout.warren
 pub var experiment = Experiment(Layout.warren.build(first_seed), first_seed)
 pub var report = Report.of(@experiment)
 pub var notebook = Notebook()
+pub var history = History()
 pub var tool = Tool.wall
 pub var is_paused = false
 pub var is_fast = false
@@ -53,6 +55,7 @@ fn begin_with(take maze: Maze) {
 pub fn show(chosen: Layout) {
   end_stroke()
   @layout = chosen
+  @history = History()
   begin_with(@drawings.get(chosen) else chosen.build(new_seed()))
 }
 
@@ -89,6 +92,7 @@ pub fn press(pointer: Int, at: Vec2) {
   if @tool is not :follow { @is_touring = false }
   @grip = Grip { pointer, at }
   if @tool is not :follow { @notebook.mark_change(@experiment) }
+  @history.note_press(@tool, @experiment)
   had_begun = @experiment.has_begun()
   @tool.press(edit @experiment, at)
   if not had_begun { begin_record() }
@@ -100,7 +104,7 @@ pub fn drag(pointer: Int, to: Vec2) {
   if held.pointer != pointer { return }
   @grip = Grip { pointer, at: to }
   @tool.drag(edit @experiment, held.at, to)
-  if @tool is :wall | :dig | :reservoir { @notebook.mark_change(@experiment) }
+  if @tool.draws() { @notebook.mark_change(@experiment) }
   if @tool is :follow { recount() }
 }
 
@@ -114,6 +118,16 @@ fn end_stroke() {
   @grip = none
   if @tool is :follow { return }
   @experiment.resurvey()
+  @drawings[@layout] = @experiment.maze
+  recount()
+}
+
+pub fn undo() {
+  if not @history.can_undo() { return }
+  end_stroke()
+  @is_touring = false
+  @notebook.mark_change(@experiment)
+  @history.undo(edit @experiment)
   @drawings[@layout] = @experiment.maze
   recount()
 }

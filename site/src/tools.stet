@@ -15,6 +15,9 @@ pub table Tool | title: Str  | radius: F32 | tip: Str {
 
 const cells_in_a_drop = 1000
 
+// Whether a use of it is a stroke, which Undo can take back.
+pub fn Tool.draws(self) -> Bool { self is :wall | :dig | :reservoir }
+
 // No tool takes a cell through a wall. During a run, only the Reservoir changes the attractant.
 spec fn Tool.keeps_the_rules(self, before: Experiment, after: Experiment) -> Bool {
   after.dish.keeps_the_cells_of(before.dish)

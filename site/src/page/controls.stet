@@ -15,18 +15,30 @@ table icon_of(tool: Tool) -> icons.Drawing {
 
 pub view Controls() {
   <div class="controls">
-    <div class="segmented" role="group" aria-label="Tools">
-      for tool in Tool.all {
-        <button
-          aria-pressed={lab.tool == tool}
-          data-tip={tool.tip}
-          data-tip-keys={keys.key_for(tool)}
-          on.click={lab.pick_up(tool)}
-        >
-          <Icon name={icon_of(tool)}/>
-          <span>{tool.title}</span>
-        </button>
-      }
+    <div class="tools">
+      <div class="segmented" role="group" aria-label="Tools">
+        for tool in Tool.all {
+          <button
+            aria-pressed={lab.tool == tool}
+            data-tip={tool.tip}
+            data-tip-keys={keys.key_for(tool)}
+            on.click={lab.pick_up(tool)}
+          >
+            <Icon name={icon_of(tool)}/>
+            <span>{tool.title}</span>
+          </button>
+        }
+      </div>
+      <button
+        class="ghost icon"
+        aria-label="Undo"
+        data-tip="Undo the last stroke"
+        data-tip-keys="Ctrl+Z or ⌘Z"
+        disabled={not lab.history.can_undo()}
+        on.click={lab.undo()}
+      >
+        <Icon name={icons.undo_2}/>
+      </button>
     </div>
     <div class="row">
       <span class="clock number" role="timer">{clock(lab.report.seconds)}</span>

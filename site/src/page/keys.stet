@@ -3,9 +3,10 @@ import widgets/shortcuts { Command }
 import ../lab
 import ../tools { Tool }
 
-type Action = pick_up(Tool) | release_or_refill | pause | fast_forward
+type Action = pick_up(Tool) | undo | release_or_refill | pause | fast_forward
 
 const commands = Tool.all.map(command_for) + [
+  Command { id: Action.undo, label: "Undo", keys: "mod+z" },
   Command { id: Action.release_or_refill, label: "Release or refill", keys: "r" },
   Command { id: Action.pause, label: "Pause", keys: "p" },
   Command { id: Action.fast_forward, label: "Fast forward", keys: "f" },
@@ -24,6 +25,7 @@ pub fn press(key: KeyEvent) {
   if key.repeat { return }
   match chosen {
     :pick_up(tool) => lab.pick_up(tool)
+    :undo => lab.undo()
     :release_or_refill => lab.release_or_refill()
     :pause => lab.toggle_pause()
     :fast_forward => lab.toggle_speed()

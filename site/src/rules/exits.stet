@@ -6,8 +6,8 @@ import ./walls { Walls }
 pub type Exits { sides: List<Side?>, is_reached: List<Bool> }
   where sides.size == tile_count and is_reached.size == tile_count
 
-// Finds the shortest ways, over what's open `before`, to ground that's open `after` too. A part that
-// has no such ground drains to the first of `pockets` that's in it.
+// Finds the shortest ways, over what's open `before`, to ground that's open `after` too. A part
+// that has no such ground drains to the first of `pockets` that's in it.
 pub fn Exits.new(before: Walls, after: Walls, pockets: [Tile]) -> Exits {
   var exits = Exits {
     sides: List.filled(tile_count, none),
