@@ -7,6 +7,7 @@ import ./rules/conditions { Conditions }
 import ./rules/dish { Dish }
 import ./rules/grid { Side, Tile, tile_count }
 import ./rules/place { Place }
+import ./rules/walls { Walls }
 import ./survey/census { Census }
 import ./survey/spotlight { Spotlight }
 
@@ -34,6 +35,8 @@ pub type Experiment {
   claim have_the_same_walls(@dish, @maze)
   // There's no slope until there are cells to make one.
   claim if @dish.cells.is_empty() { is_even(@dish) }
+  // Nor is there a reservoir under a wall, so filling the dish again leaves the maze as it is.
+  claim if @dish.cells.is_empty() { not @maze.has_a_buried_reservoir() }
   // A run has the same conditions throughout, and with no appetite nothing is consumed.
   claim every pub method {
     if old @has_begun() { @conditions == old @conditions }
@@ -58,6 +61,14 @@ pub type Experiment {
 // Whether the maze has gained nothing but walls since its dead ends were last found.
 pub spec fn Experiment.is_surveyed_but_for_walls(self) -> Bool {
   @census.chart.is_only_walled_in(@maze)
+}
+
+// Whether this has the clock, the conditions, the number of cells and the start of an earlier one.
+pub spec fn Experiment.carries_on(self, earlier: Experiment) -> Bool {
+  @steps == earlier.steps
+    and @conditions == earlier.conditions
+    and @dish.cells.size == earlier.dish.cells.size
+    and identical(@maze.start, earlier.maze.start)
 }
 
 spec fn have_the_same_walls(dish: Dish, maze: Maze) -> Bool {
@@ -182,27 +193,71 @@ pub fn Experiment.pour_reservoir(edit self, stroke: Stroke) {
 
 // Gives the dish the walls and reservoirs of an earlier maze. The run, if there is one, carries on.
 pub fn Experiment.go_back_to(edit self, earlier: Maze) {
+  claim @carries_on(old self) and @is_surveyed_but_for_walls()
+  claim if not @has_begun() and not earlier.has_a_buried_reservoir() {
+    (old @maze).start_is_walled_in(earlier)
+      or (identical(@maze.clearance, earlier.clearance) and identical(@maze.pool, earlier.pool))
+  }
+
+  // A wall only stays down to spare a cell or the start.
+  claim every tile: Tile {
+    @maze.is_wall(tile) == earlier.is_wall(tile)
+      or (earlier.is_wall(tile)
+        and (@dish.cells.any(cell => cell.place.tile() == tile)
+          or ((old @maze).start_is_walled_in(earlier) and @maze.is_near_the_start(tile))))
+  }
+
+  // During a run, just the earlier reservoirs can feed the maze, and no unit is added, lost or
+  // moved.
+  claim if @has_begun() {
+    @dish.attractant == old @dish.attractant and every tile: Tile {
+      @maze.is_reservoir(tile) == earlier.is_reservoir(tile)
+        and @dish.is_capped[tile] != earlier.is_reservoir(tile)
+    }
+  }
+
+  // It turns no cell, and only moves those that are in the way.
+  claim every i, cell in old @dish.cells {
+    identical(@dish.cells[i].mind, cell.mind)
+      and (@dish.cells[i].place == cell.place or earlier.is_wall(cell.place.tile()))
+  }
+
   claim if old @has_begun() and old @is_surveyed_but_for_walls() {
     @census.remembers(old @census) or not earlier.has_only_gained_walls(old @maze)
   }
 
   @maze.go_back_to(earlier)
-  if not @has_begun() {
-    match_the_maze(edit @dish, edit @maze, @seed)
+  if @dish.cells.is_empty() {
+    @maze.forget_buried_reservoirs()
+    @dish = @maze.fill(@seed)
     @resurvey()
     return
   }
 
   walls_before = copy @dish.walls
   @dish.replace_walls(@maze.walls())
-  for cell in @dish.cells {
-    if @maze.is_wall(cell.place.tile()) { @maze.keep_open(cell.place.tile()) }
-  }
-
+  leave_pockets(edit @maze, @dish.walls)
   @dish.cap_all_but(tile => @maze.is_reservoir(tile))
   @resurvey()
   @census.note_swept(@dish.cells, @maze)
   @census.drop_empty_labels(walls_before, @dish.walls)
+}
+
+// Opens each tile of the drawing that the dish has had to leave open.
+fn leave_pockets(edit maze: Maze, walls: Walls) {
+  claim identical(maze.start, old maze.start) and identical(maze.pool, old maze.pool)
+  claim every tile: Tile {
+    maze.is_wall(tile) == ((old maze).is_wall(tile) and not walls.is_open(tile))
+  }
+
+  for tile in 0..tile_count {
+    invariant every other: Tile {
+      maze.is_wall(other)
+        == ((old maze).is_wall(other) and not (other < tile and walls.is_open(other)))
+    }
+
+    if walls.is_open(tile) and maze.is_wall(tile) { maze.keep_open(tile) }
+  }
 }
 
 pub fn Experiment.follow_cell(edit self, near: Vec2) {

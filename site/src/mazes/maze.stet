@@ -123,6 +123,10 @@ pub fn Maze.build_wall(edit self, stroke: Stroke) {
   }
 }
 
+pub spec fn Maze.is_near_the_start(self, tile: Tile) -> Bool {
+  not (disk(@start, start_radius).depth_at(center_of(tile)) <= 0)
+}
+
 // Whether the start has moved onto what's wall in an earlier maze.
 pub fn Maze.start_is_walled_in(self, earlier: Maze) -> Bool {
   tile = Place.near(@start).tile()
@@ -131,12 +135,19 @@ pub fn Maze.start_is_walled_in(self, earlier: Maze) -> Bool {
 
 // Takes the walls and reservoirs of an earlier maze, but leaves the start where it is, and open.
 pub fn Maze.go_back_to(edit self, earlier: Maze) {
+  claim identical(self, Maze { ..earlier, start: old @start, clearance: @clearance })
+  claim (old self).start_is_walled_in(earlier) or identical(@clearance, earlier.clearance)
+  claim every tile: Tile {
+    @is_wall(tile) == earlier.is_wall(tile)
+      or (earlier.is_wall(tile) and not (old self).is_wall(tile) and @is_near_the_start(tile))
+  }
+
   var restored = Maze { ..earlier, start: @start }
   if @start_is_walled_in(earlier) {
     room = disk(@start, start_radius)
     for tile in room.nearby_tiles() {
-      left_open = min(@clearance[tile], room.depth_at(center_of(tile)))
-      restored.clearance[tile] = max(earlier.clearance[tile], left_open)
+      left_open = @clearance[tile].min_ignoring_nan(room.depth_at(center_of(tile)))
+      if left_open > earlier.clearance[tile] { restored.clearance[tile] = left_open }
     }
   }
 
@@ -153,8 +164,17 @@ pub fn Maze.keep_open(edit self, tile: Tile) {
   @clearance[tile] = max(@clearance[tile], 0.3)
 }
 
+pub spec fn Maze.has_a_buried_reservoir(self) -> Bool {
+  any tile: Tile { @pool[tile] > @clearance[tile] }
+}
+
 pub fn Maze.forget_buried_reservoirs(edit self) {
-  for tile in 0..tile_count { @pool[tile] = min(@pool[tile], @clearance[tile]) }
+  claim not @has_a_buried_reservoir()
+  claim (old self).has_a_buried_reservoir() or identical(self, old self)
+
+  for tile in 0..tile_count {
+    if @pool[tile] > @clearance[tile] { @pool[tile] = @clearance[tile] }
+  }
 }
 
 fn distance_from_rim(tile: Tile) -> F32 {
