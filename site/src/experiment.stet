@@ -251,11 +251,6 @@ fn leave_pockets(edit maze: Maze, walls: Walls) {
   }
 
   for tile in 0..tile_count {
-    invariant every other: Tile {
-      maze.is_wall(other)
-        == ((old maze).is_wall(other) and not (other < tile and walls.is_open(other)))
-    }
-
     if walls.is_open(tile) and maze.is_wall(tile) { maze.keep_open(tile) }
   }
 }

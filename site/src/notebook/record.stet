@@ -55,7 +55,7 @@ fn look_at(experiment: Experiment) -> (Sample, Sketch) {
 }
 
 // `samples` has one for each second from 0, and `sketch` was made with the last of them.
-// `changed_at` is the second in which a tool first changed the run.
+// `changed_at` is the second in which a tool or Undo first changed the run.
 pub type Record {
   pub readonly key number: Int,
   pub readonly layout: Layout,
