@@ -50,6 +50,10 @@ pub type Experiment {
   claim every pub method except [pour_reservoir] {
     if old @has_begun() { @dish.keeps_the_attractant_of(old @dish) }
   }
+  // A reservoir that was taken back stays capped, until it's poured or put back again.
+  claim every pub method except [pour_reservoir, go_back_to] {
+    if old @has_begun() { @dish.is_capped == old @dish.is_capped }
+  }
   // Only digging or a reservoir can make a dead end forget a cell. Going back to an earlier maze
   // can do the work of either, and has its own claim for when it doesn't.
   claim every pub method except [dig, pour_reservoir, go_back_to] {
@@ -183,11 +187,31 @@ pub fn Experiment.pour_reservoir(edit self, stroke: Stroke) {
     }
   }
 
+  claim if old @has_begun() {
+    every tile: Tile {
+      @dish.is_capped[tile] == (old @dish.is_capped)[tile]
+        or (not @dish.is_capped[tile] and stroke.depth_at(center_of(tile)) > 0)
+    }
+  }
+
   @maze.add_reservoir(stroke)
   match_the_maze(edit @dish, edit @maze, @seed)
   for tile in stroke.nearby_tiles() {
     is_covered = stroke.depth_at(center_of(tile)) > 0
     if is_covered and @maze.is_reservoir(tile) { @dish.fill_reservoir(tile) }
+  }
+}
+
+// Whether this has an earlier maze's walls, but for those that stay down to spare a cell or the
+// start. During a run it has that maze's reservoirs too, and any others are capped.
+pub spec fn Experiment.has_gone_back_to(self, earlier: Maze, from: Maze) -> Bool {
+  every tile: Tile {
+    is_spared = @dish.cells.any(cell => cell.place.tile() == tile)
+      or (from.start_is_walled_in(earlier) and @maze.is_near_the_start(tile))
+    has_its_reservoir = @maze.is_reservoir(tile) == earlier.is_reservoir(tile)
+      and @dish.is_capped[tile] != earlier.is_reservoir(tile)
+    (@maze.is_wall(tile) == earlier.is_wall(tile) or (earlier.is_wall(tile) and is_spared))
+      and (has_its_reservoir or not @has_begun())
   }
 }
 
@@ -199,22 +223,8 @@ pub fn Experiment.go_back_to(edit self, earlier: Maze) {
       or (identical(@maze.clearance, earlier.clearance) and identical(@maze.pool, earlier.pool))
   }
 
-  // A wall only stays down to spare a cell or the start.
-  claim every tile: Tile {
-    @maze.is_wall(tile) == earlier.is_wall(tile)
-      or (earlier.is_wall(tile)
-        and (@dish.cells.any(cell => cell.place.tile() == tile)
-          or ((old @maze).start_is_walled_in(earlier) and @maze.is_near_the_start(tile))))
-  }
-
-  // During a run, just the earlier reservoirs can feed the maze, and no unit is added, lost or
-  // moved.
-  claim if @has_begun() {
-    @dish.attractant == old @dish.attractant and every tile: Tile {
-      @maze.is_reservoir(tile) == earlier.is_reservoir(tile)
-        and @dish.is_capped[tile] != earlier.is_reservoir(tile)
-    }
-  }
+  claim @has_gone_back_to(earlier, old @maze)
+  claim if @has_begun() { @dish.attractant == old @dish.attractant }
 
   // It turns no cell, and only moves those that are in the way.
   claim every i, cell in old @dish.cells {
@@ -275,6 +285,7 @@ pub fn Experiment.resurvey(edit self) {
 fn match_the_maze(edit dish: Dish, edit maze: Maze, seed: u32) {
   claim have_the_same_walls(dish, maze)
   claim if dish.cells.is_empty() { is_even(dish) } else { dish.attractant == old dish.attractant }
+  claim dish.cells.is_empty() or dish.is_capped == old dish.is_capped
   claim dish.cells.size == old dish.cells.size
   claim every i, cell in old dish.cells {
     identical(dish.cells[i].mind, cell.mind)

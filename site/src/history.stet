@@ -25,7 +25,11 @@ pub fn History.note_press(edit self, tool: Tool, experiment: Experiment) {
 
 pub fn History.undo(edit self, edit experiment: Experiment) {
   claim identical(@mazes, (old @mazes)[..max(old @mazes.size - 1, 0)])
-  claim old @can_undo() or identical(experiment, old experiment)
+  claim if (old @mazes).last() is some(earlier) {
+    experiment.has_gone_back_to(earlier, old experiment.maze)
+  } else {
+    identical(experiment, old experiment)
+  }
 
   // Undo never ends a run, or changes its clock or its conditions.
   claim experiment.carries_on(old experiment)
