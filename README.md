@@ -9,6 +9,14 @@ junctions, and is fooled by the roomy ones.
     stet prove   # proves the rules
     stet test    # runs the tests, some of them in Chromium
 
+## Questions for the owner
+
+The section on Undo says what it does for now.
+
+- When Undo takes back a reservoir during a run, should what's left in it go back in the bottle? That
+  would lower the total, against rule 1, so it's sealed in and still counted.
+- When Undo fills in a dead end that has fooled cells, should its label go? Rule 5 keeps it up.
+
 ## What you can do
 
 Left alone, the page tours five mazes. Blue is attractant, and it turns violet and then black as
@@ -82,8 +90,8 @@ Where putting everything back would break one of the rules below, the rule wins:
 - **The start stays open.** If the Pipette has moved it onto ground that would turn back into wall,
   the ground within four tiles of it is left.
 - **No wall makes a dead end forget a cell,** even one that Undo puts back. So a dead end that's
-  filled in keeps its label and its hatching, unless none of it is left and it has fooled nobody.
-  Taking a wall away is like digging, and can end one.
+  partly or wholly filled in keeps its label and all of its hatching, unless none of it is left and it
+  has fooled nobody. Taking a wall away is like digging, and can end one.
 
 ## Dead ends
 
@@ -103,30 +111,32 @@ ground, even any that has since been walled over.
 
 ## The rules
 
-These are proved, for any walls, cells and conditions, and through every tool and step that the page
-can use. Start with the claims in experiment.stet, tools.stet, rules/dish.stet and notebook/.
+These are proved, for any walls, cells and conditions, and through every tool, step and Undo that the
+page can use. Start with the claims in experiment.stet, tools.stet, history.stet, rules/dish.stet and
+notebook/.
 
 1. **Every unit of attractant is in the maze, in a reservoir or consumed.** The three always add
    up to what was poured in, and the figures for the page count each under its own name. During a
-   run, no step, wall, digging or drop of cells changes that total. Pouring a reservoir only adds to
-   the reservoirs under the stroke, and a refill starts a new count. Attractant is only consumed on
-   a tile that has a cell.
+   run, no step, wall, digging, drop of cells or Undo changes that total. Pouring a reservoir only
+   adds to the reservoirs under the stroke, and a refill starts a new count. Attractant is only
+   consumed on a tile that has a cell.
 2. **No attractant passes through a wall.** Take any region that walls close off. In each step, what
    it holds and what has been eaten in it add up to the same as before. During a run, no tool moves
-   any.
+   any, and nor does Undo.
 3. **No cell passes through a wall,** is ever inside one, or is lost. In a step it goes at most a
    tile across and a tile down, over open ground. A new wall only moves the cells on the tiles that
    its stroke covers, and never through a wall that was already there. No other tool moves a cell.
+   Undo only moves those on ground that was wall before the stroke, and none through a wall.
    A drop on open ground lands every cell that the dish has room for, all on the side where it was
    aimed.
 4. **Cells have no map.** A step turns and moves each cell by its own crawl, and by nothing else. If
    two mazes have the same walls right around a cell, and the same attractant on its tile and the
    open ones beside it, then with the same luck it turns and moves alike in both. Which way a new
-   cell faces is luck alone, and no tool turns one.
+   cell faces is luck alone, and no tool or Undo turns one.
 5. **No wall makes a dead end forget a cell.** During a run, take a stroke of the Wall tool, from
    the press to the release, with any steps in between. Afterward every tile of a dead end is still
    in one, which still counts each cell that it did, and so has no lower a score. No step takes a
-   cell off a score either.
+   cell off a score either, and nor does an Undo that takes away no wall and brings back no reservoir.
 6. **No score counts a cell twice.** It's a count of the cells that the dead end has fooled. The
    figures count each cell once too, under its own fate.
 7. **Keeping score never affects the cells or the attractant.** A step leaves the dish just as it
@@ -140,6 +150,12 @@ can use. Start with the claims in experiment.stet, tools.stet, rules/dish.stet a
     second: the cells under each fate, and the units consumed. Adding a second changes no earlier one.
 12. **Nothing alters a record once it has ended,** short of deleting it, which removes no other. None
     goes past 5:00, and no number is used twice.
+13. **Until there are cells, a stroke and then Undo leave the maze exactly as it was.** The mazes from
+    before the last 20 strokes are kept, and each Undo uses up the latest.
+14. **Undo never ends a run, or changes its clock or its conditions,** the number of its cells or its
+    start. It puts back the earlier maze's walls, except on a tile that has a cell, or around a start
+    that has moved into them. During a run it puts back the reservoirs too, and no others give
+    anything up until they're poured again.
 
 ### Where the proofs stop
 
@@ -147,9 +163,11 @@ can use. Start with the claims in experiment.stet, tools.stet, rules/dish.stet a
   and the shaders do with those is only tested.
 - So it's only tested that the page begins, marks and ends a record when it should, and hands the
   notebook every second at any speed. That none was skipped is checked each time one is added.
-- Rule 2, and the side that a drop lands on, are about regions that are wholly closed off. If a wall
-  has a way around it, all that's proved is that the code evens out attractant between open tiles
-  that are side by side, and walks a drop's cells out by strides over open ground.
+- It's also only tested that the page notes each stroke, forgets them all when the dish is replaced,
+  and keeps a drawing without those that were taken back.
+- Rule 2, and the side that a drop lands on or that Undo sweeps a cell to, are about regions that are
+  wholly closed off. If a wall has a way around it, all that's proved is that the code evens out
+  attractant between open tiles that are side by side, and moves cells by strides over open ground.
 - Rule 5 takes it that any earlier digging or pouring has been surveyed, which the page does when a
   stroke ends. That it does is only tested.
 - Rules 5 and 6 go by the dead ends that were found, and the cells that were noted as fooled. A
@@ -170,6 +188,8 @@ A dish in which nothing moved would keep all of those rules. So these are tested
   tried with every spread and every appetite that eats;
 - that a wall has no holes, and that two places look joined in the picture just when they are;
 - that each tool does its job where it's used, that a drop spreads out, and that the start stays open;
+- that Undo sweeps cells to the nearest ground, leaves a pocket only where there's none, and keeps the
+  start open, and what it does to labels and fates;
 - that each ready-made maze has a way to a reservoir;
 - that the right dead ends are found. In generated street maps, they're compared with ones that are
   worked out from the streets alone. In random drawings, a plain walk checks that they can be reached,
@@ -195,8 +215,8 @@ Once there are cells in the dish:
 - **A wall can make a dead end, but never ends or splits one.** It keeps its label, its score and its
   coral cells, and goes on counting, even if it's sealed, filled in or cut off, or if the wall forces
   the way through it. A label that reads 0 when a wall is drawn stays up too.
-- **Only digging or a reservoir ends one,** by reaching it or its doorway. Its label goes, and its
-  score comes back if any of the place becomes a dead end again.
+- **Only digging, a reservoir or undoing a wall ends one,** by reaching it or its doorway. Its label
+  goes, and its score comes back if any of the place becomes a dead end again.
 - **When dead ends are joined or split, each score stays with the spot where its label first stood.**
   If that's no longer in a dead end, the score moves to the one that has the most of its old ground.
   So a joined dead end counts every cell that any of its parts fooled, once each. After a split, one
@@ -213,7 +233,7 @@ It's all in site/src. The simulation runs on the CPU in whole numbers, and the G
 | survey/ | the observer's side: dead ends, their scores, each cell's fate, and the magnifier's choice |
 | notebook/ | the records, their spreadsheet and the layout of their chart |
 | picture/ | the shaders |
-| page/, lab.stet | the views and their state. experiment.stet ties the rest together |
+| page/, lab.stet | the views and their state. experiment.stet ties the rest together, and history.stet keeps strokes for Undo |
 
 The page uses Stet's look, tabs, tooltips, shortcuts and icons, and extra/data_table for the records.
 Their ticks are the notebook's own and not the table's selection, since a new record is ticked. The
