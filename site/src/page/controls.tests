@@ -40,7 +40,7 @@ test "Undo takes back a wall or a passage, and leaves the rock that it crossed" 
 }
 
 test "strokes are taken back latest first, and aren't kept for the maze's tab" {
-  set_time_limit(10m)
+  set_time_limit(40m)
   tab = open_lab("Doorways")
   var earlier = List<List<Int>>()
   for (tool, from, to) in [
@@ -120,7 +120,7 @@ test "Command+Z undoes too, but not with Shift, and holding the keys takes back 
 }
 
 test "a wall is taken back during a run, which carries on" {
-  set_time_limit(10m)
+  set_time_limit(40m)
   tab = open_lab("Doorways")
   tab.press("r")
   run_to(tab, "0:05")

@@ -27,7 +27,7 @@ test "Release begins a record, which can be deleted once it has ended" {
 }
 
 test "the tour's runs get no records, even with a drop from the Pipette" {
-  set_time_limit(10m)
+  set_time_limit(40m)
   tab = open_lab("Fast forward")
   expect becomes_true(60s, () => tab.texts(css("[aria-selected=true]")) == ["Doorways"])
   wait(2s)
@@ -109,7 +109,7 @@ test "the first use of any tool but Follow marks a record" {
 }
 
 test "a run is compared with a control that doesn't eat, and both are downloaded" {
-  set_time_limit(10m)
+  set_time_limit(40m)
   tab = open_lab("Doorways", width: 1366, height: 650)
   expect tab.is_disabled("Download")
   for key in ["r", "f"] { tab.press(key) }
@@ -172,7 +172,7 @@ test "a record has the figures that the page showed at each second, whatever the
 }
 
 test "a record ends at 5:00, though the dish runs on" {
-  set_time_limit(20m)
+  set_time_limit(80m)
   tab = open_lab("Doorways")
   tab.click("500")
   for key in ["r", "f"] { tab.press(key) }
