@@ -133,12 +133,10 @@ notebook/.
    two mazes have the same walls right around a cell, and the same attractant on its tile and the
    open ones beside it, then with the same luck it turns and moves alike in both. Which way a new
    cell faces is luck alone, and no tool or Undo turns one.
-5. **No wall makes a dead end forget a cell.** During a run, take a stroke of the Wall tool, from
-   the press to the release, with any steps in between. Afterward every tile of a dead end is still
-   in one, which still counts each cell that it did, and so has no lower a score. No step takes a
-   cell off a score either, and nor does an Undo that takes away no wall and brings back no reservoir.
-6. **No score counts a cell twice.** It's a count of the cells that the dead end has fooled. The
-   figures count each cell once too, under its own fate.
+5. **No wall makes a dead end forget a cell.** After a stroke of the Wall tool during a run, all the
+   ground of a dead end is still in one, which still counts every cell that it did. No step takes a
+   cell off a score either. Nor does Undo, unless it takes away a wall or brings back a reservoir.
+6. **No score counts a cell twice.** The figures count each cell once too, under its own fate.
 7. **Keeping score never affects the cells or the attractant.** A step leaves the dish just as it
    would be with nobody watching, and neither finding the dead ends nor following a cell changes it.
    Nor does keeping records, since the compiler only lets the notebook read an experiment.
@@ -150,12 +148,12 @@ notebook/.
     second: the cells under each fate, and the units consumed. Adding a second changes no earlier one.
 12. **Nothing alters a record once it has ended,** short of deleting it, which removes no other. None
     goes past 5:00, and no number is used twice.
-13. **Until there are cells, a stroke and then Undo leave the maze exactly as it was.** The mazes from
-    before the last 20 strokes are kept, and each Undo uses up the latest.
+13. **Until there are cells, a stroke and then Undo leave the maze exactly as it was.** Undo takes
+    back the latest stroke first, and goes back as far as the last 20.
 14. **Undo never ends a run, or changes its clock or its conditions,** the number of its cells or its
-    start. It puts back the earlier maze's walls, except on a tile that has a cell, or around a start
-    that has moved into them. During a run it puts back the reservoirs too, and no others give
-    anything up until they're poured again.
+    start. It puts the walls back as they were, except where that would bury a cell or the start.
+    During a run it puts the reservoirs back where they were, but refills none, and one that it takes
+    away stops feeding the maze.
 
 ### Where the proofs stop
 
@@ -165,14 +163,14 @@ notebook/.
   notebook every second at any speed. That none was skipped is checked each time one is added.
 - It's also only tested that the page notes each stroke, forgets them all when the dish is replaced,
   and keeps a drawing without those that were taken back.
-- Rule 2, and the side that a drop lands on or that Undo sweeps a cell to, are about regions that are
-  wholly closed off. If a wall has a way around it, all that's proved is that the code evens out
-  attractant between open tiles that are side by side, and moves cells by strides over open ground.
-- Rule 5 takes it that any earlier digging or pouring has been surveyed, which the page does when a
-  stroke ends. That it does is only tested.
-- Rules 5 and 6 go by the dead ends that were found, and the cells that were noted as fooled. A
-  survey is proved to find no dead end over a reservoir, and each one on the chart's list that has
-  fooled a cell gets a label with its score. The rest of finding, listing and noting is only tested.
+- Rules 2 and 3 are proved for walls that wholly close a region off. Where a wall has a way around
+  it, a crawling cell is still proved not to hop it. It isn't proved that attractant never crosses
+  such a wall, or that a drop, a new wall or Undo never carries a cell across one.
+- Rule 5 relies on the page finding the dead ends again after each stroke, which is only tested.
+- Rules 5 and 6 don't say that a score is right. Which places are dead ends, and which cells they
+  fooled, is only tested, and so is what digging, pouring or undoing a wall does to a score. It's
+  proved that no dead end is found over a reservoir, and that each one on the page's list has a label
+  with its score once it has fooled a cell.
 - The proofs are about calls that return. Indexes and sums that aren't proved safe are checked at run
   time, and a failed check is a panic.
 
@@ -180,7 +178,8 @@ notebook/.
 
 A dish in which nothing moved would keep all of those rules. So these are tested:
 
-- that attractant spreads alike in all directions, and that reservoirs top it up until they run dry;
+- that attractant spreads alike in all directions, that a thin wall stops it even if there's a way
+  around, and that reservoirs top it up until they run dry;
 - that cells climb slopes, leave stragglers, pass shallow dead ends by and are fooled by deep ones;
 - that a front divides evenly between two arms that are alike, whichever way they face;
 - what each condition does to a run in Doorways, and that cells with no appetite follow a dug slope.
