@@ -64,3 +64,62 @@ README.md allows each of these, but they could mislead a student.
 - **A reservoir can come back partly empty.** In Doorways, draw a Wall from (192, 50) to (192, 78),
   Release, and Undo. "In reservoirs" is 1,776,000,000 and not 2,304,000,000, though the ticket says
   that reservoirs are as they were. Should Undo refill it, as pouring would?
+
+## 2027-01-09, at 9ad8181, away from Undo
+
+Places and "run to" are as above. The bugs were seen on the page, in Chromium, with the opening
+conditions. The two from the last review weren't tried again.
+
+**Tried on the page, and found sound:** a whole round of the tour at fast forward, with no growth in
+memory; the shortcuts with nothing focused, on a record's tick and after a Delete; a double click on
+Delete; and the layout on a laptop, a tablet and a phone, apart from bug 2.
+
+**Tried without the page:** all 36 sets of conditions in Doorways; building and surveying 600 Warrens
+and 600 Rings; 200 shaky walls drawn across a corridor among 10,000 crawling cells, none of which
+left a hole; and boxes and round rooms in Open dish, at every 15 degrees, which led to bug 1. Nothing
+panicked, and no proved rule was seen to break. A real GPU wasn't tried.
+
+### Bugs
+
+**1. A large room with one narrow door can be no dead end at all, so it fools nobody.**
+
+- Input: in a fresh Open dish, drag one Wall through (150, 58), (150, 34), (90, 34), (90, 94),
+  (150, 94) and (150, 70). That's a square room of about 3,100 tiles, with no reservoir and one door
+  about 8 tiles wide. Release, and run to 0:40.
+- Right: a label of about 1,100, with hatching and coral cells. The room meets README.md's definition
+  many times over, and SPEC.md is about "revealing which roomy dead ends fooled them". README.md lets
+  a dead end begin beyond a junction at its door, but not vanish. Counted without the page, 1,109
+  cells climbed into it before reaching a reservoir.
+- Seen: no label and no hatching, and "Fooled, in a dead end" reads 0, with the room packed with
+  cells. The record's picture has no score. With the door 7 tiles higher, from (150, 51) to (150, 63),
+  the same room reads "1,195 fooled".
+- A post in the doorway does it too. Drag a Wall through (100, 58), (100, 34), (160, 34), (160, 94),
+  (100, 94) and (100, 70), and the room reads "1,331 fooled" at 0:30. Click Wall at (98, 64) as well,
+  before Release, and there's no label and 0 fooled. About as many arrive, 44.2% against 44.0%.
+- So does a slant. A box that's open toward the start, through (95, 84), (155, 84), (155, 44) and
+  (95, 44), reads "659 fooled" at 0:30. Turned by 30 degrees, through (109, 96), (161, 66), (141, 32)
+  and (89, 62), it has no label and 0 fooled, though about 600 cells climb into it. Without the page,
+  that box was missed at 7 of 24 angles, and round rooms of six shapes were all missed when the door
+  faced straight away from the start.
+
+**2. A label near the rim loses its first digits, so on a phone 3,027 reads as 27.**
+
+- Input: in a window of 375 by 667, choose Solid block. Dig from (20, 64) to (184, 64), and then
+  through (50, 64), (50, 7) and (150, 7). Release, and run to 0:20.
+- Right: "3,027 fooled", which is the score, and is what the label's text says.
+- Seen: the dish's edge cuts the label off, and it shows "27 fooled", with only a sliver of the 0.
+  At 390 by 844 it shows ",027 fooled". At 1366 by 768 that label is whole, but one on a passage dug
+  through (20, 64), (4, 64) and (4, 124) loses half of its first digit.
+
+### For the owner to decide
+
+These were counted without the page.
+
+- **A crowd on a gentle slope counts as straggling, and mostly isn't fooled.** In Mirage, with a
+  Quarter appetite and 500 cells, 368 are in the hall's dead end at 1:00, against 7 with no appetite.
+  So the slope led them there, but the label reads 43, and "Climbing a slope" was 0 at each of four
+  looks. A student who compares conditions would conclude that the hall hardly fooled them. Should
+  what counts as climbing depend on the conditions?
+- **A gold cell is never fooled, and README.md doesn't say so.** It says that a cell is fooled "if
+  it's following a slope as it goes in". In Doorways, by 1:00, 445 cells that had been to the reservoir
+  had climbed into the last room, whose label of 1,053 leaves them out. Is that meant?
