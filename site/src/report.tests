@@ -1,8 +1,10 @@
 // What the labels and the figures say when the maze is drawn on during a run.
 import shading { vec2 }
 import ./experiment { steps_in_a_second }
+import ./mazes/layout { Layout }
 import ./mazes/maze { Maze }
 import ./mazes/trials
+import ./rules/grid { Column, Row }
 import ./tools { Tool }
 
 fn Experiment.run(edit self, seconds: Size) {
@@ -17,10 +19,15 @@ fn paused(take maze: Maze, seconds: Size) -> Experiment {
 }
 
 // Presses, drags and lets go, as the page does.
-fn Experiment.draw(edit self, tool: Tool, from: (F32, F32), to: (F32, F32)) {
-  tool.press(edit self, vec2(from.0, from.1))
-  tool.drag(edit self, vec2(from.0, from.1), vec2(to.0, to.1))
+fn Experiment.draw_through(edit self, tool: Tool, places: [(F32, F32)]) {
+  points = places.map(place => vec2(place.0, place.1))
+  tool.press(edit self, points[0])
+  for k in 1..points.size { tool.drag(edit self, points[k - 1], points[k]) }
   @resurvey()
+}
+
+fn Experiment.draw(edit self, tool: Tool, from: (F32, F32), to: (F32, F32)) {
+  @draw_through(tool, [from, to])
 }
 
 fn Experiment.click(edit self, tool: Tool, at: (F32, F32)) { @draw(tool, at, at) }
@@ -203,6 +210,74 @@ test "a maze that's refilled with no way to a reservoir has no dead ends" {
   experiment.release()
   experiment.run(5)
   expect experiment.labels().is_empty() and Report.of(experiment).count_of(:fooled) == 0
+}
+
+// ## Rooms
+
+fn Experiment.is_hatched(self, column: Column, row: Row) -> Bool {
+  @census.chart.dead_ends.any(dead_end => {
+    dead_end.tiles.has(grid.tile_at(column, row)) and @census.has_label(dead_end, @dish)
+  })
+}
+
+fn open_dish_after(walls: [List<(F32, F32)>], seconds: Size) -> Experiment {
+  var experiment = Experiment(trials.open_dish(), 1)
+  for wall in walls { experiment.draw_through(:wall, wall) }
+  experiment.release()
+  experiment.run(seconds)
+  experiment
+}
+
+const square_room: List<(F32, F32)> = [
+  (150, 58), (150, 34), (90, 34), (90, 94), (150, 94), (150, 70),
+]
+
+const round_room: List<(F32, F32)> = [
+  (148, 58), (141, 43), (120, 34), (99, 43), (90, 64), (99, 85), (120, 94), (141, 85), (148, 70),
+]
+
+test "a room whose door faces away from the start fools the cells that climb in" {
+  set_time_limit(5m)
+  (wall, fewest, most) = each((square_room, 900, 1400), (round_room, 650, 1050))
+  experiment = open_dish_after([wall], 40)
+  labels = experiment.labels()
+  expect labels.size == 1 and fewest <= labels[0] <= most and experiment.is_hatched(120, 64)
+}
+
+test "a post in its doorway doesn't hide a room" {
+  set_time_limit(5m)
+  room: List<(F32, F32)> = [(100, 58), (100, 34), (160, 34), (160, 94), (100, 94), (100, 70)]
+  labels = open_dish_after([room, [(98, 64)]], 30).labels()
+  expect labels.size == 1 and 900 <= labels[0] <= 1500
+}
+
+test "a box that stands on a slant is a dead end" {
+  set_time_limit(5m)
+  labels = open_dish_after([[(109, 96), (161, 66), (141, 32), (89, 62)]], 30).labels()
+  expect labels.size == 1 and 450 <= labels[0] <= 800
+}
+
+test "a room with two doors is no dead end" {
+  set_time_limit(5m)
+  upper: List<(F32, F32)> = [(100, 58), (100, 34), (160, 34), (160, 58)]
+  lower: List<(F32, F32)> = [(100, 70), (100, 94), (160, 94), (160, 70)]
+  experiment = open_dish_after([upper, lower], 40)
+  expect experiment.labels().is_empty() and experiment.census.chart.dead_ends.is_empty()
+}
+
+const known_scores: List<(Layout, List<Int>)> = [
+  (:open_dish, []),
+  (:doorways, [81, 562, 1675, 1305, 1096, 1053]),
+  (:mirage, [3783]),
+  (:delta, [480, 474, 1623, 1314]),
+]
+
+test "each ready-made maze has its known scores at 0:40, to within a tenth or 30" {
+  set_time_limit(10m)
+  (layout, known) = each(known_scores)
+  labels = paused(layout.build(1), 40).labels()
+  expect labels.size == known.size
+  expect every k, score in known { (labels[k] - score).abs() <= max(score / 10, 30) }
 }
 
 // ## Going back to an earlier maze
