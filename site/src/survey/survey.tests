@@ -1,4 +1,5 @@
-import shading { Vec2, vec2 }
+import math { tau }
+import shading { Vec2, direction, mix, vec2 }
 import ../mazes/layout { Layout }
 import ../mazes/maze { Stroke, disk }
 import ../mazes/trials
@@ -161,4 +162,73 @@ test "in any drawing, the dead ends can be reached, and none is on the way to an
 
   steps_around = steps_to_each_tile(maze, inside)
   expect every tile in 0..tile_count { inside.has(tile) or steps_around[tile] == steps[tile] }
+}
+
+// ## Rooms
+
+// A room in the Open dish. Its wall runs through `corners`, and its door is from the last of them
+// back to the first.
+data Room { corners: List<Vec2>, post: Vec2? }
+
+// Boxes that are open at one end, boxes with a narrower door, and round rooms, facing any way.
+fn Room.random(seed: u32) -> Room {
+  var dice = Dice { state: seed }
+  half_width = mix(9, 22, dice.roll())
+  half_depth = half_width * mix(1, 1.5, dice.roll())
+  jamb = vec2(half_depth, half_width * mix(0.3, 0.7, dice.roll()))
+  box = [vec2(half_depth, half_width), vec2(-half_depth, half_width)]
+  one_side: List<Vec2> = match dice.below(3) {
+    0 => box[..]
+    1 => [jamb][..] + box
+    else => List.filled_by(6, k => {
+      direction(mix(jamb.y / half_depth, tau * 0.45, F32(k) / 5)) * half_depth
+    })
+  }
+
+  (middle, turn) = (vec2(120, 54 + 20 * dice.roll()), direction(dice.roll() * tau))
+  outline = one_side + one_side.reversed().map(point => vec2(point.x, -point.y))
+  post = vec2(one_side[0].x + 6 * (dice.roll() - 0.5), one_side[0].y * (dice.roll() - 0.5))
+  Room {
+    corners: outline.map(point => middle + point.rotate(turn)),
+    post: if one_side[0].y > 6 and dice.roll() < 0.5 { middle + post.rotate(turn) } else { none },
+  }
+}
+
+fn Room.built(self) -> Maze {
+  var maze = trials.open_dish()
+  for k in 1..@corners.size {
+    maze.build_wall(Stroke { from: @corners[k - 1], to: @corners[k], radius: 1.8 })
+  }
+
+  if @post is some(at) { maze.build_wall(disk(at, 1.8)) }
+  maze
+}
+
+// How far a point is inside the line that leaves one corner for the next.
+fn Room.depth_past(self, corner: Size, point: Vec2) -> F32 {
+  side = @corners[(corner + 1) % @corners.size] - @corners[corner]
+  (point - @corners[corner]).dot(side.normalize_or_zero().perpendicular())
+}
+
+// A post that touches one side of the door can carry it out a little way.
+fn Room.has(self, point: Vec2) -> Bool {
+  every corner in 0..@corners.size { @depth_past(corner, point) > -1 }
+}
+
+test "a room with one door is one dead end, whatever its shape and whichever way it faces" {
+  set_time_limit(5m)
+  room = Room.random(u32(each(0..150)))
+  maze = room.built()
+  dead_ends = Survey.of(maze).dead_ends
+  expect dead_ends.size == 1 and dead_ends[0].tiles.all(tile => room.has(center_of(tile)))
+
+  // At most 120 tiles are left out, beyond the doorway.
+  found = Set.of(dead_ends[0].tiles)
+  expect List.filled_by(tile_count, tile => Tile(tile)).count(tile => {
+    point = center_of(tile)
+    not found.has(tile)
+      and not maze.is_wall(tile)
+      and room.depth_past(room.corners.size - 1, point) > 9
+      and room.has(point)
+  }) <= 120
 }
