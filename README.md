@@ -101,9 +101,14 @@ ground, even any that has since been walled over.
 
 - Counted from its door, it has at least 50 tiles, and at least three quarters of the square of the
   door's width. So a nook isn't one, and nor is the corner of a room.
-- It begins six steps past the line where its way parts from the others, so it has to be deeper than
-  that, and it can take in the outer corner of a wide bend. Where two ways from the start meet at its
-  door, it begins beyond their junction.
+- Its door can face any way. A post, which is a wall that stands alone and is at most six tiles
+  across, doesn't make one door into two.
+- It begins six steps past its door, or past the line where its way parts from the others, so it has
+  to be deeper than that, and it can take in the outer corner of a wide bend. At a junction it can
+  begin farther in, and leave out up to 120 tiles.
+- **A room can still be missed,** wholly or in part, if a wall that's more than a post comes nearer to
+  the middle of its door than three eighths of the door's width. That could be a pillar in the
+  doorway, a screen just in front of it or behind it, or the far side of a much narrower passage.
 - A loop is a dead end when it's found to have one door. The two passages of a loop that hangs from
   one junction can count as one door or as two, depending on how it's reached from the start.
 - It keeps counting when a wall forces the way through it, so cells that are on their way to a
@@ -191,7 +196,8 @@ A dish in which nothing moved would keep all of those rules. So these are tested
   start open, and what it does to labels and fates;
 - that each ready-made maze has a way to a reservoir;
 - that the right dead ends are found. In generated street maps, they're compared with ones that are
-  worked out from the streets alone. In random drawings, a plain walk checks that they can be reached,
+  worked out from the streets alone, and in boxes and round rooms at any angle, with the outlines that
+  they were drawn from. In random drawings, a plain walk checks that they can be reached,
   and that none is on the way to anywhere else;
 - which cells count as fooled, that labels stay up and fooled cells stay coral when a wall is drawn,
   and what digging and reservoirs do to a score;

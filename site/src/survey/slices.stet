@@ -19,7 +19,7 @@ pub fn Slice.width(self) -> Size { @tiles.size / thickness }
 
 // The slices that can be reached from the start, with the nearest first.
 pub fn cut(walls: Walls, start: Tile) -> List<Slice> {
-  (order, distances) = walk(walls, start)
+  Walk { order, distances } = walk(walls, [start])
   var slices = List<Slice>(), owners: List<Size?> = List.filled(tile_count, none)
   for tile in order {
     if owners[tile] is none { add_slice(edit slices, edit owners, tile, distances, walls) }
@@ -28,22 +28,35 @@ pub fn cut(walls: Walls, start: Tile) -> List<Slice> {
   slices
 }
 
-// The open tiles in the order that a walk from the start reaches them, and how many steps each
-// takes.
-fn walk(walls: Walls, start: Tile) -> (List<Tile>, List<Size>) {
-  var order: List<Tile> = [start], distances: List<Size> = List.filled(tile_count, 0), done = 0
+// The open tiles in the order that a walk reaches them, and how many steps each takes.
+pub data Walk { order: List<Tile>, distances: List<Size> }
+
+// A tile beside this one that's a step nearer to where the walk began, and that may be used.
+pub fn Walk.way_to(self, tile: Tile, may_use: fn(Tile) -> Bool) -> Tile? {
+  for side in Side.all {
+    next = grid.beside(tile, side) else continue
+    if @distances[next] < @distances[tile] and may_use(next) { return next }
+  }
+
+  none
+}
+
+pub fn walk(walls: Walls, starts: [Tile]) -> Walk {
+  var order: List<Tile> = starts, distances: List<Size> = List.filled(tile_count, 0), done = 0
+  var is_reached = List.filled(tile_count, false)
+  for tile in starts { is_reached[tile] = true }
   while done < order.size {
     tile = order[done]
     done += 1
     for side in Side.all {
       next = walls.open_beside(tile, side) else continue
-      if next == start or distances[next] > 0 { continue }
-      distances[next] = distances[tile] + 1
+      if is_reached[next] { continue }
+      (is_reached[next], distances[next]) = (true, distances[tile] + 1)
       order.push(next)
     }
   }
 
-  (order, distances)
+  Walk { order, distances }
 }
 
 // Spreads from one tile over all that it's joined to at the same depth.

@@ -1,9 +1,10 @@
 // Finds a maze's dead ends. This is the student's map, for keeping score, and no cell can see it.
 import ../mazes/maze { Maze, center_of }
-import ../rules/grid { Tile }
+import ../rules/grid { Tile, tile_count }
 import ../rules/place { Place }
 import ../rules/walls { Walls }
-import ./slices { Slice }
+import ./doors
+import ./slices { Slice, Walk }
 
 // A cell that only looks in at the door wasn't fooled, so a dead end begins this many slices in.
 const threshold = 3
@@ -11,6 +12,10 @@ pub const doorway_steps = threshold * slices.thickness
 
 // Anything with fewer tiles than this is only a nook.
 const smallest_area = 50
+
+// A slice can slant into a junction, so a dead end that has no more tiles than this between it and
+// its door is as good as whole.
+const most_left_out = 120
 
 // `middle` is the roomiest place in it.
 pub data DeadEnd { tiles: List<Tile>, middle: Tile }
@@ -30,7 +35,8 @@ pub fn Survey.supposing(walls: Walls, maze: Maze) -> Survey {
     found.tiles.has(found.middle) and every tile in found.tiles { not maze.is_reservoir(tile) }
   }
 
-  all = slices.cut(walls, Place.near(maze.start).tile())
+  start = Place.near(maze.start).tile()
+  all = slices.cut(walls, start)
   has_reservoir = all.map(slice => slice.tiles.any(tile => maze.is_reservoir(tile)))
   var survey = Survey { has_way_out: has_reservoir.has(true) }
   if not survey.has_way_out { return survey }
@@ -39,17 +45,62 @@ pub fn Survey.supposing(walls: Walls, maze: Maze) -> Survey {
   for door in 0..all.size {
     if taken.has(door) or is_in_a_junction(all[door]) { continue }
     inside = closed_off_by(door, all, has_reservoir) else continue
-
-    // The corner of a room is wider than it's deep, and doesn't count.
-    width = all[door].width()
-    if inside.sum(k => all[k].tiles.size) < max(width * width * 3 / 4, smallest_area) { continue }
+    if not is_roomy(inside.sum(k => all[k].tiles.size), all[door].width()) { continue }
     deep = inside.filter(k => all[k].depth >= all[door].depth + threshold)
     if deep.is_empty() { continue }
     for k in inside { taken.add(k) }
     survey.add(deep.flat_map(k => all[k].tiles), maze)
   }
 
+  survey.add_missed_rooms(walls, start, maze)
   survey
+}
+
+// The corner of a room is wider than it's deep, and doesn't count.
+fn is_roomy(area: Int, door_width: Int) -> Bool {
+  area >= max(door_width * door_width * 3 / 4, smallest_area)
+}
+
+// Adds each room that the slices have passed over, or have found only a part of.
+fn Survey.add_missed_rooms(edit self, walls: Walls, start: Tile, maze: Maze) {
+  from_start = slices.walk(walls, [start])
+  rooms = doors.of_empty_rooms(walls, from_start, maze)
+    .filter(((door, area)) => is_roomy(area, door.width()))
+
+  // The largest come first, since they take in any others that are behind their doors.
+  var is_seen = List.filled(tile_count, false)
+  for (door, _) in rooms.sorted_by(((_, area)) => -area) {
+    if door.sill(walls).any(tile => is_seen[tile]) { continue }
+    inside = door.walk_in(walls)
+    for tile in inside.order { is_seen[tile] = true }
+    @add_room(past_the_doorway(inside, from_start, walls), maze)
+  }
+}
+
+// This takes in any corner of the doorway that's soonest reached from the room's side.
+fn past_the_doorway(inside: Walk, from_start: Walk, walls: Walls) -> Set<Tile> {
+  var room = Set.of(inside.order.filter(tile => inside.distances[tile] >= doorway_steps))
+  doorway = inside.order.filter(tile => 0 < inside.distances[tile] < doorway_steps)
+  for tile in doorway.sorted_by(tile => from_start.distances[tile]) {
+    if from_start.way_to(tile, next => walls.is_open(next) and not room.has(next)) is none {
+      room.add(tile)
+    }
+  }
+
+  room
+}
+
+// A room takes the place of the dead ends that it overlaps, unless they have nearly all of it.
+fn Survey.add_room(edit self, take room: Set<Tile>, maze: Maze) {
+  found = @dead_ends.filter(dead_end => dead_end.tiles.any(tile => room.has(tile)))
+  for dead_end in found { room.extend(dead_end.tiles) }
+  missed = room.size - found.sum(dead_end => dead_end.tiles.size)
+  if room.is_empty() or (missed <= most_left_out and not found.is_empty()) { return }
+
+  // Measuring a room from its door isn't proved, so this makes sure of what it said.
+  if room.any(tile => maze.is_reservoir(tile)) { return }
+  @dead_ends.retain(dead_end => not room.has(dead_end.middle))
+  @add(room.keys(), maze)
 }
 
 // Where two ways have merged, a slanting slice still reaches back across their junction, by as many
