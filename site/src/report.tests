@@ -1,6 +1,7 @@
 // What the labels and the figures say when the maze is drawn on during a run.
 import shading { vec2 }
 import ./experiment { steps_in_a_second }
+import ./history { History }
 import ./mazes/layout { Layout }
 import ./mazes/maze { Maze }
 import ./mazes/trials
@@ -210,6 +211,49 @@ test "a maze that's refilled with no way to a reservoir has no dead ends" {
   experiment.release()
   experiment.run(5)
   expect experiment.labels().is_empty() and Report.of(experiment).count_of(:fooled) == 0
+}
+
+// Draws a stroke that Undo can take back.
+fn History.draw(edit self, edit experiment: Experiment, tool: Tool, places: [(F32, F32)]) {
+  @note_press(tool, experiment)
+  experiment.draw_through(tool, places)
+}
+
+fn Experiment.score_at(self, column: Column, row: Row) -> Size {
+  middle = @census.chart.dead_end_at(grid.tile_at(column, row)) else panic("not a dead end")
+  @census.count_fooled_by(middle)
+}
+
+fn are_within(most: Int, a: Int, b: Int) -> Bool { (a - b).abs() <= most }
+
+test "a wall far ahead of the crowd doesn't count the cells that it shuts in" {
+  set_time_limit(5m)
+  var walled = paused(trials.delta(), 9), history = History()
+  var control = copy walled
+  history.draw(edit walled, :wall, [(160, 50), (160, 62)])
+  walled.run(1)
+  control.run(1)
+  for _ in 0..2 {
+    expect are_within(50, walled.score_at(189, 19), control.score_at(189, 19))
+    expect are_within(50, walled.count_coral(), control.count_coral())
+    history.undo(edit walled)
+  }
+
+  walled.run(20)
+  control.run(20)
+  expect are_within(80, walled.score_at(189, 19), control.score_at(189, 19))
+}
+
+test "a wall that pushes cells into a dead end doesn't fool them" {
+  set_time_limit(2m)
+  var walled = paused(trials.mirage(), 4)
+  var control = copy walled
+
+  // The front is pouring through the hall's doorway, and this is drawn across it.
+  walled.draw(:wall, (38, 62), (62, 62))
+  walled.step()
+  control.step()
+  expect 2000 < walled.score_at(120, 38) <= control.score_at(120, 38)
 }
 
 // ## Rooms
