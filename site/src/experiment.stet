@@ -61,6 +61,12 @@ pub type Experiment {
       @census.remembers(old @census) and @is_surveyed_but_for_walls()
     }
   }
+  // No stroke, drop or Undo fools a cell.
+  claim every pub method except [step] {
+    every i: Size {
+      (old @census).counts_anywhere(i) or not @census.counts_anywhere(i)
+    }
+  }
 
 // Whether the maze has gained nothing but walls since its dead ends were last found.
 pub spec fn Experiment.is_surveyed_but_for_walls(self) -> Bool {
@@ -357,6 +363,13 @@ fn roomiest_side_of(tile: Tile, dish: Dish, maze: Maze) -> Side {
 pub fn Experiment.step(edit self) {
   // Keeping score never affects the cells or the attractant.
   claim if old @has_begun() { identical(some(@dish), (old @dish).stepped(@conditions)) }
+
+  // A cell is only fooled by climbing into a dead end, in this very step.
+  claim every i, cell in old @dish.cells {
+    (old @census).counts_anywhere(i)
+      or not @census.counts_anywhere(i)
+      or @census.sees_climbing_in(cell.place.tile(), @dish.cells[i])
+  }
 
   if not @has_begun() { return }
   @dish.step(@conditions)

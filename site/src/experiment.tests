@@ -12,6 +12,7 @@ import ./rules/mind { Mind }
 import ./rules/rooms { rooms_of }
 import ./rules/walls { Walls }
 import ./report { Report }
+import ./survey/chart { Chart }
 import ./survey/slices
 import ./survey/survey { Survey }
 
@@ -351,6 +352,52 @@ test "no wall costs a dead end its ground or its score, and no stroke costs a fa
 
     experiment.climb_from_the_start()
   }
+}
+
+// Whether a move goes into a dead end. A cell that a stroke has `shut_in` also goes into one when
+// it comes to the ground that was a dead end in the chart from `before` that stroke.
+fn goes_in(from: Tile, to: Tile, chart: Chart, before: Chart, is_shut_in: Bool) -> Bool {
+  chart.dead_end_at(to) is not none
+    and (chart.dead_end_at(to) != chart.dead_end_at(from)
+      or (is_shut_in and before.dead_end_at(from) is none and before.dead_end_at(to) is not none))
+}
+
+test "whatever is drawn among them, cells turn coral by climbing into a dead end, and no other way" {
+  set_time_limit(10m)
+  layout = each(Layout.delta, :rings, :warren)
+  var running = Experiment(layout.build(1), 1, conditions: Conditions { crowd: :medium })
+  running.release()
+  running.run(12)
+  var dice = Dice { state: 1 }, most_shut_in = 0
+  for _ in 0..40 {
+    var experiment = copy running
+    experiment.apply(running.random_stroke(edit dice))
+    experiment.resurvey()
+    (before, chart) = (running.census.chart, experiment.census.chart)
+    var are_shut_in = List<Bool>()
+    for i, cell in running.dish.cells {
+      expect running.is_coral(i) or not experiment.is_coral(i)
+      are_shut_in.push(before.dead_end_at(cell.place.tile()) is none)
+    }
+
+    for _ in 0..12 {
+      earlier = copy experiment
+      experiment.step()
+      for i, cell in experiment.dish.cells {
+        from = earlier.dish.cells[i].place.tile()
+        if chart.dead_end_at(from) is none { are_shut_in[i] = false }
+        if not goes_in(from, cell.place.tile(), chart, before, are_shut_in[i]) {
+          expect earlier.is_coral(i) or not experiment.is_coral(i)
+        } else if cell.mind.arousal > 0.35 {
+          expect experiment.census.fate_of(i, cell) is :fooled | :arrived
+        }
+      }
+    }
+
+    most_shut_in = max(most_shut_in, are_shut_in.count(is_shut_in => is_shut_in))
+  }
+
+  expect most_shut_in > 100
 }
 
 // The units that each room has, or had until they were eaten there.

@@ -61,6 +61,17 @@ pub spec fn Census.has_no_lower_score(self, earlier: Census) -> Bool {
   }
 }
 
+// Whether any score counts the cell at this position.
+pub spec fn Census.counts_anywhere(self, position: Size) -> Bool {
+  position < @notes.size and not @notes[position].fooled_by.is_empty()
+}
+
+// Whether a cell that was on one tile has climbed from there into a dead end.
+pub spec fn Census.sees_climbing_in(self, from: Tile, cell: Cell) -> Bool {
+  to = cell.place.tile()
+  cell.mind.arousal > climbing_arousal and to != from and @chart.dead_end_at(to) is not none
+}
+
 // Brings the dead ends up to date after the maze has changed during a run.
 pub fn Census.resurvey(edit self, maze: Maze) {
   claim @has_the_notes_of(old self)
