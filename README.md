@@ -113,6 +113,9 @@ ground, even any that has since been walled over.
   one junction can count as one door or as two, depending on how it's reached from the start.
 - It keeps counting when a wall forces the way through it, so cells that are on their way to a
   reservoir can be counted as fooled.
+- **A stroke fools no cell.** One that's already on ground when that becomes a dead end isn't fooled
+  by it, and nor is one that's dropped, pushed or swept there. It still counts if it leaves and climbs
+  back in, or climbs into a part that was a dead end already.
 
 ## The rules
 

@@ -147,7 +147,7 @@ pub fn Experiment.drop_cells(edit self, near: Vec2, count: Size) {
     @dish.add_cell(Place.middle_of(tile).moved_toward(goal, @dish.walls))
   }
 
-  @census.observe(@dish.cells, @maze)
+  @census.note_placed(@dish.cells, @maze)
 }
 
 pub fn Experiment.build_wall(edit self, stroke: Stroke) {
@@ -255,7 +255,7 @@ pub fn Experiment.go_back_to(edit self, earlier: Maze) {
   leave_pockets(edit @maze, @dish.walls)
   @dish.cap_all_but(tile => @maze.is_reservoir(tile))
   @resurvey()
-  @census.note_swept(@dish.cells, @maze)
+  @census.note_placed(@dish.cells, @maze)
   @census.drop_empty_labels(walls_before, @dish.walls)
 }
 
@@ -372,6 +372,9 @@ pub fn Experiment.step(edit self) {
   }
 
   if not @has_begun() { return }
+
+  // A wall may have pushed cells since the last step.
+  @census.note_placed(@dish.cells, @maze)
   @dish.step(@conditions)
   @census.observe(@dish.cells, @maze)
   @steps += 1

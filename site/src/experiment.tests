@@ -397,7 +397,8 @@ test "whatever is drawn among them, cells turn coral by climbing into a dead end
     most_shut_in = max(most_shut_in, are_shut_in.count(is_shut_in => is_shut_in))
   }
 
-  expect most_shut_in > 100
+  // A wall can shut cells in where there are two ways to a reservoir. In the Warren it only pushes.
+  expect most_shut_in > 50 or layout is :warren
 }
 
 // The units that each room has, or had until they were eaten there.

@@ -2,7 +2,7 @@
 import ../mazes/maze { Maze }
 import ../rules/attractant { full }
 import ../rules/dish { Cell, Dish }
-import ../rules/grid { Tile }
+import ../rules/grid { Tile, tile_count }
 import ../rules/walls { Walls }
 import ./chart { Chart }
 import ./survey { DeadEnd }
@@ -19,16 +19,32 @@ pub table Fate | title: Str {
   arrived      | "Reached a reservoir"
 }
 
-// `tile` is where the cell was last seen, and `was_inside` says that this was in a dead end at the
-// time. `fooled_by` has the position of each score that it counts toward.
-data Note { tile: Tile, was_inside: Bool, fooled_by: List<Size> = [], has_arrived: Bool = false }
+// `tile` is where the cell was last seen, and `fooled_by` has the position of each score that it
+// counts toward. `has_stayed` says that it hasn't left the dead end since it went into one that
+// counts it. If it came to be in a dead end without going in, `shut_in_at` is the number of the
+// survey that was the latest then.
+data Note {
+  tile: Tile,
+  fooled_by: List<Size> = [],
+  has_stayed: Bool = false,
+  shut_in_at: Size = 0,
+  has_arrived: Bool = false,
+}
 
 // A score is pinned to a spot, and belongs to whichever dead end has that spot. It's kept for the
 // whole run, even while none does. `ground` is where it can move to if the spot is lost. Only one
 // that counts no cell can stop being shown.
 data Score { spot: Tile, ground: Set<Tile> = Set(), is_shown: Bool = true }
 
-pub type Census { pub readonly chart: Chart, scores: List<Score> = [], notes: List<Note> = [] }
+// `surveys` counts the times that the dead ends have been found again. For a tile that's in one,
+// `found_at` has the number of the survey that put it there.
+pub type Census {
+  pub readonly chart: Chart,
+  scores: List<Score> = [],
+  notes: List<Note> = [],
+  surveys: Size = 0,
+  found_at: List<Size> = List.filled(tile_count, 0),
+} where found_at.size == tile_count
   claim every note in @notes {
     every position in note.fooled_by { position < @scores.size and @scores[position].is_shown }
   }
@@ -66,10 +82,13 @@ pub spec fn Census.counts_anywhere(self, position: Size) -> Bool {
   position < @notes.size and not @notes[position].fooled_by.is_empty()
 }
 
-// Whether a cell that was on one tile has climbed from there into a dead end.
+// Whether a cell that was on one tile has climbed from there into a dead end, or into a part of one
+// that has been a dead end for longer.
 pub spec fn Census.sees_climbing_in(self, from: Tile, cell: Cell) -> Bool {
   to = cell.place.tile()
-  cell.mind.arousal > climbing_arousal and to != from and @chart.dead_end_at(to) is not none
+  cell.mind.arousal > climbing_arousal
+    and @chart.dead_end_at(to) is not none
+    and (@chart.dead_end_at(to) != @chart.dead_end_at(from) or @found_at[to] < @found_at[from])
 }
 
 // Brings the dead ends up to date after the maze has changed during a run.
@@ -80,8 +99,18 @@ pub fn Census.resurvey(edit self, maze: Maze) {
 
   were_caught = List.filled_by(@notes.size, i => @is_caught(i))
   for dead_end in @chart.dead_ends { mark_ground(edit @scores, dead_end) }
+  was_inside = List.filled_by(tile_count, tile => @chart.dead_end_at(tile) is not none)
   @chart.update(maze)
   move_lost_scores(edit @scores, @chart)
+
+  @surveys += 1
+  for tile in 0..tile_count {
+    if not was_inside[tile] { @found_at[tile] = @surveys }
+  }
+
+  for edit note in @notes {
+    if not was_inside[note.tile] { note.shut_in_at = @surveys }
+  }
 
   // If a dead end was split, each part counts the fooled cells that are in it.
   for i, was_caught in were_caught {
@@ -125,29 +154,43 @@ pub fn Census.observe(edit self, cells: [Cell], maze: Maze) {
 
   for i, cell in cells {
     tile = cell.place.tile()
+    if i == @notes.size { @notes.push(Note { tile }) }
+    if maze.is_reservoir(tile) { @notes[i].has_arrived = true }
+    from = @notes[i].tile
+    if tile == from { continue }
+    @notes[i].tile = tile
     inside = @chart.dead_end_at(tile)
-    if i == @notes.size { @notes.push(Note { tile, was_inside: inside is not none }) }
-    edit note = @notes[i]
-    has_entered =
-      not note.was_inside or (tile != note.tile and inside != @chart.dead_end_at(note.tile))
-    note.tile = tile
-    note.was_inside = inside is not none
-    if maze.is_reservoir(tile) { note.has_arrived = true }
-    if inside is some(dead_end) and has_entered and not note.has_arrived {
-      if cell.mind.arousal > climbing_arousal { @count_toward(dead_end, i) }
+    has_crossed = inside != @chart.dead_end_at(from)
+    if has_crossed { (@notes[i].has_stayed, @notes[i].shut_in_at) = (false, 0) }
+    dead_end = inside else continue
+
+    // A cell that was shut in can still go into the part that was a dead end already.
+    if has_crossed or @found_at[tile] < @notes[i].shut_in_at <= @found_at[from] {
+      is_climbing = cell.mind.arousal > climbing_arousal
+      if is_climbing and not @notes[i].has_arrived { @count_toward(dead_end, i) }
+      @notes[i].has_stayed = @has_fooled(dead_end, i)
     }
   }
 }
 
-// Notes where cells have been swept to. They didn't go there themselves, so none is fooled by it.
-pub fn Census.note_swept(edit self, cells: [Cell], maze: Maze) {
+// Notes where cells have been set down, pushed or swept to. They didn't go there themselves, so
+// none is fooled by it.
+pub fn Census.note_placed(edit self, cells: [Cell], maze: Maze) {
   claim @remembers(old self) and identical(@chart, old @chart)
 
-  for i, edit note in @notes {
-    tile = cells[i].place.tile()
+  for i, cell in cells {
+    tile = cell.place.tile()
+    if i == @notes.size {
+      @notes.push(Note { tile, has_arrived: maze.is_reservoir(tile) })
+    }
+
+    edit note = @notes[i]
     if tile == note.tile { continue }
+    if @chart.dead_end_at(tile) != @chart.dead_end_at(note.tile) {
+      (note.has_stayed, note.shut_in_at) = (false, @surveys)
+    }
+
     note.tile = tile
-    note.was_inside = @chart.dead_end_at(tile) is not none
     if maze.is_reservoir(tile) { note.has_arrived = true }
   }
 }
@@ -249,5 +292,7 @@ pub fn Census.fate_of(self, position: Size, cell: Cell) -> Fate {
 }
 
 fn Census.is_caught(self, position: Size) -> Bool {
-  @chart.dead_end_at(@notes[position].tile) is some(dead_end) and @has_fooled(dead_end, position)
+  @notes[position].has_stayed
+    and @chart.dead_end_at(@notes[position].tile) is some(dead_end)
+    and @has_fooled(dead_end, position)
 }
