@@ -72,6 +72,12 @@ pub fn stroke(tab: BrowserTab, from: (F64, F64), to: (F64, F64)) {
   tab.pointer_up()
 }
 
+pub fn stroke_through(tab: BrowserTab, places: [(F64, F64)]) {
+  drag(tab, places[0], places[0])
+  for place in places[1..] { point_at(tab, place) }
+  tab.pointer_up()
+}
+
 pub fn figures(tab: BrowserTab, selector: Str) -> List<Int> {
   tab.texts(css(selector)).map(text => text.replace(",", "").to_int() else panic("not a number"))
 }
