@@ -1,6 +1,6 @@
 // Whether the words that lie over the dish can be read.
 import test_tabs { BoundingBox, BrowserTab, css }
-import ../helpers { figures, open_lab, run_to, stroke, stroke_through }
+import ../helpers { figures, open_lab, pinned_at, run_to, stroke, stroke_through }
 
 with test_tabs
 
@@ -40,4 +40,41 @@ test "a label beside the rim is whole, and so is the hint about the keys" {
 
   show_the_hint(tab)
   expect tab.is_visible(hint) and is_whole(tab, "#dish-keys")
+}
+
+// The corners of the dish, and the middles of its sides.
+const around_the_rim: List<(F64, F64)> = [
+  (3, 3), (104, 3), (205, 3), (205, 40), (205, 125), (104, 125), (3, 125), (3, 90),
+]
+
+test "in any window, all that's written on the dish is whole, wherever it's pinned" {
+  set_time_limit(20m)
+  (width, height) = each((320, 568), (667, 375), (1366, 768))
+  tab = open_lab("Solid block", width: width, height: height)
+  show_the_hint(tab)
+  expect is_whole(tab, "#dish-keys") and is_whole(tab, ".notice[role=status]")
+
+  // The Pipette moves the start, which is shown again after a refill.
+  for (x, y) in around_the_rim {
+    for tool in ["2", "4"] {
+      tab.press(tool)
+      stroke(tab, (x, y), (x, y))
+    }
+
+    tab.press("r")
+    (pin_x, pin_y) = pinned_at(tab, ".start")
+    expect is_whole(tab, ".start") and (pin_x - x).abs() <= 10 and (pin_y - y).abs() <= 10
+  }
+
+  // Ground that's dug during a run is empty, so a dead end gets its label at once. That stands at
+  // its roomiest place, which is the round end here.
+  tab.press_in("Start over", "enter")
+  stroke(tab, (20, 64), (184, 64))
+  for key in ["r", "p"] { tab.press(key) }
+  for (x, y) in around_the_rim {
+    stroke_through(tab, [(x, y), (x.clamp(12, 196), y.clamp(12, 116)), (104, 64)])
+    expect is_whole(tab, ".verdict")
+    expect tab.bounding_box(css(".verdict")).overlaps(tab.bounding_box(css(".extents path")))
+    tab.press("ctrl+z")
+  }
 }
