@@ -38,9 +38,12 @@
 .stage { flex: 1; display: grid; place-items: center; container-type: size; }
 .dish {
   --tile: min(100cqw / 208, 100cqh / 128);
+  --width: calc(208 * var(--tile));
+  --height: calc(128 * var(--tile));
+  --margin: 4px;
   position: relative;
-  width: calc(208 * var(--tile));
-  height: calc(128 * var(--tile));
+  width: var(--width);
+  height: var(--height);
   overflow: hidden;
   border-radius: 14px;
 }
@@ -50,14 +53,42 @@
 .extents rect { fill: #ffc2c850; }
 .extents path { fill: url(#hatching); }
 
-.pin, .notice { position: absolute; translate: -50% -50%; white-space: nowrap; pointer-events: none; user-select: none; border-radius: 99rem; }
-.pin { left: calc(var(--x) * var(--tile)); top: calc(var(--y) * var(--tile)); font-size: clamp(9px, 2.5 * var(--tile), 14px); }
+.pin, .notice { position: absolute; pointer-events: none; user-select: none; }
+.pin {
+  --left: calc(var(--x) * var(--tile));
+  --top: calc(var(--y) * var(--tile));
+  left: var(--left);
+  top: var(--top);
+  translate: -50% -50%;
+  white-space: nowrap;
+  border-radius: 99rem;
+  font-size: clamp(9px, 2.5 * var(--tile), 14px);
+}
+
+/* Words near the rim are moved in, so that it doesn't cut them off. A percentage is of their own size. */
+.verdict, .start {
+  translate:
+    clamp(var(--margin) - var(--left), -50%, var(--width) - var(--margin) - var(--left) - 100%)
+    clamp(var(--margin) - var(--top), -50%, var(--height) - var(--margin) - var(--top) - 100%);
+}
 .verdict { padding: 0 0.5em; color: #ffc2c8; background: #070a12d0; font-variant-numeric: tabular-nums; }
 .verdict.spared { color: #9fe3c8; }
-.start { display: grid; place-content: center; width: calc(10 * var(--tile)); aspect-ratio: 1; color: var(--climbing); border: 1px dashed; }
+.start { display: grid; place-content: center; width: calc(10 * var(--tile)); min-width: min-content; aspect-ratio: 1; color: var(--climbing); border: 1px dashed; }
 .brush { width: calc(2 * var(--reach) * var(--tile)); aspect-ratio: 1; border: 1px solid #fff9; }
-.notice { left: 50%; top: 2rem; margin: 0; padding: 0.3rem 1rem; background: #070a12d0; }
-#dish-keys { top: auto; bottom: 0; }
+.notice {
+  left: 50%;
+  top: 1rem;
+  translate: -50%;
+  width: max-content;
+  max-width: calc(100% - 2 * var(--margin));
+  margin: 0;
+  padding: 0.3rem 1rem;
+  text-align: center;
+  text-wrap: balance;
+  border-radius: 1rem;
+  background: #070a12d0;
+}
+#dish-keys { top: auto; bottom: 1rem; }
 #dish:not(:focus-visible) ~ #dish-keys { display: none; }
 #dish:focus-visible { outline-offset: -2px; border-radius: inherit; }
 
@@ -144,10 +175,10 @@
 @container (orientation: portrait) {
   .dish {
     --tile: min(100cqw / 128, 100cqh / 208);
-    width: calc(128 * var(--tile));
-    height: calc(208 * var(--tile));
+    --width: calc(128 * var(--tile));
+    --height: calc(208 * var(--tile));
   }
-  .pin { left: calc(var(--y) * var(--tile)); top: calc(var(--x) * var(--tile)); }
+  .pin { --left: calc(var(--y) * var(--tile)); --top: calc(var(--x) * var(--tile)); }
   .extents { transform: matrix(0, 1, 1, 0, 0, 0); transform-origin: 0 0; }
 }
 

@@ -37,6 +37,7 @@ test "a label beside the rim is whole, and so is the hint about the keys" {
   [score] = figures(tab, ".verdict b") else panic("not one label")
   expect score > 1000 and is_whole(tab, ".verdict")
   expect tab.bounding_box(css(".verdict")).overlaps(tab.bounding_box(css(".extents path")))
+  expect is_within(tab.bounding_box(css(".sketch text")), tab.bounding_box(css(".sketch")), 0)
 
   show_the_hint(tab)
   expect tab.is_visible(hint) and is_whole(tab, "#dish-keys")
