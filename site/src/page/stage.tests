@@ -1,5 +1,5 @@
 // Whether the words that lie over the dish can be read.
-import test_tabs { BoundingBox, BrowserTab, css }
+import test_tabs { BoundingBox, BrowserTab, css, wait }
 import ../helpers { figures, open_lab, pinned_at, run_to, stroke, stroke_through }
 
 with test_tabs
@@ -77,5 +77,37 @@ test "in any window, all that's written on the dish is whole, wherever it's pinn
     expect is_whole(tab, ".verdict")
     expect tab.bounding_box(css(".verdict")).overlaps(tab.bounding_box(css(".extents path")))
     tab.press("ctrl+z")
+  }
+}
+
+test "no label is covered by another, or by a notice" {
+  set_time_limit(20m)
+  tab = open_lab("Solid block", width: 375, height: 667)
+  stroke(tab, (20, 64), (184, 64))
+  for key in ["r", "p"] { tab.press(key) }
+
+  // The dish stands upright, so these teeth of a comb lie side by side, from its top and its
+  // bottom.
+  for (back, tip) in [(44.0, 4.0), (164.0, 204.0)] {
+    stroke_through(tab, [(back, 64), (back, 10), (104, 10), (104, 64)])
+    for y in [16.0, 28.0, 40.0] { stroke(tab, (back, y), (tip, y)) }
+  }
+
+  tab.press("1")
+  stroke(tab, (32, 55), (32, 73))
+  show_the_hint(tab)
+  wait(200ms)
+  boxes = tab.bounding_boxes(css(".verdict, .notice"))
+  expect boxes.size == 8
+    and boxes.all(box => is_within(box, tab.bounding_box(helpers.dish), margin))
+  expect every later in 0..8 {
+    every k in 0..later { not boxes[k].overlaps(boxes[later]) }
+  }
+
+  // Each label is still over its teeth.
+  teeth = tab.bounding_box(css(".extents path"))
+  tile = tab.bounding_box(helpers.dish).height / 208
+  for box in boxes[..6] {
+    expect box.y < teeth.y + 40 * tile or box.y + box.height > teeth.y + teeth.height - 40 * tile
   }
 }
