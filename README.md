@@ -97,7 +97,8 @@ Where putting everything back would break one of the rules below, the rule wins:
 
 A dead end is a part of the maze that has one door and no reservoir. A cell is fooled if it's
 following a slope as it goes in. While a dead end has a label, faint hatching shows all of its
-ground, even any that has since been walled over.
+ground, even any that has since been walled over. A label is moved in from the rim, and up or down
+from under another label or a notice, so that all of it can be read.
 
 - Counted from its door, it has at least 50 tiles, and at least three quarters of the square of the
   door's width. So a nook isn't one, and nor is the corner of a room.

@@ -67,6 +67,7 @@
 
 /* Words near the rim are moved in, so that it doesn't cut them off. A percentage is of their own size. */
 .verdict, .start {
+  transform: translateY(calc(var(--shift) * 1px));
   translate:
     clamp(var(--margin) - var(--left), -50%, var(--width) - var(--margin) - var(--left) - 100%)
     clamp(var(--margin) - var(--top), -50%, var(--height) - var(--margin) - var(--top) - 100%);
@@ -76,19 +77,21 @@
 .start { display: grid; place-content: center; width: calc(10 * var(--tile)); min-width: min-content; aspect-ratio: 1; color: var(--climbing); border: 1px dashed; }
 .brush { width: calc(2 * var(--reach) * var(--tile)); aspect-ratio: 1; border: 1px solid #fff9; }
 .notice {
+  --inset: clamp(var(--margin), var(--width) / 60, 1rem);
   left: 50%;
-  top: 1rem;
+  top: var(--inset);
   translate: -50%;
   width: max-content;
   max-width: calc(100% - 2 * var(--margin));
   margin: 0;
-  padding: 0.3rem 1rem;
+  padding: 0.2em 1em;
+  font-size: clamp(9px, var(--width) / 25, 1em);
   text-align: center;
   text-wrap: balance;
   border-radius: 1rem;
   background: #070a12d0;
 }
-#dish-keys { top: auto; bottom: 1rem; }
+#dish-keys { top: auto; bottom: var(--inset); }
 #dish:not(:focus-visible) ~ #dish-keys { display: none; }
 #dish:focus-visible { outline-offset: -2px; border-radius: inherit; }
 

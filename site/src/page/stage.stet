@@ -9,6 +9,7 @@ import ../rules/grid { columns, rows }
 import ../picture/lens { Lens }
 import ../picture/picture { Picture }
 import ./magnifier
+import ./spacing
 import ./steering
 
 // A shader's sines lose their precision as the time grows, so it starts over now and then.
@@ -16,6 +17,9 @@ const seconds_in_an_hour = 3600.0
 
 var screen: HTMLCanvasElement? = none
 var has_gpu: Bool? = none
+
+// How many pixels each label has been moved down, to keep it from being covered.
+var shifts = List<F64>()
 
 // A browser may take its GPU away, as after a long sleep, and then have none for a while. The
 // experiment is kept on the CPU, so it carries on from where it was.
@@ -38,6 +42,7 @@ task play {
   var last_frame = await Window.next_frame()
   loop {
     now = await Window.next_frame()
+    space_the_labels()
     lab.advance((now - last_frame) / 1000.0)
     last_frame = now
     picture.update(lab.experiment)
@@ -56,6 +61,19 @@ fn draw(picture: Picture, canvas: HTMLCanvasElement, time: F32) {
   close_up = Lens.close_up(center, F32(inset.width), F32(inset.height), whole.is_upright)
   picture.draw(inset, close_up, time)
 }
+
+// Their sizes depend on the window and the font, so they're measured as they were last drawn.
+fn space_the_labels() {
+  var labels = List<page.Rect>()
+  while page.rect("#label-{labels.size}") is some(box) {
+    labels.push(spacing.moved(box, -shift_of(labels.size)))
+  }
+
+  notices = ["#dish-keys", "#dish-notice"].filter_map(id => page.rect(id))
+  @shifts = spacing.shifts(labels, notices, page.rect("#dish") else return)
+}
+
+fn shift_of(label: Size) -> F64 { @shifts.get(label) else 0 }
 
 fn point_under(event: PointerEvent) -> Vec2 {
   size = vec2(F32(max(event.width, 1.0)), F32(max(event.height, 1.0)))
@@ -95,12 +113,23 @@ pub view Stage() {
       ></canvas>
       <Extents/>
       for k, verdict in lab.report.verdicts key k {
-        <Pin at={verdict.at} class="verdict" class.spared={verdict.fooled == 0}>
+        <Pin
+          at={verdict.at}
+          id="label-{k}"
+          class="verdict"
+          class.spared={verdict.fooled == 0}
+          style.--shift="{shift_of(k)}"
+        >
           <b>{verdict.fooled.with_commas()}</b>
           " fooled"
         </Pin>
       }
-      if lab.report.cell_count() == 0 { <Pin at={lab.report.start} class="start">"Start"</Pin> }
+      // Until there are cells, this is the only label.
+      if lab.report.cell_count() == 0 {
+        <Pin at={lab.report.start} id="label-0" class="start" style.--shift="{shift_of(0)}">
+          "Start"
+        </Pin>
+      }
       if @brush is some(at) {
         <Pin at={at} class="brush" style.--reach="{lab.tool.radius}">""</Pin>
       }
@@ -108,7 +137,9 @@ pub view Stage() {
       if @has_gpu == false {
         <p class="notice">"This page needs a browser that has WebGPU."</p>
       } else if not lab.report.has_way_out {
-        <p class="notice" role="status">"No reservoir can be reached from the start."</p>
+        <p id="dish-notice" class="notice" role="status">
+          "No reservoir can be reached from the start."
+        </p>
       }
     </div>
   </div>

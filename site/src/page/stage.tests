@@ -55,14 +55,16 @@ test "in any window, all that's written on the dish is whole, wherever it's pinn
   show_the_hint(tab)
   expect is_whole(tab, "#dish-keys") and is_whole(tab, ".notice[role=status]")
 
-  // The Pipette moves the start, which is shown again after a refill.
+  // The Pipette moves the start, which is shown again after a refill. It's put in a reservoir, and
+  // the focus leaves the dish, so that there's no notice or hint for it to make way for.
   for (x, y) in around_the_rim {
-    for tool in ["2", "4"] {
+    for tool in ["3", "4"] {
       tab.press(tool)
       stroke(tab, (x, y), (x, y))
     }
 
-    tab.press("r")
+    tab.press_in("Start over", "r")
+    wait(100ms)
     (pin_x, pin_y) = pinned_at(tab, ".start")
     expect is_whole(tab, ".start") and (pin_x - x).abs() <= 10 and (pin_y - y).abs() <= 10
   }
@@ -109,5 +111,26 @@ test "no label is covered by another, or by a notice" {
   tile = tab.bounding_box(helpers.dish).height / 208
   for box in boxes[..6] {
     expect box.y < teeth.y + 40 * tile or box.y + box.height > teeth.y + teeth.height - 40 * tile
+  }
+
+  wait(200ms)
+  expect tab.bounding_boxes(css(".verdict, .notice")) == boxes
+}
+
+test "nor does a notice cover the start's mark" {
+  set_time_limit(10m)
+  tab = open_lab("Solid block", width: 375, height: 667)
+  expect pinned_at(tab, ".start") == (20, 64)
+  for _ in 0..2 {
+    expect not tab.bounding_box(css(".start")).overlaps(tab.bounding_box(css("#dish-notice")))
+
+    // This moves the start right under it.
+    for tool in ["2", "4"] {
+      tab.press(tool)
+      stroke(tab, (6, 64), (6, 64))
+    }
+
+    tab.press("r")
+    wait(200ms)
   }
 }
