@@ -406,3 +406,63 @@ test "cells that are swept into a dead end aren't fooled by it" {
   experiment.step()
   expect experiment.count_coral(in_rows: (0, 40)) == 0
 }
+
+// Doorways, with a second door in its fifth room, just after the cells have landed.
+fn two_doors() -> Experiment {
+  var experiment = Experiment(trials.doorways(), 1)
+  experiment.draw(:dig, (109, 64), (109, 44))
+  experiment.release()
+  experiment
+}
+
+const beside_the_room: List<(F32, F32)> = [(121, 54), (121, 72)]
+const into_the_room: List<(F32, F32)> = [(126, 20), (116, 25)]
+
+test "a stroke that's undone at once leaves a room with two doors no label" {
+  set_time_limit(5m)
+  var control = two_doors()
+  control.run(30)
+  expected = Report.of(control)
+  expect expected.verdicts.size == 5
+
+  for (tool, places) in [(Tool.wall, beside_the_room), (Tool.dig, into_the_room)] {
+    var experiment = two_doors(), history = History()
+    history.draw(edit experiment, tool, places)
+    history.undo(edit experiment)
+    experiment.run(30)
+    report = Report.of(experiment)
+    expect report.verdicts == expected.verdicts and report.extents == expected.extents
+    expect report.fates == expected.fates
+  }
+}
+
+test "nor does a reservoir that's undone at once, or a wall that stood for a second" {
+  set_time_limit(5m)
+  var experiment = two_doors(), history = History()
+  if each(false, true) {
+    history.draw(edit experiment, :reservoir, [(120, 56)])
+  } else {
+    experiment.run(1)
+    history.draw(edit experiment, :wall, beside_the_room)
+    experiment.run(1)
+  }
+
+  history.undo(edit experiment)
+  experiment.run(30 - experiment.seconds())
+  expect experiment.labels().size == 5
+}
+
+test "a passage that's filled in later keeps its label, its score and its hatching" {
+  set_time_limit(5m)
+  var experiment = Experiment(trials.solid_block(), 1), history = History()
+  history.draw(edit experiment, :dig, [(20, 64), (184, 64)])
+  history.draw(edit experiment, :dig, [(50, 64), (50, 7), (150, 7)])
+  experiment.release()
+  experiment.run(20)
+  before = Report.of(experiment)
+  history.undo(edit experiment)
+  after = Report.of(experiment)
+  expect experiment.maze.is_wall(grid.tile_at(100, 7)) and experiment.is_hatched(100, 7)
+  expect after.verdicts == before.verdicts and after.extents == before.extents
+  expect 2700 < experiment.labels()[0] < 3300
+}
