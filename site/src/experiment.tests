@@ -1,5 +1,6 @@
 import math { tau }
 import shading { vec2 }
+import ./history { History }
 import ./mazes/layout { Layout }
 import ./mazes/maze { disk }
 import ./mazes/trials
@@ -657,4 +658,69 @@ test "going back doesn't move the start, or wall it over" {
       .filled_by(tile_count, tile => tile)
       .count(tile => experiment.maze.is_wall(tile) != fresh.is_wall(tile))
     == left_open
+}
+
+fn History.draw(edit self, edit experiment: Experiment, change: Edit) {
+  @note_press(:wall, experiment)
+  experiment.apply(change)
+  experiment.resurvey()
+}
+
+test "strokes that are undone before a step leave the dead ends and their scores as they were" (
+  layout: Layout,
+  seed: u32,
+) {
+  set_time_limit(5m)
+  var experiment = crowded(layout), dice = Dice { state: seed }, history = History()
+  history.draw(edit experiment, experiment.random_stroke(edit dice))
+  experiment.climb_from_the_start()
+  var befores = List<Experiment>()
+  for _ in 0..3 {
+    befores.push(experiment)
+    history.draw(edit experiment, experiment.random_stroke(edit dice))
+  }
+
+  for before in reverse befores {
+    history.undo(edit experiment)
+    expect experiment.census.chart.dead_ends == before.census.chart.dead_ends
+    expect experiment.scores_by_tile() == before.scores_by_tile()
+  }
+}
+
+test "a stroke from before the run that's undone before a step leaves a fresh maze's dead ends" (
+  layout: Layout,
+  seed: u32,
+) {
+  set_time_limit(5m)
+  var experiment = Experiment(layout.build(1), 1), dice = Dice { state: seed }, history = History()
+  before = copy experiment.census.chart
+  history.draw(edit experiment, crowded(layout).random_stroke(edit dice))
+  experiment.drop_cells(experiment.maze.start, 10)
+  history.undo(edit experiment)
+  expect experiment.census.chart.dead_ends == before.dead_ends
+}
+
+test "a wall that's undone later leaves the dead ends as they were, whenever it was drawn" (
+  layout: Layout,
+  seed: u32,
+  is_before_the_run: Bool,
+) {
+  set_time_limit(5m)
+  var experiment = Experiment(layout.build(1), 1), dice = Dice { state: seed }, history = History()
+  crowd = crowded(layout)
+  if not is_before_the_run { experiment.drop_cells(experiment.maze.start, 10) }
+  var walled = List<Chart?>()
+  for _ in 0..4 {
+    change = crowd.random_stroke(edit dice)
+    walled.push(if change is :wall(_, _) { experiment.census.chart } else { none })
+    history.draw(edit experiment, change)
+    experiment.step()
+  }
+
+  experiment.drop_cells(experiment.maze.start, 10)
+  while walled.pop() is some(some(before)) {
+    experiment.step()
+    history.undo(edit experiment)
+    expect experiment.census.chart.dead_ends == before.dead_ends
+  }
 }
