@@ -89,9 +89,17 @@ Where putting everything back would break one of the rules below, the rule wins:
   over before the run began comes back empty.
 - **The start stays open.** If the Pipette has moved it onto ground that would turn back into wall,
   the ground within four tiles of it is left.
-- **No wall makes a dead end forget a cell,** even one that Undo puts back. So a dead end that's
-  partly or wholly filled in keeps its label and all of its hatching, unless none of it is left and it
-  has fooled nobody. Taking a wall away is like digging, and can end one.
+
+What Undo does to the dead ends depends on the stroke, and on whether the cells have taken a step
+since it was let go:
+
+- **Any stroke that's undone before another step** leaves the dead ends, their scores and their
+  hatching as they were before it. For one that was drawn before the run, that means at step 0.
+- **A Wall that's undone later** leaves no dead end, or part of one, that only that wall made.
+- **A Dig or Reservoir that's undone later can leave a dead end that isn't one,** or a real one
+  enlarged, until the refill. That's because no wall makes a dead end forget a cell, even one that Undo
+  puts back. So a dead end that's partly or wholly filled in keeps its label and all of its hatching,
+  unless none of it is left and it has fooled nobody.
 
 ## Dead ends
 
@@ -144,7 +152,8 @@ notebook/.
    cell faces is luck alone, and no tool or Undo turns one.
 5. **No wall makes a dead end forget a cell.** After a stroke of the Wall tool during a run, all the
    ground of a dead end is still in one, which still counts every cell that it did. No step takes a
-   cell off a score either. Nor does Undo, unless it takes away a wall or brings back a reservoir.
+   cell off a score either. Nor does Undo, unless it takes away a wall, brings back a reservoir or
+   comes before another step.
 6. **No score counts a cell twice.** The figures count each cell once too, under its own fate.
 7. **Keeping score never affects the cells or the attractant.** A step leaves the dish just as it
    would be with nobody watching, and neither finding the dead ends nor following a cell changes it.
@@ -224,8 +233,8 @@ Once there are cells in the dish:
 - **A wall can make a dead end, but never ends or splits one.** It keeps its label, its score and its
   coral cells, and goes on counting, even if it's sealed, filled in or cut off, or if the wall forces
   the way through it. A label that reads 0 when a wall is drawn stays up too.
-- **Only digging, a reservoir or undoing a wall ends one,** by reaching it or its doorway. Its label
-  goes, and its score comes back if any of the place becomes a dead end again.
+- **Only digging or a reservoir ends one,** by reaching it or its doorway, or else Undo, as above. Its
+  label goes, and its score comes back if any of the place becomes a dead end again.
 - **When dead ends are joined or split, each score stays with the spot where its label first stood.**
   If that's no longer in a dead end, the score moves to the one that has the most of its old ground.
   So a joined dead end counts every cell that any of its parts fooled, once each. After a split, one

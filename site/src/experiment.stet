@@ -61,8 +61,8 @@ pub type Experiment {
       @census.remembers(old @census) and @is_surveyed_but_for_walls()
     }
   }
-  // No stroke, drop or Undo fools a cell.
-  claim every pub method except [step] {
+  // No stroke or drop fools a cell, and going back has its own claim for that.
+  claim every pub method except [step, go_back_to] {
     every i: Size {
       (old @census).counts_anywhere(i) or not @census.counts_anywhere(i)
     }
@@ -221,8 +221,22 @@ pub spec fn Experiment.has_gone_back_to(self, earlier: Maze, from: Maze) -> Bool
   }
 }
 
+// The maze and the census from before a stroke, and the step at which that stroke was made. One
+// from before the present run has no census, and counts as made at step 0.
+pub data Snapshot { maze: Maze, census: Census? = none, steps: Size = 0 }
+
+pub fn Experiment.snapshot(self) -> Snapshot {
+  if not @has_begun() { return Snapshot { maze: @maze } }
+  Snapshot { maze: @maze, census: @census, steps: @steps }
+}
+
+// Without a stroke from before the run, the run would have begun in the maze that's left.
+fn Snapshot.census_before(self, left: Maze) -> Census { @census else Census(left) }
+
 // Gives the dish the walls and reservoirs of an earlier maze. The run, if there is one, carries on.
-pub fn Experiment.go_back_to(edit self, earlier: Maze) {
+pub fn Experiment.go_back_to(edit self, snapshot: Snapshot) {
+  spec earlier = snapshot.maze
+
   claim @carries_on(old self) and @is_surveyed_but_for_walls()
   claim if not @has_begun() and not earlier.has_a_buried_reservoir() {
     (old @maze).start_is_walled_in(earlier)
@@ -238,11 +252,29 @@ pub fn Experiment.go_back_to(edit self, earlier: Maze) {
       and (@dish.cells[i].place == cell.place or earlier.is_wall(cell.place.tile()))
   }
 
-  claim if old @has_begun() and old @is_surveyed_but_for_walls() {
+  // Once the cells have taken a step, the walls that it puts back make no dead end forget one.
+  claim if old @has_begun() and old @is_surveyed_but_for_walls() and snapshot.steps != @steps {
     @census.remembers(old @census) or not earlier.has_only_gained_walls(old @maze)
   }
 
-  @maze.go_back_to(earlier)
+  // Until then, it leaves the dead ends as they were before the stroke, with every cell counted.
+  claim if @has_begun() and snapshot.steps == @steps and snapshot.census is some(before) {
+    not before.chart.is_up_to_date(@maze)
+      or (identical(@census.chart, before.chart) and @census.remembers(before))
+  }
+
+  // It fools no cell.
+  claim every i: Size {
+    not @census.counts_anywhere(i)
+      or (old @census).counts_anywhere(i)
+      or (snapshot.census is some(before) and before.counts_anywhere(i))
+  }
+
+  takes_down_a_wall = any tile in 0..tile_count {
+    @maze.is_wall(tile) and not snapshot.maze.is_wall(tile)
+  }
+
+  @maze.go_back_to(snapshot.maze)
   if @dish.cells.is_empty() {
     @maze.forget_buried_reservoirs()
     @dish = @maze.fill(@seed)
@@ -254,9 +286,15 @@ pub fn Experiment.go_back_to(edit self, earlier: Maze) {
   @dish.replace_walls(@maze.walls())
   leave_pockets(edit @maze, @dish.walls)
   @dish.cap_all_but(tile => @maze.is_reservoir(tile))
-  @resurvey()
+  if snapshot.steps == @steps {
+    @census.go_back_to(snapshot.census_before(@maze), @maze)
+  } else {
+    before_walls = if takes_down_a_wall { some(snapshot.census_before(@maze).chart) } else { none }
+    @census.resurvey(@maze, before_walls: before_walls)
+    @census.drop_empty_labels(walls_before, @dish.walls)
+  }
+
   @census.note_placed(@dish.cells, @maze)
-  @census.drop_empty_labels(walls_before, @dish.walls)
 }
 
 // Opens each tile of the drawing that the dish has had to leave open.

@@ -569,7 +569,7 @@ test "until there are cells, going back leaves the experiment exactly as it was"
     experiment.apply(change)
     experiment.resurvey()
     var undone = copy experiment
-    undone.go_back_to(before.maze)
+    undone.go_back_to(before.snapshot())
     expect undone == before
   }
 }
@@ -579,18 +579,18 @@ test "going back during a run keeps each cell and unit, and leaves no pocket tha
   seed: u32,
 ) {
   set_time_limit(2m)
-  var experiment = crowded(layout), dice = Dice { state: seed }, mazes = List<Maze>()
+  var experiment = crowded(layout), dice = Dice { state: seed }, snapshots = List<Snapshot>()
   for _ in 0..6 {
-    mazes.push(experiment.maze)
+    snapshots.push(experiment.snapshot())
     experiment.apply(experiment.random_stroke(edit dice))
     experiment.resurvey()
     for _ in 0..300 { experiment.drop_cells(center_of(dice.below(tile_count)), 1) }
     experiment.step()
   }
 
-  for earlier in reverse mazes {
-    before = copy experiment.dish
-    experiment.go_back_to(earlier)
+  for snapshot in reverse snapshots {
+    (before, earlier) = (copy experiment.dish, snapshot.maze)
+    experiment.go_back_to(snapshot)
     (after, rooms) = (experiment.dish, rooms_of(before.walls))
     expect after.attractant == before.attractant and after.cells.size == before.cells.size
     expect experiment.maze.pool == earlier.pool and experiment.maze.walls() == after.walls
@@ -615,7 +615,7 @@ test "a reservoir that's taken back during a run feeds no more, and keeps what i
   var undone = copy plain
   slip = disk(vec2(14, 68), 1)
   undone.pour_reservoir(slip)
-  undone.go_back_to(plain.maze)
+  undone.go_back_to(plain.snapshot())
   plain.run(1)
   undone.run(1)
   expect undone.dish.attractant.levels == plain.dish.attractant.levels
@@ -638,7 +638,7 @@ test "a reservoir comes back from under a wall with what it had in this run" {
   if not is_walled_first { experiment.release() }
   experiment.build_wall(disk(vec2(192, 64), 1.8))
   if is_walled_first { experiment.release() }
-  experiment.go_back_to(fresh)
+  experiment.go_back_to(Snapshot { maze: fresh })
   expect experiment.maze == fresh and not experiment.dish.is_capped[tile]
   expect experiment.dish.attractant.stocks[tile]
     == if is_walled_first { 0 } else { reservoir_depth }
@@ -651,7 +651,7 @@ test "going back doesn't move the start, or wall it over" {
   experiment.dig(Stroke { from: vec2(20, 64), to: vec2(20, 10), radius: 4.2 })
   experiment.drop_cells(start, 1000)
   if each(false, true) { experiment = Experiment(experiment.maze, 2) }
-  experiment.go_back_to(fresh)
+  experiment.go_back_to(Snapshot { maze: fresh })
   expect experiment.maze.start == start and experiment.dish.walls.is_open(Place.near(start).tile())
   expect Report.of(experiment).has_way_out == (left_open == 0)
   expect List

@@ -1,32 +1,56 @@
 // The strokes that can be taken back.
 import shading { Vec2 }
-import ./experiment { Experiment }
-import ./mazes/maze { Maze }
+import ./experiment { Experiment, Snapshot }
 import ./tools { Tool }
 
 const most_strokes = 20
 
-// `mazes` has the maze as it was before each stroke, oldest first.
-pub type History { mazes: List<Maze> } where mazes.size <= most_strokes
+// `snapshots` has one from before each stroke, oldest first.
+pub type History { snapshots: List<Snapshot> } where snapshots.size <= most_strokes
 
-pub fn History.new() -> History { History { mazes: [] } }
+pub fn History.new() -> History { History { snapshots: [] } }
 
-pub fn History.can_undo(self) -> Bool { not @mazes.is_empty() }
+pub fn History.can_undo(self) -> Bool { not @snapshots.is_empty() }
 
 // Call this just before a tool is pressed.
 pub fn History.note_press(edit self, tool: Tool, experiment: Experiment) {
-  spec all = old @mazes + [experiment.maze]
-  claim identical(@mazes, if tool.draws() { all[max(all.size - 20, 0)..] } else { old @mazes })
+  spec all = old @snapshots + [experiment.snapshot()]
+  claim identical(@snapshots, if tool.draws() { all[max(all.size - 20, 0)..] } else { old @snapshots })
 
   if not tool.draws() { return }
-  if @mazes.size == most_strokes { _ = @mazes.remove(0) }
-  @mazes.push(experiment.maze)
+  if @snapshots.size == most_strokes { _ = @snapshots.remove(0) }
+  @snapshots.push(experiment.snapshot())
+}
+
+// Whether this goes back to the same mazes as an earlier history.
+spec fn History.has_the_mazes_of(self, earlier: History) -> Bool {
+  @snapshots.size == earlier.snapshots.size and every k, snapshot in @snapshots {
+    identical(snapshot.maze, earlier.snapshots[k].maze)
+  }
+}
+
+// Call this as a stroke is let go, before the dead ends are found again. Until then it hasn't
+// changed them, so any steps that were taken while it was held count as coming before it.
+pub fn History.note_release(edit self, experiment: Experiment) {
+  claim @has_the_mazes_of(old self)
+
+  edit latest = @snapshots.last() else return
+  if latest.census is none or latest.steps == experiment.steps { return }
+  (latest.census, latest.steps) = (experiment.census, experiment.steps)
+}
+
+// The strokes outlast a refill, but the run's dead ends and scores don't.
+pub fn History.note_refill(edit self) {
+  claim @has_the_mazes_of(old self)
+  claim every snapshot in @snapshots { snapshot.census is none and snapshot.steps == 0 }
+
+  for edit snapshot in @snapshots { (snapshot.census, snapshot.steps) = (none, 0) }
 }
 
 pub fn History.undo(edit self, edit experiment: Experiment) {
-  claim identical(@mazes, (old @mazes)[..max(old @mazes.size - 1, 0)])
-  claim if (old @mazes).last() is some(earlier) {
-    experiment.has_gone_back_to(earlier, old experiment.maze)
+  claim identical(@snapshots, (old @snapshots)[..max(old @snapshots.size - 1, 0)])
+  claim if (old @snapshots).last() is some(earlier) {
+    experiment.has_gone_back_to(earlier.maze, old experiment.maze)
   } else {
     identical(experiment, old experiment)
   }
@@ -34,7 +58,7 @@ pub fn History.undo(edit self, edit experiment: Experiment) {
   // Undo never ends a run, or changes its clock or its conditions.
   claim experiment.carries_on(old experiment)
 
-  if @mazes.pop() is some(earlier) { experiment.go_back_to(earlier) }
+  if @snapshots.pop() is some(earlier) { experiment.go_back_to(earlier) }
 }
 
 // Until there are cells, a stroke and then Undo leave the maze exactly as it was. This uses a tool
@@ -57,6 +81,7 @@ pub fn undo_restores_the_maze(
     tool.drag(edit experiment, from, to)
   }
 
+  history.note_release(experiment)
   experiment.resurvey()
   history.undo(edit experiment)
   proof_only(identical(experiment.maze, before.maze))

@@ -46,6 +46,7 @@ fn recount() { @report = Report.of(@experiment) }
 
 fn begin_with(take maze: Maze) {
   @notebook.end()
+  @history.note_refill()
   @experiment = Experiment(maze, new_seed(), conditions: @experiment.conditions)
   recount()
 }
@@ -117,6 +118,7 @@ fn end_stroke() {
   if @grip is none { return }
   @grip = none
   if @tool is :follow { return }
+  if @tool.draws() { @history.note_release(@experiment) }
   @experiment.resurvey()
   @drawings[@layout] = @experiment.maze
   recount()

@@ -329,7 +329,7 @@ test "each ready-made maze has its known scores at 0:40, to within a tenth or 30
 test "a stroke that's taken back at once leaves the labels, their hatching and the fates alone" {
   set_time_limit(2m)
   var experiment = paused(trials.doorways(), 20)
-  (maze, before) = (copy experiment.maze, Report.of(experiment))
+  (snapshot, before) = (experiment.snapshot(), Report.of(experiment))
   for (tool, from, to) in [
     (Tool.dig, vec2(72, 32), vec2(122, 36)),
     (Tool.dig, vec2(20, 64), vec2(20, 120)),
@@ -339,7 +339,7 @@ test "a stroke that's taken back at once leaves the labels, their hatching and t
     experiment.draw(tool, (from.x, from.y), (to.x, to.y))
     expect Report.of(experiment) != before
 
-    experiment.go_back_to(maze)
+    experiment.go_back_to(snapshot)
     after = Report.of(experiment)
     expect after.verdicts == before.verdicts and after.extents == before.extents
     expect after.fates == before.fates and after.has_way_out
@@ -348,10 +348,11 @@ test "a stroke that's taken back at once leaves the labels, their hatching and t
 
 test "a slip that made a dead end leaves no label, even after a try at mending it with a wall" {
   var experiment = paused(trials.doorways(), 0)
-  fresh = copy experiment.maze
+  fresh = experiment.snapshot()
   experiment.draw(:dig, (104, 64), (104, 10))
-  dug = copy experiment.maze
+  dug = experiment.snapshot()
   experiment.draw(:wall, (96, 56), (112, 56))
+  if each(false, true) { experiment.step() }
   experiment.go_back_to(dug)
   expect experiment.labels() == [0]
 
@@ -366,8 +367,9 @@ test "a label that reads 0 over a dead end that was walled up outlasts the undoi
   var experiment = paused(trials.doorways(), 0)
   experiment.draw(:dig, (104, 64), (104, 10))
   for x in [101, 104, 107] { experiment.draw(:wall, (F32(x), 58), (F32(x), 4)) }
-  walled = copy experiment.maze
+  walled = experiment.snapshot()
   experiment.click(:wall, (170, 64))
+  if each(false, true) { experiment.step() }
   experiment.go_back_to(walled)
   expect experiment.labels() == [0]
 }
@@ -375,9 +377,9 @@ test "a label that reads 0 over a dead end that was walled up outlasts the undoi
 test "a dead end that's taken back keeps its score, and its cells are swept out at once" {
   set_time_limit(2m)
   var experiment = Experiment(trials.solid_block(), 1)
-  block = copy experiment.maze
+  block = experiment.snapshot()
   experiment.draw(:dig, (20, 64), (184, 64))
-  corridor = copy experiment.maze
+  corridor = experiment.snapshot()
   experiment.draw(:dig, (40, 64), (40, 10))
   experiment.release()
   experiment.run(6)
@@ -385,18 +387,18 @@ test "a dead end that's taken back keeps its score, and its cells are swept out 
   expect labels.size == 1 and experiment.count_coral() > 500
 
   experiment.go_back_to(corridor)
-  expect experiment.maze == corridor
+  expect experiment.maze == corridor.maze
   expect experiment.labels() == labels and experiment.count_coral() == 0
 
   experiment.go_back_to(block)
-  expect experiment.maze == block
+  expect experiment.maze == block.maze
   expect experiment.labels() == labels and not Report.of(experiment).has_way_out
 }
 
 test "cells that are swept into a dead end aren't fooled by it" {
   set_time_limit(2m)
   var experiment = Experiment(trials.doorways(), 1)
-  fresh = copy experiment.maze
+  fresh = experiment.snapshot()
   experiment.draw(:dig, (10, 64), (10, 20))
   experiment.draw(:dig, (10, 20), (72, 32))
   experiment.release()
@@ -465,4 +467,38 @@ test "a passage that's filled in later keeps its label, its score and its hatchi
   expect experiment.maze.is_wall(grid.tile_at(100, 7)) and experiment.is_hatched(100, 7)
   expect after.verdicts == before.verdicts and after.extents == before.extents
   expect 2700 < experiment.labels()[0] < 3300
+}
+
+test "that label outlasts the undoing of an earlier wall, whether that's far from it or near" {
+  set_time_limit(2m)
+  var experiment = paused(trials.doorways(), 0), history = History()
+  wall: List<(F32, F32)> = each([(170, 55), (170, 60)], [(27, 66), (27, 70)])
+  history.draw(edit experiment, :wall, wall)
+  history.draw(edit experiment, :dig, [(22, 64), (22, 110)])
+  experiment.run(4)
+  history.undo(edit experiment)
+  score = experiment.score_at(22, 100)
+  history.undo(edit experiment)
+  expect experiment.is_hatched(22, 100) and experiment.score_at(22, 100) == score and score > 0
+}
+
+test "a room that was walled in and then dug into goes with its walls" {
+  set_time_limit(2m)
+  var experiment = paused(trials.open_dish(), 0), history = History()
+  history.draw(edit experiment, :wall, square_room + [square_room[0]])
+  history.draw(edit experiment, :dig, [(86, 64), (94, 64)])
+  experiment.run(6)
+  history.undo(edit experiment)
+  expect experiment.score_at(120, 64) > 100
+
+  history.undo(edit experiment)
+  expect experiment.census.chart.dead_ends.is_empty() and experiment.count_coral() == 0
+}
+
+test "a cell that's dropped in a reservoir stays gold when that's undone at once" {
+  var experiment = paused(trials.doorways(), 0), history = History()
+  history.draw(edit experiment, :reservoir, [(152, 98)])
+  experiment.click(:pipette, (152, 98))
+  history.undo(edit experiment)
+  expect Report.of(experiment).count_of(:arrived) == 1000
 }

@@ -238,3 +238,36 @@ test "a reservoir that's taken back during a run is no longer drawn, but is coun
   tab.press("r")
   expect is_a_fresh_doorways(tab)
 }
+
+test "a Dig that's held while the cells crawl, and then undone, leaves no dead end" {
+  set_time_limit(40m)
+  tab = open_lab("Doorways")
+  tab.click("Dig")
+  stroke(tab, (109, 64), (109, 44))
+  tab.press("r")
+  drag(tab, (126, 20), (116, 25))
+  wait(500ms)
+  tab.press("ctrl+z")
+  tab.pointer_up()
+  tab.press("f")
+  run_to(tab, "0:30")
+  expect figures(tab, ".verdict b").size == 5 and not covers(tab, ".extents path", 122, 26)
+}
+
+test "a stroke from an earlier run doesn't bring back that run's scores" {
+  set_time_limit(10m)
+  tab = open_lab("Doorways")
+  for is_first_run in [true, false] {
+    tab.press("r")
+    wait(4s)
+    if is_first_run {
+      stroke(tab, (150, 10), (160, 10))
+      for button in ["Refill the maze", "500"] { tab.click(button) }
+    }
+  }
+
+  tab.press("p")
+  before = (all_figures(tab), figures(tab, ".verdict b"))
+  tab.click("Undo")
+  expect (all_figures(tab), figures(tab, ".verdict b")) == before
+}

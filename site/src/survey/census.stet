@@ -91,16 +91,22 @@ pub spec fn Census.sees_climbing_in(self, from: Tile, cell: Cell) -> Bool {
     and (@chart.dead_end_at(to) != @chart.dead_end_at(from) or @found_at[to] < @found_at[from])
 }
 
-// Brings the dead ends up to date after the maze has changed during a run.
-pub fn Census.resurvey(edit self, maze: Maze) {
+// Brings the dead ends up to date after the maze has changed during a run. If the change takes back
+// a stroke's walls, `before_walls` is the chart from before they were built.
+pub fn Census.resurvey(edit self, maze: Maze, before_walls: Chart? = none) {
   claim @has_the_notes_of(old self)
-  claim if (old @chart).is_only_walled_in(maze) { @remembers(old self) }
+  claim if before_walls is none and (old @chart).is_only_walled_in(maze) { @remembers(old self) }
   claim @chart.is_only_walled_in(maze)
 
   were_caught = List.filled_by(@notes.size, i => @is_caught(i))
   for dead_end in @chart.dead_ends { mark_ground(edit @scores, dead_end) }
   was_inside = List.filled_by(tile_count, tile => @chart.dead_end_at(tile) is not none)
-  @chart.update(maze)
+  if before_walls is some(earlier) {
+    @chart.take_back_walls(earlier, maze)
+  } else {
+    @chart.update(maze)
+  }
+
   move_lost_scores(edit @scores, @chart)
 
   @surveys += 1
@@ -116,6 +122,22 @@ pub fn Census.resurvey(edit self, maze: Maze) {
   for i, was_caught in were_caught {
     if was_caught and @chart.dead_end_at(@notes[i].tile) is some(part) { @count_toward(part, i) }
   }
+}
+
+// Takes the dead ends and the scores of an earlier census, since which no cell has taken a step. A
+// cell that has been set down in a reservoir since then has still arrived.
+pub fn Census.go_back_to(edit self, earlier: Census, maze: Maze) {
+  claim @chart.is_only_walled_in(maze)
+  claim if earlier.chart.is_only_walled_in(maze) { @remembers(earlier) }
+  claim if earlier.chart.is_up_to_date(maze) { identical(@chart, earlier.chart) }
+
+  later = replace(edit self, earlier)
+  for i, note in later.notes {
+    if i == @notes.size { @notes.push(Note { tile: note.tile }) }
+    if note.has_arrived { @notes[i].has_arrived = true }
+  }
+
+  if not @chart.is_up_to_date(maze) { @resurvey(maze) }
 }
 
 // A score whose spot isn't in a dead end goes to the one that has the most of its ground, if any

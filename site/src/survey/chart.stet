@@ -35,6 +35,8 @@ pub fn Chart.dead_end_with_most_of(self, tiles: [Tile]) -> Tile? {
   Set.of(owners).keys().max_by(middle => owners.count(owner => owner == middle))
 }
 
+pub fn Chart.is_up_to_date(self, maze: Maze) -> Bool { maze == @maze }
+
 // Whether a maze differs from the one that was last seen by nothing but new walls.
 pub spec fn Chart.is_only_walled_in(self, maze: Maze) -> Bool { maze.has_only_gained_walls(@maze) }
 
@@ -53,10 +55,7 @@ pub fn Chart.update(edit self, maze: Maze) {
   claim if (old self).is_only_walled_in(maze) { @covers(old self) }
   claim @is_only_walled_in(maze)
 
-  opened =
-    List.filled_by(tile_count, tile => Tile(tile)).filter(tile => is_opened(tile, @maze, maze))
-  if not opened.is_empty() { @erase_near(opened, maze) }
-
+  @erase_disturbed(maze)
   afresh = Survey.of(maze)
   for found in afresh.dead_ends { @add(found, maze) }
   @bedrock = Walls.of(tile => maze.is_wall(tile) and not @bedrock.is_open(tile))
@@ -64,6 +63,40 @@ pub fn Chart.update(edit self, maze: Maze) {
   @has_way_out = afresh.has_way_out
   @dead_ends = list_dead_ends(@owners)
   @maze = maze
+}
+
+// Takes back the walls that were built on an earlier chart's maze, and all that they made of it.
+// What a later Dig or Reservoir has left behind stays, unless it depends on those walls.
+pub fn Chart.take_back_walls(edit self, earlier: Chart, maze: Maze) {
+  claim if earlier.is_only_walled_in(maze) { @covers(earlier) }
+  claim @is_only_walled_in(maze)
+
+  var walled = copy earlier, restored = Chart { ..earlier, bedrock: @bedrock }
+  walled.update(@maze)
+  is_made = List.filled_by(tile_count, tile => {
+    walled.owners[tile] is not none and earlier.owners[tile] is none
+  })
+
+  // Ground that's been filled in is put back by the update, if it's a dead end without those walls.
+  for tile in 0..tile_count {
+    if @owners[tile] is not none and maze.is_wall(tile) and not is_made[tile] {
+      restored.was_erased[tile] = true
+    }
+  }
+
+  @erase_disturbed(maze)
+  for dead_end in list_dead_ends(@owners) {
+    if not dead_end.tiles.any(tile => is_made[tile]) { restored.add(dead_end, maze) }
+  }
+
+  restored.update(maze)
+  self = restored
+}
+
+fn Chart.erase_disturbed(edit self, maze: Maze) {
+  opened =
+    List.filled_by(tile_count, tile => Tile(tile)).filter(tile => is_opened(tile, @maze, maze))
+  if not opened.is_empty() { @erase_near(opened, maze) }
 }
 
 // Whether a tile has been dug out or has been given a reservoir.
