@@ -502,3 +502,38 @@ test "a cell that's dropped in a reservoir stays gold when that's undone at once
   history.undo(edit experiment)
   expect Report.of(experiment).count_of(:arrived) == 1000
 }
+
+// In the Solid block, the start's room ends at column 26, and the reservoir's begins at 171.5.
+fn Experiment.count_in_columns(self, from: F32, to: F32) -> Size {
+  @dish.cells.count(cell => from <= cell.place.point().x < to)
+}
+
+fn block_after_a_passage(edit history: History, seconds: Size) -> Experiment {
+  var experiment = Experiment(trials.solid_block(), 1)
+  history.draw(edit experiment, :dig, [(20, 64), (184, 64)])
+  experiment.release()
+  experiment.run(seconds)
+  experiment
+}
+
+test "Undo doesn't carry a crowd to a reservoir that can't be reached" {
+  set_time_limit(5m)
+  var history = History(), experiment = block_after_a_passage(edit history, 10)
+  history.undo(edit experiment)
+  expect experiment.count_in_columns(0, 26) == 6000
+
+  experiment.run(20)
+  expect Report.of(experiment).count_of(:arrived) == 0
+}
+
+test "cells that had got to that reservoir's room stay there, and the rest go back" {
+  set_time_limit(5m)
+  var history = History(), experiment = block_after_a_passage(edit history, 20)
+  block = trials.solid_block()
+  in_the_room = experiment.dish.cells.count(
+    cell => cell.place.point().x > 100 and not block.is_wall(cell.place.tile())
+  )
+  history.undo(edit experiment)
+  expect 1000 < in_the_room < 5900 and experiment.count_in_columns(171, 208) == in_the_room
+  expect experiment.count_in_columns(0, 26) == 6000 - in_the_room
+}
