@@ -724,3 +724,54 @@ test "a wall that's undone later leaves the dead ends as they were, whenever it 
     expect experiment.census.chart.dead_ends == before.dead_ends
   }
 }
+
+// The ground that stays open which can be got to from a tile, over nothing but what's being filled
+// in, and how many steps that takes.
+fn landings_from(first: Tile, before: Walls, after: Walls) -> List<(Int, Int)> {
+  var landings = List<(Int, Int)>(), seen = Set<Int>(), waiting = Deque<(Int, Int)>()
+  waiting.push_back((first, 0))
+  while waiting.pop_front() is some((tile, steps)) {
+    if seen.has(tile) or not before.is_open(tile) { continue }
+    seen.add(tile)
+    if after.is_open(tile) {
+      landings.push((tile, steps))
+      continue
+    }
+
+    for next in [tile - 1, tile + 1, tile - grid.columns, tile + grid.columns] {
+      waiting.push_back((next, steps + 1))
+    }
+  }
+
+  landings
+}
+
+test "a cell is swept to the nearest ground that's joined to the start, or else to the nearest" (
+  layout: Layout,
+  seed: u32,
+) {
+  set_time_limit(5m)
+  var experiment = crowded(layout), dice = Dice { state: seed }
+  for _ in 0..4 { experiment.apply(experiment.random_stroke(edit dice)) }
+  snapshot = experiment.snapshot()
+  ends = List.filled_by(2, _ => experiment.dish.cells[dice.below(experiment.dish.cells.size)].place)
+  passage = Stroke { from: ends[0].point(), to: ends[1].point(), radius: 4.2 }
+  experiment.dig(passage)
+  first = experiment.dish.cells.size
+  for k in 0..8 {
+    experiment.drop_cells(passage.from.mix(passage.to, F32(k) / 8), 1)
+  }
+
+  (before, after) = (copy experiment.dish, snapshot.maze.walls())
+  experiment.go_back_to(snapshot)
+
+  rooms = rooms_of(after)
+  home = rooms[Place.near(experiment.maze.start).tile()]
+  for i in first..before.cells.size {
+    (from, to) = (before.cells[i].place.tile(), experiment.dish.cells[i].place.tile())
+    landings = landings_from(from, before.walls, after)
+    joined = landings.filter(landing => rooms[landing.0] == home)
+    choices = if joined.is_empty() { landings } else { joined }
+    expect choices.has((to, choices[0].1))
+  }
+}
