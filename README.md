@@ -81,8 +81,8 @@ conditions, takes back a drop or moves the start. With no stroke to take back, i
 Where putting everything back would break one of the rules below, the rule wins:
 
 - **No cell is buried.** Cells on ground that turns back into wall are swept along it to the nearest
-  ground that stays open, which doesn't count as being fooled. If there's none, they're gathered into
-  a pocket of one tile.
+  ground that stays joined to the start, which doesn't count as being fooled. Those that can reach
+  none go to the nearest ground that stays open, or failing that, into a pocket of one tile.
 - **During a run, no attractant is added, removed or moved.** A reservoir that's taken back stops
   feeding the maze. What it still holds is sealed in, and counts as in a reservoir until the refill,
   just as under a wall. One that was only topped up stays so. Ground or a reservoir that was walled

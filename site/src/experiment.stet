@@ -283,7 +283,7 @@ pub fn Experiment.go_back_to(edit self, snapshot: Snapshot) {
   }
 
   walls_before = copy @dish.walls
-  @dish.replace_walls(@maze.walls())
+  @dish.replace_walls(@maze.walls(), Place.near(@maze.start).tile())
   leave_pockets(edit @maze, @dish.walls)
   @dish.cap_all_but(tile => @maze.is_reservoir(tile))
   if snapshot.steps == @steps {

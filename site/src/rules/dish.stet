@@ -126,8 +126,9 @@ pub fn Dish.build_wall(edit self, tile: Tile, escape: Side) {
 }
 
 // Puts up other walls in place of these, after sweeping any cells that are in the way to the
-// nearest ground that stays open. Those that can't get to any are gathered into a pocket.
-pub fn Dish.replace_walls(edit self, walls: Walls) {
+// nearest ground that stays joined to the start, or failing that, to any that stays open. Those
+// that can't get to any are gathered into a pocket.
+pub fn Dish.replace_walls(edit self, walls: Walls, start: Tile) {
   claim identical(self, Dish { ..old self, walls: @walls, cells: @cells })
   claim @cells.size == old @cells.size and @keeps_the_cells_of(old self)
 
@@ -141,7 +142,7 @@ pub fn Dish.replace_walls(edit self, walls: Walls) {
     @walls.is_open(tile) == (walls.is_open(tile) or @cells.any(cell => cell.place.tile() == tile))
   }
 
-  exits = Exits(@walls, walls, @cells.map(cell => cell.place.tile()))
+  exits = Exits(@walls, walls, start, @cells.map(cell => cell.place.tile()))
   for edit cell in @cells {
     while not walls.is_open(cell.place.tile()) and exits.from(cell.place.tile()) is some(side) {
       cell.place = cell.place.moved(Int(side.across) * grains, Int(side.down) * grains, @walls)

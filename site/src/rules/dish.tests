@@ -36,23 +36,29 @@ test "a cell can't be set down in a wall" {
   expect dish.cells.size == 300
 }
 
-test "new walls sweep a crowd to the nearest ground that's left, and not across a wall" {
-  // The corridor is kept left of column 60 and from 130 on, and a wall can cut it at 125.
+test "new walls sweep a crowd toward the start or the nearest ground, and not across a wall" {
+  // The corridor is kept left of column 60 and from 130 on, and a wall can cut it at 125. A start
+  // in row 50 is joined to neither end.
   var dish = crowd_in_corridor(0, 200)
-  (is_cut, column) = each((false, 130), (true, 59))
+  (start, is_cut, column) = each(
+    (grid.tile_at(10, 50), false, 130),
+    (grid.tile_at(10, 50), true, 59),
+    (grid.tile_at(10, 12), false, 59),
+    (grid.tile_at(190, 12), true, 59),
+  )
   if is_cut {
     for row in 10..16 { dish.build_wall(grid.tile_at(125, row), :left) }
   }
 
   walls = Walls.of(tile => not dish.walls.is_open(tile) or 60 <= grid.column_of(tile) < 130)
-  dish.replace_walls(walls)
+  dish.replace_walls(walls, start)
   expect dish.walls == walls and dish.cells.size == 300
   expect dish.cells.all(cell => grid.column_of(cell.place.tile()) == column)
 }
 
 test "a crowd that has no ground left to go to is gathered into one pocket" {
   var dish = crowd_in_corridor(90, 200)
-  dish.replace_walls(Walls.of(tile => grid.row_of(tile) != 17))
+  dish.replace_walls(Walls.of(tile => grid.row_of(tile) != 17), grid.tile_at(100, 17))
   pocket = grid.tile_at(100, 10)
   expect dish.walls == Walls.of(tile => grid.row_of(tile) != 17 and tile != pocket)
   expect dish.cells.count(cell => cell.place.tile() == pocket) == 300

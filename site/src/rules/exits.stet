@@ -6,18 +6,24 @@ import ./walls { Walls }
 pub type Exits { sides: List<Side?>, is_reached: List<Bool> }
   where sides.size == tile_count and is_reached.size == tile_count
 
-// Finds the shortest ways, over what's open `before`, to ground that's open `after` too. A part
-// that has no such ground drains to the first of `pockets` that's in it.
-pub fn Exits.new(before: Walls, after: Walls, pockets: [Tile]) -> Exits {
-  var exits = Exits {
-    sides: List.filled(tile_count, none),
-    is_reached: List.filled(tile_count, false),
-  }
+fn Exits.unknown() -> Exits {
+  Exits { sides: List.filled(tile_count, none), is_reached: List.filled(tile_count, false) }
+}
 
+// Finds the shortest ways, over what's only open `before`, to ground that's open `after` too. They
+// lead to ground that's joined to the start wherever they can. A part that has no ground to lead to
+// drains to the first of `pockets` that's in it.
+pub fn Exits.new(before: Walls, after: Walls, start: Tile, pockets: [Tile]) -> Exits {
+  var exits = Exits.unknown(), to_start = Exits.unknown()
+  to_start.search_from([start], after)
+
+  filled = Walls.of(tile => after.is_open(tile) or not before.is_open(tile))
   tiles = List.filled_by(tile_count, tile => Tile(tile))
-  exits.search_from(tiles.filter(tile => before.is_open(tile) and after.is_open(tile)), before)
+  staying = tiles.filter(tile => before.is_open(tile) and after.is_open(tile))
+  exits.search_from(staying.filter(tile => to_start.is_reached[tile]), filled)
+  exits.search_from(staying, filled)
   for tile in pockets {
-    if not exits.is_reached[tile] { exits.search_from([tile], before) }
+    if not exits.is_reached[tile] { exits.search_from([tile], filled) }
   }
 
   exits
