@@ -62,11 +62,7 @@ pub type Experiment {
     }
   }
   // No stroke or drop fools a cell, and going back has its own claim for that.
-  claim every pub method except [step, go_back_to] {
-    every i: Size {
-      (old @census).counts_anywhere(i) or not @census.counts_anywhere(i)
-    }
-  }
+  claim every pub method except [step, go_back_to] { @census.fools_no_more_than(old @census) }
 
 // Whether the maze has gained nothing but walls since its dead ends were last found.
 pub spec fn Experiment.is_surveyed_but_for_walls(self) -> Bool {
@@ -264,11 +260,8 @@ pub fn Experiment.go_back_to(edit self, snapshot: Snapshot) {
   }
 
   // It fools no cell.
-  claim every i: Size {
-    not @census.counts_anywhere(i)
-      or (old @census).counts_anywhere(i)
-      or (snapshot.census is some(before) and before.counts_anywhere(i))
-  }
+  claim @census.fools_no_more_than(old @census)
+    or (snapshot.census is some(before) and @census.fools_no_more_than(before))
 
   takes_down_a_wall = any tile in 0..tile_count {
     @maze.is_wall(tile) and not snapshot.maze.is_wall(tile)
@@ -404,8 +397,7 @@ pub fn Experiment.step(edit self) {
 
   // A cell is only fooled by climbing into a dead end, in this very step.
   claim every i, cell in old @dish.cells {
-    (old @census).counts_anywhere(i)
-      or not @census.counts_anywhere(i)
+    @census.scores_with(i) == (old @census).scores_with(i)
       or @census.sees_climbing_in(cell.place.tile(), @dish.cells[i])
   }
 

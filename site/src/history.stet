@@ -15,7 +15,10 @@ pub fn History.can_undo(self) -> Bool { not @snapshots.is_empty() }
 // Call this just before a tool is pressed.
 pub fn History.note_press(edit self, tool: Tool, experiment: Experiment) {
   spec all = old @snapshots + [experiment.snapshot()]
-  claim identical(@snapshots, if tool.draws() { all[max(all.size - 20, 0)..] } else { old @snapshots })
+  claim identical(
+    @snapshots,
+    if tool.draws() { all[max(all.size - 20, 0)..] } else { old @snapshots },
+  )
 
   if not tool.draws() { return }
   if @snapshots.size == most_strokes { _ = @snapshots.remove(0) }
@@ -24,9 +27,8 @@ pub fn History.note_press(edit self, tool: Tool, experiment: Experiment) {
 
 // Whether this goes back to the same mazes as an earlier history.
 spec fn History.has_the_mazes_of(self, earlier: History) -> Bool {
-  @snapshots.size == earlier.snapshots.size and every k, snapshot in @snapshots {
-    identical(snapshot.maze, earlier.snapshots[k].maze)
-  }
+  @snapshots.size == earlier.snapshots.size
+    and every k, snapshot in @snapshots { identical(snapshot.maze, earlier.snapshots[k].maze) }
 }
 
 // Call this as a stroke is let go, before the dead ends are found again. Until then it hasn't

@@ -4,8 +4,8 @@ import page { Rect }
 // This is the same as the style sheet's.
 const margin = 4.0
 
-// How far to move each label down, or up, so that it's clear of the notices and of the labels before
-// it. It's moved as little as will do, and not at all if the dish has no room for it.
+// How far to move each label down, or up, so that it's clear of the notices and of the labels
+// before it. It's moved as little as will do, and not at all if the dish has no room for it.
 pub fn shifts(labels: [Rect], notices: [Rect], dish: Rect) -> List<F64> {
   var taken: List<Rect> = notices, found = List<F64>()
   for label in labels {
@@ -18,8 +18,9 @@ pub fn shifts(labels: [Rect], notices: [Rect], dish: Rect) -> List<F64> {
     })
 
     shift = ([0.0][..] + choices)
-      .filter(choice => not taken.any(other => other.overlaps(moved(label, choice))))
-      .min_by(choice => choice.abs()) else 0
+        .filter(choice => not taken.any(other => other.overlaps(moved(label, choice))))
+        .min_by(choice => choice.abs())
+      else 0
     taken.push(moved(label, shift))
     found.push(shift)
   }

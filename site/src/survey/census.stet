@@ -77,9 +77,18 @@ pub spec fn Census.has_no_lower_score(self, earlier: Census) -> Bool {
   }
 }
 
-// Whether any score counts the cell at this position.
-pub spec fn Census.counts_anywhere(self, position: Size) -> Bool {
-  position < @notes.size and not @notes[position].fooled_by.is_empty()
+// How many scores count the cell at this position.
+pub spec fn Census.scores_with(self, position: Size) -> Int {
+  if position < @notes.size { @notes[position].fooled_by.size } else { 0 }
+}
+
+// Whether no score counts a cell that none of an earlier census's did.
+pub spec fn Census.fools_no_more_than(self, earlier: Census) -> Bool {
+  every i: Size { earlier.scores_with(i) > 0 or @scores_with(i) == 0 }
+}
+
+pub spec fn Census.last_saw(self, position: Size, tile: Tile) -> Bool {
+  position < @notes.size and @notes[position].tile == tile
 }
 
 // Whether a cell that was on one tile has climbed from there into a dead end, or into a part of one
@@ -94,7 +103,7 @@ pub spec fn Census.sees_climbing_in(self, from: Tile, cell: Cell) -> Bool {
 // Brings the dead ends up to date after the maze has changed during a run. If the change takes back
 // a stroke's walls, `before_walls` is the chart from before they were built.
 pub fn Census.resurvey(edit self, maze: Maze, before_walls: Chart? = none) {
-  claim @has_the_notes_of(old self)
+  claim @has_the_notes_of(old self) and @fools_no_more_than(old self)
   claim if before_walls is none and (old @chart).is_only_walled_in(maze) { @remembers(old self) }
   claim @chart.is_only_walled_in(maze)
 
@@ -127,7 +136,7 @@ pub fn Census.resurvey(edit self, maze: Maze, before_walls: Chart? = none) {
 // Takes the dead ends and the scores of an earlier census, since which no cell has taken a step. A
 // cell that has been set down in a reservoir since then has still arrived.
 pub fn Census.go_back_to(edit self, earlier: Census, maze: Maze) {
-  claim @chart.is_only_walled_in(maze)
+  claim @chart.is_only_walled_in(maze) and @fools_no_more_than(earlier)
   claim if earlier.chart.is_only_walled_in(maze) { @remembers(earlier) }
   claim if earlier.chart.is_up_to_date(maze) { identical(@chart, earlier.chart) }
 
@@ -173,8 +182,21 @@ fn mark_ground(edit scores: [Score], dead_end: DeadEnd) {
 // it's set down there, or if it has already been to a reservoir.
 pub fn Census.observe(edit self, cells: [Cell], maze: Maze) {
   claim @remembers(old self) and identical(@chart, old @chart)
+  claim every i in 0..min(cells.size, old @notes.size) {
+    @scores_with(i) == (old self).scores_with(i)
+      or @sees_climbing_in((old @notes)[i].tile, cells[i])
+  }
 
   for i, cell in cells {
+    invariant @found_at == old @found_at
+      and identical(@chart, old @chart)
+      and @notes.size >= old @notes.size
+    invariant every k in i..old @notes.size { identical(@notes[k], (old @notes)[k]) }
+    invariant every k in 0..min(i, old @notes.size) {
+      @scores_with(k) == (old self).scores_with(k)
+        or @sees_climbing_in((old @notes)[k].tile, cells[k])
+    }
+
     tile = cell.place.tile()
     if i == @notes.size { @notes.push(Note { tile }) }
     if maze.is_reservoir(tile) { @notes[i].has_arrived = true }
@@ -199,6 +221,8 @@ pub fn Census.observe(edit self, cells: [Cell], maze: Maze) {
 // none is fooled by it.
 pub fn Census.note_placed(edit self, cells: [Cell], maze: Maze) {
   claim @remembers(old self) and identical(@chart, old @chart)
+  claim every i: Size { @scores_with(i) == (old self).scores_with(i) }
+  claim every i, cell in cells { @last_saw(i, cell.place.tile()) }
 
   for i, cell in cells {
     tile = cell.place.tile()

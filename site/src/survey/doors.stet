@@ -32,7 +32,9 @@ pub fn Door.width(self) -> Int {
 
 // The open tiles that it lies across. They touch at least at their corners, so none can be passed.
 pub fn Door.sill(self, walls: Walls) -> List<Tile> {
-  List.filled_by(@tile_span(), k => @tile_along(k, @tile_span())).filter(tile => walls.is_open(tile))
+  List
+    .filled_by(@tile_span(), k => @tile_along(k, @tile_span()))
+    .filter(tile => walls.is_open(tile))
 }
 
 fn Door.tile_span(self) -> Int {
@@ -141,7 +143,10 @@ fn nearest_of(pieces: [Tile?]) -> List<Tile?> {
 }
 
 fn sweep(edit nearest: [Tile?], row: Row, last_row: Row) {
-  for column in 0..columns { share(edit nearest, tile_at(column, last_row), tile_at(column, row)) }
+  for column in 0..columns {
+    share(edit nearest, tile_at(column, last_row), tile_at(column, row))
+  }
+
   (first, last) = (tile_at(0, row), tile_at(columns - 1, row))
   for tile in first..last { share(edit nearest, tile, tile + 1) }
   for tile in reverse first..last { share(edit nearest, tile + 1, tile) }

@@ -22,6 +22,13 @@ pub data DeadEnd { tiles: List<Tile>, middle: Tile }
 
 pub type Survey { pub readonly dead_ends: List<DeadEnd> = [], pub readonly has_way_out: Bool }
 
+// A cell that finds a reservoir wasn't fooled, and a label has to stand in its own dead end.
+spec fn Survey.is_sound_in(self, maze: Maze) -> Bool {
+  every found in @dead_ends {
+    found.tiles.has(found.middle) and every tile in found.tiles { not maze.is_reservoir(tile) }
+  }
+}
+
 // A dead end is a part of the maze that has one door and no reservoir. A maze in which no reservoir
 // can be reached has no right way, and so no wrong ones.
 pub fn Survey.of(maze: Maze) -> Survey { Survey.supposing(maze.walls(), maze) }
@@ -29,11 +36,7 @@ pub fn Survey.of(maze: Maze) -> Survey { Survey.supposing(maze.walls(), maze) }
 // The survey that a maze would have if these were its walls.
 pub fn Survey.supposing(walls: Walls, maze: Maze) -> Survey {
   claim result.has_way_out or result.dead_ends.is_empty()
-
-  // A cell that finds a reservoir wasn't fooled, and a label has to stand in its own dead end.
-  claim every found in result.dead_ends {
-    found.tiles.has(found.middle) and every tile in found.tiles { not maze.is_reservoir(tile) }
-  }
+  claim result.is_sound_in(maze)
 
   start = Place.near(maze.start).tile()
   all = slices.cut(walls, start)
@@ -63,6 +66,9 @@ fn is_roomy(area: Int, door_width: Int) -> Bool {
 
 // Adds each room that the slices have passed over, or have found only a part of.
 fn Survey.add_missed_rooms(edit self, walls: Walls, start: Tile, maze: Maze) {
+  claim @has_way_out == old @has_way_out
+  claim if (old self).is_sound_in(maze) { @is_sound_in(maze) }
+
   from_start = slices.walk(walls, [start])
   rooms = doors.of_empty_rooms(walls, from_start, maze)
     .filter(((door, area)) => is_roomy(area, door.width()))
@@ -92,15 +98,19 @@ fn past_the_doorway(inside: Walk, from_start: Walk, walls: Walls) -> Set<Tile> {
 
 // A room takes the place of the dead ends that it overlaps, unless they have nearly all of it.
 fn Survey.add_room(edit self, take room: Set<Tile>, maze: Maze) {
+  claim @has_way_out == old @has_way_out
+  claim if (old self).is_sound_in(maze) { @is_sound_in(maze) }
+
   found = @dead_ends.filter(dead_end => dead_end.tiles.any(tile => room.has(tile)))
   for dead_end in found { room.extend(dead_end.tiles) }
   missed = room.size - found.sum(dead_end => dead_end.tiles.size)
   if room.is_empty() or (missed <= most_left_out and not found.is_empty()) { return }
 
   // Measuring a room from its door isn't proved, so this makes sure of what it said.
-  if room.any(tile => maze.is_reservoir(tile)) { return }
+  tiles = room.keys()
+  if tiles.any(tile => maze.is_reservoir(tile)) { return }
   @dead_ends.retain(dead_end => not room.has(dead_end.middle))
-  @add(room.keys(), maze)
+  @add(tiles, maze)
 }
 
 // Where two ways have merged, a slanting slice still reaches back across their junction, by as many
