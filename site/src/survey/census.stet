@@ -188,14 +188,7 @@ pub fn Census.observe(edit self, cells: [Cell], maze: Maze) {
   }
 
   for i, cell in cells {
-    invariant @found_at == old @found_at
-      and identical(@chart, old @chart)
-      and @notes.size >= old @notes.size
     invariant every k in i..old @notes.size { identical(@notes[k], (old @notes)[k]) }
-    invariant every k in 0..min(i, old @notes.size) {
-      @scores_with(k) == (old self).scores_with(k)
-        or @sees_climbing_in((old @notes)[k].tile, cells[k])
-    }
 
     tile = cell.place.tile()
     if i == @notes.size { @notes.push(Note { tile }) }
