@@ -9,14 +9,6 @@ junctions, and is fooled by the roomy ones.
     stet prove   # proves the rules
     stet test    # runs the tests, some of them in Chromium
 
-## Questions for the owner
-
-The section on Undo says what it does for now.
-
-- When Undo takes back a reservoir during a run, should what's left in it go back in the bottle? That
-  would lower the total, against rule 1, so it's sealed in and still counted.
-- When Undo fills in a dead end that has fooled cells, should its label go? Rule 5 keeps it up.
-
 ## What you can do
 
 Left alone, the page tours five mazes. Blue is attractant, and it turns violet and then black as
@@ -106,7 +98,7 @@ since it was let go:
 A dead end is a part of the maze that has one door and no reservoir. A cell is fooled if it's
 following a slope as it goes in. While a dead end has a label, faint hatching shows all of its
 ground, even any that has since been walled over. A label is moved in from the rim, and up or down
-from under another label or a notice, so that all of it can be read.
+from under another label or a notice, so that all of it can be read. So is the start's mark.
 
 - Counted from its door, it has at least 50 tiles, and at least three quarters of the square of the
   door's width. So a nook isn't one, and nor is the corner of a room.
@@ -122,6 +114,9 @@ from under another label or a notice, so that all of it can be read.
   one junction can count as one door or as two, depending on how it's reached from the start.
 - It keeps counting when a wall forces the way through it, so cells that are on their way to a
   reservoir can be counted as fooled.
+- A slope that's too faint to count as climbing fools nobody. So 500 cells with a Quarter appetite can
+  fill a dead end that scores little or nothing.
+- A gold cell is never fooled, and stays gold even if its reservoir is taken back.
 - **A stroke fools no cell.** One that's already on ground when that becomes a dead end isn't fooled
   by it, and nor is one that's dropped, pushed or swept there. It still counts if it leaves and climbs
   back in, or climbs into a part that was a dead end already.
@@ -172,6 +167,13 @@ notebook/.
     start. It puts the walls back as they were, except where that would bury a cell or the start.
     During a run it puts the reservoirs back where they were, but refills none, and one that it takes
     away stops feeding the maze.
+15. **A cell is fooled only by climbing into a dead end, and never by a stroke.** In a step, a score
+    only gains a cell that's climbing, and that has just crawled into a dead end or into an older part
+    of one. No stroke or drop makes any score count a cell that none did, and Undo can only bring back
+    one that was counted before the stroke.
+16. **Undo before another step restores the dead ends exactly,** and each still counts every cell that
+    it did before the stroke. That's for a stroke that was made during the run, when Undo leaves the
+    maze just as it was last surveyed.
 
 ### Where the proofs stop
 
@@ -179,16 +181,17 @@ notebook/.
   and the shaders do with those is only tested.
 - So it's only tested that the page begins, marks and ends a record when it should, and hands the
   notebook every second at any speed. That none was skipped is checked each time one is added.
-- It's also only tested that the page notes each stroke, forgets them all when the dish is replaced,
-  and keeps a drawing without those that were taken back.
+- It's also only tested that the page notes each stroke, its release and each refill, forgets the
+  strokes when the dish is replaced, and keeps a drawing without those that were taken back.
 - Rules 2 and 3 are proved for walls that wholly close a region off. Where a wall has a way around
   it, a crawling cell is still proved not to hop it. It isn't proved that attractant never crosses
   such a wall, or that a drop, a new wall or Undo never carries a cell across one.
 - Rule 5 relies on the page finding the dead ends again after each stroke, which is only tested.
-- Rules 5 and 6 don't say that a score is right. Which places are dead ends, and which cells they
-  fooled, is only tested, and so is what digging, pouring or undoing a wall does to a score. It's
-  proved that no dead end is found over a reservoir, and that each one on the page's list has a label
-  with its score once it has fooled a cell.
+- Rules 5, 6 and 15 don't say that a score is right. Which places are dead ends, which of their parts
+  are older, and that every cell that climbs in is counted, are only tested. So are which cells are
+  coral, and what digging, pouring or a later Undo does to a score. It's proved that each dead end on
+  the page's list has a label with its score once it has fooled a cell, and that none is found over a
+  reservoir. For a room that's found from its door, that's because it's checked every time.
 - The proofs are about calls that return. Indexes and sums that aren't proved safe are checked at run
   time, and a failed check is a panic.
 
@@ -205,15 +208,17 @@ A dish in which nothing moved would keep all of those rules. So these are tested
   tried with every spread and every appetite that eats;
 - that a wall has no holes, and that two places look joined in the picture just when they are;
 - that each tool does its job where it's used, that a drop spreads out, and that the start stays open;
-- that Undo sweeps cells to the nearest ground, leaves a pocket only where there's none, and keeps the
-  start open, and what it does to labels and fates;
+- that Undo sweeps cells to the nearest ground that's joined to the start, or else to the nearest,
+  leaves a pocket only where there's none, and keeps the start open;
+- what Undo does to labels, hatching and fates, and that an undone Wall leaves no dead end behind;
 - that each ready-made maze has a way to a reservoir;
 - that the right dead ends are found. In generated street maps, they're compared with ones that are
   worked out from the streets alone, and in boxes and round rooms at any angle, with the outlines that
-  they were drawn from. In random drawings, a plain walk checks that they can be reached,
-  and that none is on the way to anywhere else;
+  they were drawn from. In random drawings, a plain walk checks that they can be reached, and that
+  none is on the way to anywhere else;
 - which cells count as fooled, that labels stay up and fooled cells stay coral when a wall is drawn,
   and what digging and reservoirs do to a score;
+- that the labels, the hint and the notice are whole, in windows from a small phone's to a laptop's;
 - the picture, the labels and their hatching, the figures, the controls, and the notebook's list,
   pictures, chart and download, in a browser whose GPU is drawn in software.
   Its speed on a real GPU hasn't been measured.

@@ -495,10 +495,11 @@ test "a room that was walled in and then dug into goes with its walls" {
   expect experiment.census.chart.dead_ends.is_empty() and experiment.count_coral() == 0
 }
 
-test "a cell that's dropped in a reservoir stays gold when that's undone at once" {
+test "a cell that's dropped in a reservoir stays gold when that's undone, at once or later" {
   var experiment = paused(trials.doorways(), 0), history = History()
   history.draw(edit experiment, :reservoir, [(152, 98)])
   experiment.click(:pipette, (152, 98))
+  if each(false, true) { experiment.step() }
   history.undo(edit experiment)
   expect Report.of(experiment).count_of(:arrived) == 1000
 }
