@@ -109,7 +109,8 @@ from under another label or a notice, so that all of it can be read. So is the s
   begin farther in, and leave out up to 120 tiles.
 - **A room can still be missed,** wholly or in part, if a wall that's more than a post comes nearer to
   the middle of its door than three eighths of the door's width. That could be a pillar in the
-  doorway, a screen just in front of it or behind it, or the far side of a much narrower passage.
+  doorway, a screen just in front of it or behind it, the point of a fork that faces it, or the far
+  side of a much narrower passage.
 - A loop is a dead end when it's found to have one door. The two passages of a loop that hangs from
   one junction can count as one door or as two, depending on how it's reached from the start.
 - It keeps counting when a wall forces the way through it, so cells that are on their way to a
