@@ -1,13 +1,39 @@
 # Eating the Way Forward
 
-A maze is filled evenly with something that cells like, so at first there's no slope to follow. Six
-thousand cells eat what's around them, and that makes one. More seeps back from a long passage or a
-large room than from a short dead end, so the crowd mostly passes the short ones by, divides at the
-junctions, and is fooled by the roomy ones.
+This is a web page on which a biology student can see how crawling cells find their way through a
+maze without a map. The student draws walls and reservoirs, releases thousands of cells, and compares
+one run with another.
 
-    stet run     # serves it at http://127.0.0.1:8080, for a browser that has WebGPU
-    stet prove   # proves the rules
-    stet test    # runs the tests, some of them in Chromium
+The maze is filled evenly with an attractant, which is something that cells like, so at first there's
+no slope to follow. The cells eat what's around them, and that makes one. More seeps back from a long
+passage or a large room than from a short dead end, so the crowd mostly passes the short ones by,
+divides at the junctions, and is fooled by the roomy ones.
+
+## Try it: a run and its control
+
+Run this in the project's folder, and open http://127.0.0.1:8080 in a browser that has WebGPU.
+
+    stet run
+
+1. Choose the **Doorways** tab. That maze is one corridor with six dead ends, and a reservoir of
+   attractant at its far end.
+2. Press **Release 6,000 cells**. A green front moves along the corridor, and some of it turns coral
+   in each dead end.
+3. Press **Pause** when the clock shows 0:40. Each dead end has a label with its score, which is the
+   number of cells that it fooled. The shallow one that's nearest to the start reads about 100 or
+   less, and the last four each read about 1,000 or more.
+4. Now run a control, in which the cells don't eat. Press **Refill the maze**, choose **None** under
+   Appetite, and press **Release 6,000 cells** again. The maze stays evenly blue, and the cells only
+   wander near the start. Press **Pause** at 0:40.
+5. Compare the two records in the notebook. The first run's figures vary a little with its luck.
+
+| Record | Appetite | Length | Arrived | 10% at |
+|-|-|-|-|-|
+| 2 | None | 0:40 | 0.0% | never |
+| 1 | Normal | 0:40 | about 40% | about 0:21 |
+
+On the notebook's chart, line 1 starts to rise at about 0:16, and line 2 lies flat along the bottom.
+So the cells only found the reservoir when they could eat a slope for themselves.
 
 ## What you can do
 
@@ -26,6 +52,26 @@ that fooled them, and gold once they've reached a reservoir. Each dead end keeps
 - **Release** or refill (R), pause (P) and fast forward (F). A pause holds the tour too, and Release
   stops it. Turning the tour on again lets the run carry on.
 - **Experiment.** Choose the conditions, and compare your runs in the notebook.
+
+## What is proved, and what is only tested
+
+    stet prove   # proves the rules, in a minute or two
+    stet test    # runs the tests, some of them in Chromium, in about 25 minutes
+
+**It's proved** that every unit of attractant is accounted for, that neither cells nor attractant get
+out of a region that walls close off, and that a cell steers only by what touches it. It's also proved
+that keeping score never affects the cells, that no score counts a cell twice, and that the notebook
+records exactly the figures that the dish had. [The proved rules](#the-proved-rules) has all sixteen.
+
+**It's only tested** that the cells climb slopes and divide at junctions, that the right places are
+found as dead ends, and that every cell that climbs into one is counted. All that the page draws, and
+all that its controls do, is only tested too. [Only tested](#only-tested) has the whole list.
+
+The rest of this file is the fine print.
+
+## Cells
+
+Cells have a random wobble, and glance off walls. They don't divide, die or get in each other's way.
 
 ## Conditions
 
@@ -59,70 +105,101 @@ dish is refilled or replaced, even by the tour.
 Neither drawings nor records outlast a reload. Start over and Another maze discard a drawing at once.
 Choosing another maze keeps the drawing, but ends the run.
 
-## Undo
-
-A stroke is one use of Wall, Dig or Reservoir, from the press to the release, even one that changed
-nothing. Undo puts the walls and reservoirs back as they were before the latest, and goes back as far
-as the last 20. It ends a stroke that's still held, and takes that one back. There's no Redo, so
-holding the keys down takes back just one.
-
-Strokes can be taken back after Release or a refill, but not once the dish has been replaced. Undo
-stops the tour and marks the present record. It never ends a run, changes its clock or its
-conditions, takes back a drop or moves the start. With no stroke to take back, it does nothing.
-
-Where putting everything back would break one of the rules below, the rule wins:
-
-- **No cell is buried.** Cells on ground that turns back into wall are swept along it to the nearest
-  ground that stays joined to the start, which doesn't count as being fooled. Those that can reach
-  none go to the nearest ground that stays open, or failing that, into a pocket of one tile.
-- **During a run, no attractant is added, removed or moved.** A reservoir that's taken back stops
-  feeding the maze. What it still holds is sealed in, and counts as in a reservoir until the refill,
-  just as under a wall. One that was only topped up stays so. Ground or a reservoir that was walled
-  over before the run began comes back empty.
-- **The start stays open.** If the Pipette has moved it onto ground that would turn back into wall,
-  the ground within four tiles of it is left.
-
-What Undo does to the dead ends depends on the stroke, and on whether the cells have taken a step
-since it was let go:
-
-- **Any stroke that's undone before another step** leaves the dead ends, their scores and their
-  hatching as they were before it. For one that was drawn before the run, that means at step 0.
-- **A Wall that's undone later** leaves no dead end, or part of one, that only that wall made.
-- **A Dig or Reservoir that's undone later can leave a dead end that isn't one,** or a real one
-  enlarged, until the refill. That's because no wall makes a dead end forget a cell, even one that Undo
-  puts back. So a dead end that's partly or wholly filled in keeps its label and all of its hatching,
-  unless none of it is left and it has fooled nobody.
-
 ## Dead ends
 
-A dead end is a part of the maze that has one door and no reservoir. A cell is fooled if it's
-following a slope as it goes in. While a dead end has a label, faint hatching shows all of its
-ground, even any that has since been walled over. A label is moved in from the rim, and up or down
-from under another label or a notice, so that all of it can be read. So is the start's mark.
+A dead end is a part of the maze that has one door and no reservoir. A fresh or refilled maze has no
+scores, and if no reservoir can be reached in it, it has no dead ends.
 
-- Counted from its door, it has at least 50 tiles, and at least three quarters of the square of the
-  door's width. So a nook isn't one, and nor is the corner of a room.
+- Counted from its door, a dead end has at least 50 tiles, and at least three quarters of the square
+  of the door's width. So a nook isn't one, and nor is the corner of a room.
 - Its door can face any way. A post, which is a wall that stands alone and is at most six tiles
   across, doesn't make one door into two.
 - It begins six steps past its door, or past the line where its way parts from the others, so it has
   to be deeper than that, and it can take in the outer corner of a wide bend. At a junction it can
   begin farther in, and leave out up to 120 tiles.
+- The far end of a room can be a dead end even when the room has a reservoir. It's the part that lies
+  past the reservoir, and it gets a label like any other.
+- A loop is a dead end when it's found to have one door. The two passages of a loop that hangs from
+  one junction can count as one door or as two, depending on how it's reached from the start.
 - **A room can still be missed,** wholly or in part, if a wall that's more than a post comes nearer to
   the middle of its door than three eighths of the door's width. That could be a pillar in the
   doorway, a screen just in front of it or behind it, the point of a fork that faces it, or the far
   side of a much narrower passage.
-- A loop is a dead end when it's found to have one door. The two passages of a loop that hangs from
-  one junction can count as one door or as two, depending on how it's reached from the start.
-- It keeps counting when a wall forces the way through it, so cells that are on their way to a
-  reservoir can be counted as fooled.
-- A slope that's too faint to count as climbing fools nobody. So 500 cells with a Quarter appetite can
-  fill a dead end that scores little or nothing.
-- A gold cell is never fooled, and stays gold even if its reservoir is taken back.
-- **A stroke fools no cell.** One that's already on ground when that becomes a dead end isn't fooled
-  by it, and nor is one that's dropped, pushed or swept there. It still counts if it leaves and climbs
-  back in, or climbs into a part that was a dead end already.
 
-## The rules
+**A cell is fooled** if it's following a slope as it goes into a dead end. A slope that's too faint to
+count as climbing fools nobody, so 500 cells with a Quarter appetite can fill a dead end that scores
+little or nothing. A gold cell is never fooled.
+
+**A dead end gets its label** once it has fooled a cell, or has been drained without fooling any.
+While it has one, faint hatching shows all of its ground, even any that has since been walled over. A
+label is moved in from the rim, and up or down from under another label or a notice, so that all of
+it can be read. So is the start's mark.
+
+## Strokes and Undo
+
+A stroke is one use of Wall, Dig or Reservoir, from the press to the release, even one that changed
+nothing. Undo puts the walls and reservoirs back as they were before the latest stroke, except where
+that would break one of the rules below.
+
+- Undo goes back as far as the last 20 strokes. It can take them back after Release or a refill, but
+  not once the dish has been replaced. With no stroke to take back, it does nothing.
+- It ends a stroke that's still held, and takes that one back. There's no Redo, so holding the keys
+  down takes back just one.
+- It stops the tour and marks the present record. It never ends a run, changes its clock or its
+  conditions, takes back a drop or moves the start.
+
+### What they do to the cells and the start
+
+- **No cell is buried.** A new wall pushes cells aside. Undo sweeps them along the ground that turns
+  back into wall, to the nearest ground that stays joined to the start, or failing that, to the
+  nearest that stays open. Either way, cells that have nowhere to go are left in a pocket of one tile,
+  which a refill keeps.
+- **The start stays open.** No wall can be built on it. If the Pipette has moved it onto ground that
+  Undo would turn back into wall, the ground within four tiles of it is left.
+- **No cell is fooled by them.** One that's already on ground when that becomes a dead end isn't
+  fooled by it, and nor is one that's dropped, pushed or swept there. It still counts if it leaves and
+  climbs back in. Unless it was dropped there, it also counts if it climbs into a part that was a dead
+  end already.
+- **A gold cell stays gold,** even if its reservoir is taken back.
+
+### What they do to the attractant
+
+During a run, pouring a reservoir adds attractant, and no other stroke or Undo adds, removes or moves
+any.
+
+- **What's covered is sealed in.** That goes for the attractant under a new wall, and for what's left
+  in a reservoir that Undo takes back, which stops feeding the maze. It still counts as in the maze or
+  in a reservoir until the refill, and what's under a wall comes back if it's dug out.
+- **Newly opened ground is otherwise empty.** So ground or a reservoir that was walled over before the
+  run began comes back empty, even by Undo.
+- **A reservoir that was only topped up stays so** after Undo.
+
+### What they do to the dead ends and their scores
+
+These hold once there are cells in the dish.
+
+- **A wall can make a dead end, but never ends or splits one.** The dead end keeps its label, its
+  score, its hatching and its coral cells, and a label that reads 0 stays up too. It goes on counting
+  even if it's sealed, filled in or cut off, or if the wall forces the way through it. So cells that
+  are on their way to a reservoir can be counted as fooled.
+- **Digging or a reservoir can end a dead end,** by reaching it or its doorway. Its label goes, and
+  its score comes back if any of the place becomes a dead end again. Nothing else ends one but Undo.
+- **When dead ends are joined or split, each score stays with the spot where its label first stood.**
+  If that's no longer in a dead end, the score moves to the one that has the most of its old ground.
+  So a joined dead end counts every cell that any of its parts fooled, once each. After a split, one
+  part has the whole score, and each other part counts the coral cells that were in it.
+
+What Undo does depends on the stroke, and on whether the cells have taken a step since it was let go.
+
+- **Any stroke that's undone before another step** leaves the dead ends, their scores and their
+  hatching as they were before it. For one that was drawn before the run, that means at step 0.
+- **A Wall that's undone later** leaves no dead end, or part of one, that only that wall made.
+- **A Dig or Reservoir that's undone later can leave a dead end that isn't one,** or a real one
+  enlarged, until the refill. That's because the walls that Undo puts back end no dead end, just as
+  other walls don't. One that they partly or wholly fill in keeps its label and all of its hatching,
+  unless none of it is left and it has fooled nobody.
+
+## The proved rules
 
 These are proved, for any walls, cells and conditions, and through every tool, step and Undo that the
 page can use. Start with the claims in experiment.stet, tools.stet, history.stet, rules/dish.stet and
@@ -196,7 +273,7 @@ notebook/.
 - The proofs are about calls that return. Indexes and sums that aren't proved safe are checked at run
   time, and a failed check is a panic.
 
-### Only tested
+## Only tested
 
 A dish in which nothing moved would keep all of those rules. So these are tested:
 
@@ -223,28 +300,6 @@ A dish in which nothing moved would keep all of those rules. So these are tested
 - the picture, the labels and their hatching, the figures, the controls, and the notebook's list,
   pictures, chart and download, in a browser whose GPU is drawn in software.
   Its speed on a real GPU hasn't been measured.
-
-## Where the brief was silent
-
-- Cells have a random wobble, glance off walls, and don't divide, die or get in each other's way.
-- A wall that's built during a run seals in the attractant under it, which still counts as in the maze
-  or in its reservoir, and comes back if it's dug out. Newly dug ground is otherwise empty. A cell that
-  can't be pushed aside is left in a pocket, which a refill keeps. No wall can be built on the start.
-
-## Drawing during a run
-
-A fresh or refilled maze has no scores, and if no reservoir can be reached, it has no dead ends.
-Once there are cells in the dish:
-
-- **A wall can make a dead end, but never ends or splits one.** It keeps its label, its score and its
-  coral cells, and goes on counting, even if it's sealed, filled in or cut off, or if the wall forces
-  the way through it. A label that reads 0 when a wall is drawn stays up too.
-- **Only digging or a reservoir ends one,** by reaching it or its doorway, or else Undo, as above. Its
-  label goes, and its score comes back if any of the place becomes a dead end again.
-- **When dead ends are joined or split, each score stays with the spot where its label first stood.**
-  If that's no longer in a dead end, the score moves to the one that has the most of its old ground.
-  So a joined dead end counts every cell that any of its parts fooled, once each. After a split, one
-  part has the whole score, and each other part counts the coral cells that were in it.
 
 ## The code
 
