@@ -1,8 +1,9 @@
 import shading { vec2 }
 import test_tabs { becomes_true, css, open_tab, wait }
 import ./helpers {
-  color_of, colors_along, covers, drag, draw, figures, is_attractant, is_coral, is_eaten, is_gold,
-  is_green, is_reservoir, is_wall, magnified, is_white, pinned_at, point_at, open_lab, stroke,
+  color_of, colors_along, covers, cut_off, drag, draw, figures, is_attractant, is_coral, is_eaten,
+  is_gold, is_green, is_reservoir, is_wall, magnified, is_white, pinned_at, point_at, open_lab,
+  stroke,
 }
 import ./mazes/maze { Stroke }
 import ./mazes/trials
@@ -124,7 +125,6 @@ test "a front leaves a trail, which a refill wipes away" {
 
 test "each tool leaves its mark where it's used" {
   set_time_limit(10m)
-  cut_off = "No reservoir can be reached from the start."
   tab = open_lab("Solid block")
   draw(tab)
   expect tab.is_visible(cut_off) and is_wall(color_of(tab, 100, 64))
@@ -158,14 +158,13 @@ test "a sliver of wall that's left between two passages can be seen" {
   stroke(tab, (20, 64), (96.1, 64))
   stroke(tab, (104.9, 64), (184, 64))
   draw(tab)
-  expect tab.is_visible("No reservoir can be reached from the start.")
+  expect tab.is_visible(cut_off)
   expect is_attractant(color_of(tab, 98.5, 64)) and is_attractant(color_of(tab, 102.5, 64))
   expect not is_attractant(color_of(tab, 100.5, 64))
 }
 
 test "a wall behind the crowd leaves the labels up, until a refill" {
   set_time_limit(10m)
-  cut_off = "No reservoir can be reached from the start."
   tab = open_lab("Doorways")
   tab.click("Release 6,000 cells")
   wait(8s)
@@ -184,7 +183,6 @@ test "a wall behind the crowd leaves the labels up, until a refill" {
 // The proof that a wall forgets no cell takes it that the stroke before it has been surveyed.
 test "taking up the Wall in the middle of a dig ends that stroke first" {
   set_time_limit(10m)
-  cut_off = "No reservoir can be reached from the start."
   tab = open_lab("Solid block")
   tab.click("Release 6,000 cells")
   drag(tab, (20, 64), (184, 64))
@@ -368,7 +366,6 @@ test "keys release, pause, hurry and refill" {
 
 test "a passage can be dug with the keyboard alone" {
   set_time_limit(10m)
-  cut_off = "No reservoir can be reached from the start."
   tab = open_lab("Solid block")
   expect tab.is_visible(cut_off)
   tab.press_in("Start over", "tab")

@@ -1,5 +1,6 @@
 import math { tau }
 import shading { vec2 }
+import ./bench { draw_noted, is_coral, released, run }
 import ./history { History }
 import ./mazes/layout { Layout }
 import ./mazes/maze { disk }
@@ -16,23 +17,13 @@ import ./report { Report }
 import ./survey/chart { Chart }
 import ./survey/slices
 import ./survey/survey { Survey }
+import ./tools { Tool }
 
 const crowd_size = 6000
 
-fn Experiment.run(edit self, seconds: Size) {
-  for _ in 0..seconds * steps_in_a_second { @step() }
-}
-
-fn report_after(take maze: Maze, seconds: Size, conditions: Conditions = Conditions {}) -> Report {
-  var experiment = Experiment(maze, 1, conditions: conditions)
-  experiment.release()
-  experiment.run(seconds)
-  Report.of(experiment)
-}
-
 test "nothing happens until the cells are released" {
   var experiment = Experiment(trials.mirage(), 1)
-  experiment.run(1)
+  run(edit experiment, 1)
   report = Report.of(experiment)
   expect report.seconds == 0 and report.cell_count() == 0 and report.verdicts.is_empty()
   expect report.ledger.consumed == 0
@@ -40,7 +31,7 @@ test "nothing happens until the cells are released" {
 
 test "the crowd passes a shallow dead end by, and is fooled by a deep one" {
   set_time_limit(2m)
-  report = report_after(trials.doorways(), 10)
+  report = Report.of(released(trials.doorways(), seconds: 10))
   [shallow, middling, deep, ..] =
     report.verdicts.map(verdict => verdict.fooled) else panic("too few")
   expect shallow < crowd_size / 50 and middling > 3 * shallow and deep > 2 * middling
@@ -64,7 +55,7 @@ fn share_at_a_fork(
 
   var experiment = Experiment(maze, seed, conditions: conditions)
   experiment.release()
-  experiment.run(6)
+  run(edit experiment, 6)
   aside = experiment.dish.cells.map(cell => (cell.place.point() - fork).dot(way.perpendicular()))
   100 * aside.count(far => far > radius) / aside.count(far => far.abs() > radius)
 }
@@ -104,7 +95,7 @@ test "each condition changes how many get through Doorways in 40 seconds" {
     (Conditions { appetite: :fourfold }, 16, 22),
     (Conditions { crowd: :medium }, 85, 93),
   )
-  report = report_after(trials.doorways(), 40, conditions: conditions)
+  report = Report.of(released(trials.doorways(), seconds: 40, conditions: conditions))
   expect fewest * report.cell_count()
     < 100 * report.count_of(:arrived)
     <= most * report.cell_count()
@@ -122,14 +113,14 @@ test "cells with no appetite leave the maze even, but follow a slope that's dug 
   fresh = copy experiment.dish.attractant
   experiment.release()
   experiment.drop_cells(vec2(20, 64), 1000)
-  experiment.run(3)
+  run(edit experiment, 3)
   expect experiment.dish.attractant == fresh and Report.of(experiment).count_of(:straggling) == 7000
 
   // Newly dug ground is empty, so the slope leads away from it, along the corridor.
   var undug = copy experiment
   experiment.dig(disk(vec2(10, 40), 20))
-  experiment.run(4)
-  undug.run(4)
+  run(edit experiment, 4)
+  run(edit undug, 4)
   expect experiment.count_beyond(28) > 3 * undug.count_beyond(28) > 0
   expect Report.of(experiment).ledger.consumed == 0
 }
@@ -148,13 +139,13 @@ test "a front that has met no junction has still left stragglers" {
   set_time_limit(2m)
   var maze = trials.solid_block()
   maze.carve_path([maze.start, vec2(184, 64)], 4.4)
-  report = report_after(maze, 13)
+  report = Report.of(released(maze, seconds: 13))
   expect crowd_size / 50 < report.count_of(:straggling) < crowd_size / 4
 }
 
 test "a great hall fools most of the crowd, and the rest reach the reservoir" {
   set_time_limit(2m)
-  report = report_after(trials.mirage(), 40)
+  report = Report.of(released(trials.mirage(), seconds: 40))
   expect report.verdicts.size == 1 and report.verdicts[0].fooled > crowd_size / 2
   expect report.count_of(:arrived) > crowd_size / 4 and report.count_of(:straggling) > 0
   expect report.cell_count() == crowd_size and report.seconds == 40
@@ -192,24 +183,20 @@ test "a drop in the open spreads evenly over a disk" {
 }
 
 test "a wall that's drawn through the crowd pushes it aside, and then holds it back" {
-  var experiment = Experiment(trials.mirage(), 1)
-  experiment.release()
-  experiment.run(1)
+  var experiment = released(trials.mirage(), seconds: 1)
   expect experiment.dish.cells.count(cell => across_the_corridor.depth_at(cell.place.point()) > 0)
     > 500
 
   experiment.build_wall(across_the_corridor)
   expect every row in 60..76 { not experiment.dish.walls.is_open(grid.tile_at(20, row)) }
   behind = experiment.dish.cells.count(cell => cell.place.point().x < 20)
-  experiment.run(3)
+  run(edit experiment, 3)
   expect 0 < behind < crowd_size
   expect experiment.dish.cells.count(cell => cell.place.point().x < 20) == behind
 }
 
 test "a dead end keeps its score when the maze changes, until it's given a reservoir" {
-  var experiment = Experiment(trials.mirage(), 1)
-  experiment.release()
-  experiment.run(7)
+  var experiment = released(trials.mirage(), seconds: 7)
   before = Report.of(experiment)
   experiment.dig(disk(vec2(15, 15), 4))
   experiment.resurvey()
@@ -228,6 +215,8 @@ data Point { x: u8, y: u8 }
 type Edit = wall(Point, Point) | dig(Point, Point) | reservoir(Point) | cells(Point) | wait
 
 fn Point.on_dish(self) -> Vec2 { vec2(F32(@x) * 0.9 - 10, F32(@y) * 0.6 - 10) }
+
+fn Point.place(self) -> (F32, F32) { (@on_dish().x, @on_dish().y) }
 
 fn Point.near(at: Vec2) -> Point {
   Point {
@@ -300,10 +289,6 @@ fn Experiment.scores_by_tile(self) -> List<Int?> {
   scores
 }
 
-fn Experiment.is_coral(self, position: Size) -> Bool {
-  @census.fate_of(position, @dish.cells[position]) is :fooled
-}
-
 // Strokes come from a seed, since generated points would gather in one corner, where there's only
 // rock. Each starts at a cell, and half of them are walls.
 fn Experiment.random_stroke(self, edit dice: Dice) -> Edit {
@@ -336,8 +321,8 @@ test "no wall costs a dead end its ground or its score, and no stroke costs a fa
 
     // A coral cell stays coral for as long as it's in a dead end.
     for i, cell in before.dish.cells {
-      if before.is_coral(i) and scores[cell.place.tile()] is not none {
-        expect experiment.is_coral(i)
+      if is_coral(before, i) and scores[cell.place.tile()] is not none {
+        expect is_coral(experiment, i)
       }
     }
 
@@ -366,9 +351,7 @@ fn goes_in(from: Tile, to: Tile, chart: Chart, before: Chart, is_shut_in: Bool) 
 test "whatever is drawn among them, cells turn coral by climbing into a dead end, and no other way" {
   set_time_limit(10m)
   layout = each(Layout.delta, :rings, :warren)
-  var running = Experiment(layout.build(1), 1, conditions: Conditions { crowd: :medium })
-  running.release()
-  running.run(12)
+  var running = released(layout.build(1), seconds: 12, conditions: Conditions { crowd: :medium })
   var dice = Dice { state: 1 }, most_shut_in = 0
   for _ in 0..40 {
     var experiment = copy running
@@ -377,7 +360,7 @@ test "whatever is drawn among them, cells turn coral by climbing into a dead end
     (before, chart) = (running.census.chart, experiment.census.chart)
     var are_shut_in = List<Bool>()
     for i, cell in running.dish.cells {
-      expect running.is_coral(i) or not experiment.is_coral(i)
+      expect is_coral(running, i) or not is_coral(experiment, i)
       are_shut_in.push(before.dead_end_at(cell.place.tile()) is none)
     }
 
@@ -388,7 +371,7 @@ test "whatever is drawn among them, cells turn coral by climbing into a dead end
         from = earlier.dish.cells[i].place.tile()
         if chart.dead_end_at(from) is none { are_shut_in[i] = false }
         if not goes_in(from, cell.place.tile(), chart, before, are_shut_in[i]) {
-          expect earlier.is_coral(i) or not experiment.is_coral(i)
+          expect is_coral(earlier, i) or not is_coral(experiment, i)
         } else if cell.mind.arousal > 0.35 {
           expect experiment.census.fate_of(i, cell) is :fooled | :arrived
         }
@@ -484,11 +467,10 @@ test "a wall that's dragged through a crowd leaves nothing open but the start an
 }
 
 test "a wall seals in what's under it until it's dug out, and newly dug ground is empty" {
-  var experiment = Experiment(trials.mirage(), 1)
-  experiment.release()
+  var experiment = released(trials.mirage())
   (was_open, was_rock) = (grid.tile_at(20, 68), grid.tile_at(20, 58))
   experiment.build_wall(across_the_corridor)
-  experiment.run(2)
+  run(edit experiment, 2)
   experiment.dig(Stroke { ..across_the_corridor, radius: 4.2 })
   expect experiment.dish.walls.is_open(was_open) and experiment.dish.walls.is_open(was_rock)
   expect experiment.dish.attractant.levels[was_open] == full
@@ -496,8 +478,7 @@ test "a wall seals in what's under it until it's dug out, and newly dug ground i
 }
 
 test "a reservoir that's poured during a run adds just its own depth to the total" {
-  var experiment = Experiment(trials.mirage(), 1)
-  experiment.release()
+  var experiment = released(trials.mirage())
   before = Report.of(experiment).ledger
 
   // This covers the middles of twelve tiles, which a second pouring finds full.
@@ -541,16 +522,14 @@ fn Experiment.reservoir_tiles_reached(self, may_cross: fn(Tile) -> Bool) -> Int 
 }
 
 test "the magnifier moves to a climbing cell, unless a person has picked one" {
-  var experiment = Experiment(trials.doorways(), 1)
-  experiment.release()
-  experiment.run(9)
+  var experiment = released(trials.doorways(), seconds: 9)
   followed = experiment.spotlight.position
   expect experiment.census.fate_of(followed, experiment.dish.cells[followed]) is :climbing
 
   experiment.follow_cell(vec2(4, 64))
   straggler = experiment.spotlight.position
   expect experiment.dish.cells[straggler].place.point().x < 10
-  experiment.run(3)
+  run(edit experiment, 3)
   expect experiment.spotlight.position == straggler
 }
 
@@ -610,14 +589,13 @@ test "going back during a run keeps each cell and unit, and leaves no pocket tha
 }
 
 test "a reservoir that's taken back during a run feeds no more, and keeps what it held" {
-  var plain = Experiment(trials.mirage(), 1)
-  plain.release()
+  var plain = released(trials.mirage())
   var undone = copy plain
   slip = disk(vec2(14, 68), 1)
   undone.pour_reservoir(slip)
   undone.go_back_to(plain.snapshot())
-  plain.run(1)
-  undone.run(1)
+  run(edit plain, 1)
+  run(edit undone, 1)
   expect undone.dish.attractant.levels == plain.dish.attractant.levels
   (with_slip, without) = (Report.of(undone), Report.of(plain))
   expect with_slip.fates == without.fates
@@ -625,7 +603,7 @@ test "a reservoir that's taken back during a run feeds no more, and keeps what i
 
   // Pouring it again takes nothing more from the bottle.
   undone.pour_reservoir(slip)
-  undone.run(1)
+  run(edit undone, 1)
   ledger = Report.of(undone).ledger
   expect ledger.poured == with_slip.ledger.poured
   expect ledger.in_reservoirs < with_slip.ledger.in_reservoirs
@@ -660,10 +638,19 @@ test "going back doesn't move the start, or wall it over" {
     == left_open
 }
 
-fn History.draw(edit self, edit experiment: Experiment, change: Edit) {
-  @note_press(:wall, experiment)
-  experiment.apply(change)
-  experiment.resurvey()
+// The tool that makes a stroke on the page, and the places that it's dragged through.
+fn Edit.by_hand(self) -> (Tool, List<(F32, F32)>) {
+  match self {
+    :wall(from, to) => (:wall, [from.place(), to.place()])
+    :dig(from, to) => (:dig, [from.place(), to.place()])
+    :reservoir(at) => (:reservoir, [at.place()])
+    else => panic("not a stroke")
+  }
+}
+
+fn Edit.draw_noted(self, edit experiment: Experiment, edit history: History) {
+  (tool, places) = @by_hand()
+  draw_noted(edit experiment, edit history, tool, places)
 }
 
 test "strokes that are undone before a step leave the dead ends and their scores as they were" (
@@ -672,12 +659,12 @@ test "strokes that are undone before a step leave the dead ends and their scores
 ) {
   set_time_limit(5m)
   var experiment = crowded(layout), dice = Dice { state: seed }, history = History()
-  history.draw(edit experiment, experiment.random_stroke(edit dice))
+  experiment.random_stroke(edit dice).draw_noted(edit experiment, edit history)
   experiment.climb_from_the_start()
   var befores = List<Experiment>()
   for _ in 0..3 {
     befores.push(experiment)
-    history.draw(edit experiment, experiment.random_stroke(edit dice))
+    experiment.random_stroke(edit dice).draw_noted(edit experiment, edit history)
   }
 
   for before in reverse befores {
@@ -694,7 +681,7 @@ test "a stroke from before the run that's undone before a step leaves a fresh ma
   set_time_limit(5m)
   var experiment = Experiment(layout.build(1), 1), dice = Dice { state: seed }, history = History()
   before = copy experiment.census.chart
-  history.draw(edit experiment, crowded(layout).random_stroke(edit dice))
+  crowded(layout).random_stroke(edit dice).draw_noted(edit experiment, edit history)
   experiment.drop_cells(experiment.maze.start, 10)
   history.undo(edit experiment)
   expect experiment.census.chart.dead_ends == before.dead_ends
@@ -713,7 +700,7 @@ test "a wall that's undone later leaves the dead ends as they were, whenever it 
   for _ in 0..4 {
     change = crowd.random_stroke(edit dice)
     walled.push(if change is :wall(_, _) { experiment.census.chart } else { none })
-    history.draw(edit experiment, change)
+    change.draw_noted(edit experiment, edit history)
     experiment.step()
   }
 

@@ -3,6 +3,8 @@ import test_tabs { BrowserTab, TestColor, css, open_blank_tab, wait }
 
 pub const dish = css("#dish")
 
+pub const cut_off = "No reservoir can be reached from the start."
+
 // Opens the page, and presses one button or tab. The GPU is drawn in software, which is slow, so
 // it only draws when a test calls `draw`.
 pub fn open_lab(button: Str, width: Int = 1000, height: Int = 600) -> BrowserTab {

@@ -1,4 +1,4 @@
-import ../experiment { steps_in_a_second }
+import ../bench
 import ../mazes/trials
 import ../rules/conditions { Conditions }
 
@@ -10,7 +10,7 @@ fn one_cell() -> Experiment {
 
 fn Notebook.run(edit self, edit experiment: Experiment, seconds: Size) {
   for _ in 0..seconds {
-    for _ in 0..steps_in_a_second { experiment.step() }
+    bench.run(edit experiment, 1)
     @add_second(experiment)
   }
 }

@@ -1,15 +1,10 @@
 import shading { vec2 }
+import ../bench { released }
 import ../mazes/maze { Stroke }
 import ../mazes/trials
 
 fn arrived(count: Size, of: Size) -> Sample {
   Sample { fates: [0, of - count, 0, count], consumed: 0 }
-}
-
-fn released(conditions: Conditions) -> Experiment {
-  var experiment = Experiment(trials.doorways(), 1, conditions: conditions)
-  experiment.release()
-  experiment
 }
 
 fn Record.run(edit self, edit experiment: Experiment, steps: Size) {
@@ -23,7 +18,7 @@ expect [0, 2, 3, 599, 6000].map(count => arrived(count, 6000).arrived_per_mille(
   == [0, 0, 1, 100, 1000]
 
 test "a tenth has arrived once it's a whole tenth of the cells in the dish at that second" {
-  first = Record(1, :doorways, released(Conditions {}))
+  first = Record(1, :doorways, released(trials.doorways()))
   samples: List<Sample> = [
     arrived(49, 500), arrived(149, 1500), arrived(150, 1500), arrived(150, 2500),
   ]
@@ -33,7 +28,7 @@ test "a tenth has arrived once it's a whole tenth of the cells in the dish at th
 
 test "each second has the figures of a run that nobody recorded" {
   set_time_limit(2m)
-  var experiment = released(Conditions {}), unwatched = released(Conditions {})
+  var experiment = released(trials.doorways()), unwatched = released(trials.doorways())
   var record = Record(1, :doorways, experiment)
   record.run(edit experiment, 25 * steps_in_a_second)
   expect record.seconds() == 25 and 20 <= (record.tenth_arrived_at() else 0) <= 23
@@ -50,7 +45,7 @@ test "each second has the figures of a run that nobody recorded" {
 }
 
 test "what's done between two seconds is marked at once, and shows from the later one" {
-  var experiment = released(Conditions { crowd: :small })
+  var experiment = released(trials.doorways(), conditions: Conditions { crowd: :small })
   var record = Record(1, :doorways, experiment)
   record.run(edit experiment, 2 * steps_in_a_second)
   before = copy record.sketch

@@ -1,12 +1,10 @@
 import test_tabs { BrowserTab, becomes_true, css, role, wait }
 import ../helpers {
-  color_of, covers, drag, draw, figures, is_attractant, is_reservoir, is_wall, listed, marks,
-  open_lab, pinned_at, point_at, run_to, stroke,
+  color_of, covers, cut_off, drag, draw, figures, is_attractant, is_reservoir, is_wall, listed,
+  marks, open_lab, pinned_at, point_at, run_to, stroke,
 }
 
 with test_tabs
-
-const cut_off = "No reservoir can be reached from the start."
 
 // Every figure of the cells and the attractant.
 fn all_figures(tab: BrowserTab) -> List<Int> { figures(tab, ".tally :is(output, dd)") }
