@@ -2,10 +2,10 @@
 import shading { vec2 }
 import ./experiment { Experiment, steps_in_a_second }
 import ./history { History }
-import ./mazes/maze { Maze }
+import ./mazes/maze { Maze, center_of }
 import ./report { Report }
 import ./rules/conditions { Conditions }
-import ./rules/grid { Column, Row }
+import ./rules/grid { Column, Row, tile_count }
 import ./tools { Tool }
 
 // ## Running
@@ -76,6 +76,19 @@ pub fn score_at(experiment: Experiment, column: Column, row: Row) -> Size {
   middle =
     experiment.census.chart.dead_end_at(grid.tile_at(column, row)) else panic("not a dead end")
   experiment.census.count_fooled_by(middle)
+}
+
+// For each tile, the score of the dead end that it's in, or -1 if that has no label yet.
+pub fn scores_by_tile(experiment: Experiment) -> List<Int?> {
+  var scores: List<Int?> = List.filled(tile_count, none)
+  verdicts = Report.of(experiment).verdicts
+  for dead_end in experiment.census.chart.dead_ends {
+    score =
+      verdicts.first_where(verdict => verdict.at == center_of(dead_end.middle))?.fooled else -1
+    for tile in dead_end.tiles { scores[tile] = score }
+  }
+
+  scores
 }
 
 pub fn is_hatched(experiment: Experiment, column: Column, row: Row) -> Bool {

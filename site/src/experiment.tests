@@ -1,7 +1,7 @@
 import math { tau }
 import shading { vec2 }
-import ./bench { draw_noted, is_coral, released, run }
-import ./history { History }
+import ./bench { is_coral, released, run, scores_by_tile }
+import ./edits { Edit, Point, apply, random_stroke }
 import ./mazes/layout { Layout }
 import ./mazes/maze { disk }
 import ./mazes/trials
@@ -17,7 +17,6 @@ import ./report { Report }
 import ./survey/chart { Chart }
 import ./survey/slices
 import ./survey/survey { Survey }
-import ./tools { Tool }
 
 const crowd_size = 6000
 
@@ -210,21 +209,6 @@ test "a dead end keeps its score when the maze changes, until it's given a reser
   expect Report.of(experiment).verdicts.is_empty()
 }
 
-// The places run a little past the dish, as a drag can.
-data Point { x: u8, y: u8 }
-type Edit = wall(Point, Point) | dig(Point, Point) | reservoir(Point) | cells(Point) | wait
-
-fn Point.on_dish(self) -> Vec2 { vec2(F32(@x) * 0.9 - 10, F32(@y) * 0.6 - 10) }
-
-fn Point.place(self) -> (F32, F32) { (@on_dish().x, @on_dish().y) }
-
-fn Point.near(at: Vec2) -> Point {
-  Point {
-    x: u8(((at.x + 10) / 0.9).to_int_clamped(0, 255)),
-    y: u8(((at.y + 10) / 0.6).to_int_clamped(0, 255)),
-  }
-}
-
 // Whether a dig or a reservoir comes within a few tiles.
 fn Edit.opens_ground_near(self, tile: Tile) -> Bool {
   (from, to) = match self {
@@ -236,22 +220,12 @@ fn Edit.opens_ground_near(self, tile: Tile) -> Bool {
   Stroke { from: from.on_dish(), to: to.on_dish(), radius: 15 }.depth_at(center_of(tile)) > 0
 }
 
-fn Experiment.apply(edit self, change: Edit) {
-  match change {
-    :wall(from, to) => @build_wall(Stroke { from: from.on_dish(), to: to.on_dish(), radius: 1.8 })
-    :dig(from, to) => @dig(Stroke { from: from.on_dish(), to: to.on_dish(), radius: 4 })
-    :reservoir(at) => @pour_reservoir(disk(at.on_dish(), 5))
-    :cells(at) => @drop_cells(at.on_dish(), 100)
-    :wait => @step()
-  }
-}
-
 test "whatever is drawn, the picture's walls are the dish's, and an unused maze is even" (
   changes: [Edit; 6],
 ) {
   set_time_limit(2m)
   var experiment = Experiment(trials.open_dish(), 1)
-  for change in changes { experiment.apply(change) }
+  for change in changes { apply(edit experiment, change) }
   experiment.resurvey()
   (plan, dish) = (experiment.maze, experiment.dish)
   expect every tile in 0..tile_count { plan.is_wall(tile) != dish.walls.is_open(tile) }
@@ -263,43 +237,18 @@ test "whatever is drawn, the picture's walls are the dish's, and an unused maze 
 
 // A run in which cells have climbed from the start to all over the maze. A real one takes too long
 // to repeat for every input.
-fn crowded(layout: Layout, conditions: Conditions = Conditions {}) -> Experiment {
+pub fn crowded(layout: Layout, conditions: Conditions = Conditions {}) -> Experiment {
   var experiment = Experiment(layout.build(1), 1, conditions: conditions)
   for tile in 0..tile_count by 11 { experiment.dish.add_cell(Place.near(center_of(tile))) }
-  experiment.climb_from_the_start()
+  climb_from_the_start(edit experiment)
   experiment
 }
 
-fn Experiment.climb_from_the_start(edit self) {
+pub fn climb_from_the_start(edit experiment: Experiment) {
   mind = Mind { heading: vec2(1, 0), arousal: 1 }
-  @census.observe(@dish.cells.map(_ => Cell { place: Place.near(@maze.start), mind }), @maze)
-  @census.observe(@dish.cells.map(cell => Cell { ..cell, mind }), @maze)
-}
-
-// For each tile, the score of the dead end that it's in, or -1 if that has no label yet.
-fn Experiment.scores_by_tile(self) -> List<Int?> {
-  var scores: List<Int?> = List.filled(tile_count, none)
-  verdicts = Report.of(self).verdicts
-  for dead_end in @census.chart.dead_ends {
-    score =
-      verdicts.first_where(verdict => verdict.at == center_of(dead_end.middle))?.fooled else -1
-    for tile in dead_end.tiles { scores[tile] = score }
-  }
-
-  scores
-}
-
-// Strokes come from a seed, since generated points would gather in one corner, where there's only
-// rock. Each starts at a cell, and half of them are walls.
-fn Experiment.random_stroke(self, edit dice: Dice) -> Edit {
-  at = @dish.cells[dice.below(@dish.cells.size)].place.point()
-  span = direction(dice.roll() * 6.3) * (dice.roll() * 25)
-  (from, to) = (Point.near(at - span), Point.near(at + span))
-  match dice.below(6) {
-    0 => :reservoir(from)
-    1 | 2 => :dig(from, to)
-    else => :wall(from, to)
-  }
+  (cells, start) = (experiment.dish.cells, Place.near(experiment.maze.start))
+  experiment.census.observe(cells.map(_ => Cell { place: start, mind }), experiment.maze)
+  experiment.census.observe(cells.map(cell => Cell { ..cell, mind }), experiment.maze)
 }
 
 test "no wall costs a dead end its ground or its score, and no stroke costs a far one" (
@@ -310,10 +259,10 @@ test "no wall costs a dead end its ground or its score, and no stroke costs a fa
   var experiment = crowded(layout), dice = Dice { state: seed }
   for _ in 0..10 {
     before = copy experiment
-    change = experiment.random_stroke(edit dice)
-    experiment.apply(change)
+    change = random_stroke(experiment, edit dice)
+    apply(edit experiment, change)
     experiment.resurvey()
-    (scores_before, scores) = (before.scores_by_tile(), experiment.scores_by_tile())
+    (scores_before, scores) = (scores_by_tile(before), scores_by_tile(experiment))
     for dead_end in before.census.chart.dead_ends {
       if dead_end.tiles.any(tile => change.opens_ground_near(tile)) { continue }
       expect dead_end.tiles.all(tile => (scores[tile] else -2) >= (scores_before[tile] else 0))
@@ -336,7 +285,7 @@ test "no wall costs a dead end its ground or its score, and no stroke costs a fa
         or not experiment.maze.is_reservoir(tile)
     }
 
-    experiment.climb_from_the_start()
+    climb_from_the_start(edit experiment)
   }
 }
 
@@ -355,7 +304,7 @@ test "whatever is drawn among them, cells turn coral by climbing into a dead end
   var dice = Dice { state: 1 }, most_shut_in = 0
   for _ in 0..40 {
     var experiment = copy running
-    experiment.apply(running.random_stroke(edit dice))
+    apply(edit experiment, random_stroke(running, edit dice))
     experiment.resurvey()
     (before, chart) = (running.census.chart, experiment.census.chart)
     var are_shut_in = List<Bool>()
@@ -411,10 +360,10 @@ test "no stroke, drop or step takes a cell or a unit of attractant out of its ro
     change = match turn % 6 {
       4 => Edit.cells(aim)
       5 => Edit.wait
-      else => experiment.random_stroke(edit dice)
+      else => random_stroke(experiment, edit dice)
     }
 
-    experiment.apply(change)
+    apply(edit experiment, change)
     after = experiment.dish
     landed = if change is :cells(_) and before.walls.is_open(Place.near(aim.on_dish()).tile()) {
       100
@@ -505,9 +454,9 @@ test "digging and reservoirs leave no dead end on the way to a reservoir" (
   set_time_limit(2m)
   var experiment = crowded(layout), dice = Dice { state: seed }
   for _ in 0..10 {
-    change = experiment.random_stroke(edit dice)
+    change = random_stroke(experiment, edit dice)
     if change is :wall(_, _) { continue }
-    experiment.apply(change)
+    apply(edit experiment, change)
     experiment.resurvey()
     expect experiment.reservoir_tiles_reached(
       tile => experiment.census.chart.dead_end_at(tile) is none
@@ -531,234 +480,4 @@ test "the magnifier moves to a climbing cell, unless a person has picked one" {
   expect experiment.dish.cells[straggler].place.point().x < 10
   run(edit experiment, 3)
   expect experiment.spotlight.position == straggler
-}
-
-// ## Going back to an earlier maze
-
-test "until there are cells, going back leaves the experiment exactly as it was" (
-  layout: Layout,
-  seed: u32,
-) {
-  set_time_limit(2m)
-  var experiment = Experiment(layout.build(1), 1), dice = Dice { state: seed }
-  crowd = crowded(layout)
-  for _ in 0..3 {
-    before = copy experiment
-    change = crowd.random_stroke(edit dice)
-    experiment.apply(change)
-    experiment.resurvey()
-    var undone = copy experiment
-    undone.go_back_to(before.snapshot())
-    expect undone == before
-  }
-}
-
-test "going back during a run keeps each cell and unit, and leaves no pocket that has a way out" (
-  layout: Layout,
-  seed: u32,
-) {
-  set_time_limit(2m)
-  var experiment = crowded(layout), dice = Dice { state: seed }, snapshots = List<Snapshot>()
-  for _ in 0..6 {
-    snapshots.push(experiment.snapshot())
-    experiment.apply(experiment.random_stroke(edit dice))
-    experiment.resurvey()
-    for _ in 0..300 { experiment.drop_cells(center_of(dice.below(tile_count)), 1) }
-    experiment.step()
-  }
-
-  for snapshot in reverse snapshots {
-    (before, earlier) = (copy experiment.dish, snapshot.maze)
-    experiment.go_back_to(snapshot)
-    (after, rooms) = (experiment.dish, rooms_of(before.walls))
-    expect after.attractant == before.attractant and after.cells.size == before.cells.size
-    expect experiment.maze.pool == earlier.pool and experiment.maze.walls() == after.walls
-    for i, cell in before.cells {
-      expect rooms[after.cells[i].place.tile()] == rooms[cell.place.tile()]
-      expect after.cells[i] == cell or earlier.is_wall(cell.place.tile())
-    }
-
-    for tile in 0..tile_count {
-      if after.walls.is_open(tile) != earlier.is_wall(tile) { continue }
-      expect after.cells.any(cell => cell.place.tile() == tile)
-      expect every other in 0..tile_count {
-        other == tile or rooms[other] != rooms[tile] or not after.walls.is_open(other)
-      }
-    }
-  }
-}
-
-test "a reservoir that's taken back during a run feeds no more, and keeps what it held" {
-  var plain = released(trials.mirage())
-  var undone = copy plain
-  slip = disk(vec2(14, 68), 1)
-  undone.pour_reservoir(slip)
-  undone.go_back_to(plain.snapshot())
-  run(edit plain, 1)
-  run(edit undone, 1)
-  expect undone.dish.attractant.levels == plain.dish.attractant.levels
-  (with_slip, without) = (Report.of(undone), Report.of(plain))
-  expect with_slip.fates == without.fates
-  expect with_slip.ledger.in_reservoirs == without.ledger.in_reservoirs + 4 * reservoir_depth
-
-  // Pouring it again takes nothing more from the bottle.
-  undone.pour_reservoir(slip)
-  run(edit undone, 1)
-  ledger = Report.of(undone).ledger
-  expect ledger.poured == with_slip.ledger.poured
-  expect ledger.in_reservoirs < with_slip.ledger.in_reservoirs
-}
-
-test "a reservoir comes back from under a wall with what it had in this run" {
-  var experiment = Experiment(trials.doorways(), 1)
-  (fresh, tile) = (copy experiment.maze, grid.tile_at(192, 64))
-  is_walled_first = each(false, true)
-  if not is_walled_first { experiment.release() }
-  experiment.build_wall(disk(vec2(192, 64), 1.8))
-  if is_walled_first { experiment.release() }
-  experiment.go_back_to(Snapshot { maze: fresh })
-  expect experiment.maze == fresh and not experiment.dish.is_capped[tile]
-  expect experiment.dish.attractant.stocks[tile]
-    == if is_walled_first { 0 } else { reservoir_depth }
-}
-
-test "going back doesn't move the start, or wall it over" {
-  var experiment = Experiment(trials.doorways(), 1)
-  fresh = copy experiment.maze
-  (start, left_open) = each((vec2(20, 64), 0), (vec2(20, 20), 52))
-  experiment.dig(Stroke { from: vec2(20, 64), to: vec2(20, 10), radius: 4.2 })
-  experiment.drop_cells(start, 1000)
-  if each(false, true) { experiment = Experiment(experiment.maze, 2) }
-  experiment.go_back_to(Snapshot { maze: fresh })
-  expect experiment.maze.start == start and experiment.dish.walls.is_open(Place.near(start).tile())
-  expect Report.of(experiment).has_way_out == (left_open == 0)
-  expect List
-      .filled_by(tile_count, tile => tile)
-      .count(tile => experiment.maze.is_wall(tile) != fresh.is_wall(tile))
-    == left_open
-}
-
-// The tool that makes a stroke on the page, and the places that it's dragged through.
-fn Edit.by_hand(self) -> (Tool, List<(F32, F32)>) {
-  match self {
-    :wall(from, to) => (:wall, [from.place(), to.place()])
-    :dig(from, to) => (:dig, [from.place(), to.place()])
-    :reservoir(at) => (:reservoir, [at.place()])
-    else => panic("not a stroke")
-  }
-}
-
-fn Edit.draw_noted(self, edit experiment: Experiment, edit history: History) {
-  (tool, places) = @by_hand()
-  draw_noted(edit experiment, edit history, tool, places)
-}
-
-test "strokes that are undone before a step leave the dead ends and their scores as they were" (
-  layout: Layout,
-  seed: u32,
-) {
-  set_time_limit(5m)
-  var experiment = crowded(layout), dice = Dice { state: seed }, history = History()
-  experiment.random_stroke(edit dice).draw_noted(edit experiment, edit history)
-  experiment.climb_from_the_start()
-  var befores = List<Experiment>()
-  for _ in 0..3 {
-    befores.push(experiment)
-    experiment.random_stroke(edit dice).draw_noted(edit experiment, edit history)
-  }
-
-  for before in reverse befores {
-    history.undo(edit experiment)
-    expect experiment.census.chart.dead_ends == before.census.chart.dead_ends
-    expect experiment.scores_by_tile() == before.scores_by_tile()
-  }
-}
-
-test "a stroke from before the run that's undone before a step leaves a fresh maze's dead ends" (
-  layout: Layout,
-  seed: u32,
-) {
-  set_time_limit(5m)
-  var experiment = Experiment(layout.build(1), 1), dice = Dice { state: seed }, history = History()
-  before = copy experiment.census.chart
-  crowded(layout).random_stroke(edit dice).draw_noted(edit experiment, edit history)
-  experiment.drop_cells(experiment.maze.start, 10)
-  history.undo(edit experiment)
-  expect experiment.census.chart.dead_ends == before.dead_ends
-}
-
-test "a wall that's undone later leaves the dead ends as they were, whenever it was drawn" (
-  layout: Layout,
-  seed: u32,
-  is_before_the_run: Bool,
-) {
-  set_time_limit(5m)
-  var experiment = Experiment(layout.build(1), 1), dice = Dice { state: seed }, history = History()
-  crowd = crowded(layout)
-  if not is_before_the_run { experiment.drop_cells(experiment.maze.start, 10) }
-  var walled = List<Chart?>()
-  for _ in 0..4 {
-    change = crowd.random_stroke(edit dice)
-    walled.push(if change is :wall(_, _) { experiment.census.chart } else { none })
-    change.draw_noted(edit experiment, edit history)
-    experiment.step()
-  }
-
-  experiment.drop_cells(experiment.maze.start, 10)
-  while walled.pop() is some(some(before)) {
-    experiment.step()
-    history.undo(edit experiment)
-    expect experiment.census.chart.dead_ends == before.dead_ends
-  }
-}
-
-// The ground that stays open which can be got to from a tile, over nothing but what's being filled
-// in, and how many steps that takes.
-fn landings_from(first: Tile, before: Walls, after: Walls) -> List<(Int, Int)> {
-  var landings = List<(Int, Int)>(), seen = Set<Int>(), waiting = Deque<(Int, Int)>()
-  waiting.push_back((first, 0))
-  while waiting.pop_front() is some((tile, steps)) {
-    if seen.has(tile) or not before.is_open(tile) { continue }
-    seen.add(tile)
-    if after.is_open(tile) {
-      landings.push((tile, steps))
-      continue
-    }
-
-    for next in [tile - 1, tile + 1, tile - grid.columns, tile + grid.columns] {
-      waiting.push_back((next, steps + 1))
-    }
-  }
-
-  landings
-}
-
-test "a cell is swept to the nearest ground that's joined to the start, or else to the nearest" (
-  layout: Layout,
-  seed: u32,
-) {
-  set_time_limit(5m)
-  var experiment = crowded(layout), dice = Dice { state: seed }
-  for _ in 0..4 { experiment.apply(experiment.random_stroke(edit dice)) }
-  snapshot = experiment.snapshot()
-  ends = List.filled_by(2, _ => experiment.dish.cells[dice.below(experiment.dish.cells.size)].place)
-  passage = Stroke { from: ends[0].point(), to: ends[1].point(), radius: 4.2 }
-  experiment.dig(passage)
-  first = experiment.dish.cells.size
-  for k in 0..8 {
-    experiment.drop_cells(passage.from.mix(passage.to, F32(k) / 8), 1)
-  }
-
-  (before, after) = (copy experiment.dish, snapshot.maze.walls())
-  experiment.go_back_to(snapshot)
-
-  rooms = rooms_of(after)
-  home = rooms[Place.near(experiment.maze.start).tile()]
-  for i in first..before.cells.size {
-    (from, to) = (before.cells[i].place.tile(), experiment.dish.cells[i].place.tile())
-    landings = landings_from(from, before.walls, after)
-    joined = landings.filter(landing => rooms[landing.0] == home)
-    choices = if joined.is_empty() { landings } else { joined }
-    expect choices.has((to, choices[0].1))
-  }
 }

@@ -7,8 +7,6 @@ import ./bench {
 import ./history { History }
 import ./mazes/layout { Layout }
 import ./mazes/trials
-import ./rules/grid { Column, Row }
-import ./tools { Tool }
 
 test "cutting the start off changes nothing but the notice" {
   set_time_limit(2m)
@@ -263,216 +261,4 @@ test "each ready-made maze has its known scores at 0:40, to within a tenth or 30
   labels = scores_of(released(layout.build(1), seconds: 40))
   expect labels.size == known.size
   expect every k, score in known { (labels[k] - score).abs() <= max(score / 10, 30) }
-}
-
-// ## Going back to an earlier maze
-
-test "a stroke that's taken back at once leaves the labels, their hatching and the fates alone" {
-  set_time_limit(2m)
-  var experiment = released(trials.doorways(), seconds: 20)
-  (snapshot, before) = (experiment.snapshot(), Report.of(experiment))
-  for (tool, from, to) in [
-    (Tool.dig, vec2(72, 32), vec2(122, 36)),
-    (Tool.dig, vec2(20, 64), vec2(20, 120)),
-    (Tool.reservoir, vec2(94, 118), vec2(94, 118)),
-    (Tool.wall, vec2(170, 55), vec2(170, 73)),
-  ] {
-    draw(edit experiment, tool, [(from.x, from.y), (to.x, to.y)])
-    expect Report.of(experiment) != before
-
-    experiment.go_back_to(snapshot)
-    after = Report.of(experiment)
-    expect after.verdicts == before.verdicts and after.extents == before.extents
-    expect after.fates == before.fates and after.has_way_out
-  }
-}
-
-test "a slip that made a dead end leaves no label, even after a try at mending it with a wall" {
-  var experiment = released(trials.doorways())
-  fresh = experiment.snapshot()
-  draw(edit experiment, :dig, [(104, 64), (104, 10)])
-  dug = experiment.snapshot()
-  draw(edit experiment, :wall, [(96, 56), (112, 56)])
-  if each(false, true) { experiment.step() }
-  experiment.go_back_to(dug)
-  expect scores_of(experiment) == [0]
-
-  experiment.go_back_to(fresh)
-  expect scores_of(experiment).is_empty() and Report.of(experiment).extents.path() == ""
-
-  draw(edit experiment, :dig, [(104, 64), (104, 10)])
-  expect scores_of(experiment) == [0]
-}
-
-test "a label that reads 0 over a dead end that was walled up outlasts the undoing of other strokes" {
-  var experiment = released(trials.doorways())
-  draw(edit experiment, :dig, [(104, 64), (104, 10)])
-  for x in [101, 104, 107] { draw(edit experiment, :wall, [(F32(x), 58), (F32(x), 4)]) }
-  walled = experiment.snapshot()
-  draw(edit experiment, :wall, [(170, 64)])
-  if each(false, true) { experiment.step() }
-  experiment.go_back_to(walled)
-  expect scores_of(experiment) == [0]
-}
-
-test "a dead end that's taken back keeps its score, and its cells are swept out at once" {
-  set_time_limit(2m)
-  var experiment = Experiment(trials.solid_block(), 1)
-  block = experiment.snapshot()
-  draw(edit experiment, :dig, [(20, 64), (184, 64)])
-  corridor = experiment.snapshot()
-  draw(edit experiment, :dig, [(40, 64), (40, 10)])
-  experiment.release()
-  run(edit experiment, 6)
-  labels = scores_of(experiment)
-  expect labels.size == 1 and count_coral(experiment) > 500
-
-  experiment.go_back_to(corridor)
-  expect experiment.maze == corridor.maze
-  expect scores_of(experiment) == labels and count_coral(experiment) == 0
-
-  experiment.go_back_to(block)
-  expect experiment.maze == block.maze
-  expect scores_of(experiment) == labels and not Report.of(experiment).has_way_out
-}
-
-test "cells that are swept into a dead end aren't fooled by it" {
-  set_time_limit(2m)
-  var experiment = Experiment(trials.doorways(), 1)
-  fresh = experiment.snapshot()
-  draw(edit experiment, :dig, [(10, 64), (10, 20)])
-  draw(edit experiment, :dig, [(10, 20), (72, 32)])
-  experiment.release()
-  run(edit experiment, 6)
-  experiment.go_back_to(fresh)
-  expect experiment.dish.cells.count(cell => cell.place.point().y < 40) > 500
-  experiment.step()
-  expect count_coral(experiment, in_rows: (0, 40)) == 0
-}
-
-// Doorways, with a second door in its fifth room, just after the cells have landed.
-fn two_doors() -> Experiment {
-  released(drawn_on(trials.doorways(), :dig, [[(109, 64), (109, 44)]]))
-}
-
-const beside_the_room: List<(F32, F32)> = [(121, 54), (121, 72)]
-const into_the_room: List<(F32, F32)> = [(126, 20), (116, 25)]
-
-test "a stroke that's undone at once leaves a room with two doors no label" {
-  set_time_limit(5m)
-  var control = two_doors()
-  run(edit control, 30)
-  expected = Report.of(control)
-  expect expected.verdicts.size == 5
-
-  for (tool, places) in [(Tool.wall, beside_the_room), (Tool.dig, into_the_room)] {
-    var experiment = two_doors(), history = History()
-    draw_noted(edit experiment, edit history, tool, places)
-    history.undo(edit experiment)
-    run(edit experiment, 30)
-    report = Report.of(experiment)
-    expect report.verdicts == expected.verdicts and report.extents == expected.extents
-    expect report.fates == expected.fates
-  }
-}
-
-test "nor does a reservoir that's undone at once, or a wall that stood for a second" {
-  set_time_limit(5m)
-  var experiment = two_doors(), history = History()
-  if each(false, true) {
-    draw_noted(edit experiment, edit history, :reservoir, [(120, 56)])
-  } else {
-    run(edit experiment, 1)
-    draw_noted(edit experiment, edit history, :wall, beside_the_room)
-    run(edit experiment, 1)
-  }
-
-  history.undo(edit experiment)
-  run(edit experiment, 30 - experiment.seconds())
-  expect scores_of(experiment).size == 5
-}
-
-test "a passage that's filled in later keeps its label, its score and its hatching" {
-  set_time_limit(5m)
-  var experiment = Experiment(trials.solid_block(), 1), history = History()
-  draw_noted(edit experiment, edit history, :dig, [(20, 64), (184, 64)])
-  draw_noted(edit experiment, edit history, :dig, [(50, 64), (50, 7), (150, 7)])
-  experiment.release()
-  run(edit experiment, 20)
-  before = Report.of(experiment)
-  history.undo(edit experiment)
-  after = Report.of(experiment)
-  expect experiment.maze.is_wall(grid.tile_at(100, 7)) and is_hatched(experiment, 100, 7)
-  expect after.verdicts == before.verdicts and after.extents == before.extents
-  expect 2700 < scores_of(experiment)[0] < 3300
-}
-
-test "that label outlasts the undoing of an earlier wall, whether that's far from it or near" {
-  set_time_limit(2m)
-  var experiment = released(trials.doorways()), history = History()
-  wall: List<(F32, F32)> = each([(170, 55), (170, 60)], [(27, 66), (27, 70)])
-  draw_noted(edit experiment, edit history, :wall, wall)
-  draw_noted(edit experiment, edit history, :dig, [(22, 64), (22, 110)])
-  run(edit experiment, 4)
-  history.undo(edit experiment)
-  score = score_at(experiment, 22, 100)
-  history.undo(edit experiment)
-  expect is_hatched(experiment, 22, 100) and score_at(experiment, 22, 100) == score and score > 0
-}
-
-test "a room that was walled in and then dug into goes with its walls" {
-  set_time_limit(2m)
-  var experiment = released(trials.open_dish()), history = History()
-  draw_noted(edit experiment, edit history, :wall, square_room + [square_room[0]])
-  draw_noted(edit experiment, edit history, :dig, [(86, 64), (94, 64)])
-  run(edit experiment, 6)
-  history.undo(edit experiment)
-  expect score_at(experiment, 120, 64) > 100
-
-  history.undo(edit experiment)
-  expect experiment.census.chart.dead_ends.is_empty() and count_coral(experiment) == 0
-}
-
-test "a cell that's dropped in a reservoir stays gold when that's undone, at once or later" {
-  var experiment = released(trials.doorways()), history = History()
-  draw_noted(edit experiment, edit history, :reservoir, [(152, 98)])
-  draw(edit experiment, :pipette, [(152, 98)])
-  if each(false, true) { experiment.step() }
-  history.undo(edit experiment)
-  expect Report.of(experiment).count_of(:arrived) == 1000
-}
-
-// In the Solid block, the start's room ends at column 26, and the reservoir's begins at 171.5.
-fn Experiment.count_in_columns(self, from: F32, to: F32) -> Size {
-  @dish.cells.count(cell => from <= cell.place.point().x < to)
-}
-
-fn block_after_a_passage(edit history: History, seconds: Size) -> Experiment {
-  var experiment = Experiment(trials.solid_block(), 1)
-  draw_noted(edit experiment, edit history, :dig, [(20, 64), (184, 64)])
-  experiment.release()
-  run(edit experiment, seconds)
-  experiment
-}
-
-test "Undo doesn't carry a crowd to a reservoir that can't be reached" {
-  set_time_limit(5m)
-  var history = History(), experiment = block_after_a_passage(edit history, 10)
-  history.undo(edit experiment)
-  expect experiment.count_in_columns(0, 26) == 6000
-
-  run(edit experiment, 20)
-  expect Report.of(experiment).count_of(:arrived) == 0
-}
-
-test "cells that had got to that reservoir's room stay there, and the rest go back" {
-  set_time_limit(5m)
-  var history = History(), experiment = block_after_a_passage(edit history, 20)
-  block = trials.solid_block()
-  in_the_room = experiment.dish.cells.count(
-    cell => cell.place.point().x > 100 and not block.is_wall(cell.place.tile())
-  )
-  history.undo(edit experiment)
-  expect 1000 < in_the_room < 5900 and experiment.count_in_columns(171, 208) == in_the_room
-  expect experiment.count_in_columns(0, 26) == 6000 - in_the_room
 }

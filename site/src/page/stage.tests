@@ -117,7 +117,7 @@ test "no label is covered by another, or by a notice" {
   expect tab.bounding_boxes(css(".verdict, .notice")) == boxes
 }
 
-test "nor does a notice cover the start's mark" {
+test "no notice covers the start's mark" {
   set_time_limit(10m)
   tab = open_lab("Solid block", width: 375, height: 667)
   expect pinned_at(tab, ".start") == (20, 64)

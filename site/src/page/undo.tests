@@ -1,3 +1,4 @@
+// Undo's button and keys, and what the page shows after them.
 import test_tabs { BrowserTab, becomes_true, css, role, wait }
 import ../helpers {
   color_of, covers, cut_off, drag, draw, figures, is_attractant, is_reservoir, is_wall, listed,
