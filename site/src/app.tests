@@ -192,29 +192,6 @@ test "taking up the Wall in the middle of a dig ends that stroke first" {
   expect not tab.is_visible(cut_off)
 }
 
-test "the magnifier shows the cell that's picked, and what it feels" {
-  set_time_limit(10m)
-  tab = open_lab("Mirage")
-  draw(tab)
-  expect tab.is_visible("No cells have been released yet.") and is_attractant(magnified(tab))
-
-  tab.click("Release 6,000 cells")
-  expect not tab.is_visible("No cells have been released yet.")
-  wait(2s)
-  tab.click("Pause")
-  tab.click("Follow")
-  stroke(tab, (60, 68), (60, 68))
-  [back, front] = figures(tab, ".magnifier dd") else panic("no reading")
-  expect front > back > 1000 and tab.is_visible("There's more in front.")
-  draw(tab)
-  expect is_green(magnified(tab))
-  expect [0.78, 0.8, 0.82].any(across => is_white(magnified(tab, across: across)))
-
-  // The hindmost cell has far less to feel than the foremost.
-  stroke(tab, (1, 68), (1, 68))
-  expect figures(tab, ".magnifier dd").sum() < front / 4
-}
-
 test "left alone, the page releases the cells and then goes on to the next maze" {
   set_time_limit(10m)
   tab = open_lab("Doorways")

@@ -112,6 +112,21 @@ test "a reservoir that's taken back during a run feeds no more, and keeps what i
   expect ledger.in_reservoirs < with_slip.ledger.in_reservoirs
 }
 
+test "a reservoir that was only topped up stays so, and goes on feeding the maze" {
+  set_time_limit(2m)
+  var experiment = released(trials.doorways(), seconds: 25), history = History()
+  before = Report.of(experiment).ledger
+  draw_noted(edit experiment, edit history, :reservoir, [(192, 64)])
+  topped_up = Report.of(experiment).ledger
+  expect topped_up.in_reservoirs > before.in_reservoirs
+
+  history.undo(edit experiment)
+  expect Report.of(experiment).ledger == topped_up
+
+  run(edit experiment, 1)
+  expect Report.of(experiment).ledger.in_reservoirs < topped_up.in_reservoirs
+}
+
 test "a reservoir comes back from under a wall with what it had in this run" {
   var experiment = Experiment(trials.doorways(), 1)
   (fresh, tile) = (copy experiment.maze, grid.tile_at(192, 64))
@@ -372,6 +387,26 @@ test "a room that was walled in and then dug into goes with its walls" {
 
   history.undo(edit experiment)
   expect experiment.census.chart.dead_ends.is_empty() and count_coral(experiment) == 0
+}
+
+test "undoing a Dig at once and then an older Wall brings back the hatching from before each" {
+  set_time_limit(2m)
+  var experiment = released(trials.delta(), seconds: 9), history = History()
+  before_the_wall = Report.of(experiment)
+  draw_noted(edit experiment, edit history, :wall, [(160, 50), (160, 62)])
+  run(edit experiment, 1)
+  (before_the_dig, scores) = (Report.of(experiment), scores_of(experiment))
+  draw_noted(edit experiment, edit history, :dig, [(189, 19), (189, 49)])
+  expect before_the_wall.extents != before_the_dig.extents
+  expect Report.of(experiment).extents != before_the_dig.extents
+
+  history.undo(edit experiment)
+  expect Report.of(experiment).verdicts == before_the_dig.verdicts
+  expect Report.of(experiment).extents == before_the_dig.extents
+
+  history.undo(edit experiment)
+  expect Report.of(experiment).extents == before_the_wall.extents
+  expect scores.size == 2 and scores_of(experiment) == scores
 }
 
 test "a slip that made a dead end leaves no label, even after a try at mending it with a wall" {

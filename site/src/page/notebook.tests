@@ -190,6 +190,16 @@ test "a record ends at 5:00, though the dish runs on" {
   expect tab.is_visible(how_to_get_a_record) and figures(tab, "#cells output") == [500]
 }
 
+test "the list shows 25 records at a time, but the download has them all" {
+  set_time_limit(10m)
+  tab = open_tab("/")
+  for button in ["Doorways", "500"] { tab.click(button) }
+  for _ in 0..2 * 26 { tab.press("r") }
+  expect figures(tab, ".records .run b") == List.filled_by(25, k => 26 - k)
+  expect tab.is_visible("1–25 of 26")
+  expect column(download(tab), 0) == List.filled_by(26, k => k + 1)
+}
+
 test "the chart has labeled axes, and its lines differ by more than their colors" {
   tab = open_tab("/")
   for _ in 0..4 { tab.press("r") }
