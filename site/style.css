@@ -49,9 +49,9 @@
 }
 .dish canvas { position: absolute; width: 100%; height: 100%; cursor: crosshair; touch-action: none; }
 
-.extents { position: absolute; width: calc(208 * var(--tile)); max-width: none; height: calc(128 * var(--tile)); pointer-events: none; }
-.extents rect { fill: #ffc2c850; }
-.extents path { fill: url(#hatching); }
+.hatching { position: absolute; width: calc(208 * var(--tile)); max-width: none; height: calc(128 * var(--tile)); pointer-events: none; }
+.hatching rect { fill: #ffc2c850; }
+.hatching path { fill: url(#hatching); }
 
 .pin, .notice { position: absolute; pointer-events: none; user-select: none; }
 .pin {
@@ -66,14 +66,14 @@
 }
 
 /* Words near the rim are moved in, so that it doesn't cut them off. A percentage is of their own size. */
-.verdict, .start {
+.label, .start {
   transform: translateY(calc(var(--shift) * 1px));
   translate:
     clamp(var(--margin) - var(--left), -50%, var(--width) - var(--margin) - var(--left) - 100%)
     clamp(var(--margin) - var(--top), -50%, var(--height) - var(--margin) - var(--top) - 100%);
 }
-.verdict { padding: 0 0.5em; color: #ffc2c8; background: #070a12d0; font-variant-numeric: tabular-nums; }
-.verdict.spared { color: #9fe3c8; }
+.label { padding: 0 0.5em; color: #ffc2c8; background: #070a12d0; font-variant-numeric: tabular-nums; }
+.label.spared { color: #9fe3c8; }
 .start { display: grid; place-content: center; width: calc(10 * var(--tile)); min-width: min-content; aspect-ratio: 1; color: var(--climbing); border: 1px dashed; }
 .brush { width: calc(2 * var(--reach) * var(--tile)); aspect-ratio: 1; border: 1px solid #fff9; }
 .notice {
@@ -182,7 +182,7 @@
     --height: calc(208 * var(--tile));
   }
   .pin { --left: calc(var(--y) * var(--tile)); --top: calc(var(--x) * var(--tile)); }
-  .extents { transform: matrix(0, 1, 1, 0, 0, 0); transform-origin: 0 0; }
+  .hatching { transform: matrix(0, 1, 1, 0, 0, 0); transform-origin: 0 0; }
 }
 
 /* With no room for a third column, the chart joins the figures, and the records go below. */

@@ -37,8 +37,8 @@ test "the released crowd eats its way out, and the figures add up" {
   expect figures(tab, "#cells dd").sum() == 6000
   expect figures(tab, "#cells output") == [6000]
   expect figures(tab, "#cells .fooled dd")[0] > 3000
-  expect figures(tab, ".verdict b").size == 1 and figures(tab, ".verdict b")[0] > 3000
-  (label_x, label_y) = pinned_at(tab, ".verdict")
+  expect figures(tab, ".label b").size == 1 and figures(tab, ".label b")[0] > 3000
+  (label_x, label_y) = pinned_at(tab, ".label")
   expect 80 < label_x < 175 and 35 < label_y < 41
 
   ledger = figures(tab, "#attractant dd")
@@ -47,7 +47,7 @@ test "the released crowd eats its way out, and the figures add up" {
 
   tab.click("Refill the maze")
   draw(tab)
-  expect is_attractant(color_of(tab, 25, 68)) and tab.count(css(".verdict")) == 0
+  expect is_attractant(color_of(tab, 25, 68)) and tab.count(css(".label")) == 0
   expect figures(tab, "#attractant dd") == [in_maze, in_reservoirs, 0]
 }
 
@@ -90,20 +90,20 @@ test "a dead end is hatched from its door to its far end, for as long as it has 
   (width, height) = each((1000, 600), (390, 800))
   tab = open_lab("Doorways", width: width, height: height)
   tab.click("Release 6,000 cells")
-  expect tab.attribute(css(".extents path"), "d") == ""
+  expect tab.attribute(css(".hatching path"), "d") == ""
 
   // The crowd has got to the third door, at column 72, and not to the fourth.
   wait(8s)
   tab.click("Pause")
-  expect covers(tab, ".extents path", 72, 50) and covers(tab, ".extents path", 72, 28)
-  expect not covers(tab, ".extents path", 72, 64) and not covers(tab, ".extents path", 94, 100)
+  expect covers(tab, ".hatching path", 72, 50) and covers(tab, ".hatching path", 72, 28)
+  expect not covers(tab, ".hatching path", 72, 64) and not covers(tab, ".hatching path", 94, 100)
 
   // It lies over the dish, whichever way that stands, in columns 31 to 75 and rows 28 to 87.
-  (x, y) = pinned_at(tab, ".extents path")
+  (x, y) = pinned_at(tab, ".hatching path")
   expect 53 <= x <= 54 and y == 58
 
   tab.click("Refill the maze")
-  expect tab.attribute(css(".extents path"), "d") == ""
+  expect tab.attribute(css(".hatching path"), "d") == ""
 }
 
 test "a front leaves a trail, which a refill wipes away" {
@@ -169,15 +169,15 @@ test "a wall behind the crowd leaves the labels up, until a refill" {
   tab.click("Release 6,000 cells")
   wait(8s)
   tab.click("Pause")
-  (labels, cells) = (figures(tab, ".verdict b"), figures(tab, "#cells dd"))
+  (labels, cells) = (figures(tab, ".label b"), figures(tab, "#cells dd"))
   expect labels.size >= 3 and figures(tab, "#cells .fooled dd")[0] > 1000
 
   stroke(tab, (22, 55), (22, 73))
-  expect figures(tab, ".verdict b") == labels and figures(tab, "#cells dd") == cells
+  expect figures(tab, ".label b") == labels and figures(tab, "#cells dd") == cells
   expect tab.is_visible(cut_off)
 
   tab.click("Refill the maze")
-  expect tab.count(css(".verdict")) == 0 and tab.is_visible(cut_off)
+  expect tab.count(css(".label")) == 0 and tab.is_visible(cut_off)
 }
 
 // The proof that a wall forgets no cell takes it that the stroke before it has been surveyed.

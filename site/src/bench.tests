@@ -69,22 +69,21 @@ pub const square_room: List<(F32, F32)> = [
 
 // The numbers on the labels, from the left.
 pub fn scores_of(experiment: Experiment) -> List<Size> {
-  Report.of(experiment).verdicts.sorted_by(verdict => verdict.at.x).map(verdict => verdict.fooled)
+  Report.of(experiment).labels.sorted_by(label => label.at.x).map(label => label.fooled)
 }
 
 pub fn score_at(experiment: Experiment, column: Column, row: Row) -> Size {
   middle =
-    experiment.census.chart.dead_end_at(grid.tile_at(column, row)) else panic("not a dead end")
+    experiment.census.atlas.dead_end_at(grid.tile_at(column, row)) else panic("not a dead end")
   experiment.census.count_fooled_by(middle)
 }
 
 // For each tile, the score of the dead end that it's in, or -1 if that has no label yet.
 pub fn scores_by_tile(experiment: Experiment) -> List<Int?> {
   var scores: List<Int?> = List.filled(tile_count, none)
-  verdicts = Report.of(experiment).verdicts
-  for dead_end in experiment.census.chart.dead_ends {
-    score =
-      verdicts.first_where(verdict => verdict.at == center_of(dead_end.middle))?.fooled else -1
+  labels = Report.of(experiment).labels
+  for dead_end in experiment.census.atlas.dead_ends {
+    score = labels.first_where(label => label.at == center_of(dead_end.middle))?.fooled else -1
     for tile in dead_end.tiles { scores[tile] = score }
   }
 
@@ -92,7 +91,7 @@ pub fn scores_by_tile(experiment: Experiment) -> List<Int?> {
 }
 
 pub fn is_hatched(experiment: Experiment, column: Column, row: Row) -> Bool {
-  experiment.census.chart.dead_ends.any(dead_end => {
+  experiment.census.atlas.dead_ends.any(dead_end => {
     dead_end.tiles.has(grid.tile_at(column, row))
       and experiment.census.has_label(dead_end, experiment.dish)
   })

@@ -66,7 +66,7 @@ pub type Experiment {
 
 // Whether the maze has gained nothing but walls since its dead ends were last found.
 pub spec fn Experiment.is_surveyed_but_for_walls(self) -> Bool {
-  @census.chart.is_only_walled_in(@maze)
+  @census.atlas.is_only_walled_in(@maze)
 }
 
 // Whether this has the clock, the conditions, the number of cells and the start of an earlier one.
@@ -255,8 +255,8 @@ pub fn Experiment.go_back_to(edit self, snapshot: Snapshot) {
 
   // Until then, it leaves the dead ends as they were before the stroke, with every cell counted.
   claim if @has_begun() and snapshot.steps == @steps and snapshot.census is some(before) {
-    not before.chart.is_up_to_date(@maze)
-      or (identical(@census.chart, before.chart) and @census.remembers(before))
+    not before.atlas.is_up_to_date(@maze)
+      or (identical(@census.atlas, before.atlas) and @census.remembers(before))
   }
 
   // It fools no cell.
@@ -282,7 +282,7 @@ pub fn Experiment.go_back_to(edit self, snapshot: Snapshot) {
   if snapshot.steps == @steps {
     @census.go_back_to(snapshot.census_before(@maze), @maze)
   } else {
-    before_walls = if takes_down_a_wall { some(snapshot.census_before(@maze).chart) } else { none }
+    before_walls = if takes_down_a_wall { some(snapshot.census_before(@maze).atlas) } else { none }
     @census.resurvey(@maze, before_walls: before_walls)
     @census.drop_empty_labels(walls_before, @dish.walls)
   }

@@ -18,15 +18,14 @@ test "nothing happens until the cells are released" {
   var experiment = Experiment(trials.mirage(), 1)
   run(edit experiment, 1)
   report = Report.of(experiment)
-  expect report.seconds == 0 and report.cell_count() == 0 and report.verdicts.is_empty()
+  expect report.seconds == 0 and report.cell_count() == 0 and report.labels.is_empty()
   expect report.ledger.consumed == 0
 }
 
 test "the crowd passes a shallow dead end by, and is fooled by a deep one" {
   set_time_limit(2m)
   report = Report.of(released(trials.doorways(), seconds: 10))
-  [shallow, middling, deep, ..] =
-    report.verdicts.map(verdict => verdict.fooled) else panic("too few")
+  [shallow, middling, deep, ..] = report.labels.map(label => label.fooled) else panic("too few")
   expect shallow < crowd_size / 50 and middling > 3 * shallow and deep > 2 * middling
 }
 
@@ -92,8 +91,8 @@ test "each condition changes how many get through Doorways in 40 seconds" {
   expect fewest * report.cell_count()
     < 100 * report.count_of(:arrived)
     <= most * report.cell_count()
-  if conditions.spread is :double { expect report.verdicts[0].fooled < 30 }
-  if conditions.spread is :quarter { expect report.verdicts[0].fooled > 1000 }
+  if conditions.spread is :double { expect report.labels[0].fooled < 30 }
+  if conditions.spread is :quarter { expect report.labels[0].fooled > 1000 }
 }
 
 fn Experiment.count_beyond(self, column: F32) -> Size {
@@ -139,7 +138,7 @@ test "a front that has met no junction has still left stragglers" {
 test "a great hall fools most of the crowd, and the rest reach the reservoir" {
   set_time_limit(2m)
   report = Report.of(released(trials.mirage(), seconds: 40))
-  expect report.verdicts.size == 1 and report.verdicts[0].fooled > crowd_size / 2
+  expect report.labels.size == 1 and report.labels[0].fooled > crowd_size / 2
   expect report.count_of(:arrived) > crowd_size / 4 and report.count_of(:straggling) > 0
   expect report.cell_count() == crowd_size and report.seconds == 40
 }

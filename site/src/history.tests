@@ -37,7 +37,7 @@ test "a stroke counts as made when it's let go, however long it was held" {
   is_later = each(false, true)
   if is_later { experiment.step() }
   history.undo(edit experiment)
-  expect experiment.census.chart.dead_ends.size == if is_later { 7 } else { 6 }
+  expect experiment.census.atlas.dead_ends.size == if is_later { 7 } else { 6 }
 }
 
 test "after a refill, a stroke counts as made before the new run, and has none of the old scores" {

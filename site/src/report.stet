@@ -27,17 +27,17 @@ pub fn Ledger.of(attractant: Attractant) -> Ledger {
 }
 
 // The label on a dead end.
-pub data Verdict { at: Vec2, fooled: Size }
+pub data Label { at: Vec2, fooled: Size }
 
-// `fates` has the number of cells for each of `Fate.all`. `extents` is the ground of the dead ends
+// `fates` has the number of cells for each of `Fate.all`. `hatching` is the ground of the dead ends
 // that have labels.
 pub data Report {
   conditions: Conditions,
   seconds: Size,
   fates: [Size; 4],
   ledger: Ledger,
-  verdicts: List<Verdict>,
-  extents: Patch,
+  labels: List<Label>,
+  hatching: Patch,
   reading: Reading?,
   start: Vec2,
   has_way_out: Bool,
@@ -65,11 +65,11 @@ pub fn Report.of(experiment: Experiment) -> Report {
     seconds: experiment.seconds(),
     fates,
     ledger: Ledger.of(experiment.dish.attractant),
-    verdicts: verdicts_on(experiment),
-    extents: extents_in(experiment),
+    labels: labels_on(experiment),
+    hatching: hatching_in(experiment),
     reading: experiment.spotlight.reading(experiment.dish),
     start: experiment.maze.start,
-    has_way_out: experiment.census.chart.has_way_out,
+    has_way_out: experiment.census.atlas.has_way_out,
   }
 }
 
@@ -77,43 +77,41 @@ pub fn Report.cell_count(self) -> Int { @fates.sum() }
 
 pub fn Report.count_of(self, fate: Fate) -> Size { @fates[Int(fate)] }
 
-fn verdicts_on(experiment: Experiment) -> List<Verdict> {
+fn labels_on(experiment: Experiment) -> List<Label> {
   // A label stands in a dead end, and reads that one's score.
-  claim every verdict in result {
-    any dead_end in experiment.census.chart.dead_ends {
-      identical(verdict.at, center_of(dead_end.middle))
-        and verdict.fooled == experiment.census.count_fooled_by(dead_end.middle)
+  claim every label in result {
+    any dead_end in experiment.census.atlas.dead_ends {
+      identical(label.at, center_of(dead_end.middle))
+        and label.fooled == experiment.census.count_fooled_by(dead_end.middle)
     }
   }
 
   // Each dead end that has fooled a cell has one.
-  claim every dead_end in experiment.census.chart.dead_ends {
+  claim every dead_end in experiment.census.atlas.dead_ends {
     fooled = experiment.census.count_fooled_by(dead_end.middle)
-    fooled == 0 or result.any(verdict => identical(verdict, Verdict {
-      at: center_of(dead_end.middle),
-      fooled,
-    }))
+    fooled == 0
+      or result.any(label => identical(label, Label { at: center_of(dead_end.middle), fooled }))
   }
 
-  var verdicts = List<Verdict>()
-  for dead_end in experiment.census.chart.dead_ends {
+  var labels = List<Label>()
+  for dead_end in experiment.census.atlas.dead_ends {
     if not experiment.census.has_label(dead_end, experiment.dish) { continue }
     fooled = experiment.census.count_fooled_by(dead_end.middle)
-    verdicts.push(Verdict { at: center_of(dead_end.middle), fooled })
+    labels.push(Label { at: center_of(dead_end.middle), fooled })
   }
 
-  verdicts
+  labels
 }
 
-fn extents_in(experiment: Experiment) -> Patch {
+fn hatching_in(experiment: Experiment) -> Patch {
   claim every tile: Tile {
-    result.has(tile) == experiment.census.chart.dead_ends.any(
+    result.has(tile) == experiment.census.atlas.dead_ends.any(
       dead_end => experiment.census.has_label(dead_end, experiment.dish)
         and dead_end.tiles.has(tile)
     )
   }
 
-  labeled = experiment.census.chart.dead_ends.filter(
+  labeled = experiment.census.atlas.dead_ends.filter(
     dead_end => experiment.census.has_label(dead_end, experiment.dish)
   )
   Patch.of(labeled.flat_map(dead_end => dead_end.tiles))

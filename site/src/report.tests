@@ -49,8 +49,8 @@ test "a slope that's too faint to count as climbing fills a dead end, but fools 
   set_time_limit(2m)
   conditions = Conditions { appetite: :quarter, crowd: :small }
   experiment = released(trials.mirage(), seconds: 30, conditions: conditions)
-  chart = experiment.census.chart
-  expect experiment.dish.cells.count(cell => chart.dead_end_at(cell.place.tile()) is not none) > 250
+  atlas = experiment.census.atlas
+  expect experiment.dish.cells.count(cell => atlas.dead_end_at(cell.place.tile()) is not none) > 250
   [score] = scores_of(experiment) else panic("not one label")
   expect score < 100
 }

@@ -9,13 +9,13 @@ import ./history { History }
 import ./mazes/layout { Layout }
 import ./mazes/maze { Stroke, center_of, disk }
 import ./mazes/trials
-import ./report { Report, Verdict }
+import ./report { Report, Label }
 import ./rules/conditions { Conditions }
 import ./rules/dice { Dice }
 import ./rules/grid { Tile, tile_count }
 import ./rules/place { Place }
 import ./rules/walls { Walls }
-import ./survey/chart { Chart }
+import ./survey/atlas { Atlas }
 import ./survey/slices
 import ./survey/survey { Survey }
 
@@ -25,16 +25,16 @@ test "cutting the start off changes nothing but the notice" {
   set_time_limit(2m)
   var experiment = released(trials.doorways(), seconds: 20)
   before = Report.of(experiment)
-  expect before.verdicts.size == 6 and before.count_of(:fooled) > 3000
+  expect before.labels.size == 6 and before.count_of(:fooled) > 3000
 
   draw(edit experiment, :wall, [(22, 55), (22, 73)])
   walled_off = Report.of(experiment)
-  expect walled_off.verdicts == before.verdicts and walled_off.fates == before.fates
+  expect walled_off.labels == before.labels and walled_off.fates == before.fates
   expect not walled_off.has_way_out
 
   draw(edit experiment, :dig, [(16, 64), (28, 64)])
   reopened = Report.of(experiment)
-  expect reopened.verdicts == before.verdicts and reopened.fates == before.fates
+  expect reopened.labels == before.labels and reopened.fates == before.fates
   expect reopened.has_way_out
 }
 
@@ -42,11 +42,11 @@ test "a wall on a label leaves it as it was" {
   set_time_limit(2m)
   var experiment = released(trials.mirage(), seconds: 12)
   before = Report.of(experiment)
-  expect before.verdicts.size == 1 and before.verdicts[0].at == vec2(135.5, 38.5)
+  expect before.labels.size == 1 and before.labels[0].at == vec2(135.5, 38.5)
 
   draw(edit experiment, :wall, [(135.5, 38.5)])
   after = Report.of(experiment)
-  expect after.verdicts == before.verdicts and after.fates == before.fates
+  expect after.labels == before.labels and after.fates == before.fates
 }
 
 test "a sealed dead end keeps its label, and its cells stay coral" {
@@ -63,7 +63,7 @@ test "a sealed dead end keeps its label, and its cells stay coral" {
 test "dead ends go on counting while the start is cut off" {
   set_time_limit(2m)
   var experiment = released(trials.doorways(), seconds: 5)
-  expect Report.of(experiment).verdicts.all(verdict => verdict.at.x < 60)
+  expect Report.of(experiment).labels.all(label => label.at.x < 60)
 
   draw(edit experiment, :wall, [(22, 55), (22, 73)])
   run(edit experiment, 15)
@@ -96,7 +96,7 @@ test "attractant that's sealed under a wall doesn't keep a drained dead end from
 
   experiment.drop_cells(vec2(94, 102), 1000)
   run(edit experiment, 5)
-  expect Report.of(experiment).verdicts.has(Verdict { at: vec2(93.5, 102.5), fooled: 0 })
+  expect Report.of(experiment).labels.has(Label { at: vec2(93.5, 102.5), fooled: 0 })
 }
 
 test "a maze that's refilled with no way to a reservoir has no dead ends" {
@@ -119,13 +119,11 @@ test "a dead end keeps its score when the maze changes, until it's given a reser
   experiment.dig(disk(vec2(15, 15), 4))
   experiment.resurvey()
   after = Report.of(experiment)
-  expect before.verdicts.size == 1
-    and after.verdicts == before.verdicts
-    and after.fates == before.fates
+  expect before.labels.size == 1 and after.labels == before.labels and after.fates == before.fates
 
   experiment.pour_reservoir(disk(vec2(190, 38), 4))
   experiment.resurvey()
-  expect Report.of(experiment).verdicts.is_empty()
+  expect Report.of(experiment).labels.is_empty()
 }
 
 test "two dead ends that were dug into a loop get their scores back when a wall parts them" {
@@ -205,7 +203,7 @@ test "a crowd that only passes a dead end's door isn't fooled, where two ways me
   draw(edit experiment, :wall, [(110, 34), (130, 34)])
   experiment.drop_cells(vec2(100, 40), 3000)
   run(edit experiment, 6)
-  expect experiment.census.chart.dead_ends.size == 1 and scores_of(experiment).sum() == 0
+  expect experiment.census.atlas.dead_ends.size == 1 and scores_of(experiment).sum() == 0
 }
 
 fn are_within(most: Int, a: Int, b: Int) -> Bool { (a - b).abs() <= most }
@@ -265,7 +263,7 @@ test "no wall costs a dead end its ground or its score, and no stroke costs a fa
     apply(edit experiment, change)
     experiment.resurvey()
     (scores_before, scores) = (scores_by_tile(before), scores_by_tile(experiment))
-    for dead_end in before.census.chart.dead_ends {
+    for dead_end in before.census.atlas.dead_ends {
       if dead_end.tiles.any(tile => change.opens_ground_near(tile)) { continue }
       expect dead_end.tiles.all(tile => (scores[tile] else -2) >= (scores_before[tile] else 0))
     }
@@ -292,10 +290,10 @@ test "no wall costs a dead end its ground or its score, and no stroke costs a fa
 }
 
 // Whether a move goes into a dead end. A cell that a stroke has `shut_in` also goes into one when
-// it comes to the ground that was a dead end in the chart from `before` that stroke.
-fn goes_in(from: Tile, to: Tile, chart: Chart, before: Chart, is_shut_in: Bool) -> Bool {
-  chart.dead_end_at(to) is not none
-    and (chart.dead_end_at(to) != chart.dead_end_at(from)
+// it comes to the ground that was a dead end in the atlas from `before` that stroke.
+fn goes_in(from: Tile, to: Tile, atlas: Atlas, before: Atlas, is_shut_in: Bool) -> Bool {
+  atlas.dead_end_at(to) is not none
+    and (atlas.dead_end_at(to) != atlas.dead_end_at(from)
       or (is_shut_in and before.dead_end_at(from) is none and before.dead_end_at(to) is not none))
 }
 
@@ -308,7 +306,7 @@ test "whatever is drawn among them, cells turn coral by climbing into a dead end
     var experiment = copy running
     apply(edit experiment, random_stroke(running, edit dice))
     experiment.resurvey()
-    (before, chart) = (running.census.chart, experiment.census.chart)
+    (before, atlas) = (running.census.atlas, experiment.census.atlas)
     var are_shut_in = List<Bool>()
     for i, cell in running.dish.cells {
       expect is_coral(running, i) or not is_coral(experiment, i)
@@ -320,8 +318,8 @@ test "whatever is drawn among them, cells turn coral by climbing into a dead end
       experiment.step()
       for i, cell in experiment.dish.cells {
         from = earlier.dish.cells[i].place.tile()
-        if chart.dead_end_at(from) is none { are_shut_in[i] = false }
-        if not goes_in(from, cell.place.tile(), chart, before, are_shut_in[i]) {
+        if atlas.dead_end_at(from) is none { are_shut_in[i] = false }
+        if not goes_in(from, cell.place.tile(), atlas, before, are_shut_in[i]) {
           expect is_coral(earlier, i) or not is_coral(experiment, i)
         } else if cell.mind.arousal > 0.35 {
           expect experiment.census.fate_of(i, cell) is :fooled | :arrived
@@ -349,7 +347,7 @@ test "digging and reservoirs leave no dead end on the way to a reservoir" (
     apply(edit experiment, change)
     experiment.resurvey()
     expect experiment.reservoir_tiles_reached(
-      tile => experiment.census.chart.dead_end_at(tile) is none
+      tile => experiment.census.atlas.dead_end_at(tile) is none
     ) == experiment.reservoir_tiles_reached(_ => true)
   }
 }

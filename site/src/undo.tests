@@ -17,7 +17,7 @@ import ./rules/grid { Tile, tile_count }
 import ./rules/place { Place }
 import ./rules/rooms { rooms_of }
 import ./rules/walls { Walls }
-import ./survey/chart { Chart }
+import ./survey/atlas { Atlas }
 import ./tools { Tool }
 
 // ## The maze and its attractant
@@ -268,7 +268,7 @@ test "a stroke that's taken back at once leaves the labels, their hatching and t
 
     experiment.go_back_to(snapshot)
     after = Report.of(experiment)
-    expect after.verdicts == before.verdicts and after.extents == before.extents
+    expect after.labels == before.labels and after.hatching == before.hatching
     expect after.fates == before.fates and after.has_way_out
   }
 }
@@ -289,7 +289,7 @@ test "strokes that are undone before a step leave the dead ends and their scores
 
   for before in reverse befores {
     history.undo(edit experiment)
-    expect experiment.census.chart.dead_ends == before.census.chart.dead_ends
+    expect experiment.census.atlas.dead_ends == before.census.atlas.dead_ends
     expect scores_by_tile(experiment) == scores_by_tile(before)
   }
 }
@@ -300,11 +300,11 @@ test "a stroke from before the run that's undone before a step leaves a fresh ma
 ) {
   set_time_limit(5m)
   var experiment = Experiment(layout.build(1), 1), dice = Dice { state: seed }, history = History()
-  before = copy experiment.census.chart
+  before = copy experiment.census.atlas
   apply_noted(edit experiment, edit history, random_stroke(crowded(layout), edit dice))
   experiment.drop_cells(experiment.maze.start, 10)
   history.undo(edit experiment)
-  expect experiment.census.chart.dead_ends == before.dead_ends
+  expect experiment.census.atlas.dead_ends == before.dead_ends
 }
 
 // Doorways, with a second door in its fifth room, just after the cells have landed.
@@ -320,7 +320,7 @@ test "a stroke that's undone at once leaves a room with two doors no label" {
   var control = two_doors()
   run(edit control, 30)
   expected = Report.of(control)
-  expect expected.verdicts.size == 5
+  expect expected.labels.size == 5
 
   for (tool, places) in [(Tool.wall, beside_the_room), (Tool.dig, into_the_room)] {
     var experiment = two_doors(), history = History()
@@ -328,7 +328,7 @@ test "a stroke that's undone at once leaves a room with two doors no label" {
     history.undo(edit experiment)
     run(edit experiment, 30)
     report = Report.of(experiment)
-    expect report.verdicts == expected.verdicts and report.extents == expected.extents
+    expect report.labels == expected.labels and report.hatching == expected.hatching
     expect report.fates == expected.fates
   }
 }
@@ -360,10 +360,10 @@ test "a wall that's undone later leaves the dead ends as they were, whenever it 
   var experiment = Experiment(layout.build(1), 1), dice = Dice { state: seed }, history = History()
   crowd = crowded(layout)
   if not is_before_the_run { experiment.drop_cells(experiment.maze.start, 10) }
-  var walled = List<Chart?>()
+  var walled = List<Atlas?>()
   for _ in 0..4 {
     change = random_stroke(crowd, edit dice)
-    walled.push(if change is :wall(_, _) { experiment.census.chart } else { none })
+    walled.push(if change is :wall(_, _) { experiment.census.atlas } else { none })
     apply_noted(edit experiment, edit history, change)
     experiment.step()
   }
@@ -372,7 +372,7 @@ test "a wall that's undone later leaves the dead ends as they were, whenever it 
   while walled.pop() is some(some(before)) {
     experiment.step()
     history.undo(edit experiment)
-    expect experiment.census.chart.dead_ends == before.dead_ends
+    expect experiment.census.atlas.dead_ends == before.dead_ends
   }
 }
 
@@ -386,7 +386,7 @@ test "a room that was walled in and then dug into goes with its walls" {
   expect score_at(experiment, 120, 64) > 100
 
   history.undo(edit experiment)
-  expect experiment.census.chart.dead_ends.is_empty() and count_coral(experiment) == 0
+  expect experiment.census.atlas.dead_ends.is_empty() and count_coral(experiment) == 0
 }
 
 test "undoing a Dig at once and then an older Wall brings back the hatching from before each" {
@@ -397,15 +397,15 @@ test "undoing a Dig at once and then an older Wall brings back the hatching from
   run(edit experiment, 1)
   (before_the_dig, scores) = (Report.of(experiment), scores_of(experiment))
   draw_noted(edit experiment, edit history, :dig, [(189, 19), (189, 49)])
-  expect before_the_wall.extents != before_the_dig.extents
-  expect Report.of(experiment).extents != before_the_dig.extents
+  expect before_the_wall.hatching != before_the_dig.hatching
+  expect Report.of(experiment).hatching != before_the_dig.hatching
 
   history.undo(edit experiment)
-  expect Report.of(experiment).verdicts == before_the_dig.verdicts
-  expect Report.of(experiment).extents == before_the_dig.extents
+  expect Report.of(experiment).labels == before_the_dig.labels
+  expect Report.of(experiment).hatching == before_the_dig.hatching
 
   history.undo(edit experiment)
-  expect Report.of(experiment).extents == before_the_wall.extents
+  expect Report.of(experiment).hatching == before_the_wall.hatching
   expect scores.size == 2 and scores_of(experiment) == scores
 }
 
@@ -420,7 +420,7 @@ test "a slip that made a dead end leaves no label, even after a try at mending i
   expect scores_of(experiment) == [0]
 
   experiment.go_back_to(fresh)
-  expect scores_of(experiment).is_empty() and Report.of(experiment).extents.path() == ""
+  expect scores_of(experiment).is_empty() and Report.of(experiment).hatching.path() == ""
 
   draw(edit experiment, :dig, [(104, 64), (104, 10)])
   expect scores_of(experiment) == [0]
@@ -469,7 +469,7 @@ test "a passage that's filled in later keeps its label, its score and its hatchi
   history.undo(edit experiment)
   after = Report.of(experiment)
   expect experiment.maze.is_wall(grid.tile_at(100, 7)) and is_hatched(experiment, 100, 7)
-  expect after.verdicts == before.verdicts and after.extents == before.extents
+  expect after.labels == before.labels and after.hatching == before.hatching
   expect 2700 < scores_of(experiment)[0] < 3300
 }
 

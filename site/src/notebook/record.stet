@@ -2,7 +2,7 @@
 import ../experiment { Experiment, steps_in_a_second }
 import ../mazes/layout { Layout }
 import ../mazes/patch { Patch }
-import ../report { Report, Verdict }
+import ../report { Report, Label }
 import ../rules/conditions { Conditions }
 import ../rules/grid { Tile, tile_count }
 import ../survey/census { Fate }
@@ -36,7 +36,7 @@ pub spec fn Sample.is_true_of(self, experiment: Experiment) -> Bool {
 }
 
 // A small picture of the maze, with the dead ends' scores.
-pub data Sketch { passages: Patch, reservoirs: Patch, verdicts: List<Verdict> }
+pub data Sketch { passages: Patch, reservoirs: Patch, labels: List<Label> }
 
 fn look_at(experiment: Experiment) -> (Sample, Sketch) {
   require experiment.has_begun()
@@ -48,7 +48,7 @@ fn look_at(experiment: Experiment) -> (Sample, Sketch) {
   sketch = Sketch {
     passages: Patch.of(open),
     reservoirs: Patch.of(open.filter(tile => experiment.maze.is_reservoir(tile))),
-    verdicts: report.verdicts,
+    labels: report.labels,
   }
 
   (Sample { fates: report.fates, consumed: report.ledger.consumed }, sketch)

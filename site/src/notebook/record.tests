@@ -40,8 +40,7 @@ test "each second has the figures of a run that nobody recorded" {
   }
 
   expect experiment.dish == unwatched.dish
-  expect record.sketch.verdicts.size == 6
-    and record.sketch.verdicts == Report.of(unwatched).verdicts
+  expect record.sketch.labels.size == 6 and record.sketch.labels == Report.of(unwatched).labels
 }
 
 test "what's done between two seconds is marked at once, and shows from the later one" {

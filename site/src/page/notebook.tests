@@ -114,7 +114,7 @@ test "a run is compared with a control that doesn't eat, and both are downloaded
   expect tab.is_disabled("Download")
   for key in ["r", "f"] { tab.press(key) }
   run_to(tab, "0:40")
-  scores = figures(tab, ".verdict b")
+  scores = figures(tab, ".label b")
   tab.click("Refill the maze")
   first = listed(tab)[0]
   ["1", "Doorways", "Normal", "Normal", "6,000", "0:40", arrived, tenth] =

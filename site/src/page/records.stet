@@ -109,7 +109,7 @@ view Delete(number: Int) {
 }
 
 view Picture(sketch: Sketch) {
-  live scores = sketch.verdicts.map(verdict => "{verdict.fooled.with_commas()} fooled")
+  live scores = sketch.labels.map(label => "{label.fooled.with_commas()} fooled")
 
   <svg
     class="sketch"
@@ -119,10 +119,10 @@ view Picture(sketch: Sketch) {
   >
     <path class="passages" d={sketch.passages.path()}/>
     <path class="reservoirs" d={sketch.reservoirs.path()}/>
-    for k, verdict in sketch.verdicts key k {
+    for k, label in sketch.labels key k {
       // A score near the rim is moved in, so that it isn't cut off.
-      <text x={verdict.at.x.clamp(18, columns - 18)} y={verdict.at.y.clamp(8, rows - 8)}>
-        {verdict.fooled.with_commas()}
+      <text x={label.at.x.clamp(18, columns - 18)} y={label.at.y.clamp(8, rows - 8)}>
+        {label.fooled.with_commas()}
       </text>
     }
   </svg>

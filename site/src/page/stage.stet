@@ -111,16 +111,16 @@ pub view Stage() {
         on.keyup={steering.key_up(event)}
         on.blur={steering.stop()}
       ></canvas>
-      <Extents/>
-      for k, verdict in lab.report.verdicts key k {
+      <Hatching/>
+      for k, label in lab.report.labels key k {
         <Pin
-          at={verdict.at}
+          at={label.at}
           id="label-{k}"
-          class="verdict"
-          class.spared={verdict.fooled == 0}
+          class="label"
+          class.spared={label.fooled == 0}
           style.--shift="{shift_of(k)}"
         >
-          <b>{verdict.fooled.with_commas()}</b>
+          <b>{label.fooled.with_commas()}</b>
           " fooled"
         </Pin>
       }
@@ -147,10 +147,10 @@ pub view Stage() {
 
 // Hatches the dead ends that have labels. An outline would look like a wall across the door, and a
 // tint like attractant.
-view Extents() {
-  live path = lab.report.extents.path()
+view Hatching() {
+  live path = lab.report.hatching.path()
 
-  <svg class="extents" viewBox="0 0 {columns} {rows}" aria-hidden="true">
+  <svg class="hatching" viewBox="0 0 {columns} {rows}" aria-hidden="true">
     <pattern
       id="hatching"
       width="2"

@@ -34,9 +34,9 @@ test "a label beside the rim is whole, and so is the hint about the keys" {
   stroke_through(tab, passage)
   for key in ["r", "f"] { tab.press(key) }
   run_to(tab, "0:20")
-  [score] = figures(tab, ".verdict b") else panic("not one label")
-  expect score > 1000 and is_whole(tab, ".verdict")
-  expect tab.bounding_box(css(".verdict")).overlaps(tab.bounding_box(css(".extents path")))
+  [score] = figures(tab, ".label b") else panic("not one label")
+  expect score > 1000 and is_whole(tab, ".label")
+  expect tab.bounding_box(css(".label")).overlaps(tab.bounding_box(css(".hatching path")))
   expect is_within(tab.bounding_box(css(".sketch text")), tab.bounding_box(css(".sketch")), 0)
 
   show_the_hint(tab)
@@ -76,8 +76,8 @@ test "in any window, all that's written on the dish is whole, wherever it's pinn
   for key in ["r", "p"] { tab.press(key) }
   for (x, y) in around_the_rim {
     stroke_through(tab, [(x, y), (x.clamp(12, 196), y.clamp(12, 116)), (104, 64)])
-    expect is_whole(tab, ".verdict")
-    expect tab.bounding_box(css(".verdict")).overlaps(tab.bounding_box(css(".extents path")))
+    expect is_whole(tab, ".label")
+    expect tab.bounding_box(css(".label")).overlaps(tab.bounding_box(css(".hatching path")))
     tab.press("ctrl+z")
   }
 }
@@ -99,7 +99,7 @@ test "no label is covered by another, or by a notice" {
   stroke(tab, (32, 55), (32, 73))
   show_the_hint(tab)
   wait(200ms)
-  boxes = tab.bounding_boxes(css(".verdict, .notice"))
+  boxes = tab.bounding_boxes(css(".label, .notice"))
   expect boxes.size == 8
     and boxes.all(box => is_within(box, tab.bounding_box(helpers.dish), margin))
   expect every later in 0..8 {
@@ -107,14 +107,14 @@ test "no label is covered by another, or by a notice" {
   }
 
   // Each label is still over its teeth.
-  teeth = tab.bounding_box(css(".extents path"))
+  teeth = tab.bounding_box(css(".hatching path"))
   tile = tab.bounding_box(helpers.dish).height / 208
   for box in boxes[..6] {
     expect box.y < teeth.y + 40 * tile or box.y + box.height > teeth.y + teeth.height - 40 * tile
   }
 
   wait(200ms)
-  expect tab.bounding_boxes(css(".verdict, .notice")) == boxes
+  expect tab.bounding_boxes(css(".label, .notice")) == boxes
 }
 
 test "no notice covers the start's mark" {

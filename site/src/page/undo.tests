@@ -63,7 +63,7 @@ test "strokes are taken back latest first, and aren't kept for the maze's tab" {
 
   for key in ["r", "f"] { tab.press(key) }
   run_to(tab, "0:40")
-  expect tab.count(css(".verdict")) == 6
+  expect tab.count(css(".label")) == 6
 }
 
 test "Undo goes back as far as the last 20 strokes" {
@@ -125,14 +125,14 @@ test "a wall is taken back during a run, which carries on" {
   run_to(tab, "0:05")
   stroke(tab, (170, 55), (170, 73))
   run_to(tab, "0:08")
-  scores = figures(tab, ".verdict b")
+  scores = figures(tab, ".label b")
   expect tab.is_visible(cut_off) and not covers(tab, ".sketch .passages", 170, 64)
 
   tab.click("Undo")
   draw(tab)
   expect is_attractant(color_of(tab, 170, 64)) and not tab.is_visible(cut_off)
   expect tab.texts(css(".clock")) == ["0:08"] and figures(tab, "#cells output") == [6000]
-  expect figures(tab, ".verdict b") == scores and scores.size >= 3
+  expect figures(tab, ".label b") == scores and scores.size >= 3
 
   tab.press("f")
   run_to(tab, "0:40")
@@ -147,12 +147,12 @@ test "taking back a stroke that changed nothing still marks the record" {
   stroke(tab, (150, 10), (160, 10))
   tab.press("r")
   run_to(tab, "0:03")
-  before = (all_figures(tab), figures(tab, ".verdict b"))
+  before = (all_figures(tab), figures(tab, ".label b"))
   expect marks(tab).is_empty()
 
   tab.click("Undo")
   expect marks(tab) == ["Changed at 0:03"] and tab.is_disabled("Undo")
-  expect (all_figures(tab), figures(tab, ".verdict b")) == before
+  expect (all_figures(tab), figures(tab, ".label b")) == before
 }
 
 test "a stroke can be taken back after a refill, but not once the dish has been replaced" {
@@ -250,7 +250,7 @@ test "a Dig that's held while the cells crawl, and then undone, leaves no dead e
   tab.pointer_up()
   tab.press("f")
   run_to(tab, "0:30")
-  expect figures(tab, ".verdict b").size == 5 and not covers(tab, ".extents path", 122, 26)
+  expect figures(tab, ".label b").size == 5 and not covers(tab, ".hatching path", 122, 26)
 }
 
 test "a stroke from an earlier run doesn't bring back that run's scores" {
@@ -266,7 +266,7 @@ test "a stroke from an earlier run doesn't bring back that run's scores" {
   }
 
   tab.press("p")
-  before = (all_figures(tab), figures(tab, ".verdict b"))
+  before = (all_figures(tab), figures(tab, ".label b"))
   tab.click("Undo")
-  expect (all_figures(tab), figures(tab, ".verdict b")) == before
+  expect (all_figures(tab), figures(tab, ".label b")) == before
 }

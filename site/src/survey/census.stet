@@ -4,7 +4,7 @@ import ../rules/attractant { full }
 import ../rules/dish { Cell, Dish }
 import ../rules/grid { Tile, tile_count }
 import ../rules/walls { Walls }
-import ./chart { Chart }
+import ./atlas { Atlas }
 import ./survey { DeadEnd }
 
 part proofs/census
@@ -39,7 +39,7 @@ data Score { spot: Tile, ground: Set<Tile> = Set(), is_shown: Bool = true }
 // `surveys` counts the times that the dead ends have been found again. For a tile that's in one,
 // `found_at` has the number of the survey that put it there.
 pub type Census {
-  pub readonly chart: Chart,
+  pub readonly atlas: Atlas,
   scores: List<Score> = [],
   notes: List<Note> = [],
   surveys: Size = 0,
@@ -49,13 +49,13 @@ pub type Census {
     every position in note.fooled_by { position < @scores.size and @scores[position].is_shown }
   }
 
-pub fn Census.new(maze: Maze) -> Census { Census { chart: Chart(maze) } }
+pub fn Census.new(maze: Maze) -> Census { Census { atlas: Atlas(maze) } }
 
 // Whether every dead end of an earlier census is still whole, with each of its scores where it was,
 // and every cell that counted toward a score still does.
 pub spec fn Census.remembers(self, earlier: Census) -> Bool {
-  @chart.covers(earlier.chart) and @has_the_notes_of(earlier) and every k, score in earlier.scores {
-    earlier.chart.dead_end_at(score.spot) is none or @scores[k].spot == score.spot
+  @atlas.covers(earlier.atlas) and @has_the_notes_of(earlier) and every k, score in earlier.scores {
+    earlier.atlas.dead_end_at(score.spot) is none or @scores[k].spot == score.spot
   }
 }
 
@@ -70,8 +70,8 @@ spec fn Census.has_the_notes_of(self, earlier: Census) -> Bool {
 // Whether every tile of an earlier census's dead ends is still in one, whose score is no lower.
 pub spec fn Census.has_no_lower_score(self, earlier: Census) -> Bool {
   every tile: Tile {
-    if earlier.chart.dead_end_at(tile) is some(before) {
-      @chart.dead_end_at(tile) is some(after)
+    if earlier.atlas.dead_end_at(tile) is some(before) {
+      @atlas.dead_end_at(tile) is some(after)
         and @count_fooled_by(after) >= earlier.count_fooled_by(before)
     }
   }
@@ -96,27 +96,27 @@ pub spec fn Census.last_saw(self, position: Size, tile: Tile) -> Bool {
 pub spec fn Census.sees_climbing_in(self, from: Tile, cell: Cell) -> Bool {
   to = cell.place.tile()
   cell.mind.arousal > climbing_arousal
-    and @chart.dead_end_at(to) is not none
-    and (@chart.dead_end_at(to) != @chart.dead_end_at(from) or @found_at[to] < @found_at[from])
+    and @atlas.dead_end_at(to) is not none
+    and (@atlas.dead_end_at(to) != @atlas.dead_end_at(from) or @found_at[to] < @found_at[from])
 }
 
 // Brings the dead ends up to date after the maze has changed during a run. If the change takes back
-// a stroke's walls, `before_walls` is the chart from before they were built.
-pub fn Census.resurvey(edit self, maze: Maze, before_walls: Chart? = none) {
+// a stroke's walls, `before_walls` is the atlas from before they were built.
+pub fn Census.resurvey(edit self, maze: Maze, before_walls: Atlas? = none) {
   claim @has_the_notes_of(old self) and @fools_no_more_than(old self)
-  claim if before_walls is none and (old @chart).is_only_walled_in(maze) { @remembers(old self) }
-  claim @chart.is_only_walled_in(maze)
+  claim if before_walls is none and (old @atlas).is_only_walled_in(maze) { @remembers(old self) }
+  claim @atlas.is_only_walled_in(maze)
 
   were_caught = List.filled_by(@notes.size, i => @is_caught(i))
-  for dead_end in @chart.dead_ends { mark_ground(edit @scores, dead_end) }
-  was_inside = List.filled_by(tile_count, tile => @chart.dead_end_at(tile) is not none)
+  for dead_end in @atlas.dead_ends { mark_ground(edit @scores, dead_end) }
+  was_inside = List.filled_by(tile_count, tile => @atlas.dead_end_at(tile) is not none)
   if before_walls is some(earlier) {
-    @chart.take_back_walls(earlier, maze)
+    @atlas.take_back_walls(earlier, maze)
   } else {
-    @chart.update(maze)
+    @atlas.update(maze)
   }
 
-  move_lost_scores(edit @scores, @chart)
+  move_lost_scores(edit @scores, @atlas)
 
   @surveys += 1
   for tile in 0..tile_count {
@@ -129,16 +129,16 @@ pub fn Census.resurvey(edit self, maze: Maze, before_walls: Chart? = none) {
 
   // If a dead end was split, each part counts the fooled cells that are in it.
   for i, was_caught in were_caught {
-    if was_caught and @chart.dead_end_at(@notes[i].tile) is some(part) { @count_toward(part, i) }
+    if was_caught and @atlas.dead_end_at(@notes[i].tile) is some(part) { @count_toward(part, i) }
   }
 }
 
 // Takes the dead ends and the scores of an earlier census, since which no cell has taken a step. A
 // cell that has been set down in a reservoir since then has still arrived.
 pub fn Census.go_back_to(edit self, earlier: Census, maze: Maze) {
-  claim @chart.is_only_walled_in(maze) and @fools_no_more_than(earlier)
-  claim if earlier.chart.is_only_walled_in(maze) { @remembers(earlier) }
-  claim if earlier.chart.is_up_to_date(maze) { identical(@chart, earlier.chart) }
+  claim @atlas.is_only_walled_in(maze) and @fools_no_more_than(earlier)
+  claim if earlier.atlas.is_only_walled_in(maze) { @remembers(earlier) }
+  claim if earlier.atlas.is_up_to_date(maze) { identical(@atlas, earlier.atlas) }
 
   later = replace(edit self, earlier)
   for i, note in later.notes {
@@ -146,19 +146,19 @@ pub fn Census.go_back_to(edit self, earlier: Census, maze: Maze) {
     if note.has_arrived { @notes[i].has_arrived = true }
   }
 
-  if not @chart.is_up_to_date(maze) { @resurvey(maze) }
+  if not @atlas.is_up_to_date(maze) { @resurvey(maze) }
 }
 
 // A score whose spot isn't in a dead end goes to the one that has the most of its ground, if any
 // has.
-fn move_lost_scores(edit scores: [Score], chart: Chart) {
+fn move_lost_scores(edit scores: [Score], atlas: Atlas) {
   claim every k, score in old scores {
-    chart.dead_end_at(score.spot) is none or scores[k].spot == score.spot
+    atlas.dead_end_at(score.spot) is none or scores[k].spot == score.spot
   }
 
   for edit score in scores {
-    if chart.dead_end_at(score.spot) is not none { continue }
-    if chart.dead_end_with_most_of(score.ground.keys()) is some(heir) { score.spot = heir }
+    if atlas.dead_end_at(score.spot) is not none { continue }
+    if atlas.dead_end_with_most_of(score.ground.keys()) is some(heir) { score.spot = heir }
   }
 }
 
@@ -181,7 +181,7 @@ fn mark_ground(edit scores: [Score], dead_end: DeadEnd) {
 // A cell is fooled when it follows a slope into a dead end. It doesn't count if it wanders in, if
 // it's set down there, or if it has already been to a reservoir.
 pub fn Census.observe(edit self, cells: [Cell], maze: Maze) {
-  claim @remembers(old self) and identical(@chart, old @chart)
+  claim @remembers(old self) and identical(@atlas, old @atlas)
   claim every i in 0..min(cells.size, old @notes.size) {
     @scores_with(i) == (old self).scores_with(i)
       or @sees_climbing_in((old @notes)[i].tile, cells[i])
@@ -196,8 +196,8 @@ pub fn Census.observe(edit self, cells: [Cell], maze: Maze) {
     from = @notes[i].tile
     if tile == from { continue }
     @notes[i].tile = tile
-    inside = @chart.dead_end_at(tile)
-    has_crossed = inside != @chart.dead_end_at(from)
+    inside = @atlas.dead_end_at(tile)
+    has_crossed = inside != @atlas.dead_end_at(from)
     if has_crossed { (@notes[i].has_stayed, @notes[i].shut_in_at) = (false, 0) }
     dead_end = inside else continue
 
@@ -213,7 +213,7 @@ pub fn Census.observe(edit self, cells: [Cell], maze: Maze) {
 // Notes where cells have been set down, pushed or swept to. They didn't go there themselves, so
 // none is fooled by it.
 pub fn Census.note_placed(edit self, cells: [Cell], maze: Maze) {
-  claim @remembers(old self) and identical(@chart, old @chart)
+  claim @remembers(old self) and identical(@atlas, old @atlas)
   claim every i: Size { @scores_with(i) == (old self).scores_with(i) }
   claim every i, cell in cells { @last_saw(i, cell.place.tile()) }
 
@@ -225,7 +225,7 @@ pub fn Census.note_placed(edit self, cells: [Cell], maze: Maze) {
 
     edit note = @notes[i]
     if tile == note.tile { continue }
-    if @chart.dead_end_at(tile) != @chart.dead_end_at(note.tile) {
+    if @atlas.dead_end_at(tile) != @atlas.dead_end_at(note.tile) {
       (note.has_stayed, note.shut_in_at) = (false, @surveys)
     }
 
@@ -235,7 +235,7 @@ pub fn Census.note_placed(edit self, cells: [Cell], maze: Maze) {
 }
 
 fn Census.count_toward(edit self, dead_end: Tile, position: Size) {
-  claim @remembers(old self) and identical(@chart, old @chart)
+  claim @remembers(old self) and identical(@atlas, old @atlas)
 
   if @has_fooled(dead_end, position) { return }
   score = @open_score(dead_end)
@@ -255,14 +255,14 @@ fn Census.open_score(edit self, dead_end: Tile) -> Size {
 
 // Dead ends that have been joined have several scores, and this is the oldest.
 fn Census.score_of(self, dead_end: Tile) -> Size? {
-  @scores.find_where(score => @chart.dead_end_at(score.spot) == dead_end)
+  @scores.find_where(score => @atlas.dead_end_at(score.spot) == dead_end)
 }
 
 fn Census.has_fooled(self, dead_end: Tile, position: Size) -> Bool {
   require position < @notes.size
   claim never panics
 
-  @notes[position].fooled_by.any(k => @chart.dead_end_at(@scores[k].spot) == dead_end)
+  @notes[position].fooled_by.any(k => @atlas.dead_end_at(@scores[k].spot) == dead_end)
 }
 
 // This counts cells and not visits, so none is counted twice.
@@ -286,7 +286,7 @@ spec fn Census.fooled_among(self, cell_count: Size, dead_end: Tile) -> Int {
 
 // A dead end gets its label once it has fooled a cell, or has been drained without fooling any.
 pub fn Census.has_label(self, dead_end: DeadEnd, dish: Dish) -> Bool {
-  @scores.any(score => score.is_shown and @chart.dead_end_at(score.spot) == dead_end.middle)
+  @scores.any(score => score.is_shown and @atlas.dead_end_at(score.spot) == dead_end.middle)
     or is_drained(dead_end.tiles, dish)
 }
 
@@ -300,9 +300,9 @@ fn is_drained(tiles: [Tile], dish: Dish) -> Bool {
 
 // Makes the labels that are up now stay up, even if their dead ends stop being drained.
 pub fn Census.keep_labels(edit self, dish: Dish) {
-  claim @remembers(old self) and identical(@chart, old @chart)
+  claim @remembers(old self) and identical(@atlas, old @atlas)
 
-  for dead_end in copy @chart.dead_ends {
+  for dead_end in copy @atlas.dead_ends {
     if @has_label(dead_end, dish) { _ = @open_score(dead_end.middle) }
   }
 }
@@ -310,11 +310,11 @@ pub fn Census.keep_labels(edit self, dish: Dish) {
 // Takes down the label of each dead end that has just lost the last of its open ground, unless it
 // has fooled a cell.
 pub fn Census.drop_empty_labels(edit self, before: Walls, after: Walls) {
-  claim @remembers(old self) and identical(@chart, old @chart)
+  claim @remembers(old self) and identical(@atlas, old @atlas)
 
   for k in 0..@scores.size {
-    middle = @chart.dead_end_at(@scores[k].spot)
-    tiles = @chart.dead_ends.first_where(dead_end => dead_end.middle == middle)?.tiles else continue
+    middle = @atlas.dead_end_at(@scores[k].spot)
+    tiles = @atlas.dead_ends.first_where(dead_end => dead_end.middle == middle)?.tiles else continue
     is_filled_in =
       tiles.any(tile => before.is_open(tile)) and not tiles.any(tile => after.is_open(tile))
     if is_filled_in and not @notes.any(note => note.fooled_by.has(k)) {
@@ -332,6 +332,6 @@ pub fn Census.fate_of(self, position: Size, cell: Cell) -> Fate {
 
 fn Census.is_caught(self, position: Size) -> Bool {
   @notes[position].has_stayed
-    and @chart.dead_end_at(@notes[position].tile) is some(dead_end)
+    and @atlas.dead_end_at(@notes[position].tile) is some(dead_end)
     and @has_fooled(dead_end, position)
 }

@@ -6,7 +6,7 @@ import ../rules/place { Place }
 
 // Each dead end's score, from the left.
 fn Census.counts(self) -> List<Size> {
-  @chart.dead_ends.map(dead_end => @count_fooled_by(dead_end.middle))
+  @atlas.dead_ends.map(dead_end => @count_fooled_by(dead_end.middle))
 }
 
 // Takes one cell through these places in the Mirage. Returns its fate, and how many the hall
@@ -64,7 +64,7 @@ fn was_fooled(route: [Visit], stops: [Stop]) -> Bool {
 }
 
 fn Census.score_at(self, stop: Stop) -> Size? {
-  @chart.dead_end_at(cell_at(stop.x, stop.y, 0).place.tile())
+  @atlas.dead_end_at(cell_at(stop.x, stop.y, 0).place.tile())
     .map(middle => @count_fooled_by(middle))
 }
 

@@ -53,14 +53,14 @@ test "a room with two doors is no dead end" {
   upper: List<(F32, F32)> = [(100, 58), (100, 34), (160, 34), (160, 58)]
   lower: List<(F32, F32)> = [(100, 70), (100, 94), (160, 94), (160, 70)]
   experiment = released(open_dish_with([upper, lower]), seconds: 40)
-  expect scores_of(experiment).is_empty() and experiment.census.chart.dead_ends.is_empty()
+  expect scores_of(experiment).is_empty() and experiment.census.atlas.dead_ends.is_empty()
 }
 
 test "the far end of a room can be a dead end, though the room has a reservoir" {
   set_time_limit(5m)
   wall: List<(F32, F32)> = [(104, 80), (97, 76), (118, 40), (150, 59), (129, 95), (122, 91)]
   maze = drawn_on(open_dish_with([wall]), :reservoir, [[(120, 72)]])
-  [label] = Report.of(released(maze, seconds: 30)).verdicts else panic("not one label")
+  [label] = Report.of(released(maze, seconds: 30)).labels else panic("not one label")
   expect label.fooled < 250
 
   // From the middle of its door, the room is 42 tiles deep and 37 wide, and its reservoir ends 21

@@ -4,8 +4,8 @@ part of census
 // The dead end that a tile is in still counts each cell that it did.
 pub proof fn no_cell_is_forgotten(earlier: Census, later: Census, tile: Tile, position: Size) {
   require later.remembers(earlier) and position < earlier.notes.size
-  claim if earlier.chart.dead_end_at(tile) is some(before) {
-    later.chart.dead_end_at(tile) is some(after)
+  claim if earlier.atlas.dead_end_at(tile) is some(before) {
+    later.atlas.dead_end_at(tile) is some(after)
       and (later.has_fooled(after, position) or not earlier.has_fooled(before, position))
   }
 }
@@ -15,8 +15,8 @@ pub proof fn no_score_falls(earlier: Census, later: Census) {
   claim later.has_no_lower_score(earlier)
 
   prove every tile: Tile {
-    if earlier.chart.dead_end_at(tile) is some(before)
-        and later.chart.dead_end_at(tile) is some(after) {
+    if earlier.atlas.dead_end_at(tile) is some(before)
+        and later.atlas.dead_end_at(tile) is some(after) {
       later.fooled_among(later.notes.size, after)
         >= earlier.fooled_among(earlier.notes.size, before)
     }
@@ -27,8 +27,8 @@ pub proof fn no_score_falls(earlier: Census, later: Census) {
 
 proof fn counts_no_fewer(earlier: Census, later: Census, tile: Tile, cell_count: Size) {
   require later.remembers(earlier) and cell_count <= later.notes.size
-  claim if earlier.chart.dead_end_at(tile) is some(before)
-      and later.chart.dead_end_at(tile) is some(after) {
+  claim if earlier.atlas.dead_end_at(tile) is some(before)
+      and later.atlas.dead_end_at(tile) is some(after) {
     later.fooled_among(cell_count, after)
       >= earlier.fooled_among(min(cell_count, earlier.notes.size), before)
   }

@@ -1,4 +1,4 @@
-// The dead ends of a run. A survey only sees what can be reached from the start, so the chart keeps
+// The dead ends of a run. A survey only sees what can be reached from the start, so the atlas keeps
 // those that a wall has hidden, until digging or a reservoir disturbs them.
 import ../mazes/maze { Maze }
 import ../rules/grid { Side, Tile, tile_count }
@@ -10,7 +10,7 @@ import ./tunnels
 // under a wall. `dead_ends` lists the same ground from left to right, and `was_erased` marks the
 // tiles that have ever been taken off. `maze` is the maze as it was last seen, and `bedrock` has
 // the walls that have stood for the whole run.
-pub type Chart {
+pub type Atlas {
   pub readonly dead_ends: List<DeadEnd> = [],
   pub readonly has_way_out: Bool = false,
   owners: List<Tile?> = List.filled(tile_count, none),
@@ -19,29 +19,29 @@ pub type Chart {
   bedrock: Walls,
 } where owners.size == tile_count and was_erased.size == tile_count
 
-pub fn Chart.new(maze: Maze) -> Chart {
+pub fn Atlas.new(maze: Maze) -> Atlas {
   claim result.is_only_walled_in(maze)
 
-  var chart = Chart { maze, bedrock: maze.walls() }
-  chart.update(maze)
-  chart
+  var atlas = Atlas { maze, bedrock: maze.walls() }
+  atlas.update(maze)
+  atlas
 }
 
 // The middle of the dead end that a tile is in.
-pub fn Chart.dead_end_at(self, tile: Tile) -> Tile? { @owners[tile] }
+pub fn Atlas.dead_end_at(self, tile: Tile) -> Tile? { @owners[tile] }
 
-pub fn Chart.dead_end_with_most_of(self, tiles: [Tile]) -> Tile? {
+pub fn Atlas.dead_end_with_most_of(self, tiles: [Tile]) -> Tile? {
   owners = tiles.filter_map(tile => @owners[tile])
   Set.of(owners).keys().max_by(middle => owners.count(owner => owner == middle))
 }
 
-pub fn Chart.is_up_to_date(self, maze: Maze) -> Bool { maze == @maze }
+pub fn Atlas.is_up_to_date(self, maze: Maze) -> Bool { maze == @maze }
 
 // Whether a maze differs from the one that was last seen by nothing but new walls.
-pub spec fn Chart.is_only_walled_in(self, maze: Maze) -> Bool { maze.has_only_gained_walls(@maze) }
+pub spec fn Atlas.is_only_walled_in(self, maze: Maze) -> Bool { maze.has_only_gained_walls(@maze) }
 
-// Whether each dead end of an earlier chart is still whole, in one dead end of this.
-pub spec fn Chart.covers(self, earlier: Chart) -> Bool {
+// Whether each dead end of an earlier atlas is still whole, in one dead end of this.
+pub spec fn Atlas.covers(self, earlier: Atlas) -> Bool {
   every a: Tile {
     every b: Tile {
       if earlier.dead_end_at(a) is not none and earlier.dead_end_at(a) == earlier.dead_end_at(b) {
@@ -51,7 +51,7 @@ pub spec fn Chart.covers(self, earlier: Chart) -> Bool {
   }
 }
 
-pub fn Chart.update(edit self, maze: Maze) {
+pub fn Atlas.update(edit self, maze: Maze) {
   claim if (old self).is_only_walled_in(maze) { @covers(old self) }
   claim @is_only_walled_in(maze)
 
@@ -65,13 +65,13 @@ pub fn Chart.update(edit self, maze: Maze) {
   @maze = maze
 }
 
-// Takes back the walls that were built on an earlier chart's maze, and all that they made of it.
+// Takes back the walls that were built on an earlier atlas's maze, and all that they made of it.
 // What a later Dig or Reservoir has left behind stays, unless it depends on those walls.
-pub fn Chart.take_back_walls(edit self, earlier: Chart, maze: Maze) {
+pub fn Atlas.take_back_walls(edit self, earlier: Atlas, maze: Maze) {
   claim if earlier.is_only_walled_in(maze) { @covers(earlier) }
   claim @is_only_walled_in(maze)
 
-  var walled = copy earlier, restored = Chart { ..earlier, bedrock: @bedrock }
+  var walled = copy earlier, restored = Atlas { ..earlier, bedrock: @bedrock }
   walled.update(@maze)
   is_made = List.filled_by(tile_count, tile => {
     walled.owners[tile] is not none and earlier.owners[tile] is none
@@ -93,7 +93,7 @@ pub fn Chart.take_back_walls(edit self, earlier: Chart, maze: Maze) {
   self = restored
 }
 
-fn Chart.erase_disturbed(edit self, maze: Maze) {
+fn Atlas.erase_disturbed(edit self, maze: Maze) {
   opened =
     List.filled_by(tile_count, tile => Tile(tile)).filter(tile => is_opened(tile, @maze, maze))
   if not opened.is_empty() { @erase_near(opened, maze) }
@@ -106,7 +106,7 @@ fn is_opened(tile: Tile, before: Maze, after: Maze) -> Bool {
 }
 
 // Takes off each dead end that has one of these tiles in it, beside it or in its doorway.
-fn Chart.erase_near(edit self, opened: [Tile], maze: Maze) {
+fn Atlas.erase_near(edit self, opened: [Tile], maze: Maze) {
   var near = Set.of(opened)
   for _ in 0..=survey.doorway_steps {
     for tile in near.keys() {
@@ -126,7 +126,7 @@ fn Chart.erase_near(edit self, opened: [Tile], maze: Maze) {
 // Puts back what was erased if the run's walls only hide it from a survey. A place that would be a
 // dead end with fewer walls is one with them too, so this tries tunneling through them, and then
 // leaving them all out.
-fn Chart.restore_hidden(edit self, maze: Maze) {
+fn Atlas.restore_hidden(edit self, maze: Maze) {
   claim @covers(old self)
 
   if not @was_erased.has(true) or @bedrock == maze.walls() { return }
@@ -138,7 +138,7 @@ fn Chart.restore_hidden(edit self, maze: Maze) {
 }
 
 // Makes one dead end of this and all those that it overlaps.
-fn Chart.add(edit self, found: DeadEnd, maze: Maze) {
+fn Atlas.add(edit self, found: DeadEnd, maze: Maze) {
   claim @covers(old self)
 
   first = @owners[found.middle]
