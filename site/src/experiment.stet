@@ -355,7 +355,7 @@ fn match_the_maze(edit dish: Dish, edit maze: Maze, seed: u32) {
     if maze.is_wall(tile) == dish.walls.is_open(tile) { changed.push(tile) }
   }
 
-  // Building from the middle of a wall outward sweeps the cells ahead of it.
+  // Building from the middle of a wall outward pushes the cells ahead of it.
   changed.sort_by(tile => maze.clearance[tile])
   for done, tile in changed {
     invariant every other: Tile {

@@ -14,6 +14,14 @@ const first_seed: u32 = 3
 
 const fast_forward = 3
 
+// A frame can take this many steps more than its share, to make up for a slow one.
+const most_extra_steps = 3
+
+// At 60 frames a second, a frame lasts almost exactly a step. With nothing in hand, the least
+// jitter would give one frame no step and the next two, so the clock starts this far into a step,
+// and goes back there whenever it has fallen behind.
+const steps_in_hand = 0.25
+
 // Counting the whole dish is slow, and figures that change at every frame can't be read anyway.
 const steps_between_reports = 12
 
@@ -38,7 +46,7 @@ data Grip { pointer: Int, at: Vec2 }
 var grip: Grip? = none
 
 // Steps are all the same length, so a part of one is kept for the next frame.
-var steps_due = 0.25
+var steps_due = steps_in_hand
 
 fn new_seed() -> u32 { u32(Random.below(1_000_000_000)) }
 
@@ -181,7 +189,8 @@ pub fn advance(seconds: F64) {
 
   // A hidden tab gets no frames, and a slow machine mustn't fall ever further behind.
   pace = if @is_fast { fast_forward } else { 1 }
-  @steps_due = min(@steps_due + seconds * steps_in_a_second * F64(pace), F64(pace) + 3.25)
+  most_due = F64(pace + most_extra_steps) + steps_in_hand
+  @steps_due = min(@steps_due + seconds * steps_in_a_second * F64(pace), most_due)
   while @steps_due >= 1 {
     @experiment.step()
     @steps_due -= 1

@@ -6,10 +6,10 @@ import ./network { Link }
 const passage_radius: F32 = 4.4
 
 // A tree of passages, whose first junction is the start.
-data Sketch { junctions: List<Vec2>, tree: List<Link> = [] }
+data Passages { junctions: List<Vec2>, tree: List<Link> = [] }
 
 // Adds a passage from a junction through each of the points, and returns the junction at its end.
-fn Sketch.extend(edit self, from: Size, points: [Vec2]) -> Size {
+fn Passages.extend(edit self, from: Size, points: [Vec2]) -> Size {
   var end = from
   for point in points {
     @tree.push(Link { from: end, to: @junctions.size })
@@ -20,7 +20,7 @@ fn Sketch.extend(edit self, from: Size, points: [Vec2]) -> Size {
   end
 }
 
-fn Sketch.carved(self) -> Maze {
+fn Passages.carved(self) -> Maze {
   var maze = Maze.solid(@junctions[0])
   network.carve_tree(edit maze, @junctions, @tree, passage_radius)
   maze.carve(disk(maze.start, 6))
@@ -59,12 +59,12 @@ pub fn mirage() -> Maze {
     vec2(48 + F32(k / 2) * 22, if k % 4 is 1 | 2 { 118 } else { 82 })
   })
 
-  var sketch = Sketch { junctions: [start] }
-  fork = sketch.extend(0, [vec2(48, 68)])
-  _ = sketch.extend(fork, [vec2(48, 52), hall])
-  _ = sketch.extend(fork, bends[1..] + [vec2(176, 82), goal])
+  var passages = Passages { junctions: [start] }
+  fork = passages.extend(0, [vec2(48, 68)])
+  _ = passages.extend(fork, [vec2(48, 52), hall])
+  _ = passages.extend(fork, bends[1..] + [vec2(176, 82), goal])
 
-  var maze = sketch.carved()
+  var maze = passages.carved()
   maze.carve(Stroke { from: hall, to: vec2(170, 38), radius: 30 })
   maze.add_reservoir(disk(goal, 11))
   maze
@@ -74,18 +74,18 @@ pub fn mirage() -> Maze {
 // two are reservoirs.
 pub fn delta() -> Maze {
   start = vec2(10, 64)
-  var sketch = Sketch { junctions: [start] }
-  trunk = sketch.extend(0, [vec2(36, 64)])
+  var passages = Passages { junctions: [start] }
+  trunk = passages.extend(0, [vec2(36, 64)])
   for limb in [34, 94] {
-    fork = sketch.extend(trunk, [vec2(52, F32(limb)), vec2(84, F32(limb))])
+    fork = passages.extend(trunk, [vec2(52, F32(limb)), vec2(84, F32(limb))])
     for y in [F32(limb - 15), F32(limb + 15)] {
-      twig = sketch.extend(fork, [vec2(98, y), vec2(128, y)])
-      _ = sketch.extend(twig, [vec2(138, y - 8), vec2(156, y - 8)])
-      _ = sketch.extend(twig, [vec2(138, y + 7), vec2(170, y + 7), vec2(189, y)])
+      twig = passages.extend(fork, [vec2(98, y), vec2(128, y)])
+      _ = passages.extend(twig, [vec2(138, y - 8), vec2(156, y - 8)])
+      _ = passages.extend(twig, [vec2(138, y + 7), vec2(170, y + 7), vec2(189, y)])
     }
   }
 
-  var maze = sketch.carved()
+  var maze = passages.carved()
   for y in [19, 79] { maze.carve(disk(vec2(189, F32(y)), 12.5)) }
   for y in [49, 109] { maze.add_reservoir(disk(vec2(189, F32(y)), 11)) }
   maze

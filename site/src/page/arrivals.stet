@@ -1,6 +1,6 @@
 // The notebook's chart.
 import shading { Vec2 }
-import ../notebook/plot { Plot, badge_radius, bottom, left, right, top, y_of }
+import ../notebook/chart { Chart, badge_radius, bottom, left, right, top, y_of }
 import ../notebook/record { Record }
 import ./clock { clock }
 
@@ -11,7 +11,7 @@ const dashes: List<Literal> = ["none", "7 3", "2 2", "9 2 2 2", "4 5", "13 3", "
 fn color_of(number: Int) -> Literal { colors[(number - 1) % colors.size] }
 
 pub view Arrivals(records: List<Record>) {
-  live plot = Plot.of(records)
+  live chart = Chart.of(records)
 
   <svg
     class="arrivals"
@@ -27,16 +27,16 @@ pub view Arrivals(records: List<Record>) {
       }
     </g>
     <g class="times">
-      for second in @plot.marks() {
-        <text x={@plot.x_of(second)} y={bottom + 15}>{clock(second)}</text>
+      for second in @chart.marks() {
+        <text x={@chart.x_of(second)} y={bottom + 15}>{clock(second)}</text>
       }
     </g>
     <text class="title" transform="translate(7 {(top + bottom) / 2}) rotate(-90)">
       "Reached a reservoir"
     </text>
     <text class="title" x={(left + right) / 2} y={bottom + 30}>"Time (minutes:seconds)"</text>
-    for line in @plot.lines { <Trace number={line.number} points={line.points}/> }
-    for line in @plot.lines {
+    for line in @chart.lines { <Trace number={line.number} points={line.points}/> }
+    for line in @chart.lines {
       <g class="number-badge" style.color={color_of(line.number)}>
         <circle cx={line.badge.x} cy={line.badge.y} r={badge_radius - 1}/>
         <text x={line.badge.x} y={line.badge.y}>"{line.number}"</text>

@@ -85,7 +85,7 @@ pub fn Attractant.top_up(edit self, walls: Walls, is_capped: [Bool]) {
   }
 }
 
-// Which of a seep's four sweeps go first. Every order favors some direction, and cells are keen
+// Which of a seep's four passes go first. Every order favors some direction, and cells are keen
 // enough to follow it, so a dish takes all eight in turn.
 pub data Order {
   rows_first: Bool = true,
@@ -102,20 +102,20 @@ pub fn Order.next(self) -> Order {
 }
 
 // Diffusion. Each pair of neighbors evens out in turn, which spreads attractant four times as fast
-// as the textbook's update of all tiles at once could. One sweep carries it a little farther in its
-// own direction, so every sweep is followed by one that goes back.
+// as the textbook's update of all tiles at once could. One pass carries it a little farther in its
+// own direction, so every pass is followed by one that goes back.
 pub fn Attractant.seep(edit self, walls: Walls, order: Order) {
   claim @poured == old @poured
   claim every region: Set<Int> {
     if walls.close_off(region) { @within(region) == old @within(region) }
   }
 
-  if order.rows_first { sweep_rows(edit @levels, walls, order.rightward_first) }
-  sweep_columns(edit @levels, walls, order.downward_first)
-  if not order.rows_first { sweep_rows(edit @levels, walls, order.rightward_first) }
+  if order.rows_first { seep_along_rows(edit @levels, walls, order.rightward_first) }
+  seep_along_columns(edit @levels, walls, order.downward_first)
+  if not order.rows_first { seep_along_rows(edit @levels, walls, order.rightward_first) }
 }
 
-fn sweep_rows(edit levels: [Level], walls: Walls, rightward_first: Bool) {
+fn seep_along_rows(edit levels: [Level], walls: Walls, rightward_first: Bool) {
   proved require levels.size == tile_count
   claim keeps_each_total(levels, old levels, walls)
 
@@ -134,7 +134,7 @@ fn sweep_rows(edit levels: [Level], walls: Walls, rightward_first: Bool) {
   }
 }
 
-fn sweep_columns(edit levels: [Level], walls: Walls, downward_first: Bool) {
+fn seep_along_columns(edit levels: [Level], walls: Walls, downward_first: Bool) {
   proved require levels.size == tile_count
   claim keeps_each_total(levels, old levels, walls)
 

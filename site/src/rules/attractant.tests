@@ -30,7 +30,7 @@ test "a hollow spreads alike in all four directions" {
   expect missing.all(amount => 240 < amount < 270)
 }
 
-test "all eight orders of sweeping come up in turn" (first: Order) {
+test "all eight orders of seeping come up in turn" (first: Order) {
   var order = first, seen = Set<Order>()
   for _ in 0..8 {
     seen.add(order)

@@ -129,20 +129,20 @@ fn pieces_of(walls: Walls) -> List<Tile?> {
 }
 
 // For each tile, the nearest one that's in any of these pieces. Each tile takes the best that its
-// neighbors have, in one sweep down the dish and one back up.
+// neighbors have, in one pass down the dish and one back up.
 fn nearest_of(pieces: [Tile?]) -> List<Tile?> {
   var nearest: List<Tile?> = List.filled(tile_count, none)
   for tile, piece in pieces {
     if piece is not none { nearest[tile] = tile }
   }
 
-  for row in 1..rows { sweep(edit nearest, row, row - 1) }
-  for row in reverse 1..rows { sweep(edit nearest, row - 1, row) }
+  for row in 1..rows { share_into_row(edit nearest, row, row - 1) }
+  for row in reverse 1..rows { share_into_row(edit nearest, row - 1, row) }
 
   nearest
 }
 
-fn sweep(edit nearest: [Tile?], row: Row, last_row: Row) {
+fn share_into_row(edit nearest: [Tile?], row: Row, last_row: Row) {
   for column in 0..columns {
     share(edit nearest, tile_at(column, last_row), tile_at(column, row))
   }

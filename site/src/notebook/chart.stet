@@ -14,37 +14,37 @@ pub const badge_radius: F32 = 8
 pub data Line { key number: Int, points: List<Vec2>, badge: Vec2 }
 
 // The time axis has this many whole minutes, so that it seldom moves.
-pub data Plot { minutes: Size, lines: List<Line> = [] }
+pub data Chart { minutes: Size, lines: List<Line> = [] }
 
-pub fn Plot.of(records: [Record]) -> Plot {
+pub fn Chart.of(records: [Record]) -> Chart {
   longest = records.map(record => record.seconds()).max() else 0
-  var plot = Plot { minutes: max(longest.ceil_div(60), 1) }
+  var chart = Chart { minutes: max(longest.ceil_div(60), 1) }
   for record in records {
     points = List.filled_by(
       record.samples.size,
-      second => vec2(plot.x_of(second), y_of(record.samples[second].arrived_per_mille())),
+      second => vec2(chart.x_of(second), y_of(record.samples[second].arrived_per_mille())),
     )
-    plot.lines.push(Line { number: record.number, badge: plot.room_for_badge(points), points })
+    chart.lines.push(Line { number: record.number, badge: chart.room_for_badge(points), points })
   }
 
-  plot
+  chart
 }
 
-pub fn Plot.x_of(self, second: Size) -> F32 {
+pub fn Chart.x_of(self, second: Size) -> F32 {
   left + (right - left) * F32(second) / F32(@minutes * 60)
 }
 
 pub fn y_of(per_mille: Int) -> F32 { bottom - (bottom - top) * F32(per_mille) / 1000 }
 
 // The seconds that the time axis names.
-pub fn Plot.marks(self) -> List<Size> {
+pub fn Chart.marks(self) -> List<Size> {
   apart = if @minutes <= 2 { 15 * @minutes } else { 60 }
   List.filled_by(@minutes * 60 / apart + 1, k => k * apart)
 }
 
 // A badge stands just past the end of its line. If an earlier one is there it moves back along the
 // line, and if there's no room on that either, it goes above or below the end.
-fn Plot.room_for_badge(self, points: [Vec2]) -> Vec2 {
+fn Chart.room_for_badge(self, points: [Vec2]) -> Vec2 {
   end = points[points.size - 1] + vec2(badge_radius, 0)
   column =
     List.filled_by(14, k => end + vec2(0, F32((k / 2 + 1) * (k % 2 * 2 - 1)) * 2 * badge_radius))
