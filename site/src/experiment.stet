@@ -95,8 +95,8 @@ pub fn Experiment.new(
   claim result.conditions == conditions
   claim result.is_surveyed_but_for_walls() and not result.has_begun()
 
-  maze.forget_buried_reservoirs()
-  Experiment { dish: maze.fill(seed), census: Census(maze), maze, conditions, seed }
+  dish = maze.fill_afresh(seed)
+  Experiment { dish, census: Census(maze), maze, conditions, seed }
 }
 
 pub fn Experiment.has_begun(self) -> Bool { not @dish.cells.is_empty() }
@@ -269,8 +269,7 @@ pub fn Experiment.go_back_to(edit self, snapshot: Snapshot) {
 
   @maze.go_back_to(snapshot.maze)
   if @dish.cells.is_empty() {
-    @maze.forget_buried_reservoirs()
-    @dish = @maze.fill(@seed)
+    @dish = @maze.fill_afresh(@seed)
     @resurvey()
     return
   }
@@ -345,8 +344,7 @@ fn match_the_maze(edit dish: Dish, edit maze: Maze, seed: u32) {
   claim if only_digs { identical(dish.cells, old dish.cells) }
 
   if dish.cells.is_empty() {
-    maze.forget_buried_reservoirs()
-    dish = maze.fill(seed)
+    dish = maze.fill_afresh(seed)
     return
   }
 

@@ -18,7 +18,7 @@ test "nothing happens until the cells are released" {
   var experiment = Experiment(trials.mirage(), 1)
   run(edit experiment, 1)
   report = Report.of(experiment)
-  expect report.seconds == 0 and report.cell_count() == 0 and report.labels.is_empty()
+  expect report.seconds == 0 and report.fates.cell_count() == 0 and report.labels.is_empty()
   expect report.ledger.consumed == 0
 }
 
@@ -88,9 +88,9 @@ test "each condition changes how many get through Doorways in 40 seconds" {
     (Conditions { crowd: :medium }, 85, 93),
   )
   report = Report.of(released(trials.doorways(), seconds: 40, conditions: conditions))
-  expect fewest * report.cell_count()
-    < 100 * report.count_of(:arrived)
-    <= most * report.cell_count()
+  expect fewest * report.fates.cell_count()
+    < 100 * report.fates.count_of(:arrived)
+    <= most * report.fates.cell_count()
   if conditions.spread is :double { expect report.labels[0].fooled < 30 }
   if conditions.spread is :quarter { expect report.labels[0].fooled > 1000 }
 }
@@ -106,7 +106,8 @@ test "cells with no appetite leave the maze even, but follow a slope that's dug 
   experiment.release()
   experiment.drop_cells(vec2(20, 64), 1000)
   run(edit experiment, 3)
-  expect experiment.dish.attractant == fresh and Report.of(experiment).count_of(:straggling) == 7000
+  expect experiment.dish.attractant == fresh
+    and Report.of(experiment).fates.count_of(:straggling) == 7000
 
   // Newly dug ground is empty, so the slope leads away from it, along the corridor.
   var undug = copy experiment
@@ -132,15 +133,15 @@ test "a front that has met no junction has still left stragglers" {
   var maze = trials.solid_block()
   maze.carve_path([maze.start, vec2(184, 64)], 4.4)
   report = Report.of(released(maze, seconds: 13))
-  expect crowd_size / 50 < report.count_of(:straggling) < crowd_size / 4
+  expect crowd_size / 50 < report.fates.count_of(:straggling) < crowd_size / 4
 }
 
 test "a great hall fools most of the crowd, and the rest reach the reservoir" {
   set_time_limit(2m)
   report = Report.of(released(trials.mirage(), seconds: 40))
   expect report.labels.size == 1 and report.labels[0].fooled > crowd_size / 2
-  expect report.count_of(:arrived) > crowd_size / 4 and report.count_of(:straggling) > 0
-  expect report.cell_count() == crowd_size and report.seconds == 40
+  expect report.fates.count_of(:arrived) > crowd_size / 4 and report.fates.count_of(:straggling) > 0
+  expect report.fates.cell_count() == crowd_size and report.seconds == 40
 }
 
 test "the magnifier moves to a climbing cell, unless a person has picked one" {

@@ -6,7 +6,7 @@ import ./mazes/patch { Patch }
 import ./rules/attractant { Attractant }
 import ./rules/conditions { Conditions }
 import ./rules/grid { Tile }
-import ./survey/census { Fate }
+import ./survey/fate { Fate, FateCounts }
 import ./survey/spotlight { Reading }
 
 // Where the attractant is. Each part is counted afresh from the dish.
@@ -29,12 +29,11 @@ pub fn Ledger.of(attractant: Attractant) -> Ledger {
 // The label on a dead end.
 pub data Label { at: Vec2, fooled: Size }
 
-// `fates` has the number of cells for each of `Fate.all`. `hatching` is the ground of the dead ends
-// that have labels.
+// `hatching` is the ground of the dead ends that have labels.
 pub data Report {
   conditions: Conditions,
   seconds: Size,
-  fates: [Size; 4],
+  fates: FateCounts,
   ledger: Ledger,
   labels: List<Label>,
   hatching: Patch,
@@ -47,23 +46,23 @@ pub fn Report.of(experiment: Experiment) -> Report {
   claim result.ledger == Ledger.of(experiment.dish.attractant)
 
   // Each cell is counted once, under its own fate.
-  claim result.cell_count() == experiment.dish.cells.size
+  claim result.fates.cell_count() == experiment.dish.cells.size
   claim every fate: Fate {
-    result.count_of(fate) == range_list(0, experiment.dish.cells.size)
+    result.fates.count_of(fate) == range_list(0, experiment.dish.cells.size)
       .count(i => experiment.census.fate_of(i, experiment.dish.cells[i]) == fate)
   }
 
-  var fates: [Size; 4] = [0; 4]
+  var counts: [Size; 4] = [0; 4]
   for i, cell in experiment.dish.cells {
-    invariant fates.sum() == i
+    invariant counts.sum() == i
 
-    fates[Int(experiment.census.fate_of(i, cell))] += 1
+    counts[Int(experiment.census.fate_of(i, cell))] += 1
   }
 
   Report {
     conditions: experiment.conditions,
     seconds: experiment.seconds(),
-    fates,
+    fates: FateCounts { counts },
     ledger: Ledger.of(experiment.dish.attractant),
     labels: labels_on(experiment),
     hatching: hatching_in(experiment),
@@ -72,10 +71,6 @@ pub fn Report.of(experiment: Experiment) -> Report {
     has_way_out: experiment.census.atlas.has_way_out,
   }
 }
-
-pub fn Report.cell_count(self) -> Int { @fates.sum() }
-
-pub fn Report.count_of(self, fate: Fate) -> Size { @fates[Int(fate)] }
 
 fn labels_on(experiment: Experiment) -> List<Label> {
   // A label stands in a dead end, and reads that one's score.

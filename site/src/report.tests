@@ -18,7 +18,7 @@ test "each ready-made maze has its known scores at 0:40, to within a tenth or 30
   expect every k, score in known { (labels[k] - score).abs() <= max(score / 10, 30) }
 }
 
-data Outcome { layout: Layout, scores: List<Size>, fates: List<Size>, consumed: Int }
+data Outcome { layout: Layout, scores: List<Size>, fates: [Size; 4], consumed: Int }
 
 const outcomes: List<Outcome> = [
   Outcome {
@@ -41,7 +41,7 @@ test "with seed 1, Doorways and Rings have exactly their known figures after 2,4
   experiment = released(known.layout.build(1), seconds: 40)
   report = Report.of(experiment)
   expect experiment.steps == 2400 and scores_of(experiment) == known.scores
-  expect Fate.all.map(fate => report.count_of(fate)) == known.fates
+  expect report.fates.counts == known.fates
   expect report.ledger.consumed == known.consumed
 }
 

@@ -25,7 +25,7 @@ test "cutting the start off changes nothing but the notice" {
   set_time_limit(2m)
   var experiment = released(trials.doorways(), seconds: 20)
   before = Report.of(experiment)
-  expect before.labels.size == 6 and before.count_of(:fooled) > 3000
+  expect before.labels.size == 6 and before.fates.count_of(:fooled) > 3000
 
   draw(edit experiment, :wall, [(22, 55), (22, 73)])
   walled_off = Report.of(experiment)
@@ -108,7 +108,7 @@ test "a maze that's refilled with no way to a reservoir has no dead ends" {
 
   experiment.release()
   run(edit experiment, 5)
-  expect scores_of(experiment).is_empty() and Report.of(experiment).count_of(:fooled) == 0
+  expect scores_of(experiment).is_empty() and Report.of(experiment).fates.count_of(:fooled) == 0
 }
 
 // ## Digging and reservoirs

@@ -134,7 +134,7 @@ test "whatever is drawn, the picture's walls are the dish's, and an unused maze 
   experiment.resurvey()
   (plan, dish) = (experiment.maze, experiment.dish)
   expect every tile in 0..tile_count { plan.is_wall(tile) != dish.walls.is_open(tile) }
-  expect dish.cells.size % 100 == 0 and Report.of(experiment).cell_count() == dish.cells.size
+  expect dish.cells.size % 100 == 0 and Report.of(experiment).fates.cell_count() == dish.cells.size
   expect experiment.has_begun() or every tile in 0..tile_count {
     dish.attractant.levels[tile] == (if plan.is_wall(tile) { 0 } else { full })
   }

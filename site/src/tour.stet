@@ -11,7 +11,7 @@ task tour {
   loop {
     // The maze is shown empty first, to make plain that it's even.
     await sleep(1500ms)
-    if lab.report.cell_count() == 0 { lab.release() }
+    if lab.report.fates.cell_count() == 0 { lab.release() }
     while not is_over(lab.report) { await sleep(1s) }
 
     await sleep(6s)
@@ -20,8 +20,8 @@ task tour {
 }
 
 fn is_over(report: Report) -> Bool {
-  has_settled =
-    report.count_of(:arrived) > 0 and report.count_of(:climbing) < report.cell_count() / 20
+  has_settled = report.fates.count_of(:arrived) > 0
+    and report.fates.count_of(:climbing) < report.fates.cell_count() / 20
   has_settled or report.seconds >= longest_run_seconds
 }
 

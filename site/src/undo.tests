@@ -213,7 +213,7 @@ test "Undo doesn't carry a crowd to a reservoir that can't be reached" {
   expect experiment.count_in_columns(0, 26) == 6000
 
   run(edit experiment, 20)
-  expect Report.of(experiment).count_of(:arrived) == 0
+  expect Report.of(experiment).fates.count_of(:arrived) == 0
 }
 
 test "when a passage is undone, cells in the reservoir's room stay there, and the rest go back" {
@@ -248,7 +248,7 @@ test "a cell that's dropped in a reservoir stays gold when that's undone, at onc
   draw(edit experiment, :pipette, [(152, 98)])
   if each(false, true) { experiment.step() }
   history.undo(edit experiment)
-  expect Report.of(experiment).count_of(:arrived) == 1000
+  expect Report.of(experiment).fates.count_of(:arrived) == 1000
 }
 
 // ## The dead ends, before another step

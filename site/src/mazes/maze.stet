@@ -168,7 +168,7 @@ pub spec fn Maze.has_a_buried_reservoir(self) -> Bool {
   any tile: Tile { @pool[tile] > @clearance[tile] }
 }
 
-pub fn Maze.forget_buried_reservoirs(edit self) {
+fn Maze.forget_buried_reservoirs(edit self) {
   claim not @has_a_buried_reservoir()
   claim (old self).has_a_buried_reservoir() or identical(self, old self)
 
@@ -198,6 +198,12 @@ pub fn Maze.fill(self, seed: u32) -> Dish {
   }
 
   dish
+}
+
+// The dish for a new run, in which a reservoir that has been walled over is gone for good.
+pub fn Maze.fill_afresh(edit self, seed: u32) -> Dish {
+  @forget_buried_reservoirs()
+  @fill(seed)
 }
 
 test "a stroke opens the tiles whose centers it covers, but never the rim" {

@@ -5,32 +5,29 @@ import ../mazes/patch { Patch }
 import ../report { Report, Label }
 import ../rules/conditions { Conditions }
 import ../rules/grid { Tile, tile_count }
-import ../survey/census { Fate }
+import ../survey/fate { Fate, FateCounts }
 
 pub const longest_seconds = 300
 
-// The figures at one second. `fates` has the number of cells for each of `Fate.all`.
-pub data Sample { fates: [Size; 4], consumed: Int } where fates.sum() > 0
-
-pub fn Sample.cell_count(self) -> Int { @fates.sum() }
-
-pub fn Sample.count_of(self, fate: Fate) -> Size { @fates[Int(fate)] }
+// The figures at one second.
+pub data Sample { fates: FateCounts, consumed: Int } where fates.cell_count() > 0
 
 // The share of the cells that have reached a reservoir, to the nearest tenth of a percent.
 pub fn Sample.arrived_per_mille(self) -> Int {
   claim 0 <= result <= 1000
-  claim 2 * (result * @cell_count() - 1000 * @count_of(:arrived)).abs() <= @cell_count()
+  claim 2 * (result * @fates.cell_count() - 1000 * @fates.count_of(:arrived)).abs()
+    <= @fates.cell_count()
 
-  (2000 * @count_of(:arrived) + @cell_count()) / (2 * @cell_count())
+  (2000 * @fates.count_of(:arrived) + @fates.cell_count()) / (2 * @fates.cell_count())
 }
 
 // Whether these are exactly the figures that the dish has.
 pub spec fn Sample.is_true_of(self, experiment: Experiment) -> Bool {
   cells = experiment.dish.cells
   @consumed == experiment.dish.attractant.eaten.sum()
-    and @cell_count() == cells.size
+    and @fates.cell_count() == cells.size
     and every fate: Fate {
-      @count_of(fate)
+      @fates.count_of(fate)
         == range_list(0, cells.size).count(i => experiment.census.fate_of(i, cells[i]) == fate)
     }
 }
@@ -127,4 +124,6 @@ pub fn Record.tenth_arrived_at(self) -> Size? {
   @samples.find_where(sample => sample.has_a_tenth_arrived())
 }
 
-fn Sample.has_a_tenth_arrived(self) -> Bool { 10 * @count_of(:arrived) >= @cell_count() }
+fn Sample.has_a_tenth_arrived(self) -> Bool {
+  10 * @fates.count_of(:arrived) >= @fates.cell_count()
+}

@@ -4,7 +4,7 @@ import ../mazes/maze { Stroke }
 import ../mazes/trials
 
 fn arrived(count: Size, of: Size) -> Sample {
-  Sample { fates: [0, of - count, 0, count], consumed: 0 }
+  Sample { fates: FateCounts { counts: [0, of - count, 0, count] }, consumed: 0 }
 }
 
 fn Record.run(edit self, edit experiment: Experiment, steps: Size) {
@@ -57,6 +57,6 @@ test "what's done between two seconds is marked at once, and shows from the late
 
   record.run(edit experiment, 1)
   record.mark_change(experiment)
-  expect record.samples.map(sample => sample.cell_count()) == [500, 500, 500, 1500]
+  expect record.samples.map(sample => sample.fates.cell_count()) == [500, 500, 500, 1500]
   expect record.changed_at == 2 and record.sketch.passages != before.passages
 }

@@ -1,6 +1,6 @@
 // Records as a spreadsheet, with a row for each second.
 import csv
-import ../survey/census { Fate }
+import ../survey/fate { Fate }
 import ./record { Record }
 
 const header: List<Text> = ["run", "maze", "appetite", "spread", "changed_at", "second", "cells"]
@@ -21,8 +21,8 @@ pub fn csv_of(records: [Record]) -> Text {
     for second, sample in record.samples {
       for cell in about { sheet.write_cell(cell) }
       sheet.write_cell("{second}")
-      sheet.write_cell("{sample.cell_count()}")
-      for fate in Fate.all { sheet.write_cell("{sample.count_of(fate)}") }
+      sheet.write_cell("{sample.fates.cell_count()}")
+      for fate in Fate.all { sheet.write_cell("{sample.fates.count_of(fate)}") }
       sheet.write_cell("{sample.consumed}")
       sheet.end_row()
     }

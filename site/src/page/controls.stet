@@ -76,7 +76,7 @@ view Toggle(label: Str, is_on: Bool, children: view(), on.press, ...button) {
 
 // It's one button for both jobs, so that it keeps the focus.
 view MainButton() {
-  live is_empty = lab.report.cell_count() == 0
+  live is_empty = lab.report.fates.cell_count() == 0
 
   <button class="main" class.primary={@is_empty} on.click={lab.release_or_refill()}>
     <Icon name={if @is_empty { icons.play } else { icons.rotate_ccw }}/>

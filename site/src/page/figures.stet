@@ -1,7 +1,7 @@
 // The figures beside the picture.
 import ../lab
 import ../report { Ledger, Report }
-import ../survey/census { Fate }
+import ../survey/fate { Fate }
 
 // One part of a whole. `kind` chooses its color.
 data Share { key kind: Literal, title: Text, amount: Int }
@@ -17,7 +17,7 @@ fn cell_shares(report: Report) -> List<Share> {
   Fate.all.map(fate => Share {
     kind: kind_of(fate),
     title: fate.title,
-    amount: report.count_of(fate),
+    amount: report.fates.count_of(fate),
   })
 }
 
@@ -30,7 +30,12 @@ fn attractant_shares(ledger: Ledger) -> List<Share> {
 }
 
 pub view Figures() {
-  <Tally id="cells" title="Cells" total={lab.report.cell_count()} shares={cell_shares(lab.report)}/>
+  <Tally
+    id="cells"
+    title="Cells"
+    total={lab.report.fates.cell_count()}
+    shares={cell_shares(lab.report)}
+  />
   <Tally
     id="attractant"
     title="Units of attractant"

@@ -30,7 +30,7 @@ fn Entry.of(record: Record) -> Entry {
     maze: record.layout.title,
     appetite: record.conditions.appetite.title,
     spread: record.conditions.spread.title,
-    cells: record.samples[0].cell_count().with_commas(),
+    cells: record.samples[0].fates.cell_count().with_commas(),
     length: clock(record.seconds()),
     arrived: "{per_mille / 10}.{per_mille % 10}%",
     tenth: record.tenth_arrived_at().map(second => clock(second)) else "never",

@@ -4,7 +4,7 @@ import ../lab
 import ../rules/conditions { Appetite, Conditions, Crowd, Spread }
 
 live chosen = lab.report.conditions
-live is_locked = lab.report.cell_count() > 0
+live is_locked = lab.report.fates.cell_count() > 0
 
 pub view Settings() {
   <div class="settings">

@@ -125,7 +125,7 @@ pub view Stage() {
         </Pin>
       }
       // Until there are cells, this is the only label.
-      if lab.report.cell_count() == 0 {
+      if lab.report.fates.cell_count() == 0 {
         <Pin at={lab.report.start} id="label-0" class="start" style.--shift="{shift_of(0)}">
           "Start"
         </Pin>

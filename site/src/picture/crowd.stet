@@ -2,7 +2,7 @@
 import shading { Quad, Rgba, Vec2, abs, white, fract, mix, rgb, sin, smoothstep, vec2 }
 import ../experiment { Experiment }
 import ../rules/dish { Cell }
-import ../survey/census { Fate }
+import ../survey/fate { Fate }
 import ./lens { Lens }
 
 // These match the figures' colors, in style.css.

@@ -5,19 +5,13 @@ import ../rules/dish { Cell, Dish }
 import ../rules/grid { Tile, tile_count }
 import ../rules/walls { Walls }
 import ./atlas { Atlas }
+import ./fate { Fate }
 import ./survey { DeadEnd }
 
 part proofs/census
 
 // A cell that's more roused than this is following a slope, and not just wandering.
 const climbing_arousal: F32 = 0.35
-
-pub table Fate | title: Str {
-  climbing     | "Climbing a slope"
-  straggling   | "Straggling"
-  fooled       | "Fooled, in a dead end"
-  arrived      | "Reached a reservoir"
-}
 
 // `tile` is where the cell was last seen, and `fooled_by` has the position of each score that it
 // counts toward. `has_stayed` says that it hasn't left the dead end since it went into one that
