@@ -2,8 +2,8 @@
 // can pass over a door that faces another way.
 import ../mazes/maze { Maze }
 import ../rules/grid { Row, Side, Tile, column_of, columns, row_of, rows, tile_at, tile_count }
+import ../rules/walk { Walk }
 import ../rules/walls { Walls }
-import ./slices { Walk }
 
 // A wall that stands alone and is no wider than this is a post, which doesn't divide a door. One
 // click of the Wall tool makes one that's four tiles wide.
@@ -64,7 +64,7 @@ pub fn Door.walk_in(self, walls: Walls) -> Walk {
     }
   }
 
-  slices.walk(shut, sill)
+  Walk(shut, sill)
 }
 
 fn squared_distance(a: Tile, b: Tile) -> Int {

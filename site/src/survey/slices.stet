@@ -1,6 +1,7 @@
 // Cuts a maze into thin slices across its passages, by walking distance from the start. The slices
 // make a small graph that branches where the passages do, however they were drawn.
 import ../rules/grid { Side, Tile, tile_count }
+import ../rules/walk { Walk }
 import ../rules/walls { Walls }
 
 // A slanting slice has to be two steps thick for its tiles to touch.
@@ -19,44 +20,13 @@ pub fn Slice.width(self) -> Size { @tiles.size / thickness }
 
 // The slices that can be reached from the start, with the nearest first.
 pub fn cut(walls: Walls, start: Tile) -> List<Slice> {
-  Walk { order, distances } = walk(walls, [start])
+  Walk { order, distances, .. } = Walk(walls, [start])
   var slices = List<Slice>(), owners: List<Size?> = List.filled(tile_count, none)
   for tile in order {
     if owners[tile] is none { add_slice(edit slices, edit owners, tile, distances, walls) }
   }
 
   slices
-}
-
-// The open tiles in the order that a walk reaches them, and how many steps each takes.
-pub data Walk { order: List<Tile>, distances: List<Size> }
-
-// A tile beside this one that's a step nearer to where the walk began, and that may be used.
-pub fn Walk.way_to(self, tile: Tile, may_use: fn(Tile) -> Bool) -> Tile? {
-  for side in Side.all {
-    next = grid.beside(tile, side) else continue
-    if @distances[next] < @distances[tile] and may_use(next) { return next }
-  }
-
-  none
-}
-
-pub fn walk(walls: Walls, starts: [Tile]) -> Walk {
-  var order: List<Tile> = starts, distances: List<Size> = List.filled(tile_count, 0), done = 0
-  var is_reached = List.filled(tile_count, false)
-  for tile in starts { is_reached[tile] = true }
-  while done < order.size {
-    tile = order[done]
-    done += 1
-    for side in Side.all {
-      next = walls.open_beside(tile, side) else continue
-      if is_reached[next] { continue }
-      (is_reached[next], distances[next]) = (true, distances[tile] + 1)
-      order.push(next)
-    }
-  }
-
-  Walk { order, distances }
 }
 
 // Spreads from one tile over all that it's joined to at the same depth.

@@ -2,9 +2,10 @@
 import ../mazes/maze { Maze, center_of }
 import ../rules/grid { Tile, tile_count }
 import ../rules/place { Place }
+import ../rules/walk { Walk }
 import ../rules/walls { Walls }
 import ./doors
-import ./slices { Slice, Walk }
+import ./slices { Slice }
 
 // A cell that only looks in at the door wasn't fooled, so a dead end begins this many slices in.
 const threshold = 3
@@ -69,7 +70,7 @@ fn Survey.add_missed_rooms(edit self, walls: Walls, start: Tile, maze: Maze) {
   claim @has_way_out == old @has_way_out
   claim if (old self).is_sound_in(maze) { @is_sound_in(maze) }
 
-  from_start = slices.walk(walls, [start])
+  from_start = Walk(walls, [start])
   rooms = doors.of_empty_rooms(walls, from_start, maze)
     .filter(((door, area)) => is_roomy(area, door.width()))
 
