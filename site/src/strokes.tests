@@ -14,9 +14,9 @@ import ./rules/conditions { Conditions }
 import ./rules/dice { Dice }
 import ./rules/grid { Tile, tile_count }
 import ./rules/place { Place }
+import ./rules/walk { Walk }
 import ./rules/walls { Walls }
 import ./survey/atlas { Atlas }
-import ./survey/slices
 import ./survey/survey { Survey }
 
 // ## Walls
@@ -354,6 +354,5 @@ test "digging and reservoirs leave no dead end on the way to a reservoir" (
 
 fn Experiment.reservoir_tiles_reached(self, may_cross: fn(Tile) -> Bool) -> Int {
   walls = Walls.of(tile => @maze.is_wall(tile) or not may_cross(tile))
-  reached = slices.cut(walls, Place.near(@maze.start).tile())
-  reached.sum(slice => slice.tiles.count(tile => @maze.is_reservoir(tile)))
+  Walk(walls, [Place.near(@maze.start).tile()]).order.count(tile => @maze.is_reservoir(tile))
 }

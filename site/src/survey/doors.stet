@@ -12,15 +12,24 @@ const widest_post = 6
 // A straight gap between two tiles of the same wall, so that it's the only way to what's behind it.
 pub data Door { from: Tile, to: Tile }
 
-// The doors that have no reservoir behind them, each with the number of tiles that it does have.
-pub fn of_empty_rooms(walls: Walls, from_start: Walk, maze: Maze) -> List<(Door, Int)> {
+// All that lies behind a door, when none of it is a reservoir. `area` is its number of tiles, with
+// those of the door's sill.
+pub data EmptyRoom { door: Door, area: Int }
+
+// There's one of these for every door that leads to no reservoir, so one can lie inside another.
+pub fn empty_rooms(walls: Walls, from_start: Walk, maze: Maze) -> List<EmptyRoom> {
   paths = Paths(walls, from_start, maze)
-  var rooms = List<(Door, Int)>()
+  var rooms = List<EmptyRoom>()
   for door in gaps(walls, from_start.order) {
     load = paths.load_through(door, walls)
     if load.abs() >= reservoir_load { continue }
-    turned = Door { from: door.to, to: door.from }
-    rooms.push(if load > 0 { (door, load) } else { (turned, door.sill(walls).size - load) })
+    if load > 0 {
+      rooms.push(EmptyRoom { door, area: load })
+    } else {
+      // The room is on the door's other side, and its load leaves out the sill.
+      turned = Door { from: door.to, to: door.from }
+      rooms.push(EmptyRoom { door: turned, area: door.sill(walls).size - load })
+    }
   }
 
   rooms

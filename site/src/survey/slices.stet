@@ -19,8 +19,8 @@ pub data Slice {
 pub fn Slice.width(self) -> Size { @tiles.size / thickness }
 
 // The slices that can be reached from the start, with the nearest first.
-pub fn cut(walls: Walls, start: Tile) -> List<Slice> {
-  Walk { order, distances, .. } = Walk(walls, [start])
+pub fn cut(walls: Walls, from_start: Walk) -> List<Slice> {
+  Walk { order, distances, .. } = from_start
   var slices = List<Slice>(), owners: List<Size?> = List.filled(tile_count, none)
   for tile in order {
     if owners[tile] is none { add_slice(edit slices, edit owners, tile, distances, walls) }
