@@ -11,6 +11,8 @@ import ./rules/walls { Walls }
 import ./survey/census { Census }
 import ./survey/spotlight { Spotlight }
 
+part undo
+
 pub const steps_in_a_second = 60
 
 // How many cells the dish has room for.
@@ -201,103 +203,6 @@ pub fn Experiment.pour_reservoir(edit self, stroke: Stroke) {
   for tile in stroke.nearby_tiles() {
     is_covered = stroke.depth_at(center_of(tile)) > 0
     if is_covered and @maze.is_reservoir(tile) { @dish.fill_reservoir(tile) }
-  }
-}
-
-// Whether this has an earlier maze's walls, but for those that stay down to spare a cell or the
-// start. During a run it has that maze's reservoirs too, and any others are capped.
-pub spec fn Experiment.has_gone_back_to(self, earlier: Maze, from: Maze) -> Bool {
-  every tile: Tile {
-    is_spared = @dish.cells.any(cell => cell.place.tile() == tile)
-      or (from.start_is_walled_in(earlier) and @maze.is_near_the_start(tile))
-    has_its_reservoir = @maze.is_reservoir(tile) == earlier.is_reservoir(tile)
-      and @dish.is_capped[tile] != earlier.is_reservoir(tile)
-    (@maze.is_wall(tile) == earlier.is_wall(tile) or (earlier.is_wall(tile) and is_spared))
-      and (has_its_reservoir or not @has_begun())
-  }
-}
-
-// The maze and the census from before a stroke, and the step at which that stroke was made. One
-// from before the present run has no census, and counts as made at step 0.
-pub data Snapshot { maze: Maze, census: Census? = none, steps: Size = 0 }
-
-pub fn Experiment.snapshot(self) -> Snapshot {
-  if not @has_begun() { return Snapshot { maze: @maze } }
-  Snapshot { maze: @maze, census: @census, steps: @steps }
-}
-
-// Without a stroke from before the run, the run would have begun in the maze that's left.
-fn Snapshot.census_before(self, left: Maze) -> Census { @census else Census(left) }
-
-// Gives the dish the walls and reservoirs of an earlier maze. The run, if there is one, carries on.
-pub fn Experiment.go_back_to(edit self, snapshot: Snapshot) {
-  spec earlier = snapshot.maze
-
-  claim @carries_on(old self) and @is_surveyed_but_for_walls()
-  claim if not @has_begun() and not earlier.has_a_buried_reservoir() {
-    (old @maze).start_is_walled_in(earlier)
-      or (identical(@maze.clearance, earlier.clearance) and identical(@maze.pool, earlier.pool))
-  }
-
-  claim @has_gone_back_to(earlier, old @maze)
-  claim if @has_begun() { @dish.attractant == old @dish.attractant }
-
-  // It turns no cell, and only moves those that are in the way.
-  claim every i, cell in old @dish.cells {
-    identical(@dish.cells[i].mind, cell.mind)
-      and (@dish.cells[i].place == cell.place or earlier.is_wall(cell.place.tile()))
-  }
-
-  // Once the cells have taken a step, the walls that it puts back make no dead end forget one.
-  claim if old @has_begun() and old @is_surveyed_but_for_walls() and snapshot.steps != @steps {
-    @census.remembers(old @census) or not earlier.has_only_gained_walls(old @maze)
-  }
-
-  // Until then, it leaves the dead ends as they were before the stroke, with every cell counted.
-  claim if @has_begun() and snapshot.steps == @steps and snapshot.census is some(before) {
-    not before.atlas.is_up_to_date(@maze)
-      or (identical(@census.atlas, before.atlas) and @census.remembers(before))
-  }
-
-  // It fools no cell.
-  claim @census.fools_no_more_than(old @census)
-    or (snapshot.census is some(before) and @census.fools_no_more_than(before))
-
-  takes_down_a_wall = any tile in 0..tile_count {
-    @maze.is_wall(tile) and not snapshot.maze.is_wall(tile)
-  }
-
-  @maze.go_back_to(snapshot.maze)
-  if @dish.cells.is_empty() {
-    @dish = @maze.fill_afresh(@seed)
-    @resurvey()
-    return
-  }
-
-  walls_before = copy @dish.walls
-  @dish.replace_walls(@maze.walls(), Place.near(@maze.start).tile())
-  leave_pockets(edit @maze, @dish.walls)
-  @dish.cap_all_but(tile => @maze.is_reservoir(tile))
-  if snapshot.steps == @steps {
-    @census.go_back_to(snapshot.census_before(@maze), @maze)
-  } else {
-    before_walls = if takes_down_a_wall { some(snapshot.census_before(@maze).atlas) } else { none }
-    @census.resurvey(@maze, before_walls: before_walls)
-    @census.drop_empty_labels(walls_before, @dish.walls)
-  }
-
-  @census.note_placed(@dish.cells, @maze)
-}
-
-// Opens each tile of the drawing that the dish has had to leave open.
-fn leave_pockets(edit maze: Maze, walls: Walls) {
-  claim identical(maze.start, old maze.start) and identical(maze.pool, old maze.pool)
-  claim every tile: Tile {
-    maze.is_wall(tile) == ((old maze).is_wall(tile) and not walls.is_open(tile))
-  }
-
-  for tile in 0..tile_count {
-    if walls.is_open(tile) and maze.is_wall(tile) { maze.keep_open(tile) }
   }
 }
 

@@ -1,4 +1,4 @@
-// The strokes that can be taken back.
+// The strokes that can be taken back. undo.stet has what taking one back does.
 import shading { Vec2 }
 import ./experiment { Experiment, Snapshot }
 import ./tools { Tool }
@@ -31,22 +31,19 @@ spec fn History.has_the_mazes_of(self, earlier: History) -> Bool {
     and every k, snapshot in @snapshots { identical(snapshot.maze, earlier.snapshots[k].maze) }
 }
 
-// Call this as a stroke is let go, before the dead ends are found again. Until then it hasn't
-// changed them, so any steps that were taken while it was held count as coming before it.
+// Call this as a stroke is let go, before the dead ends are found again.
 pub fn History.note_release(edit self, experiment: Experiment) {
   claim @has_the_mazes_of(old self)
 
-  edit latest = @snapshots.last() else return
-  if latest.census is none or latest.steps == experiment.steps { return }
-  (latest.census, latest.steps) = (experiment.census, experiment.steps)
+  if edit @snapshots.last() is some(latest) { latest.note_release(experiment) }
 }
 
 // The strokes outlast a refill, but the run's dead ends and scores don't.
 pub fn History.note_refill(edit self) {
   claim @has_the_mazes_of(old self)
-  claim every snapshot in @snapshots { snapshot.census is none and snapshot.steps == 0 }
+  claim every snapshot in @snapshots { snapshot.made is :before_the_run }
 
-  for edit snapshot in @snapshots { (snapshot.census, snapshot.steps) = (none, 0) }
+  for edit snapshot in @snapshots { snapshot.made = :before_the_run }
 }
 
 pub fn History.undo(edit self, edit experiment: Experiment) {

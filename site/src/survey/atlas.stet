@@ -65,32 +65,43 @@ pub fn Atlas.update(edit self, maze: Maze) {
   @maze = maze
 }
 
-// Takes back the walls that were built on an earlier atlas's maze, and all that they made of it.
-// What a later Dig or Reservoir has left behind stays, unless it depends on those walls.
-pub fn Atlas.take_back_walls(edit self, earlier: Atlas, maze: Maze) {
-  claim if earlier.is_only_walled_in(maze) { @covers(earlier) }
-  claim @is_only_walled_in(maze)
+// The atlas for a maze in which Undo has taken down a stroke's walls. `earlier` is the one from
+// before that stroke.
+//
+// An update won't do, since it only erases what's near the opened ground, and a wall can make a
+// dead end far away. Nor will `earlier`, since it lacks the dead ends that later strokes left
+// behind when they were undone, and those keep their labels. So this starts from `earlier`, and
+// carries over from the present atlas whatever the walls had no part in.
+pub fn Atlas.without_walls_since(take self, earlier: Atlas, maze: Maze) -> Atlas {
+  claim if earlier.is_only_walled_in(maze) { result.covers(earlier) }
+  claim result.is_only_walled_in(maze)
 
-  var walled = copy earlier, restored = Atlas { ..earlier, bedrock: @bedrock }
-  walled.update(@maze)
-  is_made = List.filled_by(tile_count, tile => {
-    walled.owners[tile] is not none and earlier.owners[tile] is none
-  })
+  is_made_by_walls = earlier.ground_gained_in(@maze)
+  var restored = Atlas { ..earlier, bedrock: @bedrock }
 
-  // Ground that's been filled in is put back by the update, if it's a dead end without those walls.
+  // No survey can reach a dead end that's been filled in. Marking it as erased has the update look
+  // for it again, and put it back if it's a dead end without those walls.
   for tile in 0..tile_count {
-    if @owners[tile] is not none and maze.is_wall(tile) and not is_made[tile] {
+    if @owners[tile] is not none and maze.is_wall(tile) and not is_made_by_walls[tile] {
       restored.was_erased[tile] = true
     }
   }
 
+  // A dead end that the walls neither touched nor made any part of is carried over whole.
   @erase_disturbed(maze)
   for dead_end in list_dead_ends(@owners) {
-    if not dead_end.tiles.any(tile => is_made[tile]) { restored.add(dead_end, maze) }
+    if not dead_end.tiles.any(tile => is_made_by_walls[tile]) { restored.add(dead_end, maze) }
   }
 
   restored.update(maze)
-  self = restored
+  restored
+}
+
+// For each tile, whether it isn't in a dead end now, but would be after an update to this maze.
+fn Atlas.ground_gained_in(self, maze: Maze) -> List<Bool> {
+  var updated = copy self
+  updated.update(maze)
+  List.filled_by(tile_count, tile => updated.owners[tile] is not none and @owners[tile] is none)
 }
 
 fn Atlas.erase_disturbed(edit self, maze: Maze) {

@@ -94,31 +94,44 @@ pub spec fn Census.sees_climbing_in(self, from: Tile, cell: Cell) -> Bool {
     and (@atlas.dead_end_at(to) != @atlas.dead_end_at(from) or @found_at[to] < @found_at[from])
 }
 
-// Brings the dead ends up to date after the maze has changed during a run. If the change takes back
-// a stroke's walls, `before_walls` is the atlas from before they were built.
-pub fn Census.resurvey(edit self, maze: Maze, before_walls: Atlas? = none) {
+// Brings the dead ends up to date after the maze has changed during a run.
+pub fn Census.resurvey(edit self, maze: Maze) {
   claim @has_the_notes_of(old self) and @fools_no_more_than(old self)
-  claim if before_walls is none and (old @atlas).is_only_walled_in(maze) { @remembers(old self) }
+  claim if (old @atlas).is_only_walled_in(maze) { @remembers(old self) }
   claim @atlas.is_only_walled_in(maze)
+
+  var atlas = copy @atlas
+  atlas.update(maze)
+  @adopt(atlas)
+}
+
+// Does the same after Undo has taken down some walls. `earlier` is the atlas from before they were
+// built.
+pub fn Census.take_back_walls(edit self, earlier: Atlas, maze: Maze) {
+  claim @has_the_notes_of(old self) and @fools_no_more_than(old self)
+  claim @atlas.is_only_walled_in(maze)
+
+  @adopt(@atlas.without_walls_since(earlier, maze))
+}
+
+// Carries the cells and the scores over to the dead ends of a new atlas.
+fn Census.adopt(edit self, take atlas: Atlas) {
+  claim @has_the_notes_of(old self) and @fools_no_more_than(old self)
+  claim if atlas.covers(old @atlas) { @remembers(old self) }
+  claim identical(@atlas, atlas)
 
   were_caught = List.filled_by(@notes.size, i => @is_caught(i))
   for dead_end in @atlas.dead_ends { mark_ground(edit @scores, dead_end) }
-  was_inside = List.filled_by(tile_count, tile => @atlas.dead_end_at(tile) is not none)
-  if before_walls is some(earlier) {
-    @atlas.take_back_walls(earlier, maze)
-  } else {
-    @atlas.update(maze)
-  }
-
+  earlier = replace(edit @atlas, atlas)
   move_lost_scores(edit @scores, @atlas)
 
   @surveys += 1
   for tile in 0..tile_count {
-    if not was_inside[tile] { @found_at[tile] = @surveys }
+    if earlier.dead_end_at(tile) is none { @found_at[tile] = @surveys }
   }
 
   for edit note in @notes {
-    if not was_inside[note.tile] { note.shut_in_at = @surveys }
+    if earlier.dead_end_at(note.tile) is none { note.shut_in_at = @surveys }
   }
 
   // If a dead end was split, each part counts the fooled cells that are in it.
@@ -129,7 +142,7 @@ pub fn Census.resurvey(edit self, maze: Maze, before_walls: Atlas? = none) {
 
 // Takes the dead ends and the scores of an earlier census, since which no cell has taken a step. A
 // cell that has been set down in a reservoir since then has still arrived.
-pub fn Census.go_back_to(edit self, earlier: Census, maze: Maze) {
+pub fn Census.restore(edit self, earlier: Census, maze: Maze) {
   claim @atlas.is_only_walled_in(maze) and @fools_no_more_than(earlier)
   claim if earlier.atlas.is_only_walled_in(maze) { @remembers(earlier) }
   claim if earlier.atlas.is_up_to_date(maze) { identical(@atlas, earlier.atlas) }
