@@ -165,6 +165,7 @@ test "the magnifier moves to a climbing cell, unless a person has picked one" {
 pub fn crowded(layout: Layout, conditions: Conditions = Conditions {}) -> Experiment {
   var experiment = Experiment(layout.build(1), 1, conditions: conditions)
   for tile in 0..tile_count by 11 { experiment.dish.add_cell(Place.near(center_of(tile))) }
+  experiment.census.note_placed(experiment.dish.cells, experiment.maze)
   climb_from_the_start(edit experiment)
   experiment
 }

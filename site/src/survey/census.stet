@@ -7,40 +7,28 @@ import ../rules/walls { Walls }
 import ./atlas { Atlas }
 import ./fate { Fate }
 import ./survey { DeadEnd }
+import ./tracker { Tracker }
 
 part proofs/census
 
 // A cell that's more roused than this is following a slope, and not just wandering.
 const climbing_arousal: F32 = 0.35
 
-// `tile` is where the cell was last seen, and `fooled_by` has the position of each score that it
-// counts toward. `has_stayed` says that it hasn't left the dead end since it went into one that
-// counts it. If it came to be in a dead end without going in, `shut_in_at` is the number of the
-// survey that was the latest then.
-data Note {
-  tile: Tile,
-  fooled_by: List<Size> = [],
-  has_stayed: Bool = false,
-  shut_in_at: Size = 0,
-  has_arrived: Bool = false,
-}
-
 // A score is pinned to a spot, and belongs to whichever dead end has that spot. It's kept for the
 // whole run, even while none does. `ground` is where it can move to if the spot is lost. Only one
 // that counts no cell can stop being shown.
 data Score { spot: Tile, ground: Set<Tile> = Set(), is_shown: Bool = true }
 
-// `surveys` counts the times that the dead ends have been found again. For a tile that's in one,
-// `found_at` has the number of the survey that put it there.
+// For each cell that has been fooled, and any before it, `fooled_by` has the position of each score
+// that it counts toward.
 pub type Census {
   pub readonly atlas: Atlas,
+  tracker: Tracker = Tracker(),
   scores: List<Score> = [],
-  notes: List<Note> = [],
-  surveys: Size = 0,
-  found_at: List<Size> = List.filled(tile_count, 0),
-} where found_at.size == tile_count
-  claim every note in @notes {
-    every position in note.fooled_by { position < @scores.size and @scores[position].is_shown }
+  fooled_by: List<List<Size>> = [],
+}
+  claim every positions in @fooled_by {
+    every position in positions { position < @scores.size and @scores[position].is_shown }
   }
 
 pub fn Census.new(maze: Maze) -> Census { Census { atlas: Atlas(maze) } }
@@ -54,10 +42,11 @@ pub spec fn Census.remembers(self, earlier: Census) -> Bool {
 }
 
 spec fn Census.has_the_notes_of(self, earlier: Census) -> Bool {
-  @scores.size >= earlier.scores.size
-    and @notes.size >= earlier.notes.size
-    and every i, note in earlier.notes {
-      every k in note.fooled_by { @notes[i].fooled_by.has(k) }
+  @tracker.tracks.size >= earlier.tracker.tracks.size
+    and @scores.size >= earlier.scores.size
+    and @fooled_by.size >= earlier.fooled_by.size
+    and every i, positions in earlier.fooled_by {
+      every k in positions { @fooled_by[i].has(k) }
     }
 }
 
@@ -73,7 +62,7 @@ pub spec fn Census.has_no_lower_score(self, earlier: Census) -> Bool {
 
 // How many scores count the cell at this position.
 pub spec fn Census.scores_with(self, position: Size) -> Int {
-  if position < @notes.size { @notes[position].fooled_by.size } else { 0 }
+  if position < @fooled_by.size { @fooled_by[position].size } else { 0 }
 }
 
 // Whether no score counts a cell that none of an earlier census's did.
@@ -82,7 +71,7 @@ pub spec fn Census.fools_no_more_than(self, earlier: Census) -> Bool {
 }
 
 pub spec fn Census.last_saw(self, position: Size, tile: Tile) -> Bool {
-  position < @notes.size and @notes[position].tile == tile
+  position < @tracker.tracks.size and @tracker.tracks[position].tile == tile
 }
 
 // Whether a cell that was on one tile has climbed from there into a dead end, or into a part of one
@@ -91,7 +80,7 @@ pub spec fn Census.sees_climbing_in(self, from: Tile, cell: Cell) -> Bool {
   to = cell.place.tile()
   cell.mind.arousal > climbing_arousal
     and @atlas.dead_end_at(to) is not none
-    and (@atlas.dead_end_at(to) != @atlas.dead_end_at(from) or @found_at[to] < @found_at[from])
+    and (@atlas.dead_end_at(to) != @atlas.dead_end_at(from) or @tracker.is_older(to, from))
 }
 
 // Brings the dead ends up to date after the maze has changed during a run.
@@ -120,39 +109,28 @@ fn Census.adopt(edit self, take atlas: Atlas) {
   claim if atlas.covers(old @atlas) { @remembers(old self) }
   claim identical(@atlas, atlas)
 
-  were_caught = List.filled_by(@notes.size, i => @is_caught(i))
+  were_caught = List.filled_by(@tracker.tracks.size, i => @is_caught(i))
   for dead_end in @atlas.dead_ends { mark_ground(edit @scores, dead_end) }
   earlier = replace(edit @atlas, atlas)
   move_lost_scores(edit @scores, @atlas)
-
-  @surveys += 1
-  for tile in 0..tile_count {
-    if earlier.dead_end_at(tile) is none { @found_at[tile] = @surveys }
-  }
-
-  for edit note in @notes {
-    if earlier.dead_end_at(note.tile) is none { note.shut_in_at = @surveys }
-  }
+  @tracker.note_survey(earlier)
 
   // If a dead end was split, each part counts the fooled cells that are in it.
   for i, was_caught in were_caught {
-    if was_caught and @atlas.dead_end_at(@notes[i].tile) is some(part) { @count_toward(part, i) }
+    if was_caught and @atlas.dead_end_at(@tracker.tracks[i].tile) is some(part) {
+      @count_toward(part, i)
+    }
   }
 }
 
-// Takes the dead ends and the scores of an earlier census, since which no cell has taken a step. A
-// cell that has been set down in a reservoir since then has still arrived.
+// Takes the dead ends and the scores of an earlier census, since which no cell has taken a step.
 pub fn Census.restore(edit self, earlier: Census, maze: Maze) {
   claim @atlas.is_only_walled_in(maze) and @fools_no_more_than(earlier)
   claim if earlier.atlas.is_only_walled_in(maze) { @remembers(earlier) }
   claim if earlier.atlas.is_up_to_date(maze) { identical(@atlas, earlier.atlas) }
 
   later = replace(edit self, earlier)
-  for i, note in later.notes {
-    if i == @notes.size { @notes.push(Note { tile: note.tile }) }
-    if note.has_arrived { @notes[i].has_arrived = true }
-  }
-
+  @tracker.keep_drops_and_arrivals(later.tracker)
   if not @atlas.is_up_to_date(maze) { @resurvey(maze) }
 }
 
@@ -185,35 +163,25 @@ fn mark_ground(edit scores: [Score], dead_end: DeadEnd) {
   }
 }
 
-// A cell is fooled when it follows a slope into a dead end. It doesn't count if it wanders in, if
-// it's set down there, or if it has already been to a reservoir.
+// Call this after a step. A cell is fooled when it follows a slope into a dead end. It doesn't
+// count if it wanders in, or if it has already been to a reservoir.
 pub fn Census.observe(edit self, cells: [Cell], maze: Maze) {
+  require cells.size <= @tracker.tracks.size
   claim @remembers(old self) and identical(@atlas, old @atlas)
-  claim every i in 0..min(cells.size, old @notes.size) {
+  claim every i, cell in cells {
     @scores_with(i) == (old self).scores_with(i)
-      or @sees_climbing_in((old @notes)[i].tile, cells[i])
+      or @sees_climbing_in((old @tracker.tracks)[i].tile, cell)
   }
 
   for i, cell in cells {
-    invariant every k in i..old @notes.size { identical(@notes[k], (old @notes)[k]) }
-
-    tile = cell.place.tile()
-    if i == @notes.size { @notes.push(Note { tile }) }
-    if maze.is_reservoir(tile) { @notes[i].has_arrived = true }
-    from = @notes[i].tile
-    if tile == from { continue }
-    @notes[i].tile = tile
-    inside = @atlas.dead_end_at(tile)
-    has_crossed = inside != @atlas.dead_end_at(from)
-    if has_crossed { (@notes[i].has_stayed, @notes[i].shut_in_at) = (false, 0) }
-    dead_end = inside else continue
-
-    // A cell that was shut in can still go into the part that was a dead end already.
-    if has_crossed or @found_at[tile] < @notes[i].shut_in_at <= @found_at[from] {
-      is_climbing = cell.mind.arousal > climbing_arousal
-      if is_climbing and not @notes[i].has_arrived { @count_toward(dead_end, i) }
-      @notes[i].has_stayed = @has_fooled(dead_end, i)
+    invariant every k in i..old @tracker.tracks.size {
+      identical(@tracker.tracks[k], (old @tracker.tracks)[k])
     }
+
+    dead_end = @tracker.note_crawl(i, cell.place.tile(), @atlas, maze) else continue
+    is_climbing = cell.mind.arousal > climbing_arousal
+    if is_climbing and not @tracker.tracks[i].has_arrived { @count_toward(dead_end, i) }
+    @tracker.note_entry(i, @has_fooled(dead_end, i))
   }
 }
 
@@ -224,21 +192,7 @@ pub fn Census.note_placed(edit self, cells: [Cell], maze: Maze) {
   claim every i: Size { @scores_with(i) == (old self).scores_with(i) }
   claim every i, cell in cells { @last_saw(i, cell.place.tile()) }
 
-  for i, cell in cells {
-    tile = cell.place.tile()
-    if i == @notes.size {
-      @notes.push(Note { tile, has_arrived: maze.is_reservoir(tile) })
-    }
-
-    edit note = @notes[i]
-    if tile == note.tile { continue }
-    if @atlas.dead_end_at(tile) != @atlas.dead_end_at(note.tile) {
-      (note.has_stayed, note.shut_in_at) = (false, @surveys)
-    }
-
-    note.tile = tile
-    if maze.is_reservoir(tile) { note.has_arrived = true }
-  }
+  @tracker.note_placed(cells, @atlas, maze)
 }
 
 fn Census.count_toward(edit self, dead_end: Tile, position: Size) {
@@ -246,7 +200,8 @@ fn Census.count_toward(edit self, dead_end: Tile, position: Size) {
 
   if @has_fooled(dead_end, position) { return }
   score = @open_score(dead_end)
-  @notes[position].fooled_by.push(score)
+  @fooled_by.grow_by(max(position + 1 - @fooled_by.size, 0), [])
+  @fooled_by[position].push(score)
 }
 
 // The position of a dead end's score, which is started if it has none.
@@ -266,18 +221,18 @@ fn Census.score_of(self, dead_end: Tile) -> Size? {
 }
 
 fn Census.has_fooled(self, dead_end: Tile, position: Size) -> Bool {
-  require position < @notes.size
   claim never panics
 
-  @notes[position].fooled_by.any(k => @atlas.dead_end_at(@scores[k].spot) == dead_end)
+  position < @fooled_by.size
+    and @fooled_by[position].any(k => @atlas.dead_end_at(@scores[k].spot) == dead_end)
 }
 
 // This counts cells and not visits, so none is counted twice.
 pub fn Census.count_fooled_by(self, dead_end: Tile) -> Size {
-  claim result == @fooled_among(@notes.size, dead_end)
+  claim result == @fooled_among(@tracker.tracks.size, dead_end)
 
   var count = 0
-  for i in 0..@notes.size {
+  for i in 0..@tracker.tracks.size {
     if @has_fooled(dead_end, i) { count += 1 }
   }
 
@@ -286,7 +241,7 @@ pub fn Census.count_fooled_by(self, dead_end: Tile) -> Size {
 
 // How many of the first cells a dead end has fooled.
 spec fn Census.fooled_among(self, cell_count: Size, dead_end: Tile) -> Int {
-  require cell_count <= @notes.size
+  require cell_count <= @tracker.tracks.size
 
   range_list(0, cell_count).count(i => @has_fooled(dead_end, i))
 }
@@ -324,7 +279,7 @@ pub fn Census.drop_empty_labels(edit self, before: Walls, after: Walls) {
     tiles = @atlas.dead_ends.first_where(dead_end => dead_end.middle == middle)?.tiles else continue
     is_filled_in =
       tiles.any(tile => before.is_open(tile)) and not tiles.any(tile => after.is_open(tile))
-    if is_filled_in and not @notes.any(note => note.fooled_by.has(k)) {
+    if is_filled_in and not @fooled_by.any(positions => positions.has(k)) {
       @scores[k].is_shown = false
     }
   }
@@ -332,13 +287,14 @@ pub fn Census.drop_empty_labels(edit self, before: Walls, after: Walls) {
 
 // The fate of the cell that was at this position when the cells were last observed.
 pub fn Census.fate_of(self, position: Size, cell: Cell) -> Fate {
-  if @notes[position].has_arrived { return :arrived }
+  if @tracker.tracks[position].has_arrived { return :arrived }
   if @is_caught(position) { return :fooled }
   if cell.mind.arousal > climbing_arousal { :climbing } else { :straggling }
 }
 
 fn Census.is_caught(self, position: Size) -> Bool {
-  @notes[position].has_stayed
-    and @atlas.dead_end_at(@notes[position].tile) is some(dead_end)
+  track = @tracker.tracks[position]
+  track.went_in_fooled
+    and @atlas.dead_end_at(track.tile) is some(dead_end)
     and @has_fooled(dead_end, position)
 }

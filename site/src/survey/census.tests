@@ -14,6 +14,7 @@ fn Census.counts(self) -> List<Size> {
 fn after_visiting(places: [(F32, F32)], arousal: F32) -> (Fate?, Size) {
   maze = trials.mirage()
   var census = Census(maze), fate: Fate? = none
+  census.note_placed([cell_at(places[0].0, places[0].1, arousal)], maze)
   for (x, y) in places {
     cell = cell_at(x, y, arousal)
     census.observe([cell], maze)
@@ -42,7 +43,8 @@ fn cell_at(x: F32, y: F32, arousal: F32) -> Cell {
 test "a cell that comes back from another dead end isn't counted again" {
   maze = trials.doorways()
   var census = Census(maze)
-  for (x, y) in [(72, 64), (72, 40), (80, 64), (94, 100), (80, 64), (72, 40)] {
+  census.note_placed([cell_at(72, 64, 1)], maze)
+  for (x, y) in [(72, 40), (80, 64), (94, 100), (80, 64), (72, 40)] {
     census.observe([cell_at(F32(x), F32(y), 1)], maze)
   }
 
@@ -73,6 +75,7 @@ test "a score is the number of cells that a dead end has fooled, wherever else t
 ) {
   var maze = trials.doorways()
   var census = Census(maze)
+  census.note_placed(routes.map(_ => cell_at(80, 64, 1)), maze)
   for leg in 0..4 {
     census.observe(routes.map(_ => cell_at(80, 64, 1)), maze)
     cells = routes.map(route => {

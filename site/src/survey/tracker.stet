@@ -1,0 +1,125 @@
+// Follows each cell in and out of the dead ends, to tell when it goes into one by itself.
+//
+// A cell can also come to be in a dead end without going in. It may be pushed or swept there, or a
+// wall may make one of the ground that it's on. Such a cell is "shut in".
+import ../mazes/maze { Maze }
+import ../rules/dish { Cell }
+import ../rules/grid { Tile, tile_count }
+import ./atlas { Atlas }
+
+// The surveys of a run are numbered from 0, for the one that it begins with.
+type SurveyNumber = Size
+
+// `tile` is where the cell was last seen. If it's shut in, `shut_in_at` is the survey that was the
+// latest when that happened. `went_in_fooled` says that its dead end counted it when it last went
+// in, and that it hasn't left since.
+pub data Track {
+  tile: Tile,
+  shut_in_at: SurveyNumber? = none,
+  went_in_fooled: Bool = false,
+  has_arrived: Bool = false,
+}
+
+// `tracks` is in the order of the dish's cells. For a tile that's in a dead end, `found_at` has the
+// survey that put it there.
+pub type Tracker {
+  pub readonly tracks: List<Track> = [],
+  latest_survey: SurveyNumber = 0,
+  found_at: List<SurveyNumber> = List.filled(tile_count, 0),
+} where found_at.size == tile_count
+
+pub fn Tracker.new() -> Tracker { Tracker {} }
+
+// Whether one tile has been in a dead end for longer than another.
+pub spec fn Tracker.is_older(self, tile: Tile, other: Tile) -> Bool {
+  @found_at[tile] < @found_at[other]
+}
+
+// ## Going into a dead end
+
+// The dead end that a cell goes into, if any, by crawling on to this tile.
+fn Tracker.dead_end_entered(self, track: Track, to: Tile, atlas: Atlas) -> Tile? {
+  dead_end = try atlas.dead_end_at(to)
+  comes_from_outside = atlas.dead_end_at(track.tile) != dead_end
+  if comes_from_outside or @reaches_the_older_part(track, to) { dead_end } else { none }
+}
+
+// A cell that's shut in can still go into the part that was a dead end before that happened.
+fn Tracker.reaches_the_older_part(self, track: Track, to: Tile) -> Bool {
+  shut_in_at = track.shut_in_at else return false
+  @was_found_before(to, shut_in_at) and not @was_found_before(track.tile, shut_in_at)
+}
+
+fn Tracker.was_found_before(self, tile: Tile, survey: SurveyNumber) -> Bool {
+  @found_at[tile] < survey
+}
+
+// ## Following the cells
+
+// Notes where one cell is after a step. Returns the dead end that it has just gone into, if any.
+pub fn Tracker.note_crawl(edit self, position: Size, to: Tile, atlas: Atlas, maze: Maze) -> Tile? {
+  if maze.is_reservoir(to) { @tracks[position].has_arrived = true }
+  if to == @tracks[position].tile { return none }
+
+  entered = @dead_end_entered(@tracks[position], to, atlas)
+  @tracks[position].move_to(to, atlas, shut_in_at: none)
+  entered
+}
+
+// Call this when a cell has gone into a dead end, with whether that one counts it.
+pub fn Tracker.note_entry(edit self, position: Size, is_fooled: Bool) {
+  @tracks[position].went_in_fooled = is_fooled
+}
+
+// Starts a track for each new cell, and notes where any other has been pushed or swept to.
+pub fn Tracker.note_placed(edit self, cells: [Cell], atlas: Atlas, maze: Maze) {
+  claim @tracks.size == max(old @tracks.size, cells.size)
+  claim every i, cell in cells { @tracks[i].tile == cell.place.tile() }
+
+  for i, cell in cells {
+    to = cell.place.tile()
+    if i == @tracks.size {
+      @tracks.push(Track { tile: to })
+    } else if to != @tracks[i].tile {
+      @tracks[i].move_to(to, atlas, shut_in_at: @latest_survey)
+    } else {
+      continue
+    }
+
+    if maze.is_reservoir(to) { @tracks[i].has_arrived = true }
+  }
+}
+
+// A move into or out of a dead end starts the cell afresh there, and shuts it in if a survey is
+// given.
+fn Track.move_to(edit self, to: Tile, atlas: Atlas, shut_in_at: SurveyNumber? = none) {
+  if atlas.dead_end_at(to) != atlas.dead_end_at(@tile) {
+    (@shut_in_at, @went_in_fooled) = (shut_in_at, false)
+  }
+
+  @tile = to
+}
+
+// ## Changes to the dead ends
+
+// Call this when the dead ends have been found again. Any ground that's in one now, and wasn't in
+// the earlier atlas, is this survey's, and the cells on it are shut in.
+pub fn Tracker.note_survey(edit self, earlier: Atlas) {
+  @latest_survey += 1
+  for tile in 0..tile_count {
+    if earlier.dead_end_at(tile) is none { @found_at[tile] = @latest_survey }
+  }
+
+  for edit track in @tracks {
+    if earlier.dead_end_at(track.tile) is none { track.shut_in_at = @latest_survey }
+  }
+}
+
+// Takes from a later tracker what Undo doesn't take back: the cells that have been dropped since,
+// and every arrival at a reservoir.
+pub fn Tracker.keep_drops_and_arrivals(edit self, later: Tracker) {
+  for i, track in later.tracks {
+    if i == @tracks.size { @tracks.push(Track { tile: track.tile }) }
+    if track.has_arrived { @tracks[i].has_arrived = true }
+  }
+}
