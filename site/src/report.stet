@@ -52,29 +52,8 @@ pub fn Report.of(experiment: Experiment) -> Report {
       .count(i => experiment.census.fate_of(i, experiment.dish.cells[i]) == fate)
   }
 
-  var counts: [Size; 4] = [0; 4]
-  for i, cell in experiment.dish.cells {
-    invariant counts.sum() == i
-
-    counts[Int(experiment.census.fate_of(i, cell))] += 1
-  }
-
-  Report {
-    conditions: experiment.conditions,
-    seconds: experiment.seconds(),
-    fates: FateCounts { counts },
-    ledger: Ledger.of(experiment.dish.attractant),
-    labels: labels_on(experiment),
-    hatching: hatching_in(experiment),
-    reading: experiment.spotlight.reading(experiment.dish),
-    start: experiment.maze.start,
-    has_way_out: experiment.census.atlas.has_way_out,
-  }
-}
-
-fn labels_on(experiment: Experiment) -> List<Label> {
   // A label stands in a dead end, and reads that one's score.
-  claim every label in result {
+  claim every label in result.labels {
     any dead_end in experiment.census.atlas.dead_ends {
       identical(label.at, center_of(dead_end.middle))
         and label.fooled == experiment.census.count_fooled_by(dead_end.middle)
@@ -84,30 +63,40 @@ fn labels_on(experiment: Experiment) -> List<Label> {
   // Each dead end that has fooled a cell has one.
   claim every dead_end in experiment.census.atlas.dead_ends {
     fooled = experiment.census.count_fooled_by(dead_end.middle)
-    fooled == 0
-      or result.any(label => identical(label, Label { at: center_of(dead_end.middle), fooled }))
+    fooled == 0 or result.labels.any(label => identical(label, Label {
+      at: center_of(dead_end.middle),
+      fooled,
+    }))
   }
 
-  var labels = List<Label>()
-  for dead_end in experiment.census.atlas.dead_ends {
-    if not experiment.census.has_label(dead_end, experiment.dish) { continue }
-    fooled = experiment.census.count_fooled_by(dead_end.middle)
-    labels.push(Label { at: center_of(dead_end.middle), fooled })
-  }
-
-  labels
-}
-
-fn hatching_in(experiment: Experiment) -> Patch {
+  // The hatching covers all the dead ends that have labels, and nothing else.
   claim every tile: Tile {
-    result.has(tile) == experiment.census.atlas.dead_ends.any(
+    result.hatching.has(tile) == experiment.census.atlas.dead_ends.any(
       dead_end => experiment.census.has_label(dead_end, experiment.dish)
         and dead_end.tiles.has(tile)
     )
   }
 
-  labeled = experiment.census.atlas.dead_ends.filter(
-    dead_end => experiment.census.has_label(dead_end, experiment.dish)
-  )
-  Patch.of(labeled.flat_map(dead_end => dead_end.tiles))
+  var counts: [Size; 4] = [0; 4]
+  for i, cell in experiment.dish.cells {
+    invariant counts.sum() == i
+
+    counts[Int(experiment.census.fate_of(i, cell))] += 1
+  }
+
+  labeled = experiment.census.labeled_dead_ends(experiment.dish)
+  Report {
+    conditions: experiment.conditions,
+    seconds: experiment.seconds(),
+    fates: FateCounts { counts },
+    ledger: Ledger.of(experiment.dish.attractant),
+    labels: labeled.map(dead_end => Label {
+      at: center_of(dead_end.middle),
+      fooled: experiment.census.count_fooled_by(dead_end.middle),
+    }),
+    hatching: Patch.of(labeled.flat_map(dead_end => dead_end.tiles)),
+    reading: experiment.spotlight.reading(experiment.dish),
+    start: experiment.maze.start,
+    has_way_out: experiment.census.atlas.has_way_out,
+  }
 }
