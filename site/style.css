@@ -40,7 +40,6 @@
   --tile: min(100cqw / 208, 100cqh / 128);
   --width: calc(208 * var(--tile));
   --height: calc(128 * var(--tile));
-  --margin: 4px;
   position: relative;
   width: var(--width);
   height: var(--height);
@@ -65,13 +64,7 @@
   font-size: clamp(9px, 2.5 * var(--tile), 14px);
 }
 
-/* Words near the rim are moved in, so that it doesn't cut them off. A percentage is of their own size. */
-.label, .start {
-  transform: translateY(calc(var(--shift) * 1px));
-  translate:
-    clamp(var(--margin) - var(--left), -50%, var(--width) - var(--margin) - var(--left) - 100%)
-    clamp(var(--margin) - var(--top), -50%, var(--height) - var(--margin) - var(--top) - 100%);
-}
+/* page/labels.stet moves these from where they are pinned, and sets --margin. */
 .label { padding: 0 0.5em; color: #ffc2c8; background: #070a12d0; font-variant-numeric: tabular-nums; }
 .label.spared { color: #9fe3c8; }
 .start { display: grid; place-content: center; width: calc(10 * var(--tile)); min-width: min-content; aspect-ratio: 1; color: var(--climbing); border: 1px dashed; }

@@ -8,8 +8,9 @@ import ../lab
 import ../rules/grid { columns, rows }
 import ../picture/lens { Lens }
 import ../picture/picture { Picture }
+import ./labels { Labels }
 import ./magnifier
-import ./spacing
+import ./pin { Pin }
 import ./steering
 
 // A shader's sines lose their precision as the time grows, so it starts over now and then.
@@ -17,9 +18,6 @@ const seconds_in_an_hour = 3600.0
 
 var screen: HTMLCanvasElement? = none
 var has_gpu: Bool? = none
-
-// How many pixels each label has been moved down, to keep it from being covered.
-var shifts = List<F64>()
 
 // A browser may take its GPU away, as after a long sleep, and then have none for a while. The
 // experiment is kept on the CPU, so it carries on from where it was.
@@ -42,7 +40,6 @@ task play {
   var last_frame = await Window.next_frame()
   loop {
     now = await Window.next_frame()
-    space_the_labels()
     lab.advance((now - last_frame) / 1000.0)
     last_frame = now
     picture.update(lab.experiment)
@@ -62,19 +59,6 @@ fn draw(picture: Picture, canvas: HTMLCanvasElement, time: F32) {
   picture.draw(inset, close_up, time)
 }
 
-// Their sizes depend on the window and the font, so they're measured as they were last drawn.
-fn space_the_labels() {
-  var labels = List<page.Rect>()
-  while page.rect("#label-{labels.size}") is some(box) {
-    labels.push(spacing.moved(box, -shift_of(labels.size)))
-  }
-
-  notices = ["#dish-keys", "#dish-notice"].filter_map(id => page.rect(id))
-  @shifts = spacing.shifts(labels, notices, page.rect("#dish") else return)
-}
-
-fn shift_of(label: Size) -> F64 { @shifts.get(label) else 0 }
-
 fn point_under(event: PointerEvent) -> Vec2 {
   size = vec2(F32(max(event.width, 1.0)), F32(max(event.height, 1.0)))
   Lens.whole(size.x, size.y).point_at(vec2(F32(event.x), F32(event.y)) / size)
@@ -90,7 +74,7 @@ pub view Stage() {
   live brush = if steering.aim is none { @hover } else { steering.aim }
 
   <div class="stage">
-    <div class="dish">
+    <div class="dish" style.--margin="{labels.margin}px">
       <canvas
         id="dish"
         role="application"
@@ -112,24 +96,7 @@ pub view Stage() {
         on.blur={steering.stop()}
       ></canvas>
       <Hatching/>
-      for k, label in lab.report.labels key k {
-        <Pin
-          at={label.at}
-          id="label-{k}"
-          class="label"
-          class.spared={label.fooled == 0}
-          style.--shift="{shift_of(k)}"
-        >
-          <b>{label.fooled.with_commas()}</b>
-          " fooled"
-        </Pin>
-      }
-      // Until there are cells, this is the only label.
-      if lab.report.fates.cell_count() == 0 {
-        <Pin at={lab.report.start} id="label-0" class="start" style.--shift="{shift_of(0)}">
-          "Start"
-        </Pin>
-      }
+      <Labels is_dish_drawn={@has_gpu == true}/>
       if @brush is some(at) {
         <Pin at={at} class="brush" style.--reach="{lab.tool.radius}">""</Pin>
       }
@@ -162,9 +129,4 @@ view Hatching() {
     </pattern>
     <path d={@path}/>
   </svg>
-}
-
-// Something that's pinned over a point of the dish.
-view Pin(at: Vec2, children: view(), ...span) {
-  <span class="pin" style.--x="{at.x}" style.--y="{at.y}" ...>children()</span>
 }

@@ -7,7 +7,7 @@ with test_tabs
 const hint = "Arrow keys move the tool. Hold Space to use it."
 
 // The dish's corners are rounded, and this keeps a box with round ends clear of them.
-const margin = 3.0
+const least_margin = 3.0
 
 fn is_within(box: BoundingBox, frame: BoundingBox, spare: F64) -> Bool {
   frame.x + spare <= box.x
@@ -17,7 +17,7 @@ fn is_within(box: BoundingBox, frame: BoundingBox, spare: F64) -> Bool {
 }
 
 fn is_whole(tab: BrowserTab, selector: Str) -> Bool {
-  is_within(tab.bounding_box(css(selector)), tab.bounding_box(helpers.dish), margin)
+  is_within(tab.bounding_box(css(selector)), tab.bounding_box(helpers.dish), least_margin)
     and not tab.overflows_horizontally(css(selector))
 }
 
@@ -101,7 +101,7 @@ test "no label is covered by another, or by a notice" {
   wait(200ms)
   boxes = tab.bounding_boxes(css(".label, .notice"))
   expect boxes.size == 8
-    and boxes.all(box => is_within(box, tab.bounding_box(helpers.dish), margin))
+    and boxes.all(box => is_within(box, tab.bounding_box(helpers.dish), least_margin))
   expect every later in 0..8 {
     every k in 0..later { not boxes[k].overlaps(boxes[later]) }
   }
