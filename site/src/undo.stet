@@ -57,7 +57,7 @@ pub spec fn Experiment.has_gone_back_to(self, earlier: Maze, from: Maze) -> Bool
 // Gives the dish the walls and reservoirs of an earlier maze. The run, if there is one, carries on.
 pub fn Experiment.go_back_to(edit self, snapshot: Snapshot) {
   spec earlier = snapshot.maze
-  spec is_later = (old self).has_stepped_since(snapshot)
+  spec made_at = if snapshot.made is :during_the_run(_, steps) { steps } else { 0 }
 
   claim @carries_on(old self) and @is_surveyed_but_for_walls()
   claim if not @has_begun() and not earlier.has_a_buried_reservoir() {
@@ -75,12 +75,12 @@ pub fn Experiment.go_back_to(edit self, snapshot: Snapshot) {
   }
 
   // Once the cells have taken a step, the walls that it puts back make no dead end forget one.
-  claim if old @has_begun() and old @is_surveyed_but_for_walls() and is_later {
+  claim if old @has_begun() and old @is_surveyed_but_for_walls() and made_at != @steps {
     @census.remembers(old @census) or not earlier.has_only_gained_walls(old @maze)
   }
 
   // Until then, it leaves the dead ends as they were before the stroke, with every cell counted.
-  claim if @has_begun() and not is_later and snapshot.made is :during_the_run(before, _) {
+  claim if @has_begun() and made_at == @steps and snapshot.made is :during_the_run(before, _) {
     not before.atlas.is_up_to_date(@maze)
       or (identical(@census.atlas, before.atlas) and @census.remembers(before))
   }
