@@ -162,7 +162,7 @@ pub fn Census.restore(edit self, earlier: Census, maze: Maze) {
 
 // ## Reading it
 
-fn Census.has_fooled(self, dead_end: Tile, position: Size) -> Bool {
+inline fn Census.has_fooled(self, dead_end: Tile, position: Size) -> Bool {
   @scores.has_fooled(dead_end, position, @atlas)
 }
 

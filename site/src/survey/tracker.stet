@@ -37,33 +37,39 @@ pub spec fn Tracker.is_older(self, tile: Tile, other: Tile) -> Bool {
 
 // ## Going into a dead end
 
-// The dead end that a cell goes into, if any, by crawling on to this tile.
-fn Tracker.dead_end_entered(self, track: Track, to: Tile, atlas: Atlas) -> Tile? {
-  dead_end = try atlas.dead_end_at(to)
-  comes_from_outside = atlas.dead_end_at(track.tile) != dead_end
-  if comes_from_outside or @reaches_the_older_part(track, to) { dead_end } else { none }
+// These run for every cell at every step, which is why some are inline.
+
+// Notes where one cell is after a step. Returns the dead end that it has just gone into, if any. It
+// goes in by crossing the edge of one, or by reaching the older part of one that it's shut in.
+pub inline fn Tracker.note_crawl(
+  edit self,
+  position: Size,
+  to: Tile,
+  atlas: Atlas,
+  maze: Maze,
+) -> Tile? {
+  if maze.is_reservoir(to) { @tracks[position].has_arrived = true }
+  from = @tracks[position].tile
+  if to == from { return none }
+
+  has_crossed = @tracks[position].move_to(to, atlas, shut_in_at: none)
+  goes_in = has_crossed or @reaches_the_older_part(from, to, @tracks[position].shut_in_at)
+  if goes_in { atlas.dead_end_at(to) } else { none }
 }
 
-// A cell that's shut in can still go into the part that was a dead end before that happened.
-fn Tracker.reaches_the_older_part(self, track: Track, to: Tile) -> Bool {
-  shut_in_at = track.shut_in_at else return false
-  @was_found_before(to, shut_in_at) and not @was_found_before(track.tile, shut_in_at)
+// The older part is the ground that was a dead end already when the cell was shut in.
+inline fn Tracker.reaches_the_older_part(
+  self,
+  from: Tile,
+  to: Tile,
+  shut_in_at: SurveyNumber?,
+) -> Bool {
+  survey = shut_in_at else return false
+  @was_found_before(to, survey) and not @was_found_before(from, survey)
 }
 
 fn Tracker.was_found_before(self, tile: Tile, survey: SurveyNumber) -> Bool {
   @found_at[tile] < survey
-}
-
-// ## Following the cells
-
-// Notes where one cell is after a step. Returns the dead end that it has just gone into, if any.
-pub fn Tracker.note_crawl(edit self, position: Size, to: Tile, atlas: Atlas, maze: Maze) -> Tile? {
-  if maze.is_reservoir(to) { @tracks[position].has_arrived = true }
-  if to == @tracks[position].tile { return none }
-
-  entered = @dead_end_entered(@tracks[position], to, atlas)
-  @tracks[position].move_to(to, atlas, shut_in_at: none)
-  entered
 }
 
 // Call this when a cell has gone into a dead end, with whether that one counts it.
@@ -71,33 +77,39 @@ pub fn Tracker.note_entry(edit self, position: Size, is_fooled: Bool) {
   @tracks[position].went_in_fooled = is_fooled
 }
 
-// Starts a track for each new cell, and notes where any other has been pushed or swept to.
+// ## Being moved
+
+// Notes where any cell has been pushed or swept to, and starts a track for each new one.
 pub fn Tracker.note_placed(edit self, cells: [Cell], atlas: Atlas, maze: Maze) {
   claim @tracks.size == max(old @tracks.size, cells.size)
   claim every i, cell in cells { @tracks[i].tile == cell.place.tile() }
 
-  for i, cell in cells {
+  known = min(@tracks.size, cells.size)
+  for i, cell in cells[..known] {
     to = cell.place.tile()
-    if i == @tracks.size {
-      @tracks.push(Track { tile: to })
-    } else if to != @tracks[i].tile {
-      @tracks[i].move_to(to, atlas, shut_in_at: @latest_survey)
-    } else {
-      continue
-    }
-
+    if to == @tracks[i].tile { continue }
+    _ = @tracks[i].move_to(to, atlas, shut_in_at: @latest_survey)
     if maze.is_reservoir(to) { @tracks[i].has_arrived = true }
+  }
+
+  for cell in cells[known..] {
+    tile = cell.place.tile()
+    @tracks.push(Track { tile, has_arrived: maze.is_reservoir(tile) })
   }
 }
 
-// A move into or out of a dead end starts the cell afresh there, and shuts it in if a survey is
-// given.
-fn Track.move_to(edit self, to: Tile, atlas: Atlas, shut_in_at: SurveyNumber? = none) {
-  if atlas.dead_end_at(to) != atlas.dead_end_at(@tile) {
-    (@shut_in_at, @went_in_fooled) = (shut_in_at, false)
-  }
-
+// Returns whether the move crosses the edge of a dead end. If so the cell starts afresh on the
+// other side, where it's shut in if a survey is given.
+inline fn Track.move_to(
+  edit self,
+  to: Tile,
+  atlas: Atlas,
+  shut_in_at: SurveyNumber? = none,
+) -> Bool {
+  has_crossed = atlas.dead_end_at(to) != atlas.dead_end_at(@tile)
+  if has_crossed { (@shut_in_at, @went_in_fooled) = (shut_in_at, false) }
   @tile = to
+  has_crossed
 }
 
 // ## Changes to the dead ends
