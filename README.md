@@ -202,8 +202,8 @@ What Undo does depends on the stroke, and on whether the cells have taken a step
 ## The proved rules
 
 These are proved, for any walls, cells and conditions, and through every tool, step and Undo that the
-page can use. Start with the claims in experiment.stet, tools.stet, history.stet, rules/dish.stet and
-notebook/.
+page can use. Start with the claims in experiment.stet, tools.stet, undo.stet, history.stet,
+rules/dish.stet and notebook/.
 
 1. **Every unit of attractant is in the maze, in a reservoir or consumed.** The three always add
    up to what was poured in, and the figures for the page count each under its own name. During a
@@ -283,13 +283,14 @@ A dish in which nothing moved would keep all of those rules. So these are tested
 - that a front divides evenly between two arms that are alike, whichever way they face;
 - what each condition does to a run in Doorways, and that cells with no appetite follow a dug slope.
   The tests of how a crowd behaves otherwise use the opening conditions, apart from one fork that's
-  tried with every spread and every appetite that eats;
+  tried with every spread and every appetite that eats, and a faint slope in Mirage;
 - that a wall has no holes, and that two places look joined in the picture just when they are;
 - that each tool does its job where it's used, that a drop spreads out, and that the start stays open;
 - that Undo sweeps cells to the nearest ground that's joined to the start, or else to the nearest,
   leaves a pocket only where there's none, and keeps the start open;
 - what Undo does to labels, hatching and fates, and that an undone Wall leaves no dead end behind;
-- that each ready-made maze has a way to a reservoir;
+- that each ready-made maze has a way to a reservoir, and that with seed 1, Doorways and Rings give
+  exactly their known figures;
 - that the right dead ends are found. In generated street maps, they're compared with ones that are
   worked out from the streets alone, and in boxes and round rooms at any angle, with the outlines that
   they were drawn from. In random drawings, a plain walk checks that they can be reached, and that
@@ -305,14 +306,20 @@ A dish in which nothing moved would keep all of those rules. So these are tested
 
 It's all in site/src. The simulation runs on the CPU in whole numbers, and the GPU only draws.
 
-| | |
+| Where | What's there |
 |-|-|
-| rules/ | walls, attractant, cells and conditions. Start with dish.stet |
-| mazes/ | round strokes, and the mazes that are made of them |
-| survey/ | the observer's side: dead ends, their scores, each cell's fate, and the magnifier's choice |
-| notebook/ | the records, their spreadsheet and the layout of their chart |
-| picture/ | the shaders |
-| page/, lab.stet | the views and their state. experiment.stet ties the rest together, and history.stet keeps strokes for Undo |
+| rules/ | These are the walls, the attractant, the cells and the conditions. Start with dish.stet. |
+| mazes/ | These are round strokes, and the mazes that are made of them. |
+| survey/ | This is the observer's side. survey.stet finds the dead ends, and atlas.stet keeps them through a run. census.stet counts the cells that they fool. |
+| experiment.stet | This ties those three together. tools.stet works on it, and report.stet reads its figures. |
+| undo.stet, history.stet | The first takes a stroke back, and the second keeps the strokes. |
+| notebook/ | These are the records, their spreadsheet and the layout of their chart. |
+| picture/ | These are the shaders. |
+| page/, lab.stet | These are the views and their state. |
+
+Tests stand beside the file that they're about. strokes.tests has what drawing does to the scores, and
+page/undo.tests has Undo on the page. Tests share the helpers in bench.tests and edits.tests, and
+those that open the page share the ones in helpers.tests.
 
 The page uses Stet's look, tabs, tooltips, shortcuts and icons, and extra/data_table for the records.
 Their ticks are the notebook's own and not the table's selection, since a new record is ticked. The

@@ -2,8 +2,7 @@ import shading { vec2 }
 import test_tabs { becomes_true, css, open_tab, wait }
 import ./helpers {
   color_of, colors_along, covers, cut_off, drag, draw, figures, is_attractant, is_coral, is_eaten,
-  is_gold, is_green, is_reservoir, is_wall, magnified, is_white, pinned_at, point_at, open_lab,
-  stroke,
+  is_gold, is_green, is_reservoir, is_wall, pinned_at, point_at, open_lab, stroke,
 }
 import ./mazes/maze { Stroke }
 import ./mazes/trials

@@ -5,7 +5,7 @@
 import ../mazes/maze { Maze }
 import ../rules/attractant { full }
 import ../rules/dish { Cell, Dish }
-import ../rules/grid { Tile, tile_count }
+import ../rules/grid { Tile }
 import ../rules/walls { Walls }
 import ./atlas { Atlas }
 import ./fate { Fate }
